@@ -1,0 +1,15 @@
+# Notes
+
+## Open questions about the spec
+- **Is "its idle time" one for all sessions, or each session's own?** It's one setting for all of them, counted from each session's last turn. A time for each would cost every session more memory.
+- **How is a dead claim noticed?** Only a collection can tell that a claim is dead. So a session is picked if it *may* hold one: it has claims, and since it was last collected it took a claim or overwrote a reference. That can pick a session in vain, but never misses one.
+- **Do two equal texts "live once"?** A text is stored once however many sessions claim it. Publishing the same words again makes a second text, so that retiring one doesn't affect the other's owner.
+
+## What must always hold
+1. A caller's state reads back as it was written, however often its heap is collected, grown or packed.
+2. Collecting one session never reads or moves another's objects.
+3. A shared text's count equals the claims on it across all sessions, and the text stays while anyone claims it.
+4. Ending a session releases each of its claims once.
+5. A session is packed only after its idle time has passed, and then to exactly its live size.
+6. A dead claim doesn't keep a text for ever: its session is always picked in the end.
+7. An old id or reference never reaches what took its place, or another caller's state.
