@@ -1,0 +1,86 @@
+// The store of shared texts. A text stays until its publisher has retired it and its last claim has
+// been released.
+
+import ./refusal { Refusal }
+
+// Names a shared text. Slots are reused but serial numbers aren't, so an old id finds nothing.
+pub type TextId { slot: u32, serial: Int }
+
+type State = published | retired | vacant
+
+type Entry { state: State, serial: Int, claims: Size, text: Text }
+
+pub type TextStore {
+  entries: List<Entry> = [],
+  vacant: List<u32> = [],
+  next_serial: Int = 0,
+  pub readonly stored_bytes: Size = 0,
+  pub readonly retired_bytes: Size = 0,
+}
+
+pub fn TextStore.new() -> TextStore { TextStore {} }
+
+// How many texts are in memory, whether published or retired.
+pub fn TextStore.size(self) -> Int { @entries.size - @vacant.size }
+
+pub fn TextStore.publish(edit self, take text: Text) -> TextId fails Refusal {
+  slot = @vacant.pop() else { u32.of(@entries.size) else fail :too_many_texts }
+  serial = @next_serial
+  @next_serial += 1
+  @stored_bytes += text.size
+
+  entry = Entry { state: :published, serial, claims: 0, text }
+  if slot < @entries.size { @entries[slot] = entry } else { @entries.push(entry) }
+  TextId { slot, serial }
+}
+
+pub fn TextStore.retire(edit self, id: TextId) fails Refusal {
+  slot = @published_slot(id)
+  @entries[slot].state = :retired
+  @retired_bytes += @entries[slot].text.size
+  @free_if_unused(slot)
+}
+
+// Returns none once the text has been freed.
+pub fn TextStore.claim_count(self, id: TextId) -> Int? {
+  entry = try @entries.get(id.slot)
+  if entry.serial == id.serial and entry.state != :vacant { entry.claims } else { none }
+}
+
+// A retired text is refused even if it's still in memory. Otherwise the answer would depend on when
+// other sessions happened to be collected.
+pub fn TextStore.published_slot(self, id: TextId) -> u32 fails Refusal {
+  entry = @entries.get(id.slot) else fail :no_such_text
+  if entry.serial != id.serial or entry.state != :published { fail :no_such_text }
+  id.slot
+}
+
+// A claim keeps its text in its slot, so the holder of a claim needs no serial number.
+
+pub fn TextStore.text_in(self, slot: u32) -> Str { @entries[slot].text }
+
+pub fn TextStore.id_in(self, slot: u32) -> TextId { TextId { slot, serial: @entries[slot].serial } }
+
+pub fn TextStore.add_claim(edit self, slot: u32) {
+  require slot < @entries.size and @entries[slot].state == :published
+
+  @entries[slot].claims += 1
+}
+
+pub fn TextStore.release_claim(edit self, slot: u32) {
+  require slot < @entries.size and @entries[slot].claims > 0
+
+  @entries[slot].claims -= 1
+  @free_if_unused(slot)
+}
+
+fn TextStore.free_if_unused(edit self, slot: u32) {
+  edit entry = @entries[slot]
+  if entry.state != :retired or entry.claims > 0 { return }
+
+  @stored_bytes -= entry.text.size
+  @retired_bytes -= entry.text.size
+  entry.state = :vacant
+  entry.text = ""
+  @vacant.push(slot)
+}
