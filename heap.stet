@@ -1,0 +1,116 @@
+// One session's heap: a block of bytes that's filled from the front. layout.stet describes what's
+// in it.
+
+import hint
+import ./layout { Address, BodySize, Kind, Word, max_heap_bytes, word_bytes }
+import ./refusal { Refusal }
+
+// The root record is always the first object, so its address needn't be stored.
+pub const root: Address = 4
+
+// A smaller block would be collected after nearly every turn.
+const min_busy_bytes = 256
+
+// There's one of these for every session, so each field counts.
+pub type SessionHeap { block: List<u8> = [], pub readonly used: u32 = 0 }
+
+// A heap with no root and no block, for a slot that has no session.
+pub fn SessionHeap.empty() -> SessionHeap { SessionHeap {} }
+
+pub fn SessionHeap.new(root_fields: Size) -> SessionHeap fails Refusal {
+  var heap = SessionHeap {}
+  _ = heap.new_record(root_fields)
+  heap
+}
+
+pub fn SessionHeap.capacity(self) -> Int { @block.size }
+
+// Reading objects
+
+pub fn SessionHeap.kind(self, object: Address) -> Kind { layout.kind_in(@header(object)) }
+
+pub fn SessionHeap.field_count(self, record: Address) -> Int {
+  layout.body_size_in(@header(record)) / word_bytes
+}
+
+pub fn SessionHeap.field(self, record: Address, index: Int) -> Word fails Refusal {
+  @block.load_le32(@field_offset(record, index))
+}
+
+pub fn SessionHeap.bytes(self, object: Address) -> [u8] {
+  @block[object..Int(object) + layout.body_size_in(@header(object))]
+}
+
+pub fn SessionHeap.big_number(self, object: Address) -> Int { Int.wrap(@block.load_le64(object)) }
+
+fn SessionHeap.header(self, object: Address) -> u32 { @block.load_le32(Int(object) - word_bytes) }
+
+fn SessionHeap.field_offset(self, record: Address, index: Int) -> Int fails Refusal {
+  if not 0 <= index < @field_count(record) { fail :no_such_field }
+  Int(record) + index * word_bytes
+}
+
+// Making and changing objects
+
+pub fn SessionHeap.set_field(edit self, record: Address, index: Int, word: Word) fails Refusal {
+  @block.store_le32(@field_offset(record, index), word)
+}
+
+// Every field starts as nothing.
+pub fn SessionHeap.new_record(edit self, fields: Size) -> Address fails Refusal {
+  record = @allocate(:record, fields * word_bytes)
+  @block[record..@used].fill(0)
+  record
+}
+
+pub fn SessionHeap.new_bytes(edit self, bytes: [u8]) -> Address fails Refusal {
+  object = @allocate(:bytes, bytes.size)
+  @block[object..Int(object) + bytes.size].copy_from(bytes)
+  object
+}
+
+// Only a number that doesn't fit in a field gets an object.
+pub fn SessionHeap.new_number(edit self, number: Int) -> Word fails Refusal {
+  if layout.SmallNumber.of(number) is some(small) { return layout.word_for(small) }
+
+  object = @allocate(:big_number, 8)
+  @block.store_le64(object, u64.wrap(number))
+  object
+}
+
+// A full block grows and isn't collected, so allocating never changes an address.
+inline fn SessionHeap.allocate(edit self, kind: Kind, body_size: Int) -> Address fails Refusal {
+  size = BodySize.of(body_size) else fail :heap_full
+  start = Int(@used)
+  end = start + layout.object_size(size)
+  if end > @block.size { @grow(end) }
+
+  @block.store_le32(start, layout.header_for(kind, size))
+  @used = u32(end)
+  u32(start + word_bytes)
+}
+
+fn SessionHeap.grow(edit self, needed: Int) fails Refusal {
+  hint.no_inline()
+
+  if needed > max_heap_bytes { fail :heap_full }
+  @block = block_of(@block[..@used], block_size_for(needed))
+}
+
+// Sizes are powers of two, so a growing heap is seldom copied.
+fn block_size_for(needed: Int) -> Int {
+  require 0 <= needed <= max_heap_bytes
+
+  1 << (max(needed, min_busy_bytes) - 1).bit_width()
+}
+
+// Returns a block of exactly this size that starts with these objects.
+fn block_of(objects: [u8], size: Int) -> List<u8> {
+  require objects.size <= size
+
+  var block = List<u8>()
+  block.reserve_exact(size)
+  block.extend(objects)
+  block.grow_to(size, 0)
+  block
+}

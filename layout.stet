@@ -1,0 +1,69 @@
+// How objects are laid out in a session's heap.
+//
+// An object is a header of 32 bits and then a body, padded to a whole number of words. Its address
+// is the offset of its body, so addresses stay valid when the heap's block is replaced, and are
+// never 0.
+//
+//     a field     0                               nothing
+//                 | address                |00|   a reference
+//                 | number                  |1|   a number that fits in 31 bits
+//     a header    | body size       | kind  |1|
+//                 | address                |00|   during a collection, where the object has moved
+
+pub const word_bytes = 4
+
+// A header has 29 bits for a size.
+pub const max_heap_bytes = 1 << 29
+
+pub type BodySize = Int where 0 <= it < max_heap_bytes
+pub type SmallNumber = Int where -(1 << 30) <= it < 1 << 30
+
+// What a field holds.
+pub type Word = u32
+
+pub type Address = u32
+
+pub const nothing: Word = 0
+
+// A record's body is its fields. A big number's is 64 bits. A claim's is the slot of its text, and
+// then the address of the heap's next claim, or 0.
+pub type Kind = record | bytes | big_number | text_claim
+
+pub fn header_for(kind: Kind, size: BodySize) -> u32 {
+  claim kind_in(result) == kind and body_size_in(result) == size
+  claim not is_forwarding_address(result)
+
+  (u32(size) << 3) | (u32(Int(kind)) << 1) | 1
+}
+
+pub fn kind_in(header: u32) -> Kind {
+  match (header >> 1) & 3 {
+    0 => :record
+    1 => :bytes
+    2 => :big_number
+    else => :text_claim
+  }
+}
+
+pub fn body_size_in(header: u32) -> BodySize { Int(header >> 3) }
+
+pub fn is_forwarding_address(header: u32) -> Bool { (header & 1) == 0 }
+
+// The bytes that an object takes, with its header and padding.
+pub fn object_size(body_size: BodySize) -> Int {
+  claim result % word_bytes == 0 and 0 <= result - word_bytes - body_size < word_bytes
+
+  word_bytes + body_size.round_up(word_bytes)
+}
+
+pub fn word_for(number: SmallNumber) -> Word {
+  claim is_number(result) and not is_reference(result) and number_in(result) == number
+
+  (u32.wrap(number) <<% 1) | 1
+}
+
+pub fn number_in(word: Word) -> Int { Int(i32.wrap(word)) >> 1 }
+
+pub fn is_number(word: Word) -> Bool { (word & 1) == 1 }
+
+pub fn is_reference(word: Word) -> Bool { word != nothing and not is_number(word) }
