@@ -2,6 +2,7 @@
 // in it.
 
 import hint
+import ./collector { Collector }
 import ./layout { Address, BodySize, Kind, Word, max_heap_bytes, word_bytes }
 import ./refusal { Refusal }
 
@@ -12,7 +13,7 @@ pub const root: Address = 4
 const min_busy_bytes = 256
 
 // There's one of these for every session, so each field counts.
-pub type SessionHeap { block: List<u8> = [], pub readonly used: u32 = 0 }
+pub type SessionHeap { block: List<u8> = [], pub readonly used: u32 = 0, collect_above: u32 = 0 }
 
 // A heap with no root and no block, for a slot that has no session.
 pub fn SessionHeap.empty() -> SessionHeap { SessionHeap {} }
@@ -20,6 +21,7 @@ pub fn SessionHeap.empty() -> SessionHeap { SessionHeap {} }
 pub fn SessionHeap.new(root_fields: Size) -> SessionHeap fails Refusal {
   var heap = SessionHeap {}
   _ = heap.new_record(root_fields)
+  heap.collect_above = collection_threshold(heap.used)
   heap
 }
 
@@ -96,6 +98,47 @@ fn SessionHeap.grow(edit self, needed: Int) fails Refusal {
   if needed > max_heap_bytes { fail :heap_full }
   @block = block_of(@block[..@used], block_size_for(needed))
 }
+
+// Collecting. These move objects, so they're only called between turns.
+
+pub fn SessionHeap.is_due_for_collection(self) -> Bool { @used > @collect_above }
+
+// Drops the garbage. The block is reused, unless it's far larger than the survivors need.
+pub fn SessionHeap.collect(edit self, edit collector: Collector) {
+  @trace(edit collector)
+  busy_size = busy_size_for(@used)
+  if @block.size > 2 * busy_size {
+    @block = block_of(collector.survivors(), busy_size)
+  } else {
+    @block[..@used].copy_from(collector.survivors())
+  }
+
+  collector.finish()
+}
+
+// Drops the garbage and all the spare room.
+pub fn SessionHeap.pack(edit self, edit collector: Collector) {
+  @trace(edit collector)
+  @block = block_of(collector.survivors(), @used)
+  collector.finish()
+}
+
+// Leaves the live objects in the collector, for the caller to copy back.
+fn SessionHeap.trace(edit self, edit collector: Collector) {
+  collector.copy_live(edit @block[..@used], root)
+  @used = u32(collector.survivors().size)
+  @collect_above = collection_threshold(@used)
+}
+
+// Sizing blocks
+
+// A busy heap gets at least as much spare room as it has live data. Collections then cost a fixed
+// amount for each byte allocated, however large the heap is.
+fn busy_size_for(live: Int) -> Int { block_size_for(min(2 * live, max_heap_bytes)) }
+
+// The last quarter is left for the turn that crosses the threshold, so that it needn't grow the
+// block just before a collection.
+fn collection_threshold(live: Int) -> u32 { u32(max(live, busy_size_for(live) / 4 * 3)) }
 
 // Sizes are powers of two, so a growing heap is seldom copied.
 fn block_size_for(needed: Int) -> Int {

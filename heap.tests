@@ -46,3 +46,74 @@ test "an object that can't fit is refused, and changes nothing" {
   expect heap.new_record(each((1 << 27) - 2, 1 << 27, 1 << 56)) fails :heap_full
   expect heap.used == 8 and heap.capacity() == 256
 }
+
+test "a collection keeps shared records and cycles, and drops a dead cycle" {
+  var heap = SessionHeap.new(2), collector = Collector.new()
+  dead = heap.new_record(1)
+  heap.set_field(dead, 0, dead)
+  shared = heap.new_record(2)
+  heap.set_field(shared, 0, root)
+  heap.set_field(shared, 1, heap.new_bytes("*804#"))
+  heap.set_field(root, 0, shared)
+  heap.set_field(root, 1, shared)
+
+  heap.collect(edit collector)
+  moved = heap.field(root, 0)
+  expect moved != shared and heap.field(root, 1) == moved and heap.field(moved, 0) == root
+  expect heap.bytes(heap.field(moved, 1)) == "*804#".bytes
+  expect heap.used == 12 + 12 + 12
+}
+
+test "bytes and big numbers that look like addresses are left alone" {
+  var heap = SessionHeap.new(2), collector = Collector.new()
+  dead = heap.new_record(0)
+  number = (Int(dead) << 32) + Int(dead)
+  heap.set_field(root, 0, heap.new_bytes(dead.le_bytes()))
+  heap.set_field(root, 1, heap.new_number(number))
+
+  heap.collect(edit collector)
+  expect heap.bytes(heap.field(root, 0)).load_le32(0) == dead
+  expect heap.number(heap.field(root, 1)) == number
+  expect heap.used == 12 + 8 + 12
+}
+
+test "a new record shows nothing of the garbage that it replaces" {
+  var heap = SessionHeap.new(0), collector = Collector.new()
+  _ = heap.new_bytes("a secret PIN")
+  heap.collect(edit collector)
+  record = heap.new_record(3)
+  expect heap.field(record, each(0..3)) == layout.nothing
+}
+
+test "a packed heap is exactly its live size, and grows again" {
+  var heap = SessionHeap.new(1), collector = Collector.new()
+  _ = heap.new_record(500)
+  heap.set_field(root, 0, heap.new_bytes("12345"))
+  heap.pack(edit collector)
+  expect heap.capacity() == 8 + 12 and not heap.is_due_for_collection()
+
+  heap.collect(edit collector)
+  expect heap.capacity() == 8 + 12
+
+  _ = heap.new_record(1)
+  expect heap.capacity() == 256 and heap.bytes(heap.field(root, 0)) == "12345".bytes
+}
+
+test "a long chain is collected seldom as it grows, and its memory is freed when it dies" {
+  var heap = SessionHeap.new(1), collector = Collector.new(), collections = 0
+  for _ in 0..100_000 {
+    link = heap.new_record(1)
+    heap.set_field(link, 0, heap.field(root, 0))
+    heap.set_field(root, 0, link)
+    if heap.is_due_for_collection() {
+      heap.collect(edit collector)
+      collections += 1
+    }
+  }
+
+  expect heap.used == 8 + 100_000 * 8 and collections == 13
+
+  heap.set_field(root, 0, layout.nothing)
+  heap.collect(edit collector)
+  expect heap.capacity() == 256 and collector.capacity() == 0
+}
