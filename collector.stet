@@ -46,7 +46,7 @@ pub fn Collector.copy_live(edit self, edit objects: [u8], root: Address) {
 }
 
 // The copies that `copy_live` made, laid out as a heap.
-pub fn Collector.survivors(self) -> [u8] { @space[..@filled] }
+pub fn Collector.survivors(self) -> edit [u8] { @space[..@filled] }
 
 // Ends a collection, once its survivors have been copied out.
 pub fn Collector.finish(edit self) {

@@ -5,15 +5,29 @@ import hint
 import ./collector { Collector }
 import ./layout { Address, BodySize, Kind, Word, max_heap_bytes, word_bytes }
 import ./refusal { Refusal }
+import ./texts { TextStore }
 
 // The root record is always the first object, so its address needn't be stored.
 pub const root: Address = 4
 
+const end_of_chain: Address = 0
+
 // A smaller block would be collected after nearly every turn.
 const min_busy_bytes = 256
 
-// There's one of these for every session, so each field counts.
-pub type SessionHeap { block: List<u8> = [], pub readonly used: u32 = 0, collect_above: u32 = 0 }
+// There's one of these for every session, so each field counts. It's unique because a copy would
+// hold claims that were never counted.
+pub unique type SessionHeap {
+  block: List<u8> = [],
+  pub readonly used: u32 = 0,
+  collect_above: u32 = 0,
+
+  // All the claims are chained together, dead or alive, so that they're found without a scan.
+  first_claim: Address = end_of_chain,
+
+  // The sizes of the claimed texts, added up. It only ranks heaps, so it may stop at 4 GiB.
+  pub readonly claimed_bytes: u32 = 0,
+}
 
 // A heap with no root and no block, for a slot that has no session.
 pub fn SessionHeap.empty() -> SessionHeap { SessionHeap {} }
@@ -26,6 +40,8 @@ pub fn SessionHeap.new(root_fields: Size) -> SessionHeap fails Refusal {
 }
 
 pub fn SessionHeap.capacity(self) -> Int { @block.size }
+
+pub fn SessionHeap.has_claims(self) -> Bool { @first_claim != end_of_chain }
 
 // Reading objects
 
@@ -44,6 +60,12 @@ pub fn SessionHeap.bytes(self, object: Address) -> [u8] {
 }
 
 pub fn SessionHeap.big_number(self, object: Address) -> Int { Int.wrap(@block.load_le64(object)) }
+
+pub fn SessionHeap.text_slot(self, held: Address) -> u32 { @block.load_le32(held) }
+
+fn SessionHeap.next_claim(self, held: Address) -> Address {
+  @block.load_le32(Int(held) + word_bytes)
+}
 
 fn SessionHeap.header(self, object: Address) -> u32 { @block.load_le32(Int(object) - word_bytes) }
 
@@ -80,6 +102,21 @@ pub fn SessionHeap.new_number(edit self, number: Int) -> Word fails Refusal {
   object
 }
 
+// The count goes up only once the claim exists, so a full heap can't leak one.
+pub fn SessionHeap.new_claim(edit self, edit store: TextStore, slot: u32) -> Address fails Refusal {
+  held = @allocate(:text_claim, 2 * word_bytes)
+  @block.store_le32(held, slot)
+  @block.store_le32(Int(held) + word_bytes, @first_claim)
+  @first_claim = held
+  @claimed_bytes = plus_text(@claimed_bytes, store.text_in(slot))
+  store.add_claim(slot)
+  held
+}
+
+fn plus_text(claimed_bytes: u32, text: Str) -> u32 {
+  u32(min(Int(claimed_bytes) + text.size, Int(u32.max_value())))
+}
+
 // A full block grows and isn't collected, so allocating never changes an address.
 inline fn SessionHeap.allocate(edit self, kind: Kind, body_size: Int) -> Address fails Refusal {
   size = BodySize.of(body_size) else fail :heap_full
@@ -104,8 +141,8 @@ fn SessionHeap.grow(edit self, needed: Int) fails Refusal {
 pub fn SessionHeap.is_due_for_collection(self) -> Bool { @used > @collect_above }
 
 // Drops the garbage. The block is reused, unless it's far larger than the survivors need.
-pub fn SessionHeap.collect(edit self, edit collector: Collector) {
-  @trace(edit collector)
+pub fn SessionHeap.collect(edit self, edit collector: Collector, edit store: TextStore) {
+  @trace(edit collector, edit store)
   busy_size = busy_size_for(@used)
   if @block.size > 2 * busy_size {
     @block = block_of(collector.survivors(), busy_size)
@@ -117,17 +154,45 @@ pub fn SessionHeap.collect(edit self, edit collector: Collector) {
 }
 
 // Drops the garbage and all the spare room.
-pub fn SessionHeap.pack(edit self, edit collector: Collector) {
-  @trace(edit collector)
+pub fn SessionHeap.pack(edit self, edit collector: Collector, edit store: TextStore) {
+  @trace(edit collector, edit store)
   @block = block_of(collector.survivors(), @used)
   collector.finish()
 }
 
 // Leaves the live objects in the collector, for the caller to copy back.
-fn SessionHeap.trace(edit self, edit collector: Collector) {
+fn SessionHeap.trace(edit self, edit collector: Collector, edit store: TextStore) {
   collector.copy_live(edit @block[..@used], root)
+  @sweep_claims(edit collector.survivors(), edit store)
   @used = u32(collector.survivors().size)
   @collect_above = collection_threshold(@used)
+}
+
+// Releases the claims that weren't copied, and chains together the copies of the rest.
+fn SessionHeap.sweep_claims(edit self, edit survivors: [u8], edit store: TextStore) {
+  var held = replace(edit @first_claim, end_of_chain)
+  @claimed_bytes = 0
+  while held != end_of_chain {
+    header = @header(held)
+    if layout.is_forwarding_address(header) {
+      survivors.store_le32(Int(header) + word_bytes, @first_claim)
+      @first_claim = header
+      @claimed_bytes = plus_text(@claimed_bytes, store.text_in(@text_slot(held)))
+    } else {
+      store.release_claim(@text_slot(held))
+    }
+
+    held = @next_claim(held)
+  }
+}
+
+// Releases every claim, dead or alive. It uses the heap up, so that can't happen twice.
+pub fn SessionHeap.release(take self, edit store: TextStore) {
+  var held = @first_claim
+  while held != end_of_chain {
+    store.release_claim(@text_slot(held))
+    held = @next_claim(held)
+  }
 }
 
 // Sizing blocks

@@ -48,7 +48,7 @@ test "an object that can't fit is refused, and changes nothing" {
 }
 
 test "a collection keeps shared records and cycles, and drops a dead cycle" {
-  var heap = SessionHeap.new(2), collector = Collector.new()
+  var heap = SessionHeap.new(2), collector = Collector.new(), store = TextStore.new()
   dead = heap.new_record(1)
   heap.set_field(dead, 0, dead)
   shared = heap.new_record(2)
@@ -57,7 +57,7 @@ test "a collection keeps shared records and cycles, and drops a dead cycle" {
   heap.set_field(root, 0, shared)
   heap.set_field(root, 1, shared)
 
-  heap.collect(edit collector)
+  heap.collect(edit collector, edit store)
   moved = heap.field(root, 0)
   expect moved != shared and heap.field(root, 1) == moved and heap.field(moved, 0) == root
   expect heap.bytes(heap.field(moved, 1)) == "*804#".bytes
@@ -65,34 +65,34 @@ test "a collection keeps shared records and cycles, and drops a dead cycle" {
 }
 
 test "bytes and big numbers that look like addresses are left alone" {
-  var heap = SessionHeap.new(2), collector = Collector.new()
+  var heap = SessionHeap.new(2), collector = Collector.new(), store = TextStore.new()
   dead = heap.new_record(0)
   number = (Int(dead) << 32) + Int(dead)
   heap.set_field(root, 0, heap.new_bytes(dead.le_bytes()))
   heap.set_field(root, 1, heap.new_number(number))
 
-  heap.collect(edit collector)
+  heap.collect(edit collector, edit store)
   expect heap.bytes(heap.field(root, 0)).load_le32(0) == dead
   expect heap.number(heap.field(root, 1)) == number
   expect heap.used == 12 + 8 + 12
 }
 
 test "a new record shows nothing of the garbage that it replaces" {
-  var heap = SessionHeap.new(0), collector = Collector.new()
+  var heap = SessionHeap.new(0), collector = Collector.new(), store = TextStore.new()
   _ = heap.new_bytes("a secret PIN")
-  heap.collect(edit collector)
+  heap.collect(edit collector, edit store)
   record = heap.new_record(3)
   expect heap.field(record, each(0..3)) == layout.nothing
 }
 
 test "a packed heap is exactly its live size, and grows again" {
-  var heap = SessionHeap.new(1), collector = Collector.new()
+  var heap = SessionHeap.new(1), collector = Collector.new(), store = TextStore.new()
   _ = heap.new_record(500)
   heap.set_field(root, 0, heap.new_bytes("12345"))
-  heap.pack(edit collector)
+  heap.pack(edit collector, edit store)
   expect heap.capacity() == 8 + 12 and not heap.is_due_for_collection()
 
-  heap.collect(edit collector)
+  heap.collect(edit collector, edit store)
   expect heap.capacity() == 8 + 12
 
   _ = heap.new_record(1)
@@ -100,13 +100,16 @@ test "a packed heap is exactly its live size, and grows again" {
 }
 
 test "a long chain is collected seldom as it grows, and its memory is freed when it dies" {
-  var heap = SessionHeap.new(1), collector = Collector.new(), collections = 0
+  var heap = SessionHeap.new(1)
+  var collector = Collector.new()
+  var store = TextStore.new()
+  var collections = 0
   for _ in 0..100_000 {
     link = heap.new_record(1)
     heap.set_field(link, 0, heap.field(root, 0))
     heap.set_field(root, 0, link)
     if heap.is_due_for_collection() {
-      heap.collect(edit collector)
+      heap.collect(edit collector, edit store)
       collections += 1
     }
   }
@@ -114,6 +117,50 @@ test "a long chain is collected seldom as it grows, and its memory is freed when
   expect heap.used == 8 + 100_000 * 8 and collections == 13
 
   heap.set_field(root, 0, layout.nothing)
-  heap.collect(edit collector)
+  heap.collect(edit collector, edit store)
   expect heap.capacity() == 256 and collector.capacity() == 0
 }
+
+test "a collection releases just the dead claims, and the end releases the rest" {
+  var heap = SessionHeap.new(4), collector = Collector.new(), store = TextStore.new()
+  menu = store.publish("1. Herrega")
+
+  // Every pattern of dead and live links in a chain of four.
+  var live = 0
+  for field in 0..4 {
+    held = heap.new_claim(edit store, store.published_slot(menu))
+    if each(false, true) {
+      heap.set_field(root, field, held)
+      live += 1
+    }
+  }
+
+  expect store.claim_count(menu) == 4 and heap.claimed_bytes == 40
+  for _ in 0..each(1, 2) { heap.collect(edit collector, edit store) }
+  expect store.claim_count(menu) == live and heap.claimed_bytes == live * 10
+  expect heap.has_claims() == (live > 0)
+
+  _ = heap.new_claim(edit store, store.published_slot(menu))
+  heap.release(edit store)
+  expect store.claim_count(menu) == 0
+}
+
+test "a claim that two fields refer to is one claim" {
+  var heap = SessionHeap.new(2), collector = Collector.new(), store = TextStore.new()
+  menu = store.publish("ቀሪ ሂሳብ")
+  held = heap.new_claim(edit store, store.published_slot(menu))
+  heap.set_field(root, 0, held)
+  heap.set_field(root, 1, held)
+  store.retire(menu)
+
+  heap.set_field(root, 0, layout.nothing)
+  heap.pack(edit collector, edit store)
+  expect store.claim_count(menu) == 1
+  expect store.text_in(heap.text_slot(heap.field(root, 1))) == "ቀሪ ሂሳብ"
+
+  heap.set_field(root, 1, layout.nothing)
+  heap.pack(edit collector, edit store)
+  expect store.claim_count(menu) is none
+}
+
+expect plus_text(u32.max_value() - 1, "abc") == u32.max_value()
