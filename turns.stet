@@ -1,0 +1,105 @@
+// A turn is a spell of work on one session, such as answering a key press. Objects only move
+// between turns, so a reference is good for the whole of its turn, and is refused after that.
+
+import ./heap { SessionHeap }
+import ./layout { Address, Word }
+import ./refusal { Refusal }
+import ./texts { TextId, TextStore }
+
+// No two turns have the same number, so it tells a reference from any other session or any earlier
+// turn. That costs the sessions no memory.
+type Reference { turn: Int, address: Address }
+
+// A fixed number of fields, each of which holds a Value.
+pub type Record { reference: Reference }
+
+// Bytes that belong to one session and never change, such as what the caller typed.
+pub type Blob { reference: Reference }
+
+// A counted claim on a shared text.
+pub type Claim { reference: Reference }
+
+pub type Value = nothing | number(Int) | record(Record) | blob(Blob) | text(Claim)
+
+pub unique type Turn { number: Int, internal heap: SessionHeap, internal store: TextStore }
+
+internal fn Turn.begin(number: Int, take heap: SessionHeap, take store: TextStore) -> Turn {
+  Turn { number, heap, store }
+}
+
+// The record that the session was started with. Whatever it doesn't lead to is garbage.
+pub fn Turn.root(self) -> Record { Record { reference: @reference_to(heap.root) } }
+
+// Makes a record whose fields all hold nothing.
+pub fn Turn.new_record(edit self, fields: Size) -> Record fails Refusal {
+  Record { reference: @reference_to(@heap.new_record(fields)) }
+}
+
+pub fn Turn.field_count(self, record: Record) -> Int fails Refusal {
+  @heap.field_count(@address_of(record.reference))
+}
+
+pub fn Turn.get(self, record: Record, field: Int) -> Value fails Refusal {
+  @decode(@heap.field(@address_of(record.reference), field))
+}
+
+pub fn Turn.set(edit self, record: Record, field: Int, value: Value) fails Refusal {
+  address = @address_of(record.reference)
+  _ = @heap.field(address, field)  // A bad index is refused before a big number is allocated.
+  @heap.set_field(address, field, @encode(value))
+}
+
+// Copies the bytes into the session's heap.
+pub fn Turn.new_blob(edit self, bytes: [u8]) -> Blob fails Refusal {
+  Blob { reference: @reference_to(@heap.new_bytes(bytes)) }
+}
+
+pub fn Turn.bytes(self, blob: Blob) -> [u8] fails Refusal {
+  @heap.bytes(@address_of(blob.reference))
+}
+
+// Adds one to a published text's count. The claim is released by the first collection that finds no
+// way to it from the root, or else when the session ends.
+pub fn Turn.new_claim(edit self, text: TextId) -> Claim fails Refusal {
+  slot = @store.published_slot(text)
+  Claim { reference: @reference_to(@heap.new_claim(edit @store, slot)) }
+}
+
+// Borrows the shared text, even if it has since been retired.
+pub fn Turn.text(self, held: Claim) -> Str fails Refusal { @store.text_in(@text_slot(held)) }
+
+pub fn Turn.text_id(self, held: Claim) -> TextId fails Refusal { @store.id_in(@text_slot(held)) }
+
+fn Turn.text_slot(self, held: Claim) -> u32 fails Refusal {
+  @heap.text_slot(@address_of(held.reference))
+}
+
+fn Turn.reference_to(self, address: Address) -> Reference { Reference { turn: @number, address } }
+
+fn Turn.address_of(self, reference: Reference) -> Address fails Refusal {
+  if reference.turn != @number { fail :stale_reference }
+  reference.address
+}
+
+inline fn Turn.encode(edit self, value: Value) -> Word fails Refusal {
+  match value {
+    :nothing => layout.nothing
+    :number(number) => @heap.new_number(number)
+    :record(record) => @address_of(record.reference)
+    :blob(blob) => @address_of(blob.reference)
+    :text(held) => @address_of(held.reference)
+  }
+}
+
+inline fn Turn.decode(self, word: Word) -> Value {
+  if layout.is_number(word) { return :number(layout.number_in(word)) }
+  if word == layout.nothing { return :nothing }
+
+  reference = @reference_to(word)
+  match @heap.kind(word) {
+    :record => :record(Record { reference })
+    :bytes => :blob(Blob { reference })
+    :big_number => :number(@heap.big_number(word))
+    :text_claim => :text(Claim { reference })
+  }
+}
