@@ -1,15 +1,24 @@
 // Why a call was refused. Mistakes are failures and not panics, since one session's bug shouldn't
 // end all the others.
 
-pub type Refusal = no_such_text | no_such_field | stale_reference | heap_full | too_many_texts
+pub type Refusal =
+  | no_such_session
+  | no_such_text
+  | no_such_field
+  | stale_reference
+  | heap_full
+  | too_many_sessions
+  | too_many_texts
 
 Refusal is Shown {
   fn text(self) -> Text {
     match self {
+      :no_such_session => "the session has ended"
       :no_such_text => "the text has been retired"
       :no_such_field => "the record has no field with that index"
       :stale_reference => "the reference comes from another turn"
       :heap_full => "a session's heap can't hold more than 512 MiB"
+      :too_many_sessions => "all 2^32 places for sessions are in use"
       :too_many_texts => "all 2^32 places for texts are in use"
     }
   }
