@@ -18,7 +18,7 @@ Refusal is Shown {
       :no_such_field => "the record has no field with that index"
       :stale_reference => "the reference comes from another turn"
       :heap_full => "a session's heap can't hold more than 512 MiB"
-      :too_many_sessions => "all 2^32 places for sessions are in use"
+      :too_many_sessions => "all 2^32 - 1 places for sessions are in use"
       :too_many_texts => "all 2^32 places for texts are in use"
     }
   }

@@ -7,6 +7,7 @@ pub module
 
 import ./collector { Collector }
 import ./heap { SessionHeap }
+import ./idle { IdleQueue }
 import ./refusal
 import ./texts { TextStore }
 import ./turns
@@ -26,6 +27,11 @@ pub type SessionId { slot: u32, generation: u32 }
 // ids.
 const last_generation: u32 = 0xffff_ffff
 
+// The idle queue numbers its nodes by u32s, and needs one for itself.
+const max_slots = (1 << 32) - 1
+
+const unlimited: Size = 1 << 56
+
 // The generation counts the sessions that have ended here. A vacant slot has an empty heap.
 type Slot { heap: SessionHeap, generation: u32 }
 
@@ -34,13 +40,19 @@ pub unique type Heaps {
   vacant: List<u32> = [],
   store: TextStore = TextStore.new(),
   collector: Collector = Collector.new(),
+  idle: IdleQueue,
   turns_begun: Int = 0,
 }
 
 // What one session's heap takes. `used` counts garbage too, until the heap is collected.
-pub data HeapSize { used: Int, capacity: Int }
+pub data HeapSize { used: Int, capacity: Int, is_packed: Bool }
 
-pub fn Heaps.new() -> Heaps { Heaps {} }
+// A session can be packed once it has gone `idle_time` without a turn.
+pub fn Heaps.new(idle_time: Duration) -> Heaps {
+  require idle_time >= 0s
+
+  Heaps { idle: IdleQueue.new(idle_time) }
+}
 
 // Shared texts
 
@@ -57,10 +69,11 @@ pub fn Heaps.claim_count(self, text: TextId) -> Int? { @store.claim_count(text) 
 // Sessions
 
 // Starts a session whose root record has this many fields.
-pub fn Heaps.start(edit self, root_fields: Size) -> SessionId fails Refusal {
+pub fn Heaps.start(edit self, root_fields: Size, now: MonotonicTime) -> SessionId fails Refusal {
   new_heap = SessionHeap.new(root_fields)
   slot = @vacant.pop() else @add_slot()
   @slots[slot].heap = new_heap
+  @idle.touch(slot, now)
   SessionId { slot, generation: @slots[slot].generation }
 }
 
@@ -68,6 +81,7 @@ pub fn Heaps.start(edit self, root_fields: Size) -> SessionId fails Refusal {
 pub fn Heaps.end(edit self, session: SessionId) fails Refusal {
   slot = @slot_of(session)
   @take_heap(slot).release(edit @store)
+  @idle.remove(slot)
   @slots[slot].generation += 1
   if @slots[slot].generation < last_generation { @vacant.push(slot) }
 }
@@ -78,9 +92,14 @@ pub fn Heaps.has(self, session: SessionId) -> Bool {
 
 // Lets `work` read and change one session's objects, and then collects the heap if it has filled
 // up. If `work` fails, what it changed stays changed, and its failure is passed on.
-pub fn Heaps.turn<R: Owned, E>(edit self, session: SessionId, work: fn(edit Turn) -> R fails E) -> R
-    fails Refusal | E {
+pub fn Heaps.turn<R: Owned, E>(
+  edit self,
+  session: SessionId,
+  now: MonotonicTime,
+  work: fn(edit Turn) -> R fails E,
+) -> R fails Refusal | E {
   slot = @slot_of(session)
+  @idle.touch(slot, now)
   var turn = @begin_turn(slot)
   answer = work(edit turn) catch failure {
     @finish_turn(slot, turn)
@@ -91,14 +110,36 @@ pub fn Heaps.turn<R: Owned, E>(edit self, session: SessionId, work: fn(edit Turn
   answer
 }
 
-// Collects one session now.
+// Upkeep
+
+// Packs the sessions whose idle time has passed, each to exactly its live size, and returns how
+// many it packed. The longest idle go first, and `limit` keeps the pause short.
+pub fn Heaps.pack_idle(edit self, now: MonotonicTime, limit: Size = unlimited) -> ignorable Int {
+  var packed = 0
+  while packed < limit and @idle.first_idle(now) is some(slot) {
+    @slots[slot].heap.pack(edit @collector, edit @store)
+    @idle.remove(slot)
+    packed += 1
+  }
+
+  packed
+}
+
+// When `pack_idle` will next have work, for setting a timer. It's none if every session is packed.
+pub fn Heaps.next_pack_time(self) -> MonotonicTime? { @idle.next_idle_at() }
+
+// Collects one session now. That isn't a turn, so its idle time keeps running.
 pub fn Heaps.collect(edit self, session: SessionId) fails Refusal {
   @collect_slot(@slot_of(session))
 }
 
 pub fn Heaps.heap_size(self, session: SessionId) -> HeapSize fails Refusal {
-  slot = @slots[@slot_of(session)]
-  HeapSize { used: slot.heap.used, capacity: slot.heap.capacity() }
+  slot = @slot_of(session)
+  HeapSize {
+    used: @slots[slot].heap.used,
+    capacity: @slots[slot].heap.capacity(),
+    is_packed: not @idle.has(slot),
+  }
 }
 
 fn Heaps.slot_of(self, session: SessionId) -> u32 fails Refusal {
@@ -107,8 +148,10 @@ fn Heaps.slot_of(self, session: SessionId) -> u32 fails Refusal {
 }
 
 fn Heaps.add_slot(edit self) -> u32 fails Refusal {
-  slot = u32.of(@slots.size) else fail :too_many_sessions
+  if @slots.size == max_slots { fail :too_many_sessions }
+  slot = u32(@slots.size)
   @slots.push(Slot { heap: SessionHeap.empty(), generation: 0 })
+  @idle.add_slot()
   slot
 }
 

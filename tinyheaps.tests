@@ -1,19 +1,21 @@
+fn at(time: Duration) -> MonotonicTime { MonotonicTime.distant_past() + 24h + time }
+
 // Replaces what the session's first field holds with a new claim.
-fn Heaps.show(edit self, session: SessionId, text: TextId) {
-  @turn(session, (edit turn) => turn.set(turn.root(), 0, :text(turn.new_claim(text))))
+fn Heaps.show(edit self, session: SessionId, text: TextId, time: Duration = 0s) {
+  @turn(session, at(time), (edit turn) => turn.set(turn.root(), 0, :text(turn.new_claim(text))))
 }
 
 fn Heaps.shown(edit self, session: SessionId) -> Text? {
-  @turn(session, (edit turn) => {
+  @turn(session, at(0s), (edit turn) => {
     if turn.get(turn.root(), 0) is :text(held) { some(Text(turn.text(held))) } else { none }
   })
 }
 
 test "ending a session releases its claims once, and nobody else's" {
-  var heaps = Heaps.new()
+  var heaps = Heaps.new(5s)
   menu = heaps.publish("ዋና ማውጫ")
-  abebe = heaps.start(1)
-  chaltu = heaps.start(1)
+  abebe = heaps.start(1, at(0s))
+  chaltu = heaps.start(1, at(0s))
   heaps.show(abebe, menu)
   heaps.show(abebe, menu)
   heaps.show(chaltu, menu)
@@ -29,10 +31,10 @@ test "ending a session releases its claims once, and nobody else's" {
 }
 
 test "an ended session's id doesn't reach the session that takes its slot" {
-  var heaps = Heaps.new()
-  ended = heaps.start(1)
+  var heaps = Heaps.new(5s)
+  ended = heaps.start(1, at(0s))
   heaps.end(ended)
-  next = heaps.start(1)
+  next = heaps.start(1, at(0s))
   expect next.slot == ended.slot and heaps.has(next) and not heaps.has(ended)
   expect heaps.shown(ended) fails :no_such_session
   expect heaps.collect(ended) fails :no_such_session
@@ -41,21 +43,22 @@ test "an ended session's id doesn't reach the session that takes its slot" {
 }
 
 test "a slot is given up before its generation can wrap around" {
-  var heaps = Heaps.new()
-  heaps.end(heaps.start(0))
+  var heaps = Heaps.new(5s)
+  heaps.end(heaps.start(0, at(0s)))
   heaps.slots[0].generation = last_generation - 1
-  heaps.end(heaps.start(0))
-  expect heaps.start(0).slot == 1
+  heaps.end(heaps.start(0, at(0s)))
+  expect heaps.start(0, at(0s)).slot == 1
 }
 
 test "a reference can't be carried to another session, or to a later turn" {
-  var heaps = Heaps.new()
-  abebe = heaps.start(1)
-  chaltu = heaps.start(1)
-  pin = heaps.turn(abebe, (edit turn) => turn.new_blob("1234"))
+  var heaps = Heaps.new(5s)
+  abebe = heaps.start(1, at(0s))
+  chaltu = heaps.start(1, at(0s))
+  pin = heaps.turn(abebe, at(0s), (edit turn) => turn.new_blob("1234"))
   session = each(abebe, chaltu)
   expect heaps.turn(
     session,
+    at(0s),
     (edit turn) => turn.set(turn.root(), 0, :blob(pin)),
   ) fails :stale_reference
 }
@@ -63,10 +66,10 @@ test "a reference can't be carried to another session, or to a later turn" {
 data HungUp {}
 
 test "a turn that fails keeps its changes and its claims" {
-  var heaps = Heaps.new()
+  var heaps = Heaps.new(5s)
   menu = heaps.publish("menu")
-  session = heaps.start(1)
-  expect heaps.turn(session, (edit turn) => {
+  session = heaps.start(1, at(0s))
+  expect heaps.turn(session, at(0s), (edit turn) => {
     turn.set(turn.root(), 0, :text(turn.new_claim(menu)))
     if turn.field_count(turn.root()) == 1 { fail HungUp {} }
   }) fails HungUp {}
@@ -75,21 +78,80 @@ test "a turn that fails keeps its changes and its claims" {
 }
 
 test "a busy session that keeps little stays small" {
-  var heaps = Heaps.new()
+  var heaps = Heaps.new(5s)
   menu = heaps.publish("menu")
-  session = heaps.start(1)
+  session = heaps.start(1, at(0s))
   for _ in 0..1000 {
     heaps.show(session, menu)
     expect heaps.heap_size(session).capacity == 256
   }
 
-  _ = heaps.turn(session, (edit turn) => turn.new_record(10_000))
-  expect heaps.heap_size(session) == HeapSize { used: 20, capacity: 256 }
+  _ = heaps.turn(session, at(0s), (edit turn) => turn.new_record(10_000))
+  expect heaps.heap_size(session) == HeapSize { used: 20, capacity: 256, is_packed: false }
   expect heaps.claim_count(menu) == 1
 }
 
 test "a session that's too large to start takes no slot" {
-  var heaps = Heaps.new()
-  expect heaps.start(1 << 27) fails :heap_full
+  var heaps = Heaps.new(5s)
+  expect heaps.start(1 << 27, at(0s)) fails :heap_full
   expect heaps.slots.is_empty()
+}
+
+test "a session is packed when its idle time has passed, and not a microsecond sooner" {
+  var heaps = Heaps.new(5s)
+  menu = heaps.publish("menu")
+  session = heaps.start(1, at(0s))
+  heaps.show(session, menu, 1s)
+  heaps.show(session, menu, 2s)
+  expect heaps.next_pack_time() == at(7s)
+  expect heaps.pack_idle(at(7s - 1us)) == 0
+  expect heaps.heap_size(session) == HeapSize { used: 32, capacity: 256, is_packed: false }
+
+  expect heaps.pack_idle(at(7s)) == 1
+  expect heaps.heap_size(session) == HeapSize { used: 20, capacity: 20, is_packed: true }
+  expect heaps.claim_count(menu) == 1
+  expect heaps.next_pack_time() is none and heaps.pack_idle(at(1h)) == 0
+}
+
+test "a packed session is read where it lies, and grows when it allocates" {
+  var heaps = Heaps.new(5s)
+  menu = heaps.publish("menu")
+  session = heaps.start(1, at(0s))
+  heaps.show(session, menu)
+  heaps.pack_idle(at(5s))
+
+  expect heaps.shown(session) == "menu"
+  expect heaps.heap_size(session) == HeapSize { used: 20, capacity: 20, is_packed: false }
+  heaps.show(session, menu)
+  expect heaps.heap_size(session).capacity == 256
+}
+
+test "the longest idle are packed first, and ended sessions aren't" {
+  var heaps = Heaps.new(5s)
+  menu = heaps.publish("menu")
+  sessions = List.filled_by(4, _ => heaps.start(1, at(0s)))
+  heaps.show(sessions[0], menu, 1s)
+  heaps.end(sessions[1])
+
+  expect heaps.pack_idle(at(1h), limit: 0) == 0
+  expect heaps.pack_idle(at(1h), limit: 2) == 2
+  expect [0, 2, 3].map(n => heaps.heap_size(sessions[n]).is_packed) == [false, true, true]
+  expect heaps.pack_idle(at(1h)) == 1
+}
+
+test "a time that goes backward doesn't get a session packed early" {
+  var heaps = Heaps.new(5s)
+  menu = heaps.publish("menu")
+  session = heaps.start(1, at(10s))
+  heaps.show(session, menu, 2s)
+  expect heaps.pack_idle(at(each(0s, 7s, 15s - 1us))) == 0
+  expect heaps.pack_idle(at(15s)) == 1
+}
+
+test "the ends of the clock don't overflow the idle time" {
+  var heaps = Heaps.new(5s)
+  _ = heaps.start(1, MonotonicTime.distant_past())
+  _ = heaps.start(1, MonotonicTime.distant_future())
+  expect heaps.pack_idle(MonotonicTime.distant_past()) == 0
+  expect heaps.pack_idle(MonotonicTime.distant_future()) == 1
 }
