@@ -20,9 +20,6 @@ pub type TextStore {
 
 pub fn TextStore.new() -> TextStore { TextStore {} }
 
-// How many texts are in memory, whether published or retired.
-pub fn TextStore.size(self) -> Int { @entries.size - @vacant.size }
-
 pub fn TextStore.publish(edit self, take text: Text) -> TextId fails Refusal {
   slot = @vacant.pop() else { u32.of(@entries.size) else fail :too_many_texts }
   serial = @next_serial

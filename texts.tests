@@ -24,7 +24,7 @@ test "a retired text stays until its last claim is released" {
 
   store.release_claim(slot)
   expect store.claim_count(id) is none
-  expect store.size() == 0 and store.stored_bytes == 0 and store.retired_bytes == 0
+  expect store.vacant == [slot] and store.stored_bytes == 0 and store.retired_bytes == 0
 }
 
 test "a freed text's id doesn't name the text that takes its slot" {

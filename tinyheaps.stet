@@ -9,6 +9,7 @@ import ./collector { Collector }
 import ./heap { SessionHeap }
 import ./idle { IdleQueue }
 import ./refusal
+import ./suspects { Suspects }
 import ./texts { TextStore }
 import ./turns
 
@@ -41,7 +42,9 @@ pub unique type Heaps {
   store: TextStore = TextStore.new(),
   collector: Collector = Collector.new(),
   idle: IdleQueue,
+  suspects: Suspects = Suspects.new(),
   turns_begun: Int = 0,
+  pub readonly session_count: Size = 0,
 }
 
 // What one session's heap takes. `used` counts garbage too, until the heap is collected.
@@ -74,6 +77,7 @@ pub fn Heaps.start(edit self, root_fields: Size, now: MonotonicTime) -> SessionI
   slot = @vacant.pop() else @add_slot()
   @slots[slot].heap = new_heap
   @idle.touch(slot, now)
+  @session_count += 1
   SessionId { slot, generation: @slots[slot].generation }
 }
 
@@ -82,6 +86,8 @@ pub fn Heaps.end(edit self, session: SessionId) fails Refusal {
   slot = @slot_of(session)
   @take_heap(slot).release(edit @store)
   @idle.remove(slot)
+  @suspects.clear(slot)
+  @session_count -= 1
   @slots[slot].generation += 1
   if @slots[slot].generation < last_generation { @vacant.push(slot) }
 }
@@ -119,6 +125,7 @@ pub fn Heaps.pack_idle(edit self, now: MonotonicTime, limit: Size = unlimited) -
   while packed < limit and @idle.first_idle(now) is some(slot) {
     @slots[slot].heap.pack(edit @collector, edit @store)
     @idle.remove(slot)
+    @suspects.clear(slot)
     packed += 1
   }
 
@@ -128,10 +135,35 @@ pub fn Heaps.pack_idle(edit self, now: MonotonicTime, limit: Size = unlimited) -
 // When `pack_idle` will next have work, for setting a timer. It's none if every session is packed.
 pub fn Heaps.next_pack_time(self) -> MonotonicTime? { @idle.next_idle_at() }
 
+// Collects sessions that may hold dead claims, and returns how many it collected. Those that claim
+// the most text go first. If it returns less than `limit`, no dead claim is left anywhere.
+pub fn Heaps.collect_suspects(edit self, limit: Size = unlimited) -> ignorable Int {
+  var collected = 0
+  while collected < limit {
+    slot = @suspects.pick(suspect => @slots[suspect].heap.claimed_bytes) else break
+    @collect_slot(slot)
+    collected += 1
+  }
+
+  collected
+}
+
 // Collects one session now. That isn't a turn, so its idle time keeps running.
 pub fn Heaps.collect(edit self, session: SessionId) fails Refusal {
   @collect_slot(@slot_of(session))
 }
+
+// Measurements
+
+// The capacities of all the sessions' heaps. It looks at every session.
+pub fn Heaps.heap_bytes(self) -> Int { @slots.sum(slot => slot.heap.capacity()) }
+
+// The size of all the shared texts that are in memory.
+pub fn Heaps.text_bytes(self) -> Int { @store.stored_bytes }
+
+// The part of `text_bytes` that only claims are keeping. While it's 0, releasing dead claims would
+// free no text.
+pub fn Heaps.retired_text_bytes(self) -> Int { @store.retired_bytes }
 
 pub fn Heaps.heap_size(self, session: SessionId) -> HeapSize fails Refusal {
   slot = @slot_of(session)
@@ -152,6 +184,7 @@ fn Heaps.add_slot(edit self) -> u32 fails Refusal {
   slot = u32(@slots.size)
   @slots.push(Slot { heap: SessionHeap.empty(), generation: 0 })
   @idle.add_slot()
+  @suspects.add_slot()
   slot
 }
 
@@ -168,9 +201,14 @@ inline fn Heaps.begin_turn(edit self, slot: u32) -> Turn {
 inline fn Heaps.finish_turn(edit self, slot: u32, take turn: Turn) {
   @slots[slot].heap = take turn.heap
   @store = take turn.store
-  if @slots[slot].heap.is_due_for_collection() { @collect_slot(slot) }
+  if @slots[slot].heap.is_due_for_collection() {
+    @collect_slot(slot)
+  } else if turn.may_have_dropped_claim and @slots[slot].heap.has_claims() {
+    @suspects.add(slot)
+  }
 }
 
 fn Heaps.collect_slot(edit self, slot: u32) {
   @slots[slot].heap.collect(edit @collector, edit @store)
+  @suspects.clear(slot)
 }

@@ -155,3 +155,63 @@ test "the ends of the clock don't overflow the idle time" {
   expect heaps.pack_idle(MonotonicTime.distant_past()) == 0
   expect heaps.pack_idle(MonotonicTime.distant_future()) == 1
 }
+
+test "a dead claim's session is picked, and the retired text is freed" {
+  var heaps = Heaps.new(5s)
+  offer = heaps.publish("offer")
+  session = heaps.start(1, at(0s))
+  heaps.turn(session, at(0s), (edit turn) => {
+    page = turn.new_record(1)
+    turn.set(page, 0, :text(turn.new_claim(offer)))
+    turn.set(turn.root(), 0, :record(page))
+  })
+
+  heaps.retire(offer)
+  expect heaps.collect_suspects() == 1
+  expect heaps.text_bytes() == 5 and heaps.retired_text_bytes() == 5
+
+  heaps.turn(session, at(0s), (edit turn) => turn.set(turn.root(), 0, :nothing))
+  expect heaps.collect_suspects() == 1
+  expect heaps.text_bytes() == 0 and heaps.retired_text_bytes() == 0
+}
+
+test "a session that can't have dropped a claim isn't picked" {
+  var heaps = Heaps.new(5s)
+  menu = heaps.publish("menu")
+  [reader, packed, ended, claimless] = List.filled_by(4, _ => heaps.start(2, at(0s))) else return
+  for session in [reader, packed, ended] { heaps.show(session, menu) }
+  heaps.collect(reader)
+  heaps.end(ended)
+
+  heaps.turn(reader, at(9s), (edit turn) => {
+    turn.set(turn.root(), 0, turn.get(turn.root(), 0))
+    for digits in ["1", "12"] { turn.set(turn.root(), 1, :blob(turn.new_blob(digits))) }
+  })
+
+  heaps.turn(claimless, at(9s), (edit turn) => {
+    for _ in 0..2 { turn.set(turn.root(), 0, :record(turn.new_record(0))) }
+  })
+
+  expect heaps.pack_idle(at(9s)) == 1
+  expect heaps.collect_suspects() == 0
+}
+
+test "the heaviest suspect goes first, but can't keep the others waiting" {
+  var heaps = Heaps.new(5s)
+  texts = [10, 1000, 100].map(size => heaps.publish("a".repeat(size)))
+  sessions = texts.map(_ => heaps.start(1, at(0s)))
+  for n, session in sessions {
+    for _ in 0..2 { heaps.show(session, texts[n]) }
+  }
+
+  expect heaps.collect_suspects(limit: 1) == 1
+  expect texts.map(text => heaps.claim_count(text)) == [2, 1, 2]
+
+  heaps.show(sessions[1], texts[1])
+  expect heaps.collect_suspects(limit: 1) == 1
+  expect texts.map(text => heaps.claim_count(text)) == [2, 2, 1]
+
+  expect heaps.collect_suspects(limit: 1) == 1
+  expect texts.map(text => heaps.claim_count(text)) == [1, 2, 1]
+  expect heaps.collect_suspects(limit: 2) == 1
+}

@@ -21,7 +21,14 @@ pub type Claim { reference: Reference }
 
 pub type Value = nothing | number(Int) | record(Record) | blob(Blob) | text(Claim)
 
-pub unique type Turn { number: Int, internal heap: SessionHeap, internal store: TextStore }
+pub unique type Turn {
+  number: Int,
+  internal heap: SessionHeap,
+  internal store: TextStore,
+
+  // A claim can only be dead if it was never stored, or if a way to it was overwritten.
+  internal readonly may_have_dropped_claim: Bool = false,
+}
 
 internal fn Turn.begin(number: Int, take heap: SessionHeap, take store: TextStore) -> Turn {
   Turn { number, heap, store }
@@ -45,8 +52,10 @@ pub fn Turn.get(self, record: Record, field: Int) -> Value fails Refusal {
 
 pub fn Turn.set(edit self, record: Record, field: Int, value: Value) fails Refusal {
   address = @address_of(record.reference)
-  _ = @heap.field(address, field)  // A bad index is refused before a big number is allocated.
-  @heap.set_field(address, field, @encode(value))
+  previous = @heap.field(address, field)
+  word = @encode(value)
+  @heap.set_field(address, field, word)
+  if word != previous and @may_lead_to_claim(previous) { @may_have_dropped_claim = true }
 }
 
 // Copies the bytes into the session's heap.
@@ -62,7 +71,9 @@ pub fn Turn.bytes(self, blob: Blob) -> [u8] fails Refusal {
 // way to it from the root, or else when the session ends.
 pub fn Turn.new_claim(edit self, text: TextId) -> Claim fails Refusal {
   slot = @store.published_slot(text)
-  Claim { reference: @reference_to(@heap.new_claim(edit @store, slot)) }
+  address = @heap.new_claim(edit @store, slot)
+  @may_have_dropped_claim = true
+  Claim { reference: @reference_to(address) }
 }
 
 // Borrows the shared text, even if it has since been retired.
@@ -72,6 +83,10 @@ pub fn Turn.text_id(self, held: Claim) -> TextId fails Refusal { @store.id_in(@t
 
 fn Turn.text_slot(self, held: Claim) -> u32 fails Refusal {
   @heap.text_slot(@address_of(held.reference))
+}
+
+fn Turn.may_lead_to_claim(self, word: Word) -> Bool {
+  layout.is_reference(word) and @heap.kind(word) is :record | :text_claim
 }
 
 fn Turn.reference_to(self, address: Address) -> Reference { Reference { turn: @number, address } }

@@ -1,0 +1,40 @@
+// The sessions that may hold dead claims, and the order in which to collect them.
+//
+// They're picked in rounds, heaviest first. A session that falls under suspicion waits for the next
+// round, so one that's heavy and always busy can't keep the light ones waiting for ever.
+
+// A cleared slot has been collected or ended since it was listed. It stays in its list, to be
+// skipped later, so that the lists need no links and never have a slot twice.
+type Standing = unlisted | suspect | cleared
+
+pub type Suspects {
+  standings: List<Standing> = [],
+  this_round: List<u32> = [],  // The heaviest is last.
+  next_round: List<u32> = [],
+}
+
+pub fn Suspects.new() -> Suspects { Suspects {} }
+
+pub fn Suspects.add_slot(edit self) { @standings.push(:unlisted) }
+
+pub fn Suspects.add(edit self, slot: u32) {
+  if @standings[slot] == :unlisted { @next_round.push(slot) }
+  @standings[slot] = :suspect
+}
+
+pub fn Suspects.clear(edit self, slot: u32) {
+  if @standings[slot] == :suspect { @standings[slot] = :cleared }
+}
+
+// Removes the next suspect and returns it. Slots are weighed when their round begins.
+pub fn Suspects.pick(edit self, weight_of: fn(u32) -> Int) -> u32? {
+  loop {
+    if @this_round.is_empty() {
+      swap(edit @this_round, edit @next_round)
+      @this_round.sort_by_int(weight_of)
+    }
+
+    slot = try @this_round.pop()
+    if replace(edit @standings[slot], :unlisted) == :suspect { return slot }
+  }
+}
