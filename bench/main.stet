@@ -1,0 +1,92 @@
+// Times each operation on 100,000 sessions, and measures what a paused session costs.
+import random
+import tinyheaps { Heaps, SessionId }
+import unix { Process }
+import ./calls { callers }
+
+const presses = 5_000_000
+
+fn peak_memory() -> Int {
+  :ok(_, _, bytes) = Process.resource_usage() else panic("this system doesn't report its memory")
+  bytes
+}
+
+// `work` returns how many operations it did.
+fn time(name: Str, work: fn() -> Int fails tinyheaps.Refusal) {
+  start = Clock.monotonic()
+  count = work()
+  micros = (Clock.monotonic() - start).micros()
+  Console.print(
+    "{name.pad_end(28)} {count.with_commas().pad_start(9)} x {micros * 1000 / count} ns"
+  )
+}
+
+// A caller arrives each millisecond and presses a key, so 5,000 are unpacked at any time. This has
+// to run first, since it reads the process's peak.
+fn measure_memory() {
+  var heaps = Heaps.new(5s), now = Clock.monotonic()
+  menus = calls.publish_menus(edit heaps)
+  before = peak_memory()
+  for caller in 0..callers {
+    now += 1ms
+    calls.press(
+      edit heaps,
+      calls.dial(edit heaps, caller, now),
+      "1",
+      menus[caller % menus.size],
+      now,
+    )
+    heaps.pack_idle(now)
+  }
+
+  heaps.pack_idle(now + 5s)
+  live = heaps.heap_bytes() / callers
+  peak = (peak_memory() - before) / callers
+  Console.print("a paused session: {live} live bytes, and {peak} of the process's peak memory")
+}
+
+fn measure_speed() {
+  var heaps = Heaps.new(5s), sessions = List<SessionId>(), rng = random.new(1)
+  menus = calls.publish_menus(edit heaps)
+  now = Clock.monotonic()
+
+  time("start and first turn", () => {
+    for caller in 0..callers { sessions.push(calls.dial(edit heaps, caller, now)) }
+    callers
+  })
+
+  time("turn, same session", () => {
+    for n in 0..presses {
+      calls.press(edit heaps, sessions[0], "1", menus[n % menus.size], now)
+    }
+
+    presses
+  })
+
+  time("turn, random session", () => {
+    for n in 0..presses {
+      calls.press(edit heaps, sessions[rng.below(callers)], "1", menus[n % menus.size], now)
+    }
+
+    presses
+  })
+
+  time("begin a round of suspects", () => heaps.collect_suspects(limit: 1))
+  time("collect a suspect", () => heaps.collect_suspects())
+  time("pack", () => heaps.pack_idle(now + 5s))
+
+  time("turn, packed session", () => {
+    for session in sessions { calls.press(edit heaps, session, "1", menus[0], now + 5s) }
+    callers
+  })
+
+  time("end", () => {
+    for session in sessions { heaps.end(session) }
+    callers
+  })
+}
+
+fn main() {
+  measure_memory()
+  measure_speed()
+}
