@@ -46,11 +46,11 @@ pub fn Turn.field_count(self, record: Record) -> Int fails Refusal {
   @heap.field_count(@address_of(record.reference))
 }
 
-pub fn Turn.get(self, record: Record, field: Int) -> Value fails Refusal {
+pub inline fn Turn.get(self, record: Record, field: Int) -> Value fails Refusal {
   @decode(@heap.field(@address_of(record.reference), field))
 }
 
-pub fn Turn.set(edit self, record: Record, field: Int, value: Value) fails Refusal {
+pub inline fn Turn.set(edit self, record: Record, field: Int, value: Value) fails Refusal {
   address = @address_of(record.reference)
   previous = @heap.field(address, field)
   word = @encode(value)
