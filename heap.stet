@@ -202,8 +202,9 @@ pub fn SessionHeap.release(take self, edit store: TextStore) {
 fn busy_size_for(live: Int) -> Int { block_size_for(min(2 * live, max_heap_bytes)) }
 
 // The last quarter is left for the turn that crosses the threshold, so that it needn't grow the
-// block just before a collection.
-fn collection_threshold(live: Int) -> u32 { u32(max(live, busy_size_for(live) / 4 * 3)) }
+// block just before a collection. A heap that's within a quarter of the limit is collected after
+// every turn, since otherwise garbage could fill it.
+fn collection_threshold(live: Int) -> u32 { u32(busy_size_for(live) / 4 * 3) }
 
 // Sizes are powers of two, so a growing heap is seldom copied.
 fn block_size_for(needed: Int) -> Int {

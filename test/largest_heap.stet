@@ -1,0 +1,41 @@
+// Fills one session's heap to its last byte, where addresses and sizes are at their largest.
+import tinyheaps { HeapSize, Heaps, Turn }
+
+const max_heap_bytes = 512 * 1024 * 1024
+
+// The root takes 12 bytes, the blob's header 4, and the claim 12.
+const blob_bytes = max_heap_bytes - 28
+
+fn is_full(edit turn: Turn) -> Bool {
+  _ = turn.new_record(0) catch refusal { return refusal == :heap_full }
+  false
+}
+
+fn main() {
+  var heaps = Heaps.new(5s)
+  menu = heaps.publish("menu")
+  now = Clock.monotonic()
+  session = heaps.start(2, now)
+  heaps.turn(session, now, (edit turn) => {
+    turn.set(turn.root(), 0, :blob(turn.new_blob(List.filled(blob_bytes, u8(7)))))
+    turn.set(turn.root(), 1, :text(turn.new_claim(menu)))
+    if not is_full(edit turn) { panic("the heap took more than its limit") }
+  })
+
+  heaps.pack_idle(now + 5s)
+  full = HeapSize { used: max_heap_bytes, capacity: max_heap_bytes, is_packed: true }
+  if heaps.heap_size(session) != full { panic("packing changed the size") }
+
+  heaps.turn(session, now + 5s, (edit turn) => {
+    :blob(blob) = turn.get(turn.root(), 0) else panic("the blob was lost")
+    :text(held) = turn.get(turn.root(), 1) else panic("the claim was lost")
+    bytes = turn.bytes(blob)
+    if bytes.size != blob_bytes or bytes.last() != 7 { panic("the blob changed") }
+    if turn.text(held) != "menu" { panic("the claim changed") }
+    turn.set(turn.root(), 0, :nothing)
+  })
+
+  if heaps.turn(session, now + 5s, (edit turn) => is_full(edit turn)) {
+    panic("a full heap's garbage wasn't collected")
+  }
+}
