@@ -1,7 +1,6 @@
 // One session's heap: a block of bytes that's filled from the front. layout.stet describes what's
 // in it.
 
-import hint
 import ./collector { Collector }
 import ./layout { Address, BodySize, Kind, Word, max_heap_bytes, word_bytes }
 import ./refusal { Refusal }
@@ -130,8 +129,6 @@ inline fn SessionHeap.allocate(edit self, kind: Kind, body_size: Int) -> Address
 }
 
 fn SessionHeap.grow(edit self, needed: Int) fails Refusal {
-  hint.no_inline()
-
   if needed > max_heap_bytes { fail :heap_full }
   @block = block_of(@block[..@used], block_size_for(needed))
 }
