@@ -17,10 +17,33 @@ pub type TextStore {
   pub readonly stored_bytes: Size = 0,
   pub readonly retired_bytes: Size = 0,
 }
+  // Only the slot of a freed text is ever reused, and a freed text has no claims.
+  claim every slot in @vacant { slot < @entries.size and @entries[slot].state == :vacant }
+  claim every i in 0..@vacant.size {
+    every j in 0..i { @vacant[i] != @vacant[j] }
+  }
+  claim every entry in @entries {
+    if entry.state == :vacant { entry.claims == 0 }
+  }
+
+  // No call frees or changes a text that's still claimed.
+  claim every pub method {
+    every slot, before in old @entries {
+      if before.claims > 0 and slot < @entries.size and @entries[slot].claims > 0 {
+        @entries[slot].text == before.text and @entries[slot].serial == before.serial
+      }
+    }
+  }
 
 pub fn TextStore.new() -> TextStore { TextStore {} }
 
 pub fn TextStore.publish(edit self, take text: Text) -> TextId fails Refusal {
+  claim if succeeds {
+    @claim_count(result) == 0 and @text_in(result.slot) == old text
+  }
+
+  claim every slot: u32 { @claims_in(slot) == (old self).claims_in(slot) }
+
   slot = @vacant.pop() else { u32.of(@entries.size) else fail :too_many_texts }
   serial = @next_serial
   @next_serial += 1
@@ -32,6 +55,9 @@ pub fn TextStore.publish(edit self, take text: Text) -> TextId fails Refusal {
 }
 
 pub fn TextStore.retire(edit self, id: TextId) fails Refusal {
+  claim every slot: u32 { @claims_in(slot) == (old self).claims_in(slot) }
+  claim if succeeds { (@claim_count(id) is none) == (@claims_in(id.slot) == 0) }
+
   slot = @published_slot(id)
   @entries[slot].state = :retired
   @retired_bytes += @entries[slot].text.size
@@ -60,12 +86,22 @@ pub fn TextStore.id_in(self, slot: u32) -> TextId { TextId { slot, serial: @entr
 
 pub fn TextStore.add_claim(edit self, slot: u32) {
   require slot < @entries.size and @entries[slot].state == :published
+  claim every other: u32 {
+    @claims_in(other) == (old self).claims_in(other) + Int(other == slot)
+  }
 
   @entries[slot].claims += 1
 }
 
 pub fn TextStore.release_claim(edit self, slot: u32) {
   require slot < @entries.size and @entries[slot].claims > 0
+  claim every other: u32 {
+    @claims_in(other) == (old self).claims_in(other) - Int(other == slot)
+  }
+
+  // A retired text is freed with its last claim, and no other text is freed.
+  claim (@entries[slot].state == :vacant)
+    == (old @entries[slot].state == :retired and @entries[slot].claims == 0)
 
   @entries[slot].claims -= 1
   @free_if_unused(slot)
@@ -80,4 +116,8 @@ fn TextStore.free_if_unused(edit self, slot: u32) {
   entry.state = :vacant
   entry.text = ""
   @vacant.push(slot)
+}
+
+spec fn TextStore.claims_in(self, slot: u32) -> Int {
+  if slot < @entries.size { @entries[slot].claims } else { 0 }
 }
