@@ -152,6 +152,8 @@ pub fn SessionHeap.collect(edit self, edit collector: Collector, edit store: Tex
 
 // Drops the garbage and all the spare room.
 pub fn SessionHeap.pack(edit self, edit collector: Collector, edit store: TextStore) {
+  claim @capacity() == @used
+
   @trace(edit collector, edit store)
   @block = block_of(collector.survivors(), @used)
   collector.finish()

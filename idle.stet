@@ -8,6 +8,7 @@ const anchor: u32 = 0
 type Node { previous: u32, next: u32, last_active: MonotonicTime }
 
 pub type IdleQueue { pub readonly idle_time: Duration, nodes: List<Node>, latest: MonotonicTime }
+  claim every node in @nodes { node.last_active <= @latest }
 
 pub fn IdleQueue.new(idle_time: Duration) -> IdleQueue {
   IdleQueue { idle_time, nodes: [lone_node(anchor)], latest: MonotonicTime.distant_past() }
@@ -20,6 +21,8 @@ pub fn IdleQueue.has(self, slot: u32) -> Bool { @nodes[slot + 1].next != slot + 
 // Starts a slot's idle time again. A time that's earlier than one already given counts as that one.
 // This keeps the ring in order, and can only delay packing.
 pub fn IdleQueue.touch(edit self, slot: u32, now: MonotonicTime) {
+  claim @last_active(slot) >= now
+
   @remove(slot)
   @latest = max(@latest, now)
 
@@ -42,6 +45,8 @@ pub fn IdleQueue.remove(edit self, slot: u32) {
 
 // Returns the slot that has waited longest, if its idle time has passed.
 pub fn IdleQueue.first_idle(self, now: MonotonicTime) -> u32? {
+  claim if result is some(slot) { now - @last_active(slot) >= @idle_time }
+
   oldest = try @oldest_node()
   if now - @nodes[oldest].last_active >= @idle_time { oldest - 1 } else { none }
 }
@@ -57,4 +62,13 @@ fn IdleQueue.oldest_node(self) -> u32? {
 
 fn lone_node(node: u32) -> Node {
   Node { previous: node, next: node, last_active: MonotonicTime.distant_past() }
+}
+
+// When a slot was last touched.
+pub spec fn IdleQueue.last_active(self, slot: Int) -> MonotonicTime {
+  if 0 <= slot + 1 < @nodes.size {
+    @nodes[slot + 1].last_active
+  } else {
+    MonotonicTime.distant_past()
+  }
 }

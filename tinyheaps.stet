@@ -46,6 +46,17 @@ pub unique type Heaps {
   turns_begun: Int = 0,
   pub readonly session_count: Size = 0,
 }
+  // No call brings an ended session's id back.
+  claim every pub method {
+    @slots.size >= old @slots.size
+      and every n, before in old @slots { @slots[n].generation >= before.generation }
+  }
+
+  // No call makes a session seem to have been idle for longer.
+  claim every pub method {
+    @idle.idle_time == old @idle.idle_time
+      and every n: Int { @idle.last_active(n) >= (old @idle).last_active(n) }
+  }
 
 // What one session's heap takes. `used` counts garbage too, until the heap is collected.
 pub data HeapSize { used: Int, capacity: Int, is_packed: Bool }
@@ -73,6 +84,8 @@ pub fn Heaps.claim_count(self, text: TextId) -> Int? { @store.claim_count(text) 
 
 // Starts a session whose root record has this many fields.
 pub fn Heaps.start(edit self, root_fields: Size, now: MonotonicTime) -> SessionId fails Refusal {
+  claim if succeeds { @idle.last_active(result.slot) >= now }
+
   new_heap = SessionHeap.new(root_fields)
   slot = @vacant.pop() else @add_slot()
   @slots[slot].heap = new_heap
@@ -83,6 +96,11 @@ pub fn Heaps.start(edit self, root_fields: Size, now: MonotonicTime) -> SessionI
 
 // Frees a session's heap, and releases each of its claims.
 pub fn Heaps.end(edit self, session: SessionId) fails Refusal {
+  claim fails == not (old self).has(session)
+  claim if fails { identical(self, old self) }
+  claim not @has(session)
+  claim only_changed(session.slot, old @slots, @slots)
+
   slot = @slot_of(session)
   @take_heap(slot).release(edit @store)
   @idle.remove(slot)
@@ -104,6 +122,9 @@ pub fn Heaps.turn<R: Owned, E>(
   now: MonotonicTime,
   work: fn(edit Turn) -> R fails E,
 ) -> R fails Refusal | E {
+  claim only_changed(session.slot, old @slots, @slots)
+  claim if (old self).has(session) { @idle.last_active(session.slot) >= now }
+
   slot = @slot_of(session)
   @idle.touch(slot, now)
   var turn = @begin_turn(slot)
@@ -121,6 +142,12 @@ pub fn Heaps.turn<R: Owned, E>(
 // Packs the sessions whose idle time has passed, each to exactly its live size, and returns how
 // many it packed. The longest idle go first, and `limit` keeps the pause short.
 pub fn Heaps.pack_idle(edit self, now: MonotonicTime, limit: Size = unlimited) -> ignorable Int {
+  // A session whose idle time hasn't passed is left exactly as it was.
+  claim @slots.size == old @slots.size
+  claim every n, before in old @slots {
+    if now - (old @idle).last_active(n) < old @idle.idle_time { identical(@slots[n], before) }
+  }
+
   var packed = 0
   while packed < limit and @idle.first_idle(now) is some(slot) {
     @slots[slot].heap.pack(edit @collector, edit @store)
@@ -150,6 +177,8 @@ pub fn Heaps.collect_suspects(edit self, limit: Size = unlimited) -> ignorable I
 
 // Collects one session now. That isn't a turn, so its idle time keeps running.
 pub fn Heaps.collect(edit self, session: SessionId) fails Refusal {
+  claim only_changed(session.slot, old @slots, @slots)
+
   @collect_slot(@slot_of(session))
 }
 
@@ -209,6 +238,14 @@ inline fn Heaps.finish_turn(edit self, slot: u32, take turn: Turn) {
 }
 
 fn Heaps.collect_slot(edit self, slot: u32) {
+  claim only_changed(slot, old @slots, @slots)
+
   @slots[slot].heap.collect(edit @collector, edit @store)
   @suspects.clear(slot)
+}
+
+// Every other session has the same bytes at the same addresses.
+spec fn only_changed(slot: Int, before: [Slot], after: [Slot]) -> Bool {
+  after.size == before.size
+    and every n in 0..before.size { n == slot or identical(after[n], before[n]) }
 }
