@@ -6,6 +6,8 @@ import ./refusal { Refusal }
 // Names a shared text. Slots are reused but serial numbers aren't, so an old id finds nothing.
 pub type TextId { slot: u32, serial: Int }
 
+pub TextId is Equal
+
 type State = published | retired | vacant
 
 type Entry { state: State, serial: Int, claims: Size, text: Text }

@@ -24,6 +24,8 @@ pub type Claim = turns.Claim
 // Once a session has ended, its id is refused, even after another session has taken its slot.
 pub type SessionId { slot: u32, generation: u32 }
 
+pub SessionId is Equal
+
 // A slot that reaches this generation is never used again, since starting over would revive old
 // ids.
 const last_generation: u32 = 0xffff_ffff

@@ -10,6 +10,8 @@ import ./texts { TextId, TextStore }
 // turn. That costs the sessions no memory.
 type Reference { turn: Int, address: Address }
 
+Reference is Equal
+
 // A fixed number of fields, each of which holds a Value.
 pub type Record { reference: Reference }
 
@@ -18,6 +20,11 @@ pub type Blob { reference: Reference }
 
 // A counted claim on a shared text.
 pub type Claim { reference: Reference }
+
+// Two references are equal if they're to the same object, in the same turn.
+pub Record is Equal
+pub Blob is Equal
+pub Claim is Equal
 
 pub type Value = nothing | number(Int) | record(Record) | blob(Blob) | text(Claim)
 
