@@ -1,0 +1,53 @@
+import tasks
+import tinyheaps { Heaps, Refusal, SessionId, TextId }
+
+shared port Calls = Exchange { publish, dial, press, tidy, hang_up, claim_count }
+
+type Exchange { heaps: Heaps }
+
+fn Exchange.publish(edit self, text: Str) -> TextId fails Refusal { @heaps.publish(text) }
+
+fn Exchange.dial(edit self, now: MonotonicTime) -> SessionId fails Refusal { @heaps.start(2, now) }
+
+// Claims the menu again, and returns how many keys the caller has now pressed.
+fn Exchange.press(edit self, session: SessionId, menu: TextId, now: MonotonicTime) -> Int
+    fails Refusal {
+  @heaps.turn(session, now, (edit turn) => {
+    presses = if turn.get(turn.root(), 0) is :number(earlier) { earlier + 1 } else { 1 }
+    turn.set(turn.root(), 0, :number(presses))
+    turn.set(turn.root(), 1, :text(turn.new_claim(menu)))
+    presses
+  })
+}
+
+fn Exchange.tidy(edit self, now: MonotonicTime) {
+  @heaps.pack_idle(now, limit: 1)
+  @heaps.collect_suspects(limit: 1)
+}
+
+fn Exchange.hang_up(edit self, session: SessionId) fails Refusal { @heaps.end(session) }
+
+fn Exchange.claim_count(self, menu: TextId) -> Int? { @heaps.claim_count(menu) }
+
+test "callers in several tasks keep their own state while the others tidy up"
+    with Calls = Exchange { heaps: Heaps.new(1s) } {
+  menu = Calls.publish("menu")
+  simulate(only: [], () => {
+    counts = tasks.map([500ms, 1s, 2s], pause => {
+      session = Calls.dial(Clock.monotonic())
+      var presses = 0
+      for _ in 0..4 {
+        expect tasks.sleep(pause) == :woke
+        Calls.tidy(Clock.monotonic())
+        presses = Calls.press(session, menu, Clock.monotonic())
+      }
+
+      Calls.hang_up(session)
+      presses
+    })
+
+    expect counts == [4, 4, 4]
+  })
+
+  expect Calls.claim_count(menu) == 0
+}
