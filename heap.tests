@@ -164,3 +164,11 @@ test "a claim that two fields refer to is one claim" {
 }
 
 expect plus_text(u32.max_value() - 1, "abc") == u32.max_value()
+
+test "a collection keeps a block of twice the size that's needed, and shrinks a larger one" {
+  (garbage_fields, capacity) = each((100, 512), (200, 256))
+  var heap = SessionHeap.new(0), collector = Collector.new(), store = TextStore.new()
+  _ = heap.new_record(garbage_fields)
+  heap.collect(edit collector, edit store)
+  expect heap.capacity() == capacity
+}

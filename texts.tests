@@ -23,7 +23,7 @@ test "a retired text stays until its last claim is released" {
   expect store.stored_bytes == 9 and store.retired_bytes == 9
 
   store.release_claim(slot)
-  expect store.claim_count(id) is none
+  expect store.claim_count(id) is none and store.entries[slot].text.is_empty()
   expect store.vacant == [slot] and store.stored_bytes == 0 and store.retired_bytes == 0
 }
 
