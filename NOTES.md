@@ -13,3 +13,14 @@
 5. A session is packed only after its idle time has passed, and then to exactly its live size.
 6. A dead claim doesn't keep a text for ever: its session is always picked in the end.
 7. An old id or reference never reaches what took its place, or another caller's state.
+
+## Other rules
+- A retired text takes no new claims, even while older ones keep it in memory. Retiring it again is refused.
+- Each `new_claim` counts as one claim, even if the session already has one on that text. Storing a claim in a second field doesn't count again.
+- Every turn restarts the idle time, even one that only reads or that fails. A collection doesn't.
+- A session is idle from the very moment that its idle time is up. The idle time may be 0, but not negative.
+- A start or a turn whose time is earlier than one already given counts as being at the later time, which can only delay packing.
+- A packed heap stays at its size until it next allocates.
+- A heap is collected after a turn that leaves it using more than three quarters of its busy size. That's the smallest power of two that's at least 256 bytes, and twice what was live at its last collection, up to the heap's limit.
+- Suspects are picked in rounds. One that falls under suspicion during a round waits for the next, however much text it claims.
+- The table of sessions never shrinks, but an ended session's place in it is reused.
