@@ -3,6 +3,7 @@
 import random
 import tinyheaps { Heaps, Record, SessionId, TextId, Turn, Value }
 import ./plain_heap { Field, PlainHeap }
+import ./plain_suspects { PlainSuspects }
 
 const idle_seconds = 3
 
@@ -15,20 +16,25 @@ type Step =
   | turn(u8, List<Write>)
   | collect(u8)
   | collect_suspects(u8)
-  | pack_idle
+  | pack_idle(u8)
   | wait_a_second
 
 type Source = nothing | number(Int) | record(u8) | blob(u8) | text(u8) | existing(u8)
-data Write { record: u8, field: u8, source: Source }
+
+// With no field, the value is made but not stored.
+data Write { record: u8 = 0, field: u8? = none, source: Source }
 
 data PlainText { id: TextId, words: Text, is_retired: Bool = false }
-data PlainSession { id: SessionId, heap: PlainHeap, last_turn: Int, is_packed: Bool = false }
+data PlainSession { id: SessionId, place: Int, heap: PlainHeap, last_turn: Int }
 
 data Pair {
   heaps: Heaps = Heaps.new(idle_seconds * 1s),
   texts: List<PlainText> = [],
   sessions: List<PlainSession> = [],
   ended: List<SessionId> = [],
+  vacant_places: List<Int> = [],
+  unpacked_places: List<Int> = [],  // The longest idle is first.
+  suspects: PlainSuspects = PlainSuspects {},
   seconds: Int = 0,
 }
 
@@ -36,20 +42,20 @@ fn picked(pick: u8, count: Int) -> Int? {
   if count == 0 { none } else { Int(pick) % count }
 }
 
-fn Pair.now(self) -> MonotonicTime { MonotonicTime.distant_past() + @seconds * 1s }
+fn limit_for(pick: u8) -> Size {
+  if pick % 5 == 4 { 1000 } else { Int(pick % 5) }
+}
+
+fn at(seconds: Int) -> MonotonicTime { MonotonicTime.distant_past() + seconds * 1s }
+
+fn Pair.now(self) -> MonotonicTime { at(@seconds) }
+
+fn Pair.session_in(self, place: Int) -> Int? { @sessions.find_where(other => other.place == place) }
 
 fn Pair.take_step(edit self, step: Step) {
   match step {
-    :start(fields) => {
-      var plain = PlainHeap {}
-      _ = plain.add(:record(List.filled(Int(fields) % 5, Field.nothing)))
-      id = @heaps.start(Int(fields) % 5, @now())
-      @sessions.push(PlainSession { id, heap: plain, last_turn: @seconds })
-    }
-    :end(pick) => if picked(pick, @sessions.size) is some(n) {
-      @heaps.end(@sessions[n].id)
-      @ended.push(@sessions.remove(n).id)
-    }
+    :start(fields) => @start(Int(fields) % 5)
+    :end(pick) => if picked(pick, @sessions.size) is some(n) { @end(n) }
     :publish(length) => {
       words = "ሀ{@texts.size}".repeat(length)
       @texts.push(PlainText { id: @heaps.publish(words), words })
@@ -65,72 +71,112 @@ fn Pair.take_step(edit self, step: Step) {
     :turn(pick, writes) => if picked(pick, @sessions.size) is some(n) { @take_turn(n, writes) }
     :collect(pick) => if picked(pick, @sessions.size) is some(n) {
       @heaps.collect(@sessions[n].id)
-      @sessions[n].heap.drop_garbage()
+      @collect_plain(n)
     }
-    :collect_suspects(pick) => @collect_suspects(Int(pick) % 4)
-    :pack_idle => @pack_idle()
+    :collect_suspects(pick) => @collect_suspects(limit_for(pick))
+    :pack_idle(pick) => @pack_idle(limit_for(pick))
     :wait_a_second => @seconds += 1
   }
 
   @expect_agreement()
 }
 
+fn Pair.start(edit self, root_fields: Size) {
+  id = @heaps.start(root_fields, @now())
+  place = @vacant_places.pop() else @sessions.size
+  @sessions.push(PlainSession { id, place, heap: PlainHeap.new(root_fields), last_turn: @seconds })
+  @unpacked_places.push(place)
+}
+
+fn Pair.end(edit self, n: Int) {
+  session = @sessions.remove(n)
+  @heaps.end(session.id)
+  @ended.push(session.id)
+  @vacant_places.push(session.place)
+  @unpacked_places.retain(place => place != session.place)
+  @suspects.clear(session.place)
+}
+
 fn Pair.take_turn(edit self, n: Int, writes: [Write]) {
   now = @now()
   edit session = @sessions[n]
+  var may_have_dropped_claim = false
   @heaps.turn(session.id, now, (edit turn) => {
     var values = matched_values(turn, session.heap, @texts)
     for write in writes {
-      apply(write, edit turn, edit session.heap, edit values, @texts)
+      if apply(write, edit turn, edit session.heap, edit values, @texts) {
+        may_have_dropped_claim = true
+      }
     }
 
     _ = matched_values(turn, session.heap, @texts)
   })
 
   session.last_turn = @seconds
-  session.is_packed = false
-  @follow_collection(n)
+  @unpacked_places.retain(place => place != session.place)
+  @unpacked_places.push(session.place)
+  if session.heap.has_filled_up() {
+    @collect_plain(n)
+  } else if may_have_dropped_claim and session.heap.has_claims() {
+    @suspects.add(session.place)
+  }
+}
+
+fn Pair.collect_plain(edit self, n: Int) {
+  @sessions[n].heap.collect()
+  @suspects.clear(@sessions[n].place)
 }
 
 fn Pair.collect_suspects(edit self, limit: Size) {
-  collected = @heaps.collect_suspects(limit)
-  sizes_before = @sessions.map(session => session.heap.used_bytes())
-  for n in 0..@sessions.size { @follow_collection(n) }
+  var collected = 0
+  weights = List.filled_by(@sessions.size + @vacant_places.size, place => @weight_of(place))
+  while collected < limit and @suspects.pick(place => weights[place]) is some(suspect) {
+    @collect_plain(@session_in(suspect) else panic("an ended session isn't suspected"))
+    collected += 1
+  }
 
-  shrunk = List.filled_by(@sessions.size, n => @sessions[n].heap.used_bytes() < sizes_before[n])
-  expect shrunk.count(has_shrunk => has_shrunk) <= collected <= limit
+  expect @heaps.collect_suspects(limit) == collected
   if collected < limit {
     expect not @sessions.any(session => session.heap.has_dead_claim())
   }
 }
 
-fn Pair.pack_idle(edit self) {
+fn Pair.weight_of(self, place: Int) -> Int {
+  n = @session_in(place) else return 0
+  var weight = 0
+  for text, plain in @texts {
+    weight += @sessions[n].heap.claims_on(text) * plain.words.size
+  }
+
+  weight
+}
+
+fn Pair.pack_idle(edit self, limit: Size) {
   var packed = 0
-  for edit session in @sessions {
-    if session.is_packed or @seconds < session.last_turn + idle_seconds { continue }
-    session.heap.drop_garbage()
-    session.is_packed = true
+  while packed < limit and @longest_idle() is some(n) {
+    if @seconds < @sessions[n].last_turn + idle_seconds { break }
+    @sessions[n].heap.pack()
+    @suspects.clear(@unpacked_places.remove(0))
     packed += 1
   }
 
-  expect @heaps.pack_idle(@now()) == packed
+  expect @heaps.pack_idle(@now(), limit) == packed
 }
 
-// The package chooses when to collect, so the plain version follows it. Anything but all of the
-// garbage or none of it then shows up as a wrong size.
-fn Pair.follow_collection(edit self, n: Int) {
-  edit session = @sessions[n]
-  if @heaps.heap_size(session.id).used == session.heap.live_bytes() { session.heap.drop_garbage() }
-}
+fn Pair.longest_idle(self) -> Int? { @session_in(try @unpacked_places.first()) }
 
 fn Pair.expect_agreement(self) {
   expect @heaps.session_count == @sessions.size and not @ended.any(id => @heaps.has(id))
   expect @heaps.heap_bytes() == @sessions.sum(session => @heaps.heap_size(session.id).capacity)
   for session in @sessions {
     size = @heaps.heap_size(session.id)
-    expect size.used == session.heap.used_bytes() and size.is_packed == session.is_packed
-    if session.is_packed { expect size.capacity == session.heap.live_bytes() }
+    expect size.used == session.heap.used_bytes() and size.capacity == session.heap.capacity
+    expect size.is_packed == not @unpacked_places.has(session.place)
+    if size.is_packed { expect size.capacity == session.heap.live_bytes() }
   }
+
+  next_pack_time = @longest_idle().map(n => at(@sessions[n].last_turn + idle_seconds))
+  expect @heaps.next_pack_time() == next_pack_time
 
   var stored = 0, retired = 0
   for n, text in @texts {
@@ -185,23 +231,32 @@ fn match_field(field: Field, value: Value, edit values: Map<Int, Value>) {
 }
 
 // Stores a value in one of the records that the turn has seen, which may by now be garbage.
+// Returns whether it took a claim, or overwrote a way that could lead to one.
 fn apply(
   write: Write,
   edit turn: Turn,
   edit plain: PlainHeap,
   edit values: Map<Int, Value>,
   texts: [PlainText],
-) {
+) -> Bool {
   records: List<(Int, Record)> = values.filter_map((id, value) => {
     if value is :record(record) { (id, record) } else { none }
   })
 
   (id, record) = records[Int(write.record) % records.size]
-  index = picked(write.field, turn.field_count(record)) else return
-  (field, value) = make(write.source, edit turn, edit plain, values, texts) else return
+  chosen = if write.field is some(pick) { picked(pick, turn.field_count(record)) } else { none }
+
+  // A number is only made by storing it.
+  if chosen is none and write.source is :number(_) { return false }
+  (field, value) = make(write.source, edit turn, edit plain, values, texts) else return false
+  if field is :object(made) and value is not :number(_) { values[made] = value }
+
+  took_claim = write.source is :text(_)
+  index = chosen else return took_claim
   turn.set(record, index, value)
-  if edit plain.object(id) is :record(fields) { fields[index] = field }
-  if field is :object(stored) and value is not :number(_) { values[stored] = value }
+  previous = plain.replace_field(id, index, field)
+  if previous == field { return took_claim }
+  took_claim or (previous is :object(lost) and plain.object(lost) is :record(_) | :text_claim(_))
 }
 
 fn make(
@@ -279,7 +334,7 @@ fn random_step(edit rng: random.Rng) -> Step {
     5 => :retire(pick)
     6 => :collect(pick)
     7..=10 => :collect_suspects(pick)
-    11..=13 => :pack_idle
+    11..=13 => :pack_idle(pick)
     14..=17 => :wait_a_second
     else => :turn(pick, List.filled_by(rng.below(6), _ => random_write(edit rng)))
   }
@@ -296,5 +351,60 @@ fn random_write(edit rng: random.Rng) -> Write {
     else => :existing(pick)
   }
 
+  if rng.below(10) == 0 { return Write { source } }
   Write { record: u8(rng.below(256)), field: u8(rng.below(256)), source }
+}
+
+// This is the benchmark's load, with a few callers. Unlike random writes, many of its turns leave
+// no garbage.
+test "the package agrees with a plain version on a phone menu" (seed: u32) {
+  set_time_limit(120s)
+  var pair = Pair {}, rng = random.new(seed)
+  for n in 1..=6 {
+    pair.take_step(:publish(u8(n)))
+    pair.take_step(:start(3))
+  }
+
+  for press in 1..=150 {
+    n = rng.below(pair.sessions.size)
+    if rng.below(10) == 0 {
+      phone = Write { field: 0, source: :number(251_900_000_000 + press) }
+      for step in [Step.end(u8(n)), :start(3), :turn(5, [phone])] { pair.take_step(step) }
+    } else {
+      pair.take_step(:turn(u8(n), random_press(pair.sessions[n].heap, edit rng)))
+    }
+
+    if press % 40 == 0 { pair.take_step(:retire(u8(press))) }
+    if press % 3 == 0 {
+      for step in [Step.wait_a_second, :pack_idle(2), :collect_suspects(2)] { pair.take_step(step) }
+    }
+  }
+
+  pair.finish()
+}
+
+// Field 2 of the root is the current page, and field 1 of a page is the one before it.
+fn random_press(plain: PlainHeap, edit rng: random.Rng) -> List<Write> {
+  live = plain.live_ids()
+  current = plain.field(0, 2)
+  match rng.below(9) {
+    0..=4 => {
+      page = u8(live.count(id => plain.object(id) is :record(_)))
+      [
+        Write { source: :record(3) },
+        Write { record: page, field: 0, source: :text(u8(rng.below(256))) },
+        Write { record: page, field: 1, source: source_of(current, live) },
+        Write { field: 2, source: :existing(u8(live.size)) },
+      ]
+    }
+    5 | 6 => {
+      :object(page) = current else return []
+      [Write { field: 2, source: source_of(plain.field(page, 1), live) }]
+    }
+    else => [Write { field: 1, source: :blob(u8(rng.between(0, 13))) }]
+  }
+}
+
+fn source_of(field: Field, live: [Int]) -> Source {
+  if field is :object(id) and live.find(id) is some(n) { :existing(u8(n)) } else { :nothing }
 }
