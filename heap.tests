@@ -1,3 +1,9 @@
+fn new_heap(root_fields: Size) -> SessionHeap {
+  var heap = SessionHeap {}
+  heap.open_new(root_fields)
+  heap
+}
+
 fn SessionHeap.number(self, word: Word) -> Int {
   if layout.is_number(word) { layout.number_in(word) } else { @big_number(word) }
 }
@@ -15,14 +21,14 @@ test "a number reads back, and takes room only if it needs more than 31 bits" {
     (Int.min_value(), 12),
   )
 
-  var heap = SessionHeap.new(0)
+  var heap = new_heap(0)
   word = heap.new_number(number)
   expect heap.number(word) == number
-  expect heap.used == 4 + size
+  expect heap.tally.used == 4 + size
 }
 
 test "a record has just the fields that it was made with" {
-  var heap = SessionHeap.new(2)
+  var heap = new_heap(2)
   record = heap.new_record(1)
   heap.set_field(root, 1, record)
   expect heap.field(root, 0) == layout.nothing and heap.field(root, 1) == record
@@ -33,7 +39,7 @@ test "a record has just the fields that it was made with" {
 }
 
 test "objects keep their addresses as the heap grows" (contents: List<List<u8>>) {
-  var heap = SessionHeap.new(0), objects = List<Address>()
+  var heap = new_heap(0), objects = List<Address>()
   for bytes in contents { objects.push(heap.new_bytes(bytes)) }
   _ = heap.new_record(1000)
 
@@ -42,13 +48,13 @@ test "objects keep their addresses as the heap grows" (contents: List<List<u8>>)
 }
 
 test "an object that can't fit is refused, and changes nothing" {
-  var heap = SessionHeap.new(1)
+  var heap = new_heap(1)
   expect heap.new_record(each((1 << 27) - 2, 1 << 27, 1 << 56)) fails :heap_full
-  expect heap.used == 8 and heap.capacity() == 256
+  expect heap.tally.used == 8 and heap.capacity() == 256
 }
 
 test "a collection keeps shared records and cycles, and drops a dead cycle" {
-  var heap = SessionHeap.new(2), collector = Collector.new(), store = TextStore.new()
+  var heap = new_heap(2), collector = Collector.new(), store = TextStore.new()
   dead = heap.new_record(1)
   heap.set_field(dead, 0, dead)
   shared = heap.new_record(2)
@@ -61,11 +67,11 @@ test "a collection keeps shared records and cycles, and drops a dead cycle" {
   moved = heap.field(root, 0)
   expect moved != shared and heap.field(root, 1) == moved and heap.field(moved, 0) == root
   expect heap.bytes(heap.field(moved, 1)) == "*804#".bytes
-  expect heap.used == 12 + 12 + 12
+  expect heap.tally.used == 12 + 12 + 12
 }
 
 test "bytes and big numbers that look like addresses are left alone" {
-  var heap = SessionHeap.new(2), collector = Collector.new(), store = TextStore.new()
+  var heap = new_heap(2), collector = Collector.new(), store = TextStore.new()
   dead = heap.new_record(0)
   number = (Int(dead) << 32) + Int(dead)
   heap.set_field(root, 0, heap.new_bytes(dead.le_bytes()))
@@ -74,11 +80,11 @@ test "bytes and big numbers that look like addresses are left alone" {
   heap.collect(edit collector, edit store)
   expect heap.bytes(heap.field(root, 0)).load_le32(0) == dead
   expect heap.number(heap.field(root, 1)) == number
-  expect heap.used == 12 + 8 + 12
+  expect heap.tally.used == 12 + 8 + 12
 }
 
 test "a new record shows nothing of the garbage that it replaces" {
-  var heap = SessionHeap.new(0), collector = Collector.new(), store = TextStore.new()
+  var heap = new_heap(0), collector = Collector.new(), store = TextStore.new()
   _ = heap.new_bytes("a secret PIN")
   heap.collect(edit collector, edit store)
   record = heap.new_record(3)
@@ -86,7 +92,7 @@ test "a new record shows nothing of the garbage that it replaces" {
 }
 
 test "a packed heap is exactly its live size, and grows again" {
-  var heap = SessionHeap.new(1), collector = Collector.new(), store = TextStore.new()
+  var heap = new_heap(1), collector = Collector.new(), store = TextStore.new()
   _ = heap.new_record(500)
   heap.set_field(root, 0, heap.new_bytes("12345"))
   heap.pack(edit collector, edit store)
@@ -100,7 +106,7 @@ test "a packed heap is exactly its live size, and grows again" {
 }
 
 test "a long chain is collected seldom as it grows, and its memory is freed when it dies" {
-  var heap = SessionHeap.new(1)
+  var heap = new_heap(1)
   var collector = Collector.new()
   var store = TextStore.new()
   var collections = 0
@@ -114,7 +120,7 @@ test "a long chain is collected seldom as it grows, and its memory is freed when
     }
   }
 
-  expect heap.used == 8 + 100_000 * 8 and collections == 13
+  expect heap.tally.used == 8 + 100_000 * 8 and collections == 13
 
   heap.set_field(root, 0, layout.nothing)
   heap.collect(edit collector, edit store)
@@ -122,7 +128,7 @@ test "a long chain is collected seldom as it grows, and its memory is freed when
 }
 
 test "a collection releases just the dead claims, and the end releases the rest" {
-  var heap = SessionHeap.new(4), collector = Collector.new(), store = TextStore.new()
+  var heap = new_heap(4), collector = Collector.new(), store = TextStore.new()
   menu = store.publish("1. Herrega")
 
   // Every pattern of dead and live links in a chain of four.
@@ -135,9 +141,9 @@ test "a collection releases just the dead claims, and the end releases the rest"
     }
   }
 
-  expect store.claim_count(menu) == 4 and heap.claimed_bytes == 40
+  expect store.claim_count(menu) == 4 and heap.tally.claimed_bytes == 40
   for _ in 0..each(1, 2) { heap.collect(edit collector, edit store) }
-  expect store.claim_count(menu) == live and heap.claimed_bytes == live * 10
+  expect store.claim_count(menu) == live and heap.tally.claimed_bytes == live * 10
   expect heap.has_claims() == (live > 0)
 
   _ = heap.new_claim(edit store, store.published_slot(menu))
@@ -146,7 +152,7 @@ test "a collection releases just the dead claims, and the end releases the rest"
 }
 
 test "a claim that two fields refer to is one claim" {
-  var heap = SessionHeap.new(2), collector = Collector.new(), store = TextStore.new()
+  var heap = new_heap(2), collector = Collector.new(), store = TextStore.new()
   menu = store.publish("ቀሪ ሂሳብ")
   held = heap.new_claim(edit store, store.published_slot(menu))
   heap.set_field(root, 0, held)
@@ -167,7 +173,7 @@ expect plus_text(u32.max_value() - 1, "abc") == u32.max_value()
 
 test "a collection keeps a block of twice the size that's needed, and shrinks a larger one" {
   (garbage_fields, capacity) = each((100, 512), (200, 256))
-  var heap = SessionHeap.new(0), collector = Collector.new(), store = TextStore.new()
+  var heap = new_heap(0), collector = Collector.new(), store = TextStore.new()
   _ = heap.new_record(garbage_fields)
   heap.collect(edit collector, edit store)
   expect heap.capacity() == capacity

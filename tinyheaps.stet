@@ -6,11 +6,12 @@
 pub module
 
 import ./collector { Collector }
-import ./heap { SessionHeap }
+import ./heap
 import ./idle { IdleQueue }
 import ./refusal
+import ./sessions { Sessions }
 import ./suspects { Suspects }
-import ./texts { TextStore }
+import ./texts
 import ./turns
 
 pub type Refusal = refusal.Refusal
@@ -20,40 +21,20 @@ pub type Value = turns.Value
 pub type Record = turns.Record
 pub type Blob = turns.Blob
 pub type Claim = turns.Claim
-
-// Once a session has ended, its id is refused, even after another session has taken its slot.
-pub type SessionId { slot: u32, generation: u32 }
-
-pub SessionId is Equal
-
-// A slot that reaches this generation is never used again, since starting over would revive old
-// ids.
-const last_generation: u32 = 0xffff_ffff
-
-// The idle queue numbers its nodes by u32s, and needs one for itself.
-const max_slots = (1 << 32) - 1
+pub type SessionId = sessions.SessionId
 
 const unlimited: Size = 1 << 56
 
-// The generation counts the sessions that have ended here. A vacant slot has an empty heap.
-type Slot { heap: SessionHeap, generation: u32 }
-
 pub unique type Heaps {
-  slots: List<Slot> = [],
-  vacant: List<u32> = [],
-  store: TextStore = TextStore.new(),
+  table: Sessions = Sessions.new(),
+
+  // This holds the shared texts, and the one heap that's open.
+  current: Turn = Turn.new(),
   collector: Collector = Collector.new(),
   idle: IdleQueue,
   suspects: Suspects = Suspects.new(),
-  turns_begun: Int = 0,
   pub readonly session_count: Size = 0,
 }
-  // No call brings an ended session's id back.
-  claim every pub method {
-    @slots.size >= old @slots.size
-      and every n, before in old @slots { @slots[n].generation >= before.generation }
-  }
-
   // No call makes a session seem to have been idle for longer.
   claim every pub method {
     @idle.idle_time == old @idle.idle_time
@@ -73,48 +54,55 @@ pub fn Heaps.new(idle_time: Duration) -> Heaps {
 // Shared texts
 
 // Stores a text for sessions to claim. It stays at least until it's retired.
-pub fn Heaps.publish(edit self, take text: Text) -> TextId fails Refusal { @store.publish(text) }
+pub fn Heaps.publish(edit self, take text: Text) -> TextId fails Refusal {
+  @current.store.publish(text)
+}
 
 // Refuses new claims on a text, and frees it as soon as it has none.
-pub fn Heaps.retire(edit self, text: TextId) fails Refusal { @store.retire(text) }
+pub fn Heaps.retire(edit self, text: TextId) fails Refusal { @current.store.retire(text) }
 
 // The claims on a text across all sessions, including dead ones that are still to be collected.
 // Returns none once the text has been freed.
-pub fn Heaps.claim_count(self, text: TextId) -> Int? { @store.claim_count(text) }
+pub fn Heaps.claim_count(self, text: TextId) -> Int? { @current.store.claim_count(text) }
 
 // Sessions
 
 // Starts a session whose root record has this many fields.
 pub fn Heaps.start(edit self, root_fields: Size, now: MonotonicTime) -> SessionId fails Refusal {
-  claim if succeeds { @idle.last_active(result.slot) >= now }
+  tested claim if succeeds { @idle.last_active(result.slot) >= now }
 
-  new_heap = SessionHeap.new(root_fields)
-  slot = @vacant.pop() else @add_slot()
-  @slots[slot].heap = new_heap
-  @idle.touch(slot, now)
+  heap.check_root(root_fields)
+  slot_count = @table.slot_count()
+  session = @table.add()
+  if session.slot == slot_count {
+    @idle.add_slot()
+    @suspects.add_slot()
+  }
+
+  @current.heap.open_new(root_fields)
+  @table.close(session.slot, edit @current.heap)
+  @idle.touch(session.slot, now)
   @session_count += 1
-  SessionId { slot, generation: @slots[slot].generation }
+  session
 }
 
 // Frees a session's heap, and releases each of its claims.
 pub fn Heaps.end(edit self, session: SessionId) fails Refusal {
-  claim fails == not (old self).has(session)
-  claim if fails { identical(self, old self) }
-  claim not @has(session)
-  claim only_changed(session.slot, old @slots, @slots)
+  tested claim fails == not (old self).has(session)
+  tested claim if fails { identical(self, old self) }
+  tested claim not @has(session)
+  tested claim @table.only_changed(old @table, session.slot)
 
   slot = @slot_of(session)
-  @take_heap(slot).release(edit @store)
+  @table.open(slot, edit @current.heap)
+  @current.heap.release(edit @current.store)
+  @table.remove(slot)
   @idle.remove(slot)
   @suspects.clear(slot)
   @session_count -= 1
-  @slots[slot].generation += 1
-  if @slots[slot].generation < last_generation { @vacant.push(slot) }
 }
 
-pub fn Heaps.has(self, session: SessionId) -> Bool {
-  @slots.get(session.slot) is some(slot) and slot.generation == session.generation
-}
+pub fn Heaps.has(self, session: SessionId) -> Bool { @table.has(session) }
 
 // Lets `work` read and change one session's objects, and then collects the heap if it has filled
 // up. If `work` fails, what it changed stays changed, and its failure is passed on.
@@ -124,18 +112,19 @@ pub fn Heaps.turn<R: Owned, E>(
   now: MonotonicTime,
   work: fn(edit Turn) -> R fails E,
 ) -> R fails Refusal | E {
-  claim only_changed(session.slot, old @slots, @slots)
-  claim if (old self).has(session) { @idle.last_active(session.slot) >= now }
+  tested claim @table.only_changed(old @table, session.slot)
+  tested claim if (old self).has(session) { @idle.last_active(session.slot) >= now }
 
   slot = @slot_of(session)
+  @table.open(slot, edit @current.heap)
   @idle.touch(slot, now)
-  var turn = @begin_turn(slot)
-  answer = work(edit turn) catch failure {
-    @finish_turn(slot, turn)
+  @current.begin()
+  answer = work(edit @current) catch failure {
+    @finish_turn(slot)
     fail failure
   }
 
-  @finish_turn(slot, turn)
+  @finish_turn(slot)
   answer
 }
 
@@ -144,15 +133,19 @@ pub fn Heaps.turn<R: Owned, E>(
 // Packs the sessions whose idle time has passed, each to exactly its live size, and returns how
 // many it packed. The longest idle go first, and `limit` keeps the pause short.
 pub fn Heaps.pack_idle(edit self, now: MonotonicTime, limit: Size = unlimited) -> ignorable Int {
-  // A session whose idle time hasn't passed is left exactly as it was.
-  claim @slots.size == old @slots.size
-  claim every n, before in old @slots {
-    if now - (old @idle).last_active(n) < old @idle.idle_time { identical(@slots[n], before) }
+  // A session whose idle time hasn't passed keeps its block, at the same size.
+  tested claim @table.slot_count() == (old @table).slot_count()
+  tested claim every n in 0..@table.slot_count() {
+    if now - (old @idle).last_active(n) < old @idle.idle_time {
+      @table.has_same_entry(old @table, n)
+    }
   }
 
   var packed = 0
   while packed < limit and @idle.first_idle(now) is some(slot) {
-    @slots[slot].heap.pack(edit @collector, edit @store)
+    @table.open(slot, edit @current.heap)
+    @current.heap.pack(edit @collector, edit @current.store)
+    @table.close(slot, edit @current.heap)
     @idle.remove(slot)
     @suspects.clear(slot)
     packed += 1
@@ -169,7 +162,7 @@ pub fn Heaps.next_pack_time(self) -> MonotonicTime? { @idle.next_idle_at() }
 pub fn Heaps.collect_suspects(edit self, limit: Size = unlimited) -> ignorable Int {
   var collected = 0
   while collected < limit {
-    slot = @suspects.pick(suspect => @slots[suspect].heap.claimed_bytes) else break
+    slot = @suspects.pick(suspect => @table.tally(suspect).claimed_bytes) else break
     @collect_slot(slot)
     collected += 1
   }
@@ -179,7 +172,7 @@ pub fn Heaps.collect_suspects(edit self, limit: Size = unlimited) -> ignorable I
 
 // Collects one session now. That isn't a turn, so its idle time keeps running.
 pub fn Heaps.collect(edit self, session: SessionId) fails Refusal {
-  claim only_changed(session.slot, old @slots, @slots)
+  tested claim @table.only_changed(old @table, session.slot)
 
   @collect_slot(@slot_of(session))
 }
@@ -187,20 +180,20 @@ pub fn Heaps.collect(edit self, session: SessionId) fails Refusal {
 // Measurements
 
 // The capacities of all the sessions' heaps. It looks at every session.
-pub fn Heaps.heap_bytes(self) -> Int { @slots.sum(slot => slot.heap.capacity()) }
+pub fn Heaps.heap_bytes(self) -> Int { @table.total_capacity() }
 
 // The size of all the shared texts that are in memory.
-pub fn Heaps.text_bytes(self) -> Int { @store.stored_bytes }
+pub fn Heaps.text_bytes(self) -> Int { @current.store.stored_bytes }
 
 // The part of `text_bytes` that only claims are keeping. While it's 0, releasing dead claims would
 // free no text.
-pub fn Heaps.retired_text_bytes(self) -> Int { @store.retired_bytes }
+pub fn Heaps.retired_text_bytes(self) -> Int { @current.store.retired_bytes }
 
 pub fn Heaps.heap_size(self, session: SessionId) -> HeapSize fails Refusal {
   slot = @slot_of(session)
   HeapSize {
-    used: @slots[slot].heap.used,
-    capacity: @slots[slot].heap.capacity(),
+    used: @table.tally(slot).used,
+    capacity: @table.capacity(slot),
     is_packed: not @idle.has(slot),
   }
 }
@@ -210,44 +203,22 @@ fn Heaps.slot_of(self, session: SessionId) -> u32 fails Refusal {
   session.slot
 }
 
-fn Heaps.add_slot(edit self) -> u32 fails Refusal {
-  if @slots.size == max_slots { fail :too_many_sessions }
-  slot = u32(@slots.size)
-  @slots.push(Slot { heap: SessionHeap.empty(), generation: 0 })
-  @idle.add_slot()
-  @suspects.add_slot()
-  slot
-}
-
-fn Heaps.take_heap(edit self, slot: u32) -> SessionHeap {
-  replace(edit @slots[slot].heap, SessionHeap.empty())
-}
-
-// The turn holds the heap and the store until it's finished, and has no way to any other session.
-inline fn Heaps.begin_turn(edit self, slot: u32) -> Turn {
-  @turns_begun += 1
-  Turn.begin(@turns_begun, @take_heap(slot), replace(edit @store, TextStore.new()))
-}
-
-inline fn Heaps.finish_turn(edit self, slot: u32, take turn: Turn) {
-  @slots[slot].heap = take turn.heap
-  @store = take turn.store
-  if @slots[slot].heap.is_due_for_collection() {
-    @collect_slot(slot)
-  } else if turn.may_have_dropped_claim and @slots[slot].heap.has_claims() {
+inline fn Heaps.finish_turn(edit self, slot: u32) {
+  if @current.heap.is_due_for_collection() {
+    @current.heap.collect(edit @collector, edit @current.store)
+    @suspects.clear(slot)
+  } else if @current.may_have_dropped_claim and @current.heap.has_claims() {
     @suspects.add(slot)
   }
+
+  @table.close(slot, edit @current.heap)
 }
 
 fn Heaps.collect_slot(edit self, slot: u32) {
-  claim only_changed(slot, old @slots, @slots)
+  tested claim @table.only_changed(old @table, slot)
 
-  @slots[slot].heap.collect(edit @collector, edit @store)
+  @table.open(slot, edit @current.heap)
+  @current.heap.collect(edit @collector, edit @current.store)
+  @table.close(slot, edit @current.heap)
   @suspects.clear(slot)
-}
-
-// Every other session has the same bytes at the same addresses.
-spec fn only_changed(slot: Int, before: [Slot], after: [Slot]) -> Bool {
-  after.size == before.size
-    and every n in 0..before.size { n == slot or identical(after[n], before[n]) }
 }

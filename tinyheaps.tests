@@ -1,3 +1,5 @@
+import random
+
 fn at(time: Duration) -> MonotonicTime { MonotonicTime.distant_past() + 24h + time }
 
 // Replaces what the session's first field holds with a new claim.
@@ -40,14 +42,6 @@ test "an ended session's id doesn't reach the session that takes its slot" {
   expect heaps.collect(ended) fails :no_such_session
   expect heaps.heap_size(ended) fails :no_such_session
   expect heaps.end(ended) fails :no_such_session
-}
-
-test "a slot is given up before its generation can wrap around" {
-  var heaps = Heaps.new(5s)
-  heaps.end(heaps.start(0, at(0s)))
-  heaps.slots[0].generation = last_generation - 1
-  heaps.end(heaps.start(0, at(0s)))
-  expect heaps.start(0, at(0s)).slot == 1
 }
 
 test "a reference can't be carried to another session, or to a later turn" {
@@ -94,7 +88,7 @@ test "a busy session that keeps little stays small" {
 test "a session that's too large to start takes no slot" {
   var heaps = Heaps.new(5s)
   expect heaps.start(1 << 27, at(0s)) fails :heap_full
-  expect heaps.slots.is_empty()
+  expect heaps.table.slot_count() == 0
 }
 
 test "a session is packed when its idle time has passed, and not a microsecond sooner" {
@@ -214,4 +208,49 @@ test "the heaviest suspect goes first, but can't keep the others waiting" {
   expect heaps.collect_suspects(limit: 1) == 1
   expect texts.map(text => heaps.claim_count(text)) == [1, 2, 1]
   expect heaps.collect_suspects(limit: 2) == 1
+}
+
+// Where a session's block is, and every byte of it, spare room included.
+fn Heaps.snapshot(edit self, session: SessionId) -> (u32, List<u8>, heap.Tally) {
+  edit opened = @current.heap
+  @table.open(session.slot, edit opened)
+  state = (opened.memory.offset, copy opened.memory.block(), opened.tally)
+  @table.close(session.slot, edit opened)
+  state
+}
+
+test "a call leaves every byte of the other sessions' heaps where it was" (seed: u32) {
+  var heaps = Heaps.new(5s), rng = random.new(seed)
+  menu = heaps.publish("menu")
+  var callers = List.filled_by(6, _ => heaps.start(3, at(0s))), last_turns = List.filled(6, 0s)
+  for step in 0..100 {
+    time = step * 1s
+    chosen = rng.below(6)
+    var may_change = List.filled_by(6, n => n == chosen)
+    before = callers.map(session => heaps.snapshot(session))
+    match rng.below(8) {
+      0 => heaps.collect(callers[chosen])
+      1 | 2 => {
+        heaps.pack_idle(at(time))
+        may_change = last_turns.map(last => time - last >= 5s)
+      }
+      3 => {
+        heaps.end(callers[chosen])
+        callers[chosen] = heaps.start(3, at(time))
+        last_turns[chosen] = time
+      }
+      else => {
+        typed = rng.bytes(rng.below(1 << rng.between(1, 13)))
+        heaps.show(callers[chosen], menu, time)
+        heaps.turn(callers[chosen], at(time), (edit turn) => {
+          turn.set(turn.root(), rng.between(1, 2), :blob(turn.new_blob(typed)))
+        })
+
+        heaps.collect_suspects()
+        last_turns[chosen] = time
+      }
+    }
+
+    for n, session in callers { expect may_change[n] or heaps.snapshot(session) == before[n] }
+  }
 }

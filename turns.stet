@@ -28,17 +28,22 @@ pub Claim is Equal
 
 pub type Value = nothing | number(Int) | record(Record) | blob(Blob) | text(Claim)
 
+// One value serves every turn, so that nothing has to be moved into it and out again.
 pub unique type Turn {
-  number: Int,
-  internal heap: SessionHeap,
-  internal store: TextStore,
+  number: Int = 0,
+  internal heap: SessionHeap = SessionHeap {},
+  internal store: TextStore = TextStore.new(),
 
   // A claim can only be dead if it was never stored, or if a way to it was overwritten.
   internal readonly may_have_dropped_claim: Bool = false,
 }
 
-internal fn Turn.begin(number: Int, take heap: SessionHeap, take store: TextStore) -> Turn {
-  Turn { number, heap, store }
+internal fn Turn.new() -> Turn { Turn {} }
+
+// Begins a turn on the heap that's open.
+internal fn Turn.begin(edit self) {
+  @number += 1
+  @may_have_dropped_claim = false
 }
 
 // The record that the session was started with. Whatever it doesn't lead to is garbage.

@@ -1,5 +1,8 @@
 fn first_turn(take store: TextStore = TextStore.new()) -> Turn {
-  Turn.begin(1, SessionHeap.new(1), store)
+  var turn = Turn { store }
+  turn.heap.open_new(1)
+  turn.begin()
+  turn
 }
 
 test "a field gives back each kind of value" {
@@ -31,12 +34,12 @@ test "a field gives back each kind of value" {
 test "every call refuses a reference from another turn" {
   var store = TextStore.new()
   menu = store.publish("menu")
-  var earlier = first_turn(store)
-  record = earlier.new_record(1)
-  blob = earlier.new_blob("1")
-  held = earlier.new_claim(menu)
+  var turn = first_turn(store)
+  record = turn.new_record(1)
+  blob = turn.new_blob("1")
+  held = turn.new_claim(menu)
 
-  var turn = Turn.begin(2, take earlier.heap, take earlier.store)
+  turn.begin()
   expect turn.field_count(record) fails :stale_reference
   expect turn.get(record, 0) fails :stale_reference
   expect turn.set(record, 0, :nothing) fails :stale_reference
@@ -57,5 +60,5 @@ test "a refused call allocates nothing" {
   var turn = first_turn(store)
   expect turn.new_claim(menu) fails :no_such_text
   expect turn.set(turn.root(), 1, :number(1 << 40)) fails :no_such_field
-  expect turn.heap.used == 8
+  expect turn.heap.tally.used == 8
 }
