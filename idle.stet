@@ -1,74 +1,185 @@
-// The sessions that haven't been packed, in the order of their last turns. Every call takes
-// constant time, so finding the idle sessions never looks at the busy ones.
+// The sessions that haven't been packed, in the order of their last turns.
+//
+// Each turn adds its slot to the end of a log, and takes that entry's number as its ticket. The
+// slot's earlier entries are then stale, and are skipped when they're reached. So a turn touches no
+// other session's memory, and the next sessions to pack are known well ahead.
 
-// The nodes form a ring through this one, so no node is a special case. A slot's node is at the
-// slot's number plus one. A node that isn't in the ring is linked to itself.
-const anchor: u32 = 0
+const min_log_limit = 64
 
-type Node { previous: u32, next: u32, last_active: MonotonicTime }
+// The entries that are numbered below `end`, and aren't in an earlier run, were made at this time.
+type Run { end: Int, time: MonotonicTime }
 
-pub type IdleQueue { pub readonly idle_time: Duration, nodes: List<Node>, latest: MonotonicTime }
-  claim every node in @nodes { node.last_active <= @latest }
+pub type IdleQueue {
+  pub readonly idle_time: Duration,
+  log: List<u32> = [],
+  log_limit: Size = min_log_limit,
 
-pub fn IdleQueue.new(idle_time: Duration) -> IdleQueue {
-  IdleQueue { idle_time, nodes: [lone_node(anchor)], latest: MonotonicTime.distant_past() }
+  // The number of `log[0]`.
+  dropped: Int = 0,
+
+  // Where the first entry that isn't stale is, or else the log's size.
+  head: Size = 0,
+
+  // A ticket is the low 32 bits of a number, which is enough to tell all the log's entries apart.
+  tickets: List<u32> = [],
+
+  // The first run has the head, and the entries after the last were made at `latest`.
+  runs: Deque<Run> = Deque(),
+  latest: MonotonicTime = MonotonicTime.distant_past(),
+}
+  tested claim every n in 0..@runs.size {
+    @runs[n].time <= @latest and @runs[n].end <= @dropped + @log.size
+  }
+
+pub fn IdleQueue.new(idle_time: Duration) -> IdleQueue { IdleQueue { idle_time } }
+
+pub fn IdleQueue.add_slot(edit self) { @tickets.push(0) }
+
+pub fn IdleQueue.has(self, slot: u32) -> Bool {
+  position = @position_of(slot)
+  position >= @head and @log.get(position) == slot
 }
 
-pub fn IdleQueue.add_slot(edit self) { @nodes.push(lone_node(u32(@nodes.size))) }
-
-pub fn IdleQueue.has(self, slot: u32) -> Bool { @nodes[slot + 1].next != slot + 1 }
-
 // Starts a slot's idle time again. A time that's earlier than one already given counts as that one.
-// This keeps the ring in order, and can only delay packing.
-pub fn IdleQueue.touch(edit self, slot: u32, now: MonotonicTime) {
-  claim @last_active(slot) >= now
+// This keeps the log in order, and can only delay packing.
+pub inline fn IdleQueue.touch(edit self, slot: u32, now: MonotonicTime) {
+  tested claim @last_active(slot) >= now
 
-  @remove(slot)
-  @latest = max(@latest, now)
+  if now > @latest { @begin_run(now) }
 
-  node = slot + 1
-  newest = @nodes[anchor].previous
-  @nodes[node] = Node { previous: newest, next: anchor, last_active: @latest }
-  @nodes[newest].next = node
-  @nodes[anchor].previous = node
+  was_first = @position_of(slot) == @head
+  @tickets[slot] = @ticket_for(@log.size)
+  @log.push(slot)
+  if was_first or @log.size >= @log_limit { @tidy() }
 }
 
 // Does nothing if the slot isn't in the queue.
-pub fn IdleQueue.remove(edit self, slot: u32) {
-  node = slot + 1
-  Node { previous, next, .. } = @nodes[node]
-  @nodes[previous].next = next
-  @nodes[next].previous = previous
-  @nodes[node].previous = node
-  @nodes[node].next = node
+pub inline fn IdleQueue.remove(edit self, slot: u32) {
+  was_first = @position_of(slot) == @head
+
+  // None of its entries has this number, and it can't get another without a new ticket.
+  @tickets[slot] = @ticket_for(@log.size)
+  if was_first { @tidy() }
 }
 
-// Returns the slot that has waited longest, if its idle time has passed.
-pub fn IdleQueue.first_idle(self, now: MonotonicTime) -> u32? {
-  claim if result is some(slot) { now - @last_active(slot) >= @idle_time }
+// Removes and returns up to `limit` slots whose idle time has passed, longest idle first.
+pub fn IdleQueue.take_idle(edit self, now: MonotonicTime, limit: Size) -> List<u32> {
+  tested claim every slot in result { now - (old self).last_active(slot) >= @idle_time }
 
-  oldest = try @oldest_node()
-  if now - @nodes[oldest].last_active >= @idle_time { oldest - 1 } else { none }
+  var slots = List<u32>()
+  while slots.size < limit and @head < @log.size {
+    run = @first_run()
+    if now - run.time < @idle_time { break }
+
+    @take_entries(min(run.end - @dropped, @head + limit - slots.size), edit slots)
+    @drop_past_runs()
+  }
+
+  @tidy()
+  slots
 }
 
 pub fn IdleQueue.next_idle_at(self) -> MonotonicTime? {
-  @nodes[try @oldest_node()].last_active + @idle_time
+  if @head < @log.size { @first_run().time + @idle_time } else { none }
 }
 
-fn IdleQueue.oldest_node(self) -> u32? {
-  oldest = @nodes[anchor].next
-  if oldest == anchor { none } else { oldest }
+fn IdleQueue.ticket_for(self, position: Size) -> u32 { u32.wrap(@dropped +% position) }
+
+fn IdleQueue.position_of(self, slot: u32) -> Size { @tickets[slot] -% u32.wrap(@dropped) }
+
+fn IdleQueue.is_current(self, position: Size) -> Bool { @position_of(@log[position]) == position }
+
+fn IdleQueue.first_run(self) -> Run {
+  @runs.first() else Run { end: @dropped + @log.size, time: @latest }
 }
 
-fn lone_node(node: u32) -> Node {
-  Node { previous: node, next: node, last_active: MonotonicTime.distant_past() }
+// Moves the head to `end`, and adds the slots of the current entries that it passes. Which those
+// are can't be predicted, so each is stored, and then counted or not.
+inline fn IdleQueue.take_entries(edit self, end: Size, edit slots: List<u32>) {
+  var count = slots.size
+  slots.grow_by(end - @head, 0)
+  for position in @head..end {
+    slots[count] = @log[position]
+    count += Int(@is_current(position))
+  }
+
+  slots.truncate(count)
+  @head = end
 }
 
-// When a slot was last touched.
+fn IdleQueue.begin_run(edit self, now: MonotonicTime) {
+  require now > @latest
+
+  if @head < @log.size {
+    @runs.push_back(Run { end: @dropped + @log.size, time: @latest })
+  }
+
+  @latest = now
+}
+
+fn IdleQueue.drop_past_runs(edit self) {
+  while @runs.first() is some(run) and run.end <= @dropped + @head { _ = @runs.pop_front() }
+}
+
+// Moves the head past stale entries, and makes room in a log that has reached its limit.
+fn IdleQueue.tidy(edit self) {
+  while @head < @log.size and not @is_current(@head) { @head += 1 }
+  @drop_past_runs()
+  if @log.size < @log_limit { return }
+
+  @log.remove_range(0, @head)
+  @dropped += @head
+  @head = 0
+  if 2 * @log.size > @log_limit { @drop_stale_entries() }
+}
+
+// Renumbers the entries that are left. The log may then double before this happens again, so the
+// cost for each turn is fixed.
+fn IdleQueue.drop_stale_entries(edit self) {
+  var start: Size = 0, kept: Size = 0
+  for _ in 0..@runs.size {
+    run = @runs.pop_front() else panic("each run is taken once")
+    kept_before = kept
+    kept = @keep_current(start, run.end - @dropped, kept)
+    start = run.end - @dropped
+    if kept > kept_before { @runs.push_back(Run { ..run, end: @dropped + kept }) }
+  }
+
+  @log.truncate(@keep_current(start, @log.size, kept))
+  @log_limit = min(2 * @log.size + min_log_limit, 1 << 32)
+}
+
+// Moves the current entries in `log[start..end]` down to `to`, and returns where they now end.
+fn IdleQueue.keep_current(edit self, start: Size, end: Size, to: Size) -> Size {
+  var next = to
+  for position in start..end {
+    if not @is_current(position) { continue }
+    slot = @log[position]
+    @log[next] = slot
+    @tickets[slot] = @ticket_for(next)
+    next += 1
+  }
+
+  next
+}
+
+// When a slot was last touched. One that isn't in the queue counts as touched at the latest time.
 pub spec fn IdleQueue.last_active(self, slot: Int) -> MonotonicTime {
-  if 0 <= slot + 1 < @nodes.size {
-    @nodes[slot + 1].last_active
+  if u32.of(slot) is some(known) and known < @tickets.size and @has(known) {
+    @time_of(@dropped + @position_of(known), 0)
   } else {
-    MonotonicTime.distant_past()
+    @latest
+  }
+}
+
+spec fn IdleQueue.time_of(self, number: Int, first_run: Size) -> MonotonicTime {
+  decreases @runs.size - first_run
+
+  if first_run >= @runs.size {
+    @latest
+  } else if number < @runs[first_run].end {
+    @runs[first_run].time
+  } else {
+    @time_of(number, first_run + 1)
   }
 }

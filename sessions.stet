@@ -12,7 +12,7 @@ pub SessionId is Equal
 // ids.
 const last_generation: u32 = 0xffff_ffff
 
-// The idle queue numbers its nodes by u32s, and needs one for itself.
+// The idle queue's tickets are u32s, and it needs one to spare.
 const max_slots = (1 << 32) - 1
 
 // No block in the arena has this offset.
@@ -74,6 +74,27 @@ pub inline fn Sessions.close(edit self, slot: u32, edit opened: SessionHeap) {
   @slots[slot].capacity = opened.memory.capacity
   @offsets[slot] = opened.memory.offset
   if opened.memory.is_own_list { @close_own_list(slot, edit opened) }
+}
+
+// Opens each of these slots' heaps for `work`. Their memory is fetched some way ahead, since most
+// of it has left the cache.
+pub inline fn Sessions.open_each(
+  edit self,
+  batch: [u32],
+  edit opened: SessionHeap,
+  work: fn(edit SessionHeap),
+) {
+  for n, slot in batch {
+    if batch.get(n + 16) is some(later) {
+      @slots.prefetch(later)
+      @offsets.prefetch(later)
+    }
+
+    if batch.get(n + 8) is some(soon) { opened.memory.prefetch(@offsets[soon]) }
+    @open(slot, edit opened)
+    work(edit opened)
+    @close(slot, edit opened)
+  }
 }
 
 pub fn Sessions.slot_count(self) -> Int { @slots.size }

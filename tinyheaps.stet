@@ -141,17 +141,13 @@ pub fn Heaps.pack_idle(edit self, now: MonotonicTime, limit: Size = unlimited) -
     }
   }
 
-  var packed = 0
-  while packed < limit and @idle.first_idle(now) is some(slot) {
-    @table.open(slot, edit @current.heap)
-    @current.heap.pack(edit @collector, edit @current.store)
-    @table.close(slot, edit @current.heap)
-    @idle.remove(slot)
-    @suspects.clear(slot)
-    packed += 1
-  }
+  batch = @idle.take_idle(now, limit)
+  @table.open_each(batch, edit @current.heap, (edit opened) => {
+    opened.pack(edit @collector, edit @current.store)
+  })
 
-  packed
+  for slot in batch { @suspects.clear(slot) }
+  batch.size
 }
 
 // When `pack_idle` will next have work, for setting a timer. It's none if every session is packed.

@@ -1,0 +1,39 @@
+import random
+
+fn at(seconds: Int) -> MonotonicTime { MonotonicTime.distant_past() + 24h + seconds * 1s }
+
+test "the queue agrees with a plain list, even as its tickets wrap around" (seed: u32) {
+  var rng = random.new(seed), plain = List<(u32, MonotonicTime)>(), seconds = 0, latest = at(-9)
+  slot_count = 1 << rng.below(7)
+  idle_time = rng.below(1 << rng.below(8)) * 1s
+  var queue = IdleQueue { idle_time, dropped: each(0, (1 << 32) - 100) }
+  for _ in 0..slot_count { queue.add_slot() }
+
+  for _ in 0..400 {
+    slot = u32(rng.below(slot_count))
+    match rng.below(10) {
+      0 => {
+        queue.remove(slot)
+        plain.retain(((other, _)) => other != slot)
+      }
+      1 => {
+        limit = rng.below(5)
+        due = plain.filter(((_, time)) => time + idle_time <= at(seconds)).map(entry => entry.0)
+        expect queue.take_idle(at(seconds), limit) == due.first_items(limit)
+        plain.remove_range(0, min(limit, due.size))
+      }
+      2 | 3 => seconds += 1
+      else => {
+        now = at(seconds - rng.below(2))
+        queue.touch(slot, now)
+        latest = max(latest, now)
+        plain.retain(((other, _)) => other != slot)
+        plain.push((slot, latest))
+      }
+    }
+
+    expect queue.has(slot) == plain.any(((other, _)) => other == slot)
+    expect queue.next_idle_at() == plain.first().map(((_, time)) => time + idle_time)
+    expect queue.runs.size <= queue.log.size < 2 * slot_count + 64
+  }
+}
