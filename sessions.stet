@@ -84,6 +84,11 @@ pub inline fn Sessions.open_each(
   edit opened: SessionHeap,
   work: fn(edit SessionHeap),
 ) {
+  tested claim @slots.size == old @slots.size
+  tested claim every slot: u32 {
+    if slot < @slots.size and not batch.has(slot) { @has_same_entry(old self, slot) }
+  }
+
   for n, slot in batch {
     if batch.get(n + 16) is some(later) {
       @slots.prefetch(later)

@@ -17,7 +17,7 @@ pub fn Suspects.new() -> Suspects { Suspects {} }
 
 pub fn Suspects.add_slot(edit self) { @standings.push(:unlisted) }
 
-pub fn Suspects.add(edit self, slot: u32) {
+pub inline fn Suspects.add(edit self, slot: u32) {
   if @standings[slot] == :unlisted { @next_round.push(slot) }
   @standings[slot] = :suspect
 }
@@ -26,15 +26,21 @@ pub fn Suspects.clear(edit self, slot: u32) {
   if @standings[slot] == :suspect { @standings[slot] = :cleared }
 }
 
-// Removes the next suspect and returns it. Slots are weighed when their round begins.
-pub fn Suspects.pick(edit self, weight_of: fn(u32) -> Int) -> u32? {
-  loop {
+// Removes up to `limit` suspects, and returns them in no particular order. Slots are weighed when
+// their round begins.
+pub fn Suspects.pick(edit self, limit: Size, weight_of: fn(u32) -> Int) -> List<u32> {
+  var picked = List<u32>()
+  while picked.size < limit {
     if @this_round.is_empty() {
       swap(edit @this_round, edit @next_round)
-      @this_round.sort_by_int(weight_of)
+
+      // If the whole round will be picked now, its order makes no difference.
+      if @this_round.size > limit - picked.size { @this_round.sort_by_int(weight_of) }
     }
 
-    slot = try @this_round.pop()
-    if replace(edit @standings[slot], :unlisted) == :suspect { return slot }
+    slot = @this_round.pop() else break
+    if replace(edit @standings[slot], :unlisted) == :suspect { picked.push(slot) }
   }
+
+  picked
 }

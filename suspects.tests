@@ -8,6 +8,6 @@ test "a slot is listed once, however often it's suspected and cleared" {
 
   suspects.add(0)
   expect suspects.next_round == [0]
-  expect suspects.pick(_ => 0) == 0
-  expect suspects.pick(_ => 0) is none
+  expect suspects.pick(1, _ => 0) == [0]
+  expect suspects.pick(1, _ => 0) == []
 }

@@ -156,21 +156,23 @@ pub fn Heaps.next_pack_time(self) -> MonotonicTime? { @idle.next_idle_at() }
 // Collects sessions that may hold dead claims, and returns how many it collected. Those that claim
 // the most text go first. If it returns less than `limit`, no dead claim is left anywhere.
 pub fn Heaps.collect_suspects(edit self, limit: Size = unlimited) -> ignorable Int {
-  var collected = 0
-  while collected < limit {
-    slot = @suspects.pick(suspect => @table.tally(suspect).claimed_bytes) else break
-    @collect_slot(slot)
-    collected += 1
-  }
+  batch = @suspects.pick(limit, suspect => @table.tally(suspect).claimed_bytes)
+  @table.open_each(batch, edit @current.heap, (edit opened) => {
+    opened.collect(edit @collector, edit @current.store)
+  })
 
-  collected
+  batch.size
 }
 
 // Collects one session now. That isn't a turn, so its idle time keeps running.
 pub fn Heaps.collect(edit self, session: SessionId) fails Refusal {
   tested claim @table.only_changed(old @table, session.slot)
 
-  @collect_slot(@slot_of(session))
+  slot = @slot_of(session)
+  @table.open(slot, edit @current.heap)
+  @current.heap.collect(edit @collector, edit @current.store)
+  @table.close(slot, edit @current.heap)
+  @suspects.clear(slot)
 }
 
 // Measurements
@@ -208,13 +210,4 @@ inline fn Heaps.finish_turn(edit self, slot: u32) {
   }
 
   @table.close(slot, edit @current.heap)
-}
-
-fn Heaps.collect_slot(edit self, slot: u32) {
-  tested claim @table.only_changed(old @table, slot)
-
-  @table.open(slot, edit @current.heap)
-  @current.heap.collect(edit @collector, edit @current.store)
-  @table.close(slot, edit @current.heap)
-  @suspects.clear(slot)
 }
