@@ -49,8 +49,6 @@ pub fn SessionHeap.has_claims(self) -> Bool { @tally.first_claim != end_of_chain
 
 // Reading objects
 
-pub fn SessionHeap.kind(self, object: Address) -> Kind { layout.kind_in(@header(object)) }
-
 pub fn SessionHeap.field_count(self, record: Address) -> Int {
   layout.body_size_in(@header(record)) / word_bytes
 }
@@ -89,29 +87,33 @@ pub fn SessionHeap.set_field(edit self, record: Address, index: Int, word: Word)
 }
 
 // Every field starts as nothing.
-pub fn SessionHeap.new_record(edit self, fields: Size) -> Address fails Refusal {
+pub inline fn SessionHeap.new_record(edit self, fields: Size) -> Address fails Refusal {
   record = @allocate(:record, fields * word_bytes)
-  @memory.block()[record..@tally.used].fill(0)
+  @memory.block()[record..Int(record) + fields * word_bytes].fill(0)
   record
 }
 
-pub fn SessionHeap.new_bytes(edit self, bytes: [u8]) -> Address fails Refusal {
+pub inline fn SessionHeap.new_bytes(edit self, bytes: [u8]) -> Address fails Refusal {
   object = @allocate(:bytes, bytes.size)
   @memory.block()[object..Int(object) + bytes.size].copy_from(bytes)
   object
 }
 
 // Only a number that doesn't fit in a field gets an object.
-pub fn SessionHeap.new_number(edit self, number: Int) -> Word fails Refusal {
+pub inline fn SessionHeap.new_number(edit self, number: Int) -> Word fails Refusal {
   if layout.SmallNumber.of(number) is some(small) { return layout.word_for(small) }
+  @new_big_number(number)
+}
 
+fn SessionHeap.new_big_number(edit self, number: Int) -> Word fails Refusal {
   object = @allocate(:big_number, 8)
   @memory.block().store_le64(object, u64.wrap(number))
-  object
+  layout.reference_to(:big_number, object)
 }
 
 // The count goes up only once the claim exists, so a full heap can't leak one.
-pub fn SessionHeap.new_claim(edit self, edit store: TextStore, slot: u32) -> Address fails Refusal {
+pub inline fn SessionHeap.new_claim(edit self, edit store: TextStore, slot: u32) -> Address
+    fails Refusal {
   held = @allocate(:text_claim, 2 * word_bytes)
   @memory.block().store_le32(held, slot)
   @memory.block().store_le32(Int(held) + word_bytes, @tally.first_claim)
@@ -167,7 +169,7 @@ pub fn SessionHeap.pack(edit self, edit collector: Collector, edit store: TextSt
 
 // Leaves the live objects in the collector, for the caller to copy back.
 fn SessionHeap.trace(edit self, edit collector: Collector, edit store: TextStore) {
-  collector.copy_live(edit @memory.block()[..@tally.used], root)
+  collector.copy_live(edit @memory.block(), @tally.used)
   @sweep_claims(edit collector.survivors(), edit store)
   @tally.used = u32(collector.survivors().size)
   @tally.collect_above = collection_threshold(@tally.used)
@@ -175,20 +177,40 @@ fn SessionHeap.trace(edit self, edit collector: Collector, edit store: TextStore
 
 // Releases the claims that weren't copied, and chains together the copies of the rest.
 fn SessionHeap.sweep_claims(edit self, edit survivors: [u8], edit store: TextStore) {
-  var held = replace(edit @tally.first_claim, end_of_chain)
-  @tally.claimed_bytes = 0
+  block = @memory.block()
+  var held = @tally.first_claim, first_live = end_of_chain, released_bytes = 0
   while held != end_of_chain {
-    header = @header(held)
+    object = block[Int(held) - word_bytes..Int(held) + 2 * word_bytes]
+    header = object.load_le32(0)
     if layout.is_forwarding_address(header) {
-      survivors.store_le32(Int(header) + word_bytes, @tally.first_claim)
-      @tally.first_claim = header
-      @tally.claimed_bytes = plus_text(@tally.claimed_bytes, store.text_in(@text_slot(held)))
+      moved = layout.address_in(header)
+      survivors.store_le32(Int(moved) + word_bytes, first_live)
+      first_live = moved
     } else {
-      store.release_claim(@text_slot(held))
+      slot = object.load_le32(word_bytes)
+      released_bytes += store.text_in(slot).size
+      store.release_claim(slot)
     }
 
-    held = @next_claim(held)
+    held = object.load_le32(2 * word_bytes)
   }
+
+  @tally.first_claim = first_live
+  @tally.claimed_bytes = if @tally.claimed_bytes < u32.max_value() {
+    u32(Int(@tally.claimed_bytes) - released_bytes)
+  } else {
+    claimed_bytes_from(first_live, survivors, store)  // The sum had stopped, so it's made again.
+  }
+}
+
+fn claimed_bytes_from(first_claim: Address, objects: [u8], store: TextStore) -> u32 {
+  var held = first_claim, sum: u32 = 0
+  while held != end_of_chain {
+    sum = plus_text(sum, store.text_in(objects.load_le32(held)))
+    held = objects.load_le32(Int(held) + word_bytes)
+  }
+
+  sum
 }
 
 // Releases every claim, dead or alive. It also frees the block.

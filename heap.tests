@@ -4,8 +4,17 @@ fn new_heap(root_fields: Size) -> SessionHeap {
   heap
 }
 
+fn SessionHeap.new_blob(edit self, bytes: [u8]) -> Word {
+  layout.reference_to(:bytes, @new_bytes(bytes))
+}
+
+// The object that a field refers to.
+fn SessionHeap.target(self, record: Address, index: Int) -> Address {
+  layout.address_in(@field(record, index))
+}
+
 fn SessionHeap.number(self, word: Word) -> Int {
-  if layout.is_number(word) { layout.number_in(word) } else { @big_number(word) }
+  if layout.is_number(word) { layout.number_in(word) } else { @big_number(layout.address_in(word)) }
 }
 
 test "a number reads back, and takes room only if it needs more than 31 bits" {
@@ -59,14 +68,14 @@ test "a collection keeps shared records and cycles, and drops a dead cycle" {
   heap.set_field(dead, 0, dead)
   shared = heap.new_record(2)
   heap.set_field(shared, 0, root)
-  heap.set_field(shared, 1, heap.new_bytes("*804#"))
+  heap.set_field(shared, 1, heap.new_blob("*804#"))
   heap.set_field(root, 0, shared)
   heap.set_field(root, 1, shared)
 
   heap.collect(edit collector, edit store)
   moved = heap.field(root, 0)
   expect moved != shared and heap.field(root, 1) == moved and heap.field(moved, 0) == root
-  expect heap.bytes(heap.field(moved, 1)) == "*804#".bytes
+  expect heap.bytes(heap.target(moved, 1)) == "*804#".bytes
   expect heap.tally.used == 12 + 12 + 12
 }
 
@@ -74,11 +83,11 @@ test "bytes and big numbers that look like addresses are left alone" {
   var heap = new_heap(2), collector = Collector.new(), store = TextStore.new()
   dead = heap.new_record(0)
   number = (Int(dead) << 32) + Int(dead)
-  heap.set_field(root, 0, heap.new_bytes(dead.le_bytes()))
+  heap.set_field(root, 0, heap.new_blob(dead.le_bytes()))
   heap.set_field(root, 1, heap.new_number(number))
 
   heap.collect(edit collector, edit store)
-  expect heap.bytes(heap.field(root, 0)).load_le32(0) == dead
+  expect heap.bytes(heap.target(root, 0)).load_le32(0) == dead
   expect heap.number(heap.field(root, 1)) == number
   expect heap.tally.used == 12 + 8 + 12
 }
@@ -94,7 +103,7 @@ test "a new record shows nothing of the garbage that it replaces" {
 test "a packed heap is exactly its live size, and grows again" {
   var heap = new_heap(1), collector = Collector.new(), store = TextStore.new()
   _ = heap.new_record(500)
-  heap.set_field(root, 0, heap.new_bytes("12345"))
+  heap.set_field(root, 0, heap.new_blob("12345"))
   heap.pack(edit collector, edit store)
   expect heap.capacity() == 8 + 12 and not heap.is_due_for_collection()
 
@@ -102,7 +111,7 @@ test "a packed heap is exactly its live size, and grows again" {
   expect heap.capacity() == 8 + 12
 
   _ = heap.new_record(1)
-  expect heap.capacity() == 256 and heap.bytes(heap.field(root, 0)) == "12345".bytes
+  expect heap.capacity() == 256 and heap.bytes(heap.target(root, 0)) == "12345".bytes
 }
 
 test "a long chain is collected seldom as it grows, and its memory is freed when it dies" {
@@ -136,7 +145,7 @@ test "a collection releases just the dead claims, and the end releases the rest"
   for field in 0..4 {
     held = heap.new_claim(edit store, store.published_slot(menu))
     if each(false, true) {
-      heap.set_field(root, field, held)
+      heap.set_field(root, field, layout.reference_to(:text_claim, held))
       live += 1
     }
   }
@@ -155,14 +164,14 @@ test "a claim that two fields refer to is one claim" {
   var heap = new_heap(2), collector = Collector.new(), store = TextStore.new()
   menu = store.publish("ቀሪ ሂሳብ")
   held = heap.new_claim(edit store, store.published_slot(menu))
-  heap.set_field(root, 0, held)
-  heap.set_field(root, 1, held)
+  heap.set_field(root, 0, layout.reference_to(:text_claim, held))
+  heap.set_field(root, 1, layout.reference_to(:text_claim, held))
   store.retire(menu)
 
   heap.set_field(root, 0, layout.nothing)
   heap.pack(edit collector, edit store)
   expect store.claim_count(menu) == 1
-  expect store.text_in(heap.text_slot(heap.field(root, 1))) == "ቀሪ ሂሳብ"
+  expect store.text_in(heap.text_slot(heap.target(root, 1))) == "ቀሪ ሂሳብ"
 
   heap.set_field(root, 1, layout.nothing)
   heap.pack(edit collector, edit store)
@@ -170,6 +179,18 @@ test "a claim that two fields refer to is one claim" {
 }
 
 expect plus_text(u32.max_value() - 1, "abc") == u32.max_value()
+
+test "a sum of claimed bytes that had stopped is exact again after a collection" {
+  var heap = new_heap(2), collector = Collector.new(), store = TextStore.new()
+  slot = store.published_slot(store.publish("menu"))
+  for field in [0, 1, 1] {
+    heap.set_field(root, field, layout.reference_to(:text_claim, heap.new_claim(edit store, slot)))
+  }
+
+  heap.tally.claimed_bytes = u32.max_value()
+  heap.collect(edit collector, edit store)
+  expect heap.tally.claimed_bytes == 8
+}
 
 test "a collection keeps a block of twice the size that's needed, and shrinks a larger one" {
   (garbage_fields, capacity) = each((100, 512), (200, 256))

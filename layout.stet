@@ -5,10 +5,12 @@
 // never 0.
 //
 //     a field     0                               nothing
-//                 | address                |00|   a reference
+//                 | kind  | address        |00|   a reference
 //                 | number                  |1|   a number that fits in 31 bits
 //     a header    | body size       | kind  |1|
-//                 | address                |00|   during a collection, where the object has moved
+//                 | kind  | address        |00|   during a collection, a reference to its copy
+//
+// A reference repeats its object's kind, so that reading a field needn't wait for the header.
 
 pub const word_bytes = 4
 
@@ -36,8 +38,10 @@ pub fn header_for(kind: Kind, size: BodySize) -> u32 {
   (u32(size) << 3) | (u32(Int(kind)) << 1) | 1
 }
 
-pub fn kind_in(header: u32) -> Kind {
-  match (header >> 1) & 3 {
+pub fn kind_in(header: u32) -> Kind { kind_numbered((header >> 1) & 3) }
+
+inline fn kind_numbered(number: u32) -> Kind {
+  match number {
     0 => :record
     1 => :bytes
     2 => :big_number
@@ -67,3 +71,25 @@ pub fn number_in(word: Word) -> Int { Int(i32.wrap(word)) >> 1 }
 pub fn is_number(word: Word) -> Bool { (word & 1) == 1 }
 
 pub fn is_reference(word: Word) -> Bool { word != nothing and not is_number(word) }
+
+pub fn reference_to(kind: Kind, address: Address) -> Word {
+  tested claim if 0 < address <= max_heap_bytes and address % word_bytes == 0 {
+    is_reference(result) and kind_of(result) == kind and address_in(result) == address
+  }
+
+  (u32(Int(kind)) << 30) | address
+}
+
+pub inline fn kind_of(reference: Word) -> Kind { kind_numbered(reference >> 30) }
+
+pub fn address_in(reference: Word) -> Address { reference & ((1 << 30) - 1) }
+
+// A reference of the same kind, to another address.
+pub fn with_address(reference: Word, address: Address) -> Word { (reference & (3 << 30)) | address }
+
+// This is one test, where `is_reference` and `kind_of` would take two.
+pub inline fn refers_to(word: Word, kind: Kind) -> Bool {
+  tested claim result == (is_reference(word) and kind_of(word) == kind)
+
+  (word & 0xc000_0001) == u32(Int(kind)) << 30 and word != nothing
+}

@@ -50,7 +50,7 @@ internal fn Turn.begin(edit self) {
 pub fn Turn.root(self) -> Record { Record { reference: @reference_to(heap.root) } }
 
 // Makes a record whose fields all hold nothing.
-pub fn Turn.new_record(edit self, fields: Size) -> Record fails Refusal {
+pub inline fn Turn.new_record(edit self, fields: Size) -> Record fails Refusal {
   Record { reference: @reference_to(@heap.new_record(fields)) }
 }
 
@@ -67,11 +67,11 @@ pub inline fn Turn.set(edit self, record: Record, field: Int, value: Value) fail
   previous = @heap.field(address, field)
   word = @encode(value)
   @heap.set_field(address, field, word)
-  if word != previous and @may_lead_to_claim(previous) { @may_have_dropped_claim = true }
+  if word != previous and may_lead_to_claim(previous) { @may_have_dropped_claim = true }
 }
 
 // Copies the bytes into the session's heap.
-pub fn Turn.new_blob(edit self, bytes: [u8]) -> Blob fails Refusal {
+pub inline fn Turn.new_blob(edit self, bytes: [u8]) -> Blob fails Refusal {
   Blob { reference: @reference_to(@heap.new_bytes(bytes)) }
 }
 
@@ -81,7 +81,7 @@ pub fn Turn.bytes(self, blob: Blob) -> [u8] fails Refusal {
 
 // Adds one to a published text's count. The claim is released by the first collection that finds no
 // way to it from the root, or else when the session ends.
-pub fn Turn.new_claim(edit self, text: TextId) -> Claim fails Refusal {
+pub inline fn Turn.new_claim(edit self, text: TextId) -> Claim fails Refusal {
   slot = @store.published_slot(text)
   address = @heap.new_claim(edit @store, slot)
   @may_have_dropped_claim = true
@@ -89,16 +89,16 @@ pub fn Turn.new_claim(edit self, text: TextId) -> Claim fails Refusal {
 }
 
 // Borrows the shared text, even if it has since been retired.
-pub fn Turn.text(self, held: Claim) -> Str fails Refusal { @store.text_in(@text_slot(held)) }
+pub inline fn Turn.text(self, held: Claim) -> Str fails Refusal { @store.text_in(@text_slot(held)) }
 
 pub fn Turn.text_id(self, held: Claim) -> TextId fails Refusal { @store.id_in(@text_slot(held)) }
 
-fn Turn.text_slot(self, held: Claim) -> u32 fails Refusal {
+inline fn Turn.text_slot(self, held: Claim) -> u32 fails Refusal {
   @heap.text_slot(@address_of(held.reference))
 }
 
-fn Turn.may_lead_to_claim(self, word: Word) -> Bool {
-  layout.is_reference(word) and @heap.kind(word) is :record | :text_claim
+inline fn may_lead_to_claim(word: Word) -> Bool {
+  layout.refers_to(word, :record) or layout.refers_to(word, :text_claim)
 }
 
 fn Turn.reference_to(self, address: Address) -> Reference { Reference { turn: @number, address } }
@@ -112,21 +112,17 @@ inline fn Turn.encode(edit self, value: Value) -> Word fails Refusal {
   match value {
     :nothing => layout.nothing
     :number(number) => @heap.new_number(number)
-    :record(record) => @address_of(record.reference)
-    :blob(blob) => @address_of(blob.reference)
-    :text(held) => @address_of(held.reference)
+    :record(record) => layout.reference_to(:record, @address_of(record.reference))
+    :blob(blob) => layout.reference_to(:bytes, @address_of(blob.reference))
+    :text(held) => layout.reference_to(:text_claim, @address_of(held.reference))
   }
 }
 
 inline fn Turn.decode(self, word: Word) -> Value {
+  reference = @reference_to(layout.address_in(word))
+  if layout.refers_to(word, :record) { return :record(Record { reference }) }
+  if layout.refers_to(word, :text_claim) { return :text(Claim { reference }) }
   if layout.is_number(word) { return :number(layout.number_in(word)) }
-  if word == layout.nothing { return :nothing }
-
-  reference = @reference_to(word)
-  match @heap.kind(word) {
-    :record => :record(Record { reference })
-    :bytes => :blob(Blob { reference })
-    :big_number => :number(@heap.big_number(word))
-    :text_claim => :text(Claim { reference })
-  }
+  if layout.refers_to(word, :bytes) { return :blob(Blob { reference }) }
+  if word == layout.nothing { :nothing } else { :number(@heap.big_number(reference.address)) }
 }
