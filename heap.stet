@@ -25,6 +25,9 @@ pub data Tally {
 
   // The sizes of the claimed texts, added up. It only ranks heaps, so it may stop at 4 GiB.
   claimed_bytes: u32 = 0,
+
+  // While this is false, the root surely leads to every object. Each turn brings it up to date.
+  may_have_garbage: Bool = false,
 }
 
 // The heap that's open. Sessions take turns to be it, and wait in their table in between.
@@ -55,6 +58,16 @@ pub fn SessionHeap.field_count(self, record: Address) -> Int {
 
 pub fn SessionHeap.field(self, record: Address, index: Int) -> Word fails Refusal {
   @memory.block().load_le32(@field_offset(record, index))
+}
+
+// Looks at no more than the first `limit` fields.
+pub inline fn SessionHeap.has_field(self, record: Address, word: Word, limit: Size) -> Bool {
+  block = @memory.block()
+  for index in 0..min(@field_count(record), limit) {
+    if block.load_le32(Int(record) + index * word_bytes) == word { return true }
+  }
+
+  false
 }
 
 pub fn SessionHeap.bytes(self, object: Address) -> [u8] {
@@ -149,30 +162,29 @@ fn SessionHeap.grow(edit self, needed: Int) fails Refusal {
 pub fn SessionHeap.is_due_for_collection(self) -> Bool { @tally.used > @tally.collect_above }
 
 // Drops the garbage. The block is reused, unless it's far larger than the survivors need.
-pub fn SessionHeap.collect(edit self, edit collector: Collector, edit store: TextStore) {
-  @trace(edit collector, edit store)
+pub inline fn SessionHeap.collect(edit self, edit collector: Collector, edit store: TextStore) {
+  if @tally.may_have_garbage { @drop_garbage(edit collector, edit store) }
+  @tally.collect_above = collection_threshold(@tally.used)
   busy_size = busy_size_for(@tally.used)
-  if @capacity() > 2 * busy_size { @memory.resize(busy_size, kept: 0) }
-  @memory.block()[..@tally.used].copy_from(collector.survivors())
-  collector.finish()
+  if @capacity() > 2 * busy_size { @memory.resize(busy_size, kept: @tally.used) }
 }
 
 // Drops the garbage and all the spare room.
-pub fn SessionHeap.pack(edit self, edit collector: Collector, edit store: TextStore) {
+pub inline fn SessionHeap.pack(edit self, edit collector: Collector, edit store: TextStore) {
   tested claim @capacity() == @tally.used
 
-  @trace(edit collector, edit store)
-  @memory.resize(@tally.used, kept: 0)
-  @memory.block().copy_from(collector.survivors())
-  collector.finish()
+  if @tally.may_have_garbage { @drop_garbage(edit collector, edit store) }
+  @tally.collect_above = collection_threshold(@tally.used)
+  @memory.resize(@tally.used, kept: @tally.used)
 }
 
-// Leaves the live objects in the collector, for the caller to copy back.
-fn SessionHeap.trace(edit self, edit collector: Collector, edit store: TextStore) {
+fn SessionHeap.drop_garbage(edit self, edit collector: Collector, edit store: TextStore) {
   collector.copy_live(edit @memory.block(), @tally.used)
   @sweep_claims(edit collector.survivors(), edit store)
   @tally.used = u32(collector.survivors().size)
-  @tally.collect_above = collection_threshold(@tally.used)
+  @tally.may_have_garbage = false
+  @memory.block()[..@tally.used].copy_from(collector.survivors())
+  collector.finish()
 }
 
 // Releases the claims that weren't copied, and chains together the copies of the rest.

@@ -4,6 +4,17 @@ fn new_heap(root_fields: Size) -> SessionHeap {
   heap
 }
 
+// These tests change a heap with no turn to watch it.
+fn SessionHeap.collect_fully(edit self, edit collector: Collector, edit store: TextStore) {
+  @tally.may_have_garbage = true
+  @collect(edit collector, edit store)
+}
+
+fn SessionHeap.pack_fully(edit self, edit collector: Collector, edit store: TextStore) {
+  @tally.may_have_garbage = true
+  @pack(edit collector, edit store)
+}
+
 fn SessionHeap.new_blob(edit self, bytes: [u8]) -> Word {
   layout.reference_to(:bytes, @new_bytes(bytes))
 }
@@ -72,7 +83,7 @@ test "a collection keeps shared records and cycles, and drops a dead cycle" {
   heap.set_field(root, 0, shared)
   heap.set_field(root, 1, shared)
 
-  heap.collect(edit collector, edit store)
+  heap.collect_fully(edit collector, edit store)
   moved = heap.field(root, 0)
   expect moved != shared and heap.field(root, 1) == moved and heap.field(moved, 0) == root
   expect heap.bytes(heap.target(moved, 1)) == "*804#".bytes
@@ -86,7 +97,7 @@ test "bytes and big numbers that look like addresses are left alone" {
   heap.set_field(root, 0, heap.new_blob(dead.le_bytes()))
   heap.set_field(root, 1, heap.new_number(number))
 
-  heap.collect(edit collector, edit store)
+  heap.collect_fully(edit collector, edit store)
   expect heap.bytes(heap.target(root, 0)).load_le32(0) == dead
   expect heap.number(heap.field(root, 1)) == number
   expect heap.tally.used == 12 + 8 + 12
@@ -95,7 +106,7 @@ test "bytes and big numbers that look like addresses are left alone" {
 test "a new record shows nothing of the garbage that it replaces" {
   var heap = new_heap(0), collector = Collector.new(), store = TextStore.new()
   _ = heap.new_bytes("a secret PIN")
-  heap.collect(edit collector, edit store)
+  heap.collect_fully(edit collector, edit store)
   record = heap.new_record(3)
   expect heap.field(record, each(0..3)) == layout.nothing
 }
@@ -104,10 +115,10 @@ test "a packed heap is exactly its live size, and grows again" {
   var heap = new_heap(1), collector = Collector.new(), store = TextStore.new()
   _ = heap.new_record(500)
   heap.set_field(root, 0, heap.new_blob("12345"))
-  heap.pack(edit collector, edit store)
+  heap.pack_fully(edit collector, edit store)
   expect heap.capacity() == 8 + 12 and not heap.is_due_for_collection()
 
-  heap.collect(edit collector, edit store)
+  heap.collect_fully(edit collector, edit store)
   expect heap.capacity() == 8 + 12
 
   _ = heap.new_record(1)
@@ -124,7 +135,7 @@ test "a long chain is collected seldom as it grows, and its memory is freed when
     heap.set_field(link, 0, heap.field(root, 0))
     heap.set_field(root, 0, link)
     if heap.is_due_for_collection() {
-      heap.collect(edit collector, edit store)
+      heap.collect_fully(edit collector, edit store)
       collections += 1
     }
   }
@@ -132,7 +143,7 @@ test "a long chain is collected seldom as it grows, and its memory is freed when
   expect heap.tally.used == 8 + 100_000 * 8 and collections == 13
 
   heap.set_field(root, 0, layout.nothing)
-  heap.collect(edit collector, edit store)
+  heap.collect_fully(edit collector, edit store)
   expect heap.capacity() == 256 and collector.capacity() == 0
 }
 
@@ -151,7 +162,7 @@ test "a collection releases just the dead claims, and the end releases the rest"
   }
 
   expect store.claim_count(menu) == 4 and heap.tally.claimed_bytes == 40
-  for _ in 0..each(1, 2) { heap.collect(edit collector, edit store) }
+  for _ in 0..each(1, 2) { heap.collect_fully(edit collector, edit store) }
   expect store.claim_count(menu) == live and heap.tally.claimed_bytes == live * 10
   expect heap.has_claims() == (live > 0)
 
@@ -169,12 +180,12 @@ test "a claim that two fields refer to is one claim" {
   store.retire(menu)
 
   heap.set_field(root, 0, layout.nothing)
-  heap.pack(edit collector, edit store)
+  heap.pack_fully(edit collector, edit store)
   expect store.claim_count(menu) == 1
   expect store.text_in(heap.text_slot(heap.target(root, 1))) == "ቀሪ ሂሳብ"
 
   heap.set_field(root, 1, layout.nothing)
-  heap.pack(edit collector, edit store)
+  heap.pack_fully(edit collector, edit store)
   expect store.claim_count(menu) is none
 }
 
@@ -188,7 +199,7 @@ test "a sum of claimed bytes that had stopped is exact again after a collection"
   }
 
   heap.tally.claimed_bytes = u32.max_value()
-  heap.collect(edit collector, edit store)
+  heap.collect_fully(edit collector, edit store)
   expect heap.tally.claimed_bytes == 8
 }
 
@@ -196,6 +207,6 @@ test "a collection keeps a block of twice the size that's needed, and shrinks a 
   (garbage_fields, capacity) = each((100, 512), (200, 256))
   var heap = new_heap(0), collector = Collector.new(), store = TextStore.new()
   _ = heap.new_record(garbage_fields)
-  heap.collect(edit collector, edit store)
+  heap.collect_fully(edit collector, edit store)
   expect heap.capacity() == capacity
 }

@@ -61,6 +61,7 @@ pub fn Memory.resize(edit self, capacity: u32, kept: u32) {
   require kept <= capacity and kept <= @capacity
   tested claim @capacity == capacity
 
+  if capacity == @capacity { return }
   if not @is_own_list and @place_in_arena(capacity) is some(offset) {
     @bytes.copy_items(@offset, offset, kept)
     @arena.free(@offset, Int(@capacity))

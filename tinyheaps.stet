@@ -202,6 +202,7 @@ fn Heaps.slot_of(self, session: SessionId) -> u32 fails Refusal {
 }
 
 inline fn Heaps.finish_turn(edit self, slot: u32) {
+  @current.finish()
   if @current.heap.is_due_for_collection() {
     @current.heap.collect(edit @collector, edit @current.store)
     @suspects.clear(slot)

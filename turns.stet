@@ -1,6 +1,7 @@
 // A turn is a spell of work on one session, such as answering a key press. Objects only move
 // between turns, so a reference is good for the whole of its turn, and is refused after that.
 
+import ./garbage { GarbageWatch }
 import ./heap { SessionHeap }
 import ./layout { Address, Word }
 import ./refusal { Refusal }
@@ -31,19 +32,28 @@ pub type Value = nothing | number(Int) | record(Record) | blob(Blob) | text(Clai
 // One value serves every turn, so that nothing has to be moved into it and out again.
 pub unique type Turn {
   number: Int = 0,
-  internal heap: SessionHeap = SessionHeap {},
+  internal heap: SessionHeap,
   internal store: TextStore = TextStore.new(),
+  watch: GarbageWatch,
 
   // A claim can only be dead if it was never stored, or if a way to it was overwritten.
   internal readonly may_have_dropped_claim: Bool = false,
 }
 
-internal fn Turn.new() -> Turn { Turn {} }
+internal fn Turn.new() -> Turn {
+  unopened = SessionHeap {}
+  Turn { watch: GarbageWatch.new(unopened), heap: unopened }
+}
 
 // Begins a turn on the heap that's open.
-internal fn Turn.begin(edit self) {
+internal inline fn Turn.begin(edit self) {
   @number += 1
   @may_have_dropped_claim = false
+  @watch = GarbageWatch.new(@heap)
+}
+
+internal inline fn Turn.finish(edit self) {
+  @heap.tally.may_have_garbage = @watch.may_have_garbage(@heap)
 }
 
 // The record that the session was started with. Whatever it doesn't lead to is garbage.
@@ -51,7 +61,7 @@ pub fn Turn.root(self) -> Record { Record { reference: @reference_to(heap.root) 
 
 // Makes a record whose fields all hold nothing.
 pub inline fn Turn.new_record(edit self, fields: Size) -> Record fails Refusal {
-  Record { reference: @reference_to(@heap.new_record(fields)) }
+  Record { reference: @reference_to_new(@heap.new_record(fields)) }
 }
 
 pub fn Turn.field_count(self, record: Record) -> Int fails Refusal {
@@ -66,13 +76,16 @@ pub inline fn Turn.set(edit self, record: Record, field: Int, value: Value) fail
   address = @address_of(record.reference)
   previous = @heap.field(address, field)
   word = @encode(value)
+  if word == previous { return }
+
+  if may_lead_to_claim(previous) { @may_have_dropped_claim = true }
+  @watch.note_write(@heap, address, previous, word)
   @heap.set_field(address, field, word)
-  if word != previous and may_lead_to_claim(previous) { @may_have_dropped_claim = true }
 }
 
 // Copies the bytes into the session's heap.
 pub inline fn Turn.new_blob(edit self, bytes: [u8]) -> Blob fails Refusal {
-  Blob { reference: @reference_to(@heap.new_bytes(bytes)) }
+  Blob { reference: @reference_to_new(@heap.new_bytes(bytes)) }
 }
 
 pub fn Turn.bytes(self, blob: Blob) -> [u8] fails Refusal {
@@ -85,7 +98,7 @@ pub inline fn Turn.new_claim(edit self, text: TextId) -> Claim fails Refusal {
   slot = @store.published_slot(text)
   address = @heap.new_claim(edit @store, slot)
   @may_have_dropped_claim = true
-  Claim { reference: @reference_to(address) }
+  Claim { reference: @reference_to_new(address) }
 }
 
 // Borrows the shared text, even if it has since been retired.
@@ -102,6 +115,12 @@ inline fn may_lead_to_claim(word: Word) -> Bool {
 }
 
 fn Turn.reference_to(self, address: Address) -> Reference { Reference { turn: @number, address } }
+
+// A big number doesn't come this way, since it's only made in order to be stored.
+inline fn Turn.reference_to_new(edit self, address: Address) -> Reference {
+  @watch.note_new(address)
+  @reference_to(address)
+}
 
 fn Turn.address_of(self, reference: Reference) -> Address fails Refusal {
   if reference.turn != @number { fail :stale_reference }
