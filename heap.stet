@@ -15,10 +15,14 @@ const end_of_chain: Address = 0
 // A smaller block would be collected after nearly every turn.
 const min_busy_bytes = 256
 
+pub type Power = u8 where it <= 29
+
 // What's kept about a heap besides its block.
 pub data Tally {
   used: u32 = 0,
-  collect_above: u32 = 0,
+
+  // The busy size that was set by the last collection is 2 to this power.
+  busy_power: Power = 0,
 
   // All the claims are chained together, dead or alive, so that they're found without a scan.
   first_claim: Address = end_of_chain,
@@ -42,7 +46,7 @@ pub fn check_root(fields: Size) fails Refusal {
 pub fn SessionHeap.open_new(edit self, root_fields: Size) {
   size = (root_fields + 1) * word_bytes
   @memory.open_new(block_size_for(size))
-  @tally = Tally { collect_above: collection_threshold(size) }
+  @tally = Tally { busy_power: busy_power_for(size) }
   _ = @new_record(root_fields) catch _ { panic("the block was made to fit the root") }
 }
 
@@ -159,14 +163,16 @@ fn SessionHeap.grow(edit self, needed: Int) fails Refusal {
 
 // Collecting. These move objects, so they're only called between turns.
 
-pub fn SessionHeap.is_due_for_collection(self) -> Bool { @tally.used > @tally.collect_above }
+// The last quarter is left for the turn that crosses the threshold, so that it needn't grow the
+// block just before a collection. A heap that's within a quarter of the limit is collected after
+// every turn, since otherwise garbage could fill it.
+pub fn SessionHeap.is_due_for_collection(self) -> Bool { @tally.used > @busy_size() / 4 * 3 }
 
 // Drops the garbage. The block is reused, unless it's far larger than the survivors need.
 pub inline fn SessionHeap.collect(edit self, edit collector: Collector, edit store: TextStore) {
   if @tally.may_have_garbage { @drop_garbage(edit collector, edit store) }
-  @tally.collect_above = collection_threshold(@tally.used)
-  busy_size = busy_size_for(@tally.used)
-  if @capacity() > 2 * busy_size { @memory.resize(busy_size, kept: @tally.used) }
+  @tally.busy_power = busy_power_for(@tally.used)
+  if @capacity() > 2 * @busy_size() { @memory.resize(@busy_size(), kept: @tally.used) }
 }
 
 // Drops the garbage and all the spare room.
@@ -174,7 +180,7 @@ pub inline fn SessionHeap.pack(edit self, edit collector: Collector, edit store:
   tested claim @capacity() == @tally.used
 
   if @tally.may_have_garbage { @drop_garbage(edit collector, edit store) }
-  @tally.collect_above = collection_threshold(@tally.used)
+  @tally.busy_power = busy_power_for(@tally.used)
   @memory.resize(@tally.used, kept: @tally.used)
 }
 
@@ -240,16 +246,15 @@ pub fn SessionHeap.release(edit self, edit store: TextStore) {
 
 // A busy heap gets at least as much spare room as it has live data. Collections then cost a fixed
 // amount for each byte allocated, however large the heap is.
-fn busy_size_for(live: Int) -> u32 { block_size_for(min(2 * live, max_heap_bytes)) }
+fn busy_power_for(live: Int) -> Power { power_for(min(2 * live, max_heap_bytes)) }
 
-// The last quarter is left for the turn that crosses the threshold, so that it needn't grow the
-// block just before a collection. A heap that's within a quarter of the limit is collected after
-// every turn, since otherwise garbage could fill it.
-fn collection_threshold(live: Int) -> u32 { busy_size_for(live) / 4 * 3 }
+fn SessionHeap.busy_size(self) -> u32 { 1 << @tally.busy_power }
 
 // Sizes are powers of two, so a growing heap is seldom copied.
-fn block_size_for(needed: Int) -> u32 {
+fn block_size_for(needed: Int) -> u32 { 1 << power_for(needed) }
+
+inline fn power_for(needed: Int) -> Power {
   require 0 <= needed <= max_heap_bytes
 
-  1 << (max(needed, min_busy_bytes) - 1).bit_width()
+  u8((max(needed, min_busy_bytes) - 1).bit_width())
 }

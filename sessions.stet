@@ -18,8 +18,21 @@ const max_slots = (1 << 32) - 1
 // No block in the arena has this offset.
 const not_in_arena: u32 = 1
 
-// The generation counts the sessions that have ended here. A vacant slot has no capacity.
-type Slot { generation: u32, capacity: u32 = 0, tally: Tally = Tally {} }
+// There's one of these for every session, and four fit in a cache line. The generation counts the
+// sessions that have ended here. The rest is a Tally and a capacity, cut down to what a block in
+// the arena needs. It's all 0 if the slot has no such block.
+type Slot {
+  generation: u32,
+  claimed_bytes: u32 = 0,
+  used: u16 = 0,
+  capacity: u16 = 0,
+  first_claim: u16 = 0,
+  busy_power: heap.Power = 0,
+  may_have_garbage: Bool = false,
+}
+
+// A heap whose block isn't in the arena.
+type LargeHeap { block: List<u8>, tally: Tally }
 
 pub type Sessions {
   slots: List<Slot> = [],
@@ -28,8 +41,8 @@ pub type Sessions {
   // A turn then waits for its slot and its block together, and not for one after the other.
   offsets: List<u32> = [],
 
-  // The blocks that aren't in the arena. It only goes as far as the last slot that has had one.
-  own_lists: List<Box<List<u8>>?> = [],
+  // This only goes as far as the last slot that has had a large heap.
+  large_heaps: List<Box<LargeHeap>?> = [],
   vacant: List<u32> = [],
 }
   // No call brings an ended session's id back.
@@ -59,21 +72,24 @@ pub fn Sessions.remove(edit self, slot: u32) {
 
 pub inline fn Sessions.open(edit self, slot: u32, edit opened: SessionHeap) {
   offset = @offsets[slot]
-  if offset == not_in_arena {
-    @open_own_list(slot, edit opened)
-  } else {
-    opened.memory.prefetch(offset)
-    opened.memory.open(offset, @slots[slot].capacity)
-  }
+  if offset == not_in_arena { return @open_large(slot, edit opened) }
 
-  opened.tally = @slots[slot].tally
+  opened.memory.prefetch(offset)
+  opened.memory.open(offset, @slots[slot].capacity)
+  opened.tally = @slots[slot].tally()
 }
 
 pub inline fn Sessions.close(edit self, slot: u32, edit opened: SessionHeap) {
-  @slots[slot].tally = opened.tally
-  @slots[slot].capacity = opened.memory.capacity
+  if opened.memory.is_own_list { return @close_large(slot, edit opened) }
+
+  edit entry = @slots[slot]
+  entry.claimed_bytes = opened.tally.claimed_bytes
+  entry.used = u16(opened.tally.used)
+  entry.capacity = u16(opened.memory.capacity)
+  entry.first_claim = u16(opened.tally.first_claim)
+  entry.busy_power = opened.tally.busy_power
+  entry.may_have_garbage = opened.tally.may_have_garbage
   @offsets[slot] = opened.memory.offset
-  if opened.memory.is_own_list { @close_own_list(slot, edit opened) }
 }
 
 // Opens each of these slots' heaps for `work`. Their memory is fetched some way ahead, since most
@@ -104,11 +120,27 @@ pub inline fn Sessions.open_each(
 
 pub fn Sessions.slot_count(self) -> Int { @slots.size }
 
-pub fn Sessions.tally(self, slot: u32) -> Tally { @slots[slot].tally }
+pub inline fn Sessions.tally(self, slot: u32) -> Tally {
+  if @large_heaps.get(slot) is some(some(large)) { large.tally } else { @slots[slot].tally() }
+}
 
-pub fn Sessions.capacity(self, slot: u32) -> Int { @slots[slot].capacity }
+pub fn Sessions.capacity(self, slot: u32) -> Int {
+  if @large_heaps.get(slot) is some(some(large)) { large.block.size } else { @slots[slot].capacity }
+}
 
-pub fn Sessions.total_capacity(self) -> Int { @slots.sum(slot => Int(slot.capacity)) }
+pub fn Sessions.total_capacity(self) -> Int {
+  @slots.sum(slot => Int(slot.capacity)) + @large_heaps.sum(large => large?.block.size else 0)
+}
+
+inline fn Slot.tally(self) -> Tally {
+  Tally {
+    used: @used,
+    busy_power: @busy_power,
+    first_claim: @first_claim,
+    claimed_bytes: @claimed_bytes,
+    may_have_garbage: @may_have_garbage,
+  }
+}
 
 fn Sessions.add_slot(edit self) -> u32 fails Refusal {
   if @slots.size == max_slots { fail :too_many_sessions }
@@ -117,14 +149,17 @@ fn Sessions.add_slot(edit self) -> u32 fails Refusal {
   u32(@slots.size - 1)
 }
 
-fn Sessions.open_own_list(edit self, slot: u32, edit opened: SessionHeap) {
-  list = @own_lists[slot].take() else panic("a block that isn't in the arena has its own list")
-  opened.memory.open_own_list(take list.value)
+fn Sessions.open_large(edit self, slot: u32, edit opened: SessionHeap) {
+  large = @large_heaps[slot].take() else panic("a heap that isn't in the arena is a large one")
+  opened.tally = large.tally
+  opened.memory.open_own_list(take large.block)
 }
 
-fn Sessions.close_own_list(edit self, slot: u32, edit opened: SessionHeap) {
-  @own_lists.grow_to(Int(slot) + 1, none)
-  @own_lists[slot] = Box.of(opened.memory.close_own_list())
+fn Sessions.close_large(edit self, slot: u32, edit opened: SessionHeap) {
+  large = LargeHeap { block: opened.memory.close_own_list(), tally: opened.tally }
+  @large_heaps.grow_to(Int(slot) + 1, none)
+  @large_heaps[slot] = Box.of(large)
+  @slots[slot] = Slot { generation: @slots[slot].generation }
   @offsets[slot] = not_in_arena
 }
 
