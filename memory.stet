@@ -5,6 +5,8 @@
 
 import ./arena { Arena, BlockSize }
 
+const cache_line = 64
+
 pub unique type Memory {
   arena: Arena,
 
@@ -21,9 +23,16 @@ pub fn Memory.new(take places: Arena = Arena.new()) -> Memory { Memory { arena: 
 
 pub inline fn Memory.block(self) -> edit [u8] { @bytes[@offset..Int(@offset) + @capacity] }
 
-// Starts to fetch a block in the arena that will soon be opened. Most are no longer than this.
-pub inline fn Memory.prefetch(self, offset: u32) {
-  for line in 0..4 { @bytes.prefetch(Int(offset) + 64 * line) }
+// Starts to fetch a block in the arena, before its size is known. That's all of most blocks.
+pub inline fn Memory.prefetch_start(self, offset: u32) {
+  for line in 0..4 { @bytes.prefetch(Int(offset) + line * cache_line) }
+}
+
+// Starts to fetch a block's newest objects, and the room for its next.
+pub inline fn Memory.prefetch_end(self, offset: u32, used: u16) {
+  for line in 0..3 {
+    @bytes.prefetch(Int(offset) + max(Int(used) - line * cache_line, 0))
+  }
 }
 
 // Opens a new block, whose bytes are left over from others.
@@ -63,7 +72,8 @@ pub fn Memory.resize(edit self, capacity: u32, kept: u32) {
 
   if capacity == @capacity { return }
   if not @is_own_list and @place_in_arena(capacity) is some(offset) {
-    @bytes.copy_items(@offset, offset, kept)
+    // A block is a whole number of these pieces, so this stays inside both.
+    for at in 0..Int(kept) by arena.grain { @bytes.copy16(Int(@offset) + at, Int(offset) + at) }
     @arena.free(@offset, Int(@capacity))
     @open(offset, capacity)
   } else {

@@ -1,6 +1,7 @@
 // The table of sessions, where each heap is kept while it isn't open.
 
 import ./heap { SessionHeap, Tally }
+import ./memory { Memory }
 import ./refusal { Refusal }
 
 // Once a session has ended, its id is refused, even after another session has taken its slot.
@@ -70,11 +71,16 @@ pub fn Sessions.remove(edit self, slot: u32) {
   if generation < last_generation { @vacant.push(slot) }
 }
 
+// Starts to fetch a heap that's about to be opened.
+pub inline fn Sessions.prefetch(self, slot: u32, blocks: Memory) {
+  blocks.prefetch_start(@offsets[slot])
+  blocks.prefetch_end(@offsets[slot], @slots[slot].used)
+}
+
 pub inline fn Sessions.open(edit self, slot: u32, edit opened: SessionHeap) {
   offset = @offsets[slot]
   if offset == not_in_arena { return @open_large(slot, edit opened) }
 
-  opened.memory.prefetch(offset)
   opened.memory.open(offset, @slots[slot].capacity)
   opened.tally = @slots[slot].tally()
 }
@@ -93,11 +99,12 @@ pub inline fn Sessions.close(edit self, slot: u32, edit opened: SessionHeap) {
 }
 
 // Opens each of these slots' heaps for `work`. Their memory is fetched some way ahead, since most
-// of it has left the cache.
+// of it has left the cache. Unless it needs every block, `work` only reads those with garbage.
 pub inline fn Sessions.open_each(
   edit self,
   batch: [u32],
   edit opened: SessionHeap,
+  needs_every_block: Bool,
   work: fn(edit SessionHeap),
 ) {
   tested claim @slots.size == old @slots.size
@@ -111,7 +118,10 @@ pub inline fn Sessions.open_each(
       @offsets.prefetch(later)
     }
 
-    if batch.get(n + 8) is some(soon) { opened.memory.prefetch(@offsets[soon]) }
+    if batch.get(n + 8) is some(soon) and (needs_every_block or @slots[soon].may_have_garbage) {
+      @prefetch(soon, opened.memory)
+    }
+
     @open(slot, edit opened)
     work(edit opened)
     @close(slot, edit opened)

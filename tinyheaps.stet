@@ -94,6 +94,7 @@ pub fn Heaps.end(edit self, session: SessionId) fails Refusal {
   tested claim @table.only_changed(old @table, session.slot)
 
   slot = @slot_of(session)
+  @table.prefetch(slot, @current.heap.memory)
   @table.open(slot, edit @current.heap)
   @current.heap.release(edit @current.store)
   @table.remove(slot)
@@ -116,6 +117,7 @@ pub fn Heaps.turn<R: Owned, E>(
   tested claim if (old self).has(session) { @idle.last_active(session.slot) >= now }
 
   slot = @slot_of(session)
+  @table.prefetch(slot, @current.heap.memory)
   @table.open(slot, edit @current.heap)
   @idle.touch(slot, now)
   @current.begin()
@@ -142,7 +144,7 @@ pub fn Heaps.pack_idle(edit self, now: MonotonicTime, limit: Size = unlimited) -
   }
 
   batch = @idle.take_idle(now, limit)
-  @table.open_each(batch, edit @current.heap, (edit opened) => {
+  @table.open_each(batch, edit @current.heap, needs_every_block: true, work: (edit opened) => {
     opened.pack(edit @collector, edit @current.store)
   })
 
@@ -157,7 +159,7 @@ pub fn Heaps.next_pack_time(self) -> MonotonicTime? { @idle.next_idle_at() }
 // the most text go first. If it returns less than `limit`, no dead claim is left anywhere.
 pub fn Heaps.collect_suspects(edit self, limit: Size = unlimited) -> ignorable Int {
   batch = @suspects.pick(limit, suspect => @table.tally(suspect).claimed_bytes)
-  @table.open_each(batch, edit @current.heap, (edit opened) => {
+  @table.open_each(batch, edit @current.heap, needs_every_block: false, work: (edit opened) => {
     opened.collect(edit @collector, edit @current.store)
   })
 
@@ -169,6 +171,7 @@ pub fn Heaps.collect(edit self, session: SessionId) fails Refusal {
   tested claim @table.only_changed(old @table, session.slot)
 
   slot = @slot_of(session)
+  @table.prefetch(slot, @current.heap.memory)
   @table.open(slot, edit @current.heap)
   @current.heap.collect(edit @collector, edit @current.store)
   @table.close(slot, edit @current.heap)
