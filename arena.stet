@@ -95,23 +95,32 @@ fn Arena.free_bytes(self) -> Int {
   bytes
 }
 
+// Each free piece flips a bit at both of its ends. Where two pieces meet, those cancel out, so the
+// bits that are left start and end the merged pieces in turn.
 fn Arena.merge(edit self) {
-  var pieces = @spans.take()
+  var edges = List.filled(@size / grain / 64 + 1, u64(0))
+  for span in @spans.take() { flip_ends(edit edges, span) }
   for stack, edit offsets in @stacks {
-    for offset in offsets.take() { pieces.push(block_in(stack, offset)) }
+    for offset in offsets.take() { flip_ends(edit edges, block_in(stack, offset)) }
   }
 
-  pieces.sort_by_int(piece => piece.start)
-
-  var merged = Span { start: 0, end: 0 }
-  for piece in pieces {
-    if piece.start == merged.end {
-      merged.end = piece.end
-    } else {
-      @add_free(replace(edit merged, piece))
+  var open_start: Size? = none
+  for n, word in edges {
+    var bits = word
+    while bits != 0 {
+      edge = (n * 64 + bits.trailing_zeros()) * grain
+      bits &= bits - 1
+      if open_start.take() is some(start) {
+        @add_free(Span { start, end: edge })
+      } else {
+        open_start = edge
+      }
     }
   }
 
-  @add_free(merged)
   @freed_since_merge = 0
+}
+
+fn flip_ends(edit edges: [u64], span: Span) {
+  for bit in [span.start / grain, span.end / grain] { edges[bit / 64] ^= u64(1) << (bit % 64) }
 }
