@@ -40,7 +40,12 @@ fn copy_from_root(edit block: [u8], edit space: [u8]) -> Size {
         var moved = block.load_le32(start)
         if not layout.is_forwarding_address(moved) {
           moved = layout.with_address(reference, u32(filled + word_bytes))
-          filled = copy_object(block, start, edit space, filled)
+          filled = if layout.has_fixed_size(reference) {
+            copy_bytes(block, start, edit space, filled, layout.fixed_object_bytes)
+          } else {
+            copy_object(block, start, edit space, filled)
+          }
+
           block.store_le32(start, moved)
         }
 
@@ -67,10 +72,14 @@ pub fn Collector.finish(edit self) {
 inline fn copy_object(block: [u8], start: Int, edit space: [u8], to: Int) -> Int {
   size = layout.object_size(layout.body_size_in(block.load_le32(start)))
   if size <= short_copy and start + short_copy <= block.size {
-    space[to..to + short_copy].copy_from(block[start..start + short_copy])
-  } else {
-    space[to..to + size].copy_from(block[start..start + size])
+    _ = copy_bytes(block, start, edit space, to, short_copy)
+    return to + size
   }
 
+  copy_bytes(block, start, edit space, to, size)
+}
+
+inline fn copy_bytes(block: [u8], start: Int, edit space: [u8], to: Int, size: Int) -> Int {
+  space[to..to + size].copy_from(block[start..start + size])
   to + size
 }

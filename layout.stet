@@ -93,3 +93,12 @@ pub inline fn refers_to(word: Word, kind: Kind) -> Bool {
 
   (word & 0xc000_0001) == u32(Int(kind)) << 30 and word != nothing
 }
+
+// What a big number or a claim takes, with its header.
+pub const fixed_object_bytes = 3 * word_bytes
+
+pub inline fn has_fixed_size(reference: Word) -> Bool {
+  tested claim result == (kind_of(reference) is :big_number | :text_claim)
+
+  reference >= 1 << 31
+}

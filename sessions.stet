@@ -19,6 +19,9 @@ const max_slots = (1 << 32) - 1
 // No block in the arena has this offset.
 const not_in_arena: u32 = 1
 
+// A batch fetches each block this many heaps early, and its slot as long again before that.
+const fetch_ahead = 16
+
 // There's one of these for every session, and four fit in a cache line. The generation counts the
 // sessions that have ended here. The rest is a Tally and a capacity, cut down to what a block in
 // the arena needs. It's all 0 if the slot has no such block.
@@ -113,12 +116,13 @@ pub inline fn Sessions.open_each(
   }
 
   for n, slot in batch {
-    if batch.get(n + 16) is some(later) {
+    if batch.get(n + 2 * fetch_ahead) is some(later) {
       @slots.prefetch(later)
       @offsets.prefetch(later)
     }
 
-    if batch.get(n + 8) is some(soon) and (needs_every_block or @slots[soon].may_have_garbage) {
+    if batch.get(n + fetch_ahead) is some(soon)
+        and (needs_every_block or @slots[soon].may_have_garbage) {
       @prefetch(soon, opened.memory)
     }
 
