@@ -16,14 +16,16 @@ pub type BlockSize = Int where 0 < it <= max_block_bytes
 
 type Span { start: Size, end: Size }
 
+fn Span.size(self) -> Int { @end - @start }
+
 pub type Arena {
   pub readonly size: Size = 0,
   max_size: Size,
 
-  // The free blocks of 1 grain, of 2 grains, and so on.
-  stacks: List<List<u32>> = List.filled(max_block_bytes / grain, List<u32>()),
+  // The free blocks of 1 grain, of 2 grains, and so on, up to the largest that there has been.
+  stacks: List<List<u32>> = [],
 
-  // Free space that's larger than any block.
+  // Free space that's still to be cut into blocks.
   spans: List<Span> = [],
   freed_since_merge: Int = 0,
 }
@@ -31,14 +33,19 @@ pub type Arena {
 pub fn Arena.new(max_size: Size = max_arena_bytes) -> Arena { Arena { max_size } }
 
 // Returns a free block of just this size, if there is one.
-pub inline fn Arena.reuse(edit self, size: BlockSize) -> u32? { @stacks[stack_for(size)].pop() }
+pub inline fn Arena.reuse(edit self, size: BlockSize) -> u32? {
+  edit offsets = @stacks.get(stack_for(size)) else return none
+  offsets.pop()
+}
 
 // This may add to the arena's size. It returns none if the arena is full.
 pub fn Arena.allocate(edit self, size: BlockSize) -> u32? {
   if @reuse(size) is some(offset) { return offset }
 
+  @stacks.grow_to(stack_for(size) + 1, [])
   span = try @find_room(size)
-  @add_free(Span { start: span.start + size.round_up(grain), end: span.end })
+  rest = Span { start: span.start + size.round_up(grain), end: span.end }
+  if rest.size() >= size { @spans.push(rest) } else { @add_free(rest) }
   u32(span.start)
 }
 
@@ -60,13 +67,19 @@ fn Arena.find_room(edit self, size: BlockSize) -> Span? {
     if @take_free(size) is some(span) { return span }
   }
 
-  if @size + max_block_bytes > @max_size { return none }
-  @size += max_block_bytes
-  Span { start: @size - max_block_bytes, end: @size }
+  // It starts with just one block, so that a few sessions cost little.
+  growth = min(max(size.round_up(grain), @size), max_block_bytes)
+  if @size + growth > @max_size { return none }
+  @size += growth
+  Span { start: @size - growth, end: @size }
 }
 
 fn Arena.take_free(edit self, size: BlockSize) -> Span? {
-  if @spans.pop() is some(span) { return span }
+  while @spans.pop() is some(span) {
+    if span.size() >= size { return span }
+    @add_free(span)
+  }
+
   for stack in stack_for(size)..@stacks.size {
     if @stacks[stack].pop() is some(offset) { return block_in(stack, offset) }
   }
@@ -75,10 +88,11 @@ fn Arena.take_free(edit self, size: BlockSize) -> Span? {
 }
 
 fn Arena.add_free(edit self, span: Span) {
-  size = span.end - span.start
+  size = span.size()
   if size > max_block_bytes {
     @spans.push(span)
   } else if size > 0 {
+    @stacks.grow_to(stack_for(size) + 1, [])
     @stacks[stack_for(size)].push(u32(span.start))
   }
 }
@@ -90,7 +104,7 @@ fn Arena.is_worth_merging(self) -> Bool {
 }
 
 fn Arena.free_bytes(self) -> Int {
-  var bytes = @spans.sum(span => span.end - span.start)
+  var bytes = @spans.sum(span => span.size())
   for stack, offsets in @stacks { bytes += offsets.size * (stack + 1) * grain }
   bytes
 }

@@ -96,6 +96,8 @@ fn IdleQueue.first_run(self) -> Run {
 // Moves the head to `end`, and adds the slots of the current entries that it passes. Which those
 // are can't be predicted, so each is stored, and then counted or not.
 inline fn IdleQueue.take_entries(edit self, end: Size, edit slots: List<u32>) {
+  require @head < end <= @log.size
+
   var count = slots.size
   slots.grow_by(end - @head, 0)
   for position in @head..end {

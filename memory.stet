@@ -7,6 +7,9 @@ import ./arena { Arena, BlockSize }
 
 const cache_line = 64
 
+// A smaller arena is kept even when it's empty, so that a lone session needn't make a new one.
+const max_kept_bytes = 64 * 1024
+
 pub unique type Memory {
   arena: Arena,
 
@@ -83,6 +86,11 @@ pub fn Memory.resize(edit self, capacity: u32, kept: u32) {
 
 pub inline fn Memory.free(edit self) {
   if @is_own_list { _ = @close_own_list() } else { @arena.free(@offset, Int(@capacity)) }
+}
+
+// Gives the arena's memory back. Every block must have been freed.
+pub fn Memory.let_go(edit self) {
+  if @bytes.size > max_kept_bytes { self = Memory.new() }
 }
 
 fn Memory.move_between_lists(edit self, capacity: u32, kept: u32) {

@@ -45,7 +45,8 @@ pub type Sessions {
   // A turn then waits for its slot and its block together, and not for one after the other.
   offsets: List<u32> = [],
 
-  // This only goes as far as the last slot that has had a large heap.
+  // This only goes as far as the last slot that has had a large heap. A slot keeps its box,
+  // with an empty block, so that a turn needn't allocate one.
   large_heaps: List<Box<LargeHeap>?> = [],
   vacant: List<u32> = [],
 }
@@ -81,10 +82,9 @@ pub inline fn Sessions.prefetch(self, slot: u32, blocks: Memory) {
 }
 
 pub inline fn Sessions.open(edit self, slot: u32, edit opened: SessionHeap) {
-  offset = @offsets[slot]
-  if offset == not_in_arena { return @open_large(slot, edit opened) }
+  if @is_large(slot) { return @open_large(slot, edit opened) }
 
-  opened.memory.open(offset, @slots[slot].capacity)
+  opened.memory.open(@offsets[slot], @slots[slot].capacity)
   opened.tally = @slots[slot].tally()
 }
 
@@ -135,11 +135,11 @@ pub inline fn Sessions.open_each(
 pub fn Sessions.slot_count(self) -> Int { @slots.size }
 
 pub inline fn Sessions.tally(self, slot: u32) -> Tally {
-  if @large_heaps.get(slot) is some(some(large)) { large.tally } else { @slots[slot].tally() }
+  if @is_large(slot) { @large_heap(slot).tally } else { @slots[slot].tally() }
 }
 
 pub fn Sessions.capacity(self, slot: u32) -> Int {
-  if @large_heaps.get(slot) is some(some(large)) { large.block.size } else { @slots[slot].capacity }
+  if @is_large(slot) { @large_heap(slot).block.size } else { @slots[slot].capacity }
 }
 
 pub fn Sessions.total_capacity(self) -> Int {
@@ -163,16 +163,27 @@ fn Sessions.add_slot(edit self) -> u32 fails Refusal {
   u32(@slots.size - 1)
 }
 
+fn Sessions.is_large(self, slot: u32) -> Bool { @offsets[slot] == not_in_arena }
+
+fn Sessions.large_heap(self, slot: u32) -> edit LargeHeap {
+  (@large_heaps[slot] else panic("closing a large heap makes its box")).value
+}
+
 fn Sessions.open_large(edit self, slot: u32, edit opened: SessionHeap) {
-  large = @large_heaps[slot].take() else panic("a heap that isn't in the arena is a large one")
+  edit large = @large_heap(slot)
   opened.tally = large.tally
-  opened.memory.open_own_list(take large.block)
+  opened.memory.open_own_list(large.block.take())
 }
 
 fn Sessions.close_large(edit self, slot: u32, edit opened: SessionHeap) {
   large = LargeHeap { block: opened.memory.close_own_list(), tally: opened.tally }
   @large_heaps.grow_to(Int(slot) + 1, none)
-  @large_heaps[slot] = Box.of(large)
+  if edit @large_heaps[slot] is some(box) {
+    box.value = large
+  } else {
+    @large_heaps[slot] = Box.of(large)
+  }
+
   @slots[slot] = Slot { generation: @slots[slot].generation }
   @offsets[slot] = not_in_arena
 }

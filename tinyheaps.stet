@@ -101,6 +101,7 @@ pub fn Heaps.end(edit self, session: SessionId) fails Refusal {
   @idle.remove(slot)
   @suspects.clear(slot)
   @session_count -= 1
+  if @session_count == 0 { @current.heap.memory.let_go() }
 }
 
 pub fn Heaps.has(self, session: SessionId) -> Bool { @table.has(session) }

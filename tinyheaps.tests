@@ -254,3 +254,17 @@ test "a call leaves every byte of the other sessions' heaps where it was" (seed:
     for n, session in callers { expect may_change[n] or heaps.snapshot(session) == before[n] }
   }
 }
+
+test "a large arena is let go with its last session, and no sooner" {
+  var heaps = Heaps.new(5s)
+  menu = heaps.publish("menu")
+  callers = List.filled_by(300, _ => heaps.start(1, at(0s)))
+  heaps.show(callers[299], menu)
+  for session in callers[..299] { heaps.end(session) }
+  expect heaps.shown(callers[299]) == "menu"
+
+  // The old arena would have reused its last block, which is at its far end.
+  heaps.end(callers[299])
+  (offset, _, _) = heaps.snapshot(heaps.start(1, at(0s)))
+  expect offset == 0
+}

@@ -54,7 +54,7 @@ fn Pair.session_in(self, place: Int) -> Int? { @sessions.find_where(other => oth
 
 fn Pair.take_step(edit self, step: Step) {
   match step {
-    :start(fields) => @start(Int(fields) % 5)
+    :start(fields) => @start(if fields == 255 { 1100 } else { Int(fields) % 5 })
     :end(pick) => if picked(pick, @sessions.size) is some(n) { @end(n) }
     :publish(length) => {
       words = "ሀ{@texts.size}".repeat(length)
@@ -279,7 +279,9 @@ fn make(
         :record(turn.new_record(fields)),
       )
     }
-    :blob(size) => {
+    :blob(pick) => {
+      // A few are too large for the arena.
+      size = if pick >= 250 { (Int(pick) - 249) * 1000 } else { Int(pick) }
       bytes = List.filled_by(size, n => u8.wrap(n * 4 + size))
       (:object(plain.add(:blob(bytes))), :blob(turn.new_blob(bytes)))
     }
