@@ -72,6 +72,7 @@ pub fn Sessions.add(edit self) -> SessionId fails Refusal {
 pub fn Sessions.remove(edit self, slot: u32) {
   generation = @slots[slot].generation + 1
   @slots[slot] = Slot { generation }
+  @offsets[slot] = 0
   if generation < last_generation { @vacant.push(slot) }
 }
 

@@ -1,7 +1,23 @@
+import ./texts { TextStore }
+
 test "a slot is given up before its generation can wrap around" {
   var sessions = Sessions.new()
   sessions.remove(sessions.add().slot)
   sessions.slots[0].generation = last_generation - 1
   sessions.remove(sessions.add().slot)
   expect sessions.add().slot == 1
+}
+
+test "an ended session weighs nothing, even if its heap was large" {
+  var sessions = Sessions.new(), opened = SessionHeap {}, store = TextStore.new()
+  slot = sessions.add().slot
+  opened.open_new(each(1, 2000))
+  _ = opened.new_claim(edit store, store.published_slot(store.publish("menu")))
+  sessions.close(slot, edit opened)
+  expect sessions.tally(slot).claimed_bytes == 4
+
+  sessions.open(slot, edit opened)
+  opened.release(edit store)
+  sessions.remove(slot)
+  expect sessions.tally(slot) == Tally {} and sessions.total_capacity() == 0
 }

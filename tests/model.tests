@@ -322,6 +322,14 @@ test "the package agrees with a plain version" (steps: List<Step>) {
 // Generated lists are too short to fill a heap often, so this takes more steps, and mostly turns.
 test "the package agrees with a plain version over a long run" (seed: u32) {
   set_time_limit(120s)
+  take_long_run(seed)
+}
+
+test "a large heap that has ended doesn't change the order of suspects" {
+  take_long_run(202_203_588)
+}
+
+fn take_long_run(seed: u32) {
   var pair = Pair {}, rng = random.new(seed)
   for _ in 0..300 { pair.take_step(random_step(edit rng)) }
   pair.finish()
