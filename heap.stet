@@ -177,7 +177,7 @@ pub inline fn SessionHeap.collect(edit self, edit collector: Collector, edit sto
 
 // Drops the garbage and all the spare room.
 pub inline fn SessionHeap.pack(edit self, edit collector: Collector, edit store: TextStore) {
-  tested claim @capacity() == @tally.used
+  claim @capacity() == @tally.used
 
   if @tally.may_have_garbage { @drop_garbage(edit collector, edit store) }
   @tally.busy_power = busy_power_for(@tally.used)

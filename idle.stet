@@ -27,7 +27,7 @@ pub type IdleQueue {
   runs: Deque<Run> = Deque(),
   latest: MonotonicTime = MonotonicTime.distant_past(),
 }
-  tested claim every n in 0..@runs.size {
+  claim every n in 0..@runs.size {
     @runs[n].time <= @latest and @runs[n].end <= @dropped + @log.size
   }
 
@@ -120,7 +120,15 @@ fn IdleQueue.begin_run(edit self, now: MonotonicTime) {
 }
 
 fn IdleQueue.drop_past_runs(edit self) {
-  while @runs.first() is some(run) and run.end <= @dropped + @head { _ = @runs.pop_front() }
+  while @runs.first() is some(run) and run.end <= @dropped + @head {
+    invariant every n in 0..@runs.size {
+      @runs[n].time <= @latest and @runs[n].end <= @dropped + @log.size
+    }
+
+    spec before = @runs
+    _ = @runs.pop_front()
+    prove every n in 0..@runs.size { @runs[n] == before[n + 1] }
+  }
 }
 
 // Moves the head past stale entries, and makes room in a log that has reached its limit.
@@ -138,21 +146,30 @@ fn IdleQueue.tidy(edit self) {
 // Renumbers the entries that are left. The log may then double before this happens again, so the
 // cost for each turn is fixed.
 fn IdleQueue.drop_stale_entries(edit self) {
-  var start: Size = 0, kept: Size = 0
-  for _ in 0..@runs.size {
-    run = @runs.pop_front() else panic("each run is taken once")
+  runs = replace(edit @runs, Deque())
+  var start: Size = 0, kept: Size = 0, kept_runs = Deque<Run>()
+  for run in runs {
+    invariant @runs.size == 0 and @latest == old @latest and kept <= @log.size
+    invariant every n in 0..kept_runs.size {
+      kept_runs[n].time <= @latest and kept_runs[n].end <= @dropped + kept
+    }
+
     kept_before = kept
     kept = @keep_current(start, run.end - @dropped, kept)
     start = run.end - @dropped
-    if kept > kept_before { @runs.push_back(Run { ..run, end: @dropped + kept }) }
+    if kept > kept_before { kept_runs.push_back(Run { ..run, end: @dropped + kept }) }
   }
 
   @log.truncate(@keep_current(start, @log.size, kept))
+  @runs = kept_runs
   @log_limit = min(2 * @log.size + min_log_limit, 1 << 32)
 }
 
 // Moves the current entries in `log[start..end]` down to `to`, and returns where they now end.
 fn IdleQueue.keep_current(edit self, start: Size, end: Size, to: Size) -> Size {
+  require to <= @log.size
+  claim to <= result <= @log.size
+
   var next = to
   for position in start..end {
     if not @is_current(position) { continue }

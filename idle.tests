@@ -36,4 +36,10 @@ test "the queue agrees with a plain list, even as its tickets wrap around" (seed
     expect queue.next_idle_at() == plain.first().map(((_, time)) => time + idle_time)
     expect queue.runs.size <= queue.log.size < 2 * slot_count + 64
   }
+
+  // No call has made any slot seem to have been idle for longer.
+  for (slot, time) in plain {
+    expect queue.take_idle(time + idle_time - 1us, 1) == []
+    expect queue.take_idle(time + idle_time, 1) == [slot]
+  }
 }

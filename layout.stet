@@ -73,7 +73,7 @@ pub fn is_number(word: Word) -> Bool { (word & 1) == 1 }
 pub fn is_reference(word: Word) -> Bool { word != nothing and not is_number(word) }
 
 pub fn reference_to(kind: Kind, address: Address) -> Word {
-  tested claim if 0 < address <= max_heap_bytes and address % word_bytes == 0 {
+  claim if 0 < address <= max_heap_bytes and address % word_bytes == 0 {
     is_reference(result) and kind_of(result) == kind and address_in(result) == address
   }
 
@@ -89,7 +89,7 @@ pub fn with_address(reference: Word, address: Address) -> Word { (reference & (3
 
 // This is one test, where `is_reference` and `kind_of` would take two.
 pub inline fn refers_to(word: Word, kind: Kind) -> Bool {
-  tested claim result == (is_reference(word) and kind_of(word) == kind)
+  claim result == (is_reference(word) and kind_of(word) == kind)
 
   (word & 0xc000_0001) == u32(Int(kind)) << 30 and word != nothing
 }
@@ -98,7 +98,7 @@ pub inline fn refers_to(word: Word, kind: Kind) -> Bool {
 pub const fixed_object_bytes = 3 * word_bytes
 
 pub inline fn has_fixed_size(reference: Word) -> Bool {
-  tested claim result == (kind_of(reference) is :big_number | :text_claim)
+  claim result == (kind_of(reference) is :big_number | :text_claim)
 
   reference >= 1 << 31
 }

@@ -71,7 +71,7 @@ pub fn Memory.close_own_list(edit self) -> List<u8> {
 // Replaces the open block with one of another size, which starts with its first `kept` bytes.
 pub fn Memory.resize(edit self, capacity: u32, kept: u32) {
   require kept <= capacity and kept <= @capacity
-  tested claim @capacity == capacity
+  claim @capacity == capacity
 
   if capacity == @capacity { return }
   if not @is_own_list and @place_in_arena(capacity) is some(offset) {

@@ -50,11 +50,6 @@ pub type Sessions {
   large_heaps: List<Box<LargeHeap>?> = [],
   vacant: List<u32> = [],
 }
-  // No call brings an ended session's id back.
-  claim every pub method {
-    @slots.size >= old @slots.size
-      and every n, before in old @slots { @slots[n].generation >= before.generation }
-  }
 
 pub fn Sessions.new() -> Sessions { Sessions {} }
 
@@ -111,8 +106,8 @@ pub inline fn Sessions.open_each(
   needs_every_block: Bool,
   work: fn(edit SessionHeap),
 ) {
-  tested claim @slots.size == old @slots.size
-  tested claim every slot: u32 {
+  claim @slots.size == old @slots.size
+  claim every slot: u32 {
     if slot < @slots.size and not batch.has(slot) { @has_same_entry(old self, slot) }
   }
 
@@ -197,4 +192,9 @@ pub spec fn Sessions.has_same_entry(self, before: Sessions, slot: Int) -> Bool {
 pub spec fn Sessions.only_changed(self, before: Sessions, slot: Int) -> Bool {
   @slots.size == before.slots.size
     and every n in 0..@slots.size { n == slot or @has_same_entry(before, n) }
+}
+
+pub spec fn Sessions.has_revived_no_id(self, before: Sessions) -> Bool {
+  @slots.size >= before.slots.size
+    and every n, earlier in before.slots { @slots[n].generation >= earlier.generation }
 }

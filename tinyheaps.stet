@@ -35,11 +35,11 @@ pub unique type Heaps {
   suspects: Suspects = Suspects.new(),
   pub readonly session_count: Size = 0,
 }
-  // No call makes a session seem to have been idle for longer.
-  claim every pub method {
-    @idle.idle_time == old @idle.idle_time
-      and every n: Int { @idle.last_active(n) >= (old @idle).last_active(n) }
-  }
+  // No call brings an ended session's id back.
+  claim every pub method { @table.has_revived_no_id(old @table) }
+
+  // No call changes how long a session has to be idle.
+  claim every pub method { @idle.idle_time == old @idle.idle_time }
 
 // What one session's heap takes. `used` counts garbage too, until the heap is collected.
 pub data HeapSize { used: Int, capacity: Int, is_packed: Bool }
@@ -88,10 +88,10 @@ pub fn Heaps.start(edit self, root_fields: Size, now: MonotonicTime) -> SessionI
 
 // Frees a session's heap, and releases each of its claims.
 pub fn Heaps.end(edit self, session: SessionId) fails Refusal {
-  tested claim fails == not (old self).has(session)
-  tested claim if fails { identical(self, old self) }
-  tested claim not @has(session)
-  tested claim @table.only_changed(old @table, session.slot)
+  claim fails == not (old self).has(session)
+  claim if fails { identical(self, old self) }
+  claim not @has(session)
+  claim @table.only_changed(old @table, session.slot)
 
   slot = @slot_of(session)
   @table.prefetch(slot, @current.heap.memory)
@@ -114,7 +114,7 @@ pub fn Heaps.turn<R: Owned, E>(
   now: MonotonicTime,
   work: fn(edit Turn) -> R fails E,
 ) -> R fails Refusal | E {
-  tested claim @table.only_changed(old @table, session.slot)
+  claim @table.only_changed(old @table, session.slot)
   tested claim if (old self).has(session) { @idle.last_active(session.slot) >= now }
 
   slot = @slot_of(session)
@@ -137,7 +137,7 @@ pub fn Heaps.turn<R: Owned, E>(
 // many it packed. The longest idle go first, and `limit` keeps the pause short.
 pub fn Heaps.pack_idle(edit self, now: MonotonicTime, limit: Size = unlimited) -> ignorable Int {
   // A session whose idle time hasn't passed keeps its block, at the same size.
-  tested claim @table.slot_count() == (old @table).slot_count()
+  claim @table.slot_count() == (old @table).slot_count()
   tested claim every n in 0..@table.slot_count() {
     if now - (old @idle).last_active(n) < old @idle.idle_time {
       @table.has_same_entry(old @table, n)
@@ -169,7 +169,7 @@ pub fn Heaps.collect_suspects(edit self, limit: Size = unlimited) -> ignorable I
 
 // Collects one session now. That isn't a turn, so its idle time keeps running.
 pub fn Heaps.collect(edit self, session: SessionId) fails Refusal {
-  tested claim @table.only_changed(old @table, session.slot)
+  claim @table.only_changed(old @table, session.slot)
 
   slot = @slot_of(session)
   @table.prefetch(slot, @current.heap.memory)
