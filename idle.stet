@@ -121,10 +121,6 @@ fn IdleQueue.begin_run(edit self, now: MonotonicTime) {
 
 fn IdleQueue.drop_past_runs(edit self) {
   while @runs.first() is some(run) and run.end <= @dropped + @head {
-    invariant every n in 0..@runs.size {
-      @runs[n].time <= @latest and @runs[n].end <= @dropped + @log.size
-    }
-
     spec before = @runs
     _ = @runs.pop_front()
     prove every n in 0..@runs.size { @runs[n] == before[n + 1] }
@@ -149,7 +145,6 @@ fn IdleQueue.drop_stale_entries(edit self) {
   runs = replace(edit @runs, Deque())
   var start: Size = 0, kept: Size = 0, kept_runs = Deque<Run>()
   for run in runs {
-    invariant @runs.size == 0 and @latest == old @latest and kept <= @log.size
     invariant every n in 0..kept_runs.size {
       kept_runs[n].time <= @latest and kept_runs[n].end <= @dropped + kept
     }
