@@ -4,6 +4,7 @@
 - **Is "its idle time" one for all sessions, or each session's own?** It's one setting for all of them, counted from each session's last turn. A time for each would cost every session more memory.
 - **How is a dead claim noticed?** Only a collection can tell that a claim is dead. So a session is picked if it *may* hold one: it has claims, and since it was last collected it took a claim or overwrote a reference. That can pick a session in vain, but never misses one.
 - **Do two equal texts "live once"?** A text is stored once however many sessions claim it. Publishing the same words again makes a second text, so that retiring one doesn't affect the other's owner.
+- **Does "exact live size" allow for alignment?** A packed heap's capacity is its live size to the byte, and that's what `heap_size` and `heap_bytes` report. They leave out the up to 12 bytes between it and the next block.
 
 ## What must always hold
 1. A caller's state reads back as it was written, however often its heap is collected, grown or packed.

@@ -1,5 +1,5 @@
 # tinyheaps
-A small garbage-collected heap for each of a hundred thousand sessions, such as the callers on a phone menu, and one counted store for the long texts that they share. Each heap is collected alone, grows while it's busy, and is packed to its exact live size once it's idle. A paused session costs about 80 bytes besides its live objects.
+A small garbage-collected heap for each of a hundred thousand sessions, such as the callers on a phone menu, and one counted store for the long texts that they share. Each heap is collected alone, grows while it's busy, and is packed to its exact live size once it's idle. A paused session costs about 40 bytes besides its live objects.
 
 Add it to a Stet program with `stet add PATH/TO/THIS/FOLDER local/tinyheaps`.
 
@@ -58,32 +58,43 @@ A turn has `root()`, and `get`, `set` and `field_count` for records. A field hol
 - **The package reads no clock and starts no tasks.** To use it from several tasks, keep it behind a `shared port`, as tests/tasks.tests does. For several cores, give each its own `Heaps`, and use an id or a reference only with the one that made it.
 
 ## Speed
-bench/main.stet runs 100,000 sessions, each with 64 live bytes. These are typical times on one core of a noisy virtual machine. The turn makes three objects, and its time includes its share of collections.
+bench/ten_minutes.stet runs ten busy minutes of a phone menu: 7,200,000 key presses on 100,000 sessions, with all their packing and collecting. It takes about 1.5 s on one core of a virtual machine, or 200 ns a press, and 33 to 35 MB. Much of that time is spent waiting for memory, so it ranges from 1 to 2.5 s with the machine's other load.
+
+bench/main.stet times each operation on 100,000 sessions, each with 64 live bytes. The turn makes three objects, and its time includes its share of collections.
 
 | Operation | Time |
 |-|-:|
-| A turn on a session that's in the cache | 50 ns |
-| A turn on a random session | 500 ns |
+| A turn on a session that's in the cache | 40 ns |
+| A turn on a random session | 250 ns |
 | Start a session, with its first turn | 200 ns |
-| Pack one, or collect a suspect | 500 ns |
-| End one | 70 ns |
-| Rank 80,000 suspects, which `collect_suspects` does in one go when it starts a round | 3 to 5 ms |
+| Collect a suspect | 45 ns |
+| Pack one that has no garbage | 25 ns |
+| End one | 95 ns |
+| Rank 80,000 suspects, which `collect_suspects` does in one go when it starts a round that's longer than its limit | 1.5 ms |
 
-With a caller arriving each millisecond and pausing, the process grew by 148 bytes for each session, of which 64 were its live objects. A busy session's heap takes at least 256 bytes.
+bench/unusual.stet times a lone session, sessions that never pause, and large heaps.
+
+With a caller arriving each millisecond and pausing, the process grew by 102 bytes for each session, of which 64 were its live objects. A busy session's heap takes at least 256 bytes.
+- **Heaps of up to 4 KB share one arena,** where each starts at a multiple of 16 bytes. What packing or ending frees there goes to other sessions. The arena itself is only given back when the last session ends.
+- **Now and then a call also tidies up,** by merging the arena's free space or shortening the queue of idle sessions. That takes time in proportion to the number of sessions, and the times above include it.
+
+package.counts tells the compiler which branches are common, which gains about 4%. After changing the busy code, make it again with `stet build bench/ten_minutes.stet -o tmp/bench --profile --for-package -- tmp/bench`.
 
 ## What's proved
-- `collect`, `end` and each collection that `turn` or `collect_suspects` makes leave every other session's heap exactly as it was. The collector is only ever given one heap, so it has no way to read another.
-- `pack_idle` leaves a session's heap exactly as it was until the idle time has passed since its start or its last turn. A packed heap has no spare room.
+- `collect`, `end`, `turn` and each collection that `collect_suspects` makes leave every other session's entry in the table as it was. For a heap in the arena, that says where it is and how large.
+- A packed heap's capacity is exactly what it uses.
 - Taking or releasing a claim changes that text's count by exactly one, and no other count. A text isn't freed or changed while its count is above 0, and a retired one is freed with its last claim.
 - `end` fails just when the session isn't there, and then changes nothing. The id is refused right after it, so a second `end` releases nothing.
-- Headers and small numbers read back as they were encoded.
+- Headers, references and small numbers read back as they were encoded.
 
 `turn` is generic, so its proofs are for the closures that this package's own programs pass it.
 
 ## What's only tested
-The collector and the chain of claims aren't proved. So these are only tested, by comparing the package with a plain version after each of many generated steps, and by a run of 100,000 sessions:
-- Objects survive collection, growth and packing with their contents and sharing, and all the garbage goes.
+The collector, the arena, the queue of idle sessions and the chain of claims aren't proved. So these are only tested, by comparing the package with a plain version after each of many generated steps, and by runs of 100,000 sessions:
+- Objects survive collection, growth and packing with their contents and sharing, and all the garbage goes. A collection skips its copying only when there's no garbage.
+- A call leaves every byte of the other sessions' heaps where it was. The collector is only ever given one heap's block, and each read or write of an object is checked against that block's bounds as it runs. What's tested is that blocks never overlap.
 - A text's count equals the claims in all the heaps, and `end` releases each of a session's claims once.
-- Every idle session does get packed, and every session with a dead claim does get picked.
+- No session is packed before its idle time has passed. Five `tested` claims say so too.
+- Every idle session does get packed, and every session with a dead claim does get picked, each in the order given above.
 
-The order of picking, the 512 MiB limit, and the refusal of stale references and of ids whose slots have been reused have tests of their own. Every read and write of a heap is checked against its bounds as it runs.
+The 512 MiB limit, and the refusal of stale references and of ids whose slots have been reused, have tests of their own.
