@@ -26,14 +26,35 @@ pub type IdleQueue {
   // The first run has the head, and the entries after the last were made at `latest`.
   runs: Deque<Run> = Deque(),
   latest: MonotonicTime = MonotonicTime.distant_past(),
+
+  // When each slot was last touched. The code only keeps that in the runs.
+  touched_at: ProofOnly<List<MonotonicTime>> = proof_only([]),
 }
+  claim @touched_at.size == @tickets.size
+  claim every time in @touched_at { time <= @latest }
+  claim @head <= @log.size <= 1 << 32
   claim every n in 0..@runs.size {
     @runs[n].time <= @latest and @runs[n].end <= @dropped + @log.size
   }
 
+  claim every n in 0..@runs.size {
+    every earlier in 0..n { @runs[earlier].end <= @runs[n].end }
+  }
+
+  // No run makes a slot seem older than it is.
+  claim every n in 0..@runs.size { @is_no_older_than(@runs[n]) }
+
 pub fn IdleQueue.new(idle_time: Duration) -> IdleQueue { IdleQueue { idle_time } }
 
-pub fn IdleQueue.add_slot(edit self) { @tickets.push(0) }
+pub fn IdleQueue.add_slot(edit self) {
+  claim every slot: u32 { @last_active(slot) == (old self).last_active(slot) }
+  claim every slot: u32 {
+    if (old self).is_queued(slot) { @is_queued(slot) }
+  }
+
+  @tickets.push(0)
+  @touched_at = proof_only(@touched_at + [MonotonicTime.distant_past()])
+}
 
 pub fn IdleQueue.has(self, slot: u32) -> Bool {
   position = @position_of(slot)
@@ -43,18 +64,27 @@ pub fn IdleQueue.has(self, slot: u32) -> Bool {
 // Starts a slot's idle time again. A time that's earlier than one already given counts as that one.
 // This keeps the log in order, and can only delay packing.
 pub inline fn IdleQueue.touch(edit self, slot: u32, now: MonotonicTime) {
-  tested claim @last_active(slot) >= now
+  claim @last_active(slot) >= now
+  claim every other: u32 { @last_active(other) >= (old self).last_active(other) }
+  claim every other: u32 {
+    @is_queued(other) == (other == slot or (old self).is_queued(other))
+  }
 
   if now > @latest { @begin_run(now) }
 
   was_first = @position_of(slot) == @head
   @tickets[slot] = @ticket_for(@log.size)
   @log.push(slot)
+  @touched_at = proof_only(@touched_at.with_item_at(slot, @latest))
   if was_first or @log.size >= @log_limit { @tidy() }
 }
 
 // Does nothing if the slot isn't in the queue.
 pub inline fn IdleQueue.remove(edit self, slot: u32) {
+  claim every other: u32 {
+    @is_queued(other) == (other != slot and (old self).is_queued(other))
+  }
+
   was_first = @position_of(slot) == @head
 
   // None of its entries has this number, and it can't get another without a new ticket.
@@ -64,7 +94,10 @@ pub inline fn IdleQueue.remove(edit self, slot: u32) {
 
 // Removes and returns up to `limit` slots whose idle time has passed, longest idle first.
 pub fn IdleQueue.take_idle(edit self, now: MonotonicTime, limit: Size) -> List<u32> {
-  tested claim every slot in result { now - (old self).last_active(slot) >= @idle_time }
+  claim every slot in result { now - (old self).last_active(slot) >= @idle_time }
+  claim every slot: u32 {
+    (old self).is_queued(slot) == (@is_queued(slot) or result.has(slot))
+  }
 
   var slots = List<u32>()
   while slots.size < limit and @head < @log.size {
@@ -83,7 +116,11 @@ pub fn IdleQueue.next_idle_at(self) -> MonotonicTime? {
   if @head < @log.size { @first_run().time + @idle_time } else { none }
 }
 
-fn IdleQueue.ticket_for(self, position: Size) -> u32 { u32.wrap(@dropped +% position) }
+fn IdleQueue.ticket_for(self, position: Size) -> u32 {
+  require position < 1 << 32
+
+  u32.wrap(@dropped +% position)
+}
 
 fn IdleQueue.position_of(self, slot: u32) -> Size { @tickets[slot] -% u32.wrap(@dropped) }
 
@@ -97,6 +134,11 @@ fn IdleQueue.first_run(self) -> Run {
 // are can't be predicted, so each is stored, and then counted or not.
 inline fn IdleQueue.take_entries(edit self, end: Size, edit slots: List<u32>) {
   require @head < end <= @log.size
+  claim @head == end
+  claim every slot: u32 {
+    slots.has(slot)
+      == ((old slots).has(slot) or ((old self).is_queued(slot) and @position_of(slot) < end))
+  }
 
   var count = slots.size
   slots.grow_by(end - @head, 0)
@@ -120,6 +162,8 @@ fn IdleQueue.begin_run(edit self, now: MonotonicTime) {
 }
 
 fn IdleQueue.drop_past_runs(edit self) {
+  claim every n in 0..@runs.size { @dropped + @head < @runs[n].end }
+
   while @runs.first() is some(run) and run.end <= @dropped + @head {
     spec before = @runs
     _ = @runs.pop_front()
@@ -129,22 +173,51 @@ fn IdleQueue.drop_past_runs(edit self) {
 
 // Moves the head past stale entries, and makes room in a log that has reached its limit.
 fn IdleQueue.tidy(edit self) {
-  while @head < @log.size and not @is_current(@head) { @head += 1 }
+  claim every slot: u32 { @is_queued(slot) == (old self).is_queued(slot) }
+
+  while @head < @log.size and not @is_current(@head) {
+    invariant every slot: u32 { @is_queued(slot) == (old self).is_queued(slot) }
+
+    @head += 1
+  }
+
   @drop_past_runs()
   if @log.size < @log_limit { return }
+
+  @drop_past_entries()
+  if 2 * @log.size > @log_limit { @drop_stale_entries() }
+}
+
+fn IdleQueue.drop_past_entries(edit self) {
+  claim @head == 0 and @dropped == old @dropped + old @head
+  claim every slot: u32 { @is_queued(slot) == (old self).is_queued(slot) }
 
   @log.remove_range(0, @head)
   @dropped += @head
   @head = 0
-  if 2 * @log.size > @log_limit { @drop_stale_entries() }
+  prove every slot in 0..@tickets.size {
+    Int(@tickets[slot] -% u32.wrap(@dropped))
+      == (Int(@tickets[slot] -% u32.wrap(old @dropped)) - old @head).floor_mod(1 << 32)
+  }
 }
 
 // Renumbers the entries that are left. The log may then double before this happens again, so the
 // cost for each turn is fixed.
 fn IdleQueue.drop_stale_entries(edit self) {
+  proved require @head == 0 and every n in 0..@runs.size { @dropped <= @runs[n].end }
+  claim every slot: u32 { @is_queued(slot) == (old self).is_queued(slot) }
+
   runs = replace(edit @runs, Deque())
   var start: Size = 0, kept: Size = 0, kept_runs = Deque<Run>()
-  for run in runs {
+  for done, run in runs {
+    invariant kept <= start <= @log.size
+    invariant every n in done..runs.size { @dropped + start <= runs[n].end }
+    invariant @has_moved_down(old self, 0, start, 0, kept)
+    invariant every n in 0..kept_runs.size { @is_no_older_than(kept_runs[n]) }
+    invariant every n in 0..kept_runs.size {
+      every earlier in 0..n { kept_runs[earlier].end <= kept_runs[n].end }
+    }
+
     invariant every n in 0..kept_runs.size {
       kept_runs[n].time <= @latest and kept_runs[n].end <= @dropped + kept
     }
@@ -163,10 +236,19 @@ fn IdleQueue.drop_stale_entries(edit self) {
 // Moves the current entries in `log[start..end]` down to `to`, and returns where they now end.
 fn IdleQueue.keep_current(edit self, start: Size, end: Size, to: Size) -> Size {
   require to <= @log.size
-  claim to <= result <= @log.size
+  proved require @head == 0 and @runs.size == 0 and to <= start <= end <= @log.size
+  proved require every slot: u32 {
+    if @is_queued(slot) { not to <= @position_of(slot) < start }
+  }
+
+  claim to <= result <= end
+  claim @has_moved_down(old self, start, end, to, result)
 
   var next = to
   for position in start..end {
+    invariant to <= next <= position
+    invariant @has_moved_down(old self, start, position, to, next)
+
     if not @is_current(position) { continue }
     slot = @log[position]
     @log[next] = slot
@@ -177,23 +259,39 @@ fn IdleQueue.keep_current(edit self, start: Size, end: Size, to: Size) -> Size {
   next
 }
 
-// When a slot was last touched. One that isn't in the queue counts as touched at the latest time.
+// When a slot was last touched.
 pub spec fn IdleQueue.last_active(self, slot: Int) -> MonotonicTime {
-  if u32.of(slot) is some(known) and known < @tickets.size and @has(known) {
-    @time_of(@dropped + @position_of(known), 0)
-  } else {
-    @latest
+  if 0 <= slot < @touched_at.size { @touched_at[slot] } else { MonotonicTime.distant_past() }
+}
+
+// This is `has`, for any slot at all.
+pub spec fn IdleQueue.is_queued(self, slot: u32) -> Bool { slot < @tickets.size and @has(slot) }
+
+spec fn IdleQueue.is_no_older_than(self, run: Run) -> Bool {
+  every slot: u32 {
+    if @is_queued(slot) and @dropped + @position_of(slot) < run.end {
+      @last_active(slot) <= run.time
+    }
   }
 }
 
-spec fn IdleQueue.time_of(self, number: Int, first_run: Size) -> MonotonicTime {
-  decreases @runs.size - first_run
-
-  if first_run >= @runs.size {
-    @latest
-  } else if number < @runs[first_run].end {
-    @runs[first_run].time
-  } else {
-    @time_of(number, first_run + 1)
+// The same slots are queued. Those that were in `start..end` are now in `to..next`.
+spec fn IdleQueue.has_moved_down(
+  self,
+  before: IdleQueue,
+  start: Int,
+  end: Int,
+  to: Int,
+  next: Int,
+) -> Bool {
+  every slot: u32 {
+    @is_queued(slot) == before.is_queued(slot)
+      and if @is_queued(slot) {
+        if start <= before.position_of(slot) < end {
+          to <= @position_of(slot) < next
+        } else {
+          @position_of(slot) == before.position_of(slot)
+        }
+      }
   }
 }

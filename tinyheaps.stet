@@ -41,6 +41,18 @@ pub unique type Heaps {
   // No call changes how long a session has to be idle.
   claim every pub method { @idle.idle_time == old @idle.idle_time }
 
+  // No call makes a session seem to have been idle for longer.
+  claim every pub method {
+    every slot: u32 { @idle.last_active(slot) >= (old @idle).last_active(slot) }
+  }
+
+  // Only `pack_idle` packs a session. `end` has a claim of its own.
+  claim every pub method except [pack_idle, end] {
+    every slot: u32 {
+      if (old @idle).is_queued(slot) { @idle.is_queued(slot) }
+    }
+  }
+
 // What one session's heap takes. `used` counts garbage too, until the heap is collected.
 pub data HeapSize { used: Int, capacity: Int, is_packed: Bool }
 
@@ -69,7 +81,7 @@ pub fn Heaps.claim_count(self, text: TextId) -> Int? { @current.store.claim_coun
 
 // Starts a session whose root record has this many fields.
 pub fn Heaps.start(edit self, root_fields: Size, now: MonotonicTime) -> SessionId fails Refusal {
-  tested claim if succeeds { @idle.last_active(result.slot) >= now }
+  claim if succeeds { @idle.last_active(result.slot) >= now }
 
   heap.check_root(root_fields)
   slot_count = @table.slot_count()
@@ -91,6 +103,10 @@ pub fn Heaps.end(edit self, session: SessionId) fails Refusal {
   claim fails == not (old self).has(session)
   claim if fails { identical(self, old self) }
   claim not @has(session)
+  claim every slot: u32 {
+    slot == session.slot or @idle.is_queued(slot) == (old @idle).is_queued(slot)
+  }
+
   claim @table.only_changed(old @table, session.slot)
 
   slot = @slot_of(session)
@@ -115,7 +131,7 @@ pub fn Heaps.turn<R: Owned, E>(
   work: fn(edit Turn) -> R fails E,
 ) -> R fails Refusal | E {
   claim @table.only_changed(old @table, session.slot)
-  tested claim if (old self).has(session) { @idle.last_active(session.slot) >= now }
+  claim if (old self).has(session) { @idle.last_active(session.slot) >= now }
 
   slot = @slot_of(session)
   @table.prefetch(slot, @current.heap.memory)
@@ -138,9 +154,15 @@ pub fn Heaps.turn<R: Owned, E>(
 pub fn Heaps.pack_idle(edit self, now: MonotonicTime, limit: Size = unlimited) -> ignorable Int {
   // A session whose idle time hasn't passed keeps its block, at the same size.
   claim @table.slot_count() == (old @table).slot_count()
-  tested claim every n in 0..@table.slot_count() {
+  claim every n in 0..@table.slot_count() {
     if now - (old @idle).last_active(n) < old @idle.idle_time {
       @table.has_same_entry(old @table, n)
+    }
+  }
+
+  claim every slot: u32 {
+    if now - (old @idle).last_active(slot) < old @idle.idle_time {
+      @idle.is_queued(slot) == (old @idle).is_queued(slot)
     }
   }
 
