@@ -4,6 +4,10 @@
 // A freed block goes on a stack for its size, and the latest is reused first, while it's still in
 // the cache. Free neighbors are only merged when the arena would otherwise have to grow.
 
+import masks
+
+part proofs/arena
+
 // Every block's offset and size is a multiple of this.
 pub const grain = 16
 
@@ -29,20 +33,33 @@ pub type Arena {
   spans: List<Span> = [],
   freed_since_merge: Int = 0,
 }
+  // No byte is in two free pieces, so none can be given out twice.
+  claim every at: Int { @free_count(at) <= Int(0 <= at < @size) }
+
+  // Every piece is a whole number of grains.
+  claim @size % grain == 0
+  claim every span in @spans { span.is_whole_grains() }
+  claim every offsets in @stacks {
+    every offset in offsets { offset % grain == 0 }
+  }
 
 pub fn Arena.new(max_size: Size = max_arena_bytes) -> Arena { Arena { max_size } }
 
 // Returns a free block of just this size, if there is one.
 pub inline fn Arena.reuse(edit self, size: BlockSize) -> u32? {
-  edit offsets = @stacks.get(stack_for(size)) else return none
-  offsets.pop()
+  claim @has_given(old self, result, size)
+
+  if stack_for(size) < @stacks.size { @pop_block(stack_for(size)) } else { none }
 }
 
 // This may add to the arena's size. It returns none if the arena is full.
 pub fn Arena.allocate(edit self, size: BlockSize) -> u32? {
+  claim @has_given(old self, result, size)
+  claim @size >= old @size
+
   if @reuse(size) is some(offset) { return offset }
 
-  @stacks.grow_to(stack_for(size) + 1, [])
+  @add_stacks_up_to(size)
   span = try @find_room(size)
   rest = Span { start: span.start + size.round_up(grain), end: span.end }
   if rest.size() >= size { @spans.push(rest) } else { @add_free(rest) }
@@ -50,7 +67,12 @@ pub fn Arena.allocate(edit self, size: BlockSize) -> u32? {
 }
 
 pub inline fn Arena.free(edit self, offset: u32, size: BlockSize) {
-  @stacks[stack_for(size)].push(offset)
+  proved require @is_block_taken(offset, size)
+  claim every at: Int {
+    @is_taken(at) == ((old self).is_taken(at) and not is_in_block(at, offset, size))
+  }
+
+  @push_block(stack_for(size), offset)
   @freed_since_merge += size
 }
 
@@ -60,7 +82,35 @@ fn block_in(stack: Size, offset: u32) -> Span {
   Span { start: offset, end: offset + (stack + 1) * grain }
 }
 
+inline fn Arena.pop_block(edit self, stack: Size) -> u32? {
+  claim @has_given(old self, result, (stack + 1) * grain)
+
+  offset = @stacks[stack].pop()
+  proof one_stack_changed(old @stacks, @stacks, stack, @stacks.size)
+  offset
+}
+
+inline fn Arena.push_block(edit self, stack: Size, offset: u32) {
+  proved require @is_block_taken(offset, (stack + 1) * grain)
+  claim every at: Int {
+    @is_taken(at) == ((old self).is_taken(at) and not is_in_stacked_block(at, offset, stack))
+  }
+
+  @stacks[stack].push(offset)
+  proof one_stack_changed(old @stacks, @stacks, stack, @stacks.size)
+}
+
+fn Arena.add_stacks_up_to(edit self, size: BlockSize) {
+  claim @has_same_taken(old self)
+
+  @stacks.grow_to(stack_for(size) + 1, [])
+  proof empty_stacks_added(old @stacks, @stacks, @stacks.size)
+}
+
 fn Arena.find_room(edit self, size: BlockSize) -> Span? {
+  claim @has_given_span(old self, result, size)
+  claim @size >= old @size
+
   if @take_free(size) is some(span) { return span }
   if @is_worth_merging() {
     @merge()
@@ -75,25 +125,40 @@ fn Arena.find_room(edit self, size: BlockSize) -> Span? {
 }
 
 fn Arena.take_free(edit self, size: BlockSize) -> Span? {
+  claim @has_given_span(old self, result, size)
+
   while @spans.pop() is some(span) {
+    invariant @has_same_taken(old self)
+
     if span.size() >= size { return span }
     @add_free(span)
   }
 
   for stack in stack_for(size)..@stacks.size {
-    if @stacks[stack].pop() is some(offset) { return block_in(stack, offset) }
+    invariant @has_same_taken(old self)
+
+    if @pop_block(stack) is some(offset) { return block_in(stack, offset) }
   }
 
   none
 }
 
 fn Arena.add_free(edit self, span: Span) {
+  proved require span.is_whole_grains()
+  proved require every at: Int {
+    if span.has(at) { @is_taken(at) }
+  }
+
+  claim every at: Int {
+    @is_taken(at) == ((old self).is_taken(at) and not span.has(at))
+  }
+
   size = span.size()
   if size > max_block_bytes {
     @spans.push(span)
   } else if size > 0 {
-    @stacks.grow_to(stack_for(size) + 1, [])
-    @stacks[stack_for(size)].push(u32(span.start))
+    @add_stacks_up_to(size)
+    @push_block(stack_for(size), u32(span.start))
   }
 }
 
@@ -112,29 +177,152 @@ fn Arena.free_bytes(self) -> Int {
 // Each free piece flips a bit at both of its ends. Where two pieces meet, those cancel out, so the
 // bits that are left start and end the merged pieces in turn.
 fn Arena.merge(edit self) {
-  var edges = List.filled(@size / grain / 64 + 1, u64(0))
-  for span in @spans.take() { flip_ends(edit edges, span) }
-  for stack, edit offsets in @stacks {
-    for offset in offsets.take() { flip_ends(edit edges, block_in(stack, offset)) }
+  claim @has_same_taken(old self)
+
+  edges = edges_of(@spans, @stacks, @size)
+  @spans = []
+  @stacks = List.filled(@stacks.size, [])
+  proof empty_stacks_added([], @stacks, @stacks.size)
+  @free_between(edges)
+  @freed_since_merge = 0
+}
+
+fn edges_of(spans: [Span], stacks: [List<u32>], arena_size: Size) -> List<u64> {
+  proved require every span in spans { span.is_whole_grains() }
+  proved require every offsets in stacks {
+    every offset in offsets { offset % grain == 0 }
+  }
+
+  claim every at: Int {
+    is_marked(result, at) == is_odd(in_spans(spans, at) + in_stacks(stacks, stacks.size, at))
+  }
+
+  var edges = List.filled(arena_size / grain / 64 + 1, u64(0))
+  prove every at: Int { not is_marked(edges, at) } by { no_edges_between(edges, -1, at) }
+  for n, span in spans {
+    invariant every at: Int { is_marked(edges, at) == is_odd(in_spans(spans[..n], at)) }
+
+    flip_ends(edit edges, span)
+  }
+
+  for stack, offsets in stacks {
+    invariant every at: Int {
+      is_marked(edges, at) == is_odd(in_spans(spans, at) + in_stacks(stacks, stack, at))
+    }
+
+    for n, offset in offsets {
+      invariant every at: Int {
+        is_marked(edges, at) == is_odd(
+          in_spans(spans, at) + in_stacks(stacks, stack, at) + in_stack(offsets[..n], stack, at)
+        )
+      }
+
+      flip_ends(edit edges, block_in(stack, offset))
+    }
+  }
+
+  edges
+}
+
+fn Arena.free_between(edit self, edges: [u64]) {
+  proved require every at: Int {
+    if is_marked(edges, at) { @is_taken(at) }
+  }
+
+  claim every at: Int {
+    @is_taken(at) == ((old self).is_taken(at) and not is_marked(edges, at))
   }
 
   var open_start: Size? = none
   for n, word in edges {
+    invariant @has_freed_below(old self, edges, n * 64 * grain, open_start)
+
     var bits = word
+    spec var next_bit = 0
     while bits != 0 {
-      edge = (n * 64 + bits.trailing_zeros()) * grain
-      bits &= bits - 1
+      invariant 0 <= next_bit <= 64
+      invariant every bit in 0..64 {
+        has_bit(bits, bit) == (bit >= next_bit and has_bit(word, bit))
+      }
+
+      invariant @has_freed_below(old self, edges, (n * 64 + next_bit) * grain, open_start)
+
+      bit = masks.first_set_bit(bits)
+      edge = (n * 64 + bit) * grain
+      proof no_bits_between(edges, n, next_bit, bit)
+      proof bit_flips_its_grain(edges, n, bit)
+      bits = masks.clear_first_set_bit(bits)
+      spec next_bit = bit + 1
       if open_start.take() is some(start) {
         @add_free(Span { start, end: edge })
       } else {
         open_start = edge
       }
     }
+
+    proof no_bits_between(edges, n, next_bit, 64)
   }
 
-  @freed_since_merge = 0
+  proof no_edges_after_the_last(edges)
+  prove not is_marked(edges, max(@size, edges.size * 64 * grain))
 }
 
 fn flip_ends(edit edges: [u64], span: Span) {
-  for bit in [span.start / grain, span.end / grain] { edges[bit / 64] ^= u64(1) << (bit % 64) }
+  proved require span.is_whole_grains()
+  claim every at: Int {
+    is_marked(edges, at) == (is_marked(old edges, at) != span.has(at))
+  }
+
+  flip(edit edges, span.start)
+  flip(edit edges, span.end)
+}
+
+inline fn flip(edit edges: [u64], edge: Size) {
+  proved require edge % grain == 0
+  claim every at: Int {
+    is_marked(edges, at) == (is_marked(old edges, at) != (at >= edge))
+  }
+
+  bit = edge / grain
+  proof flipping_changes_one_bit(edges.get(bit / 64) else 0, bit % 64)
+  edges[bit / 64] ^= u64(1) << (bit % 64)
+  prove every at: Int {
+    is_edge(edges, at) == (is_edge(old edges, at) != (at == edge))
+  }
+
+  prove every at: Int {
+    is_marked(edges, at) == (is_marked(old edges, at) != (at >= edge))
+  } by {
+    one_edge_flipped(old edges, edges, edge, at)
+  }
+}
+
+// A block has its padding to itself too.
+pub spec fn is_in_block(at: Int, offset: Int, size: Int) -> Bool {
+  offset <= at < offset + (size + grain - 1) / grain * grain
+}
+
+// This byte has been given out, and hasn't been freed since.
+pub spec fn Arena.is_taken(self, at: Int) -> Bool { 0 <= at < @size and @free_count(at) == 0 }
+
+pub spec fn Arena.is_block_taken(self, offset: Int, size: Int) -> Bool {
+  offset % grain == 0 and every at: Int {
+    if is_in_block(at, offset, size) { @is_taken(at) }
+  }
+}
+
+// The block overlaps none that was taken before, and it's all that has been taken since.
+pub spec fn Arena.has_given(self, before: Arena, given: u32?, size: Int) -> Bool {
+  offset = given else return @has_same_taken(before)
+  offset % grain == 0 and every at: Int {
+    if is_in_block(at, offset, size) {
+      @is_taken(at) and not before.is_taken(at)
+    } else {
+      @is_taken(at) == before.is_taken(at)
+    }
+  }
+}
+
+pub spec fn Arena.has_same_taken(self, before: Arena) -> Bool {
+  every at: Int { @is_taken(at) == before.is_taken(at) }
 }
