@@ -44,6 +44,9 @@ pub fn check_root(fields: Size) fails Refusal {
 
 // Opens a new heap, with a root that has passed `check_root`.
 pub fn SessionHeap.open_new(edit self, root_fields: Size) {
+  proved require not @memory.is_own_list
+  claim @memory.keeps_all(old @memory)
+
   size = (root_fields + 1) * word_bytes
   @memory.open_new(block_size_for(size))
   @tally = Tally { busy_power: busy_power_for(size) }
@@ -100,17 +103,23 @@ fn SessionHeap.field_offset(self, record: Address, index: Int) -> Int fails Refu
 // Making and changing objects
 
 pub fn SessionHeap.set_field(edit self, record: Address, index: Int, word: Word) fails Refusal {
+  claim @memory.keeps_others(old @memory)
+
   @memory.block().store_le32(@field_offset(record, index), word)
 }
 
 // Every field starts as nothing.
 pub inline fn SessionHeap.new_record(edit self, fields: Size) -> Address fails Refusal {
+  claim @memory.keeps_others(old @memory)
+
   record = @allocate(:record, fields * word_bytes)
   @memory.block()[record..Int(record) + fields * word_bytes].fill(0)
   record
 }
 
 pub inline fn SessionHeap.new_bytes(edit self, bytes: [u8]) -> Address fails Refusal {
+  claim @memory.keeps_others(old @memory)
+
   object = @allocate(:bytes, bytes.size)
   @memory.block()[object..Int(object) + bytes.size].copy_from(bytes)
   object
@@ -123,6 +132,8 @@ pub inline fn SessionHeap.new_number(edit self, number: Int) -> Word fails Refus
 }
 
 fn SessionHeap.new_big_number(edit self, number: Int) -> Word fails Refusal {
+  claim @memory.keeps_others(old @memory)
+
   object = @allocate(:big_number, 8)
   @memory.block().store_le64(object, u64.wrap(number))
   layout.reference_to(:big_number, object)
@@ -131,6 +142,8 @@ fn SessionHeap.new_big_number(edit self, number: Int) -> Word fails Refusal {
 // The count goes up only once the claim exists, so a full heap can't leak one.
 pub inline fn SessionHeap.new_claim(edit self, edit store: TextStore, slot: u32) -> Address
     fails Refusal {
+  claim @memory.keeps_others(old @memory)
+
   held = @allocate(:text_claim, 2 * word_bytes)
   @memory.block().store_le32(held, slot)
   @memory.block().store_le32(Int(held) + word_bytes, @tally.first_claim)
@@ -146,6 +159,8 @@ fn plus_text(claimed_bytes: u32, text: Str) -> u32 {
 
 // A full block grows and isn't collected, so allocating never changes an address.
 inline fn SessionHeap.allocate(edit self, kind: Kind, body_size: Int) -> Address fails Refusal {
+  claim @memory.keeps_others(old @memory)
+
   size = BodySize.of(body_size) else fail :heap_full
   start = Int(@tally.used)
   end = start + layout.object_size(size)
@@ -170,6 +185,8 @@ pub fn SessionHeap.is_due_for_collection(self) -> Bool { @tally.used > @busy_siz
 
 // Drops the garbage. The block is reused, unless it's far larger than the survivors need.
 pub inline fn SessionHeap.collect(edit self, edit collector: Collector, edit store: TextStore) {
+  claim @memory.keeps_others(old @memory)
+
   if @tally.may_have_garbage { @drop_garbage(edit collector, edit store) }
   @tally.busy_power = busy_power_for(@tally.used)
   if @capacity() > 2 * @busy_size() { @memory.resize(@busy_size(), kept: @tally.used) }
@@ -177,6 +194,7 @@ pub inline fn SessionHeap.collect(edit self, edit collector: Collector, edit sto
 
 // Drops the garbage and all the spare room.
 pub inline fn SessionHeap.pack(edit self, edit collector: Collector, edit store: TextStore) {
+  claim @memory.keeps_others(old @memory)
   claim @capacity() == @tally.used
 
   if @tally.may_have_garbage { @drop_garbage(edit collector, edit store) }
@@ -185,6 +203,8 @@ pub inline fn SessionHeap.pack(edit self, edit collector: Collector, edit store:
 }
 
 fn SessionHeap.drop_garbage(edit self, edit collector: Collector, edit store: TextStore) {
+  claim @memory.keeps_others(old @memory)
+
   collector.copy_live(edit @memory.block(), @tally.used)
   @sweep_claims(edit collector.survivors(), edit store)
   @tally.used = u32(collector.survivors().size)
@@ -195,6 +215,8 @@ fn SessionHeap.drop_garbage(edit self, edit collector: Collector, edit store: Te
 
 // Releases the claims that weren't copied, and chains together the copies of the rest.
 fn SessionHeap.sweep_claims(edit self, edit survivors: [u8], edit store: TextStore) {
+  claim @memory.keeps_others(old @memory)
+
   block = @memory.block()
   var held = @tally.first_claim, first_live = end_of_chain, released_bytes = 0
   while held != end_of_chain {
@@ -233,6 +255,8 @@ fn claimed_bytes_from(first_claim: Address, objects: [u8], store: TextStore) -> 
 
 // Releases every claim, dead or alive. It also frees the block.
 pub fn SessionHeap.release(edit self, edit store: TextStore) {
+  claim @memory.keeps_others(old @memory)
+
   var held = replace(edit @tally.first_claim, end_of_chain)
   while held != end_of_chain {
     store.release_claim(@text_slot(held))

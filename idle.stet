@@ -33,6 +33,7 @@ pub type IdleQueue {
   claim @touched_at.size == @tickets.size
   claim every time in @touched_at { time <= @latest }
   claim @head <= @log.size <= 1 << 32
+  claim every slot in @log { slot < @tickets.size }
   claim every n in 0..@runs.size {
     @runs[n].time <= @latest and @runs[n].end <= @dropped + @log.size
   }
@@ -48,9 +49,7 @@ pub fn IdleQueue.new(idle_time: Duration) -> IdleQueue { IdleQueue { idle_time }
 
 pub fn IdleQueue.add_slot(edit self) {
   claim every slot: u32 { @last_active(slot) == (old self).last_active(slot) }
-  claim every slot: u32 {
-    if (old self).is_queued(slot) { @is_queued(slot) }
-  }
+  claim every slot: u32 { @is_queued(slot) == (old self).is_queued(slot) }
 
   @tickets.push(0)
   @touched_at = proof_only(@touched_at + [MonotonicTime.distant_past()])

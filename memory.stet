@@ -21,8 +21,23 @@ pub unique type Memory {
   pub readonly offset: u32 = 0,
   pub readonly capacity: u32 = 0,
 }
+  claim @arena.size <= if @is_own_list { @set_aside.size } else { @bytes.size }
 
-pub fn Memory.new(take places: Arena = Arena.new()) -> Memory { Memory { arena: places } }
+  // The open block is never free space.
+  claim if @is_own_list {
+    @offset == 0 and @capacity == @bytes.size
+  } else {
+    @arena.is_block_taken(@offset, @capacity)
+  }
+
+  // The exceptions leave the block that was open, and have claims of their own.
+  claim every pub method except [block, open, open_new, let_go] { @keeps_others(old self) }
+
+pub fn Memory.new(take places: Arena = Arena.new()) -> Memory {
+  require places.size == 0
+
+  Memory { arena: places }
+}
 
 pub inline fn Memory.block(self) -> edit [u8] { @bytes[@offset..Int(@offset) + @capacity] }
 
@@ -40,6 +55,9 @@ pub inline fn Memory.prefetch_end(self, offset: u32, used: u16) {
 
 // Opens a new block, whose bytes are left over from others.
 pub inline fn Memory.open_new(edit self, capacity: u32) {
+  proved require not @is_own_list
+  claim @keeps_all(old self) and @capacity == capacity
+
   if @place_in_arena(capacity) is some(offset) {
     @open(offset, capacity)
   } else {
@@ -49,43 +67,76 @@ pub inline fn Memory.open_new(edit self, capacity: u32) {
 
 // A block in the arena needn't be closed.
 pub inline fn Memory.open(edit self, offset: u32, capacity: u32) {
+  proved require @has_block(offset, capacity)
+  claim identical(self, Memory { ..old self, offset, capacity })
+
   @offset = offset
   @capacity = capacity
 }
 
 pub fn Memory.open_own_list(edit self, take list: List<u8>) {
   require not @is_own_list
+  claim @keeps_all(old self) and @contents() == list
 
-  @open(0, u32(list.size))
+  @offset = 0
+  @capacity = u32(list.size)
   @set_aside = replace(edit @bytes, list)
   @is_own_list = true
 }
 
 pub fn Memory.close_own_list(edit self) -> List<u8> {
   require @is_own_list
+  claim result == (old self).contents()
 
   @is_own_list = false
+  @capacity = 0
   replace(edit @bytes, @set_aside.take())
 }
 
 // Replaces the open block with one of another size, which starts with its first `kept` bytes.
 pub fn Memory.resize(edit self, capacity: u32, kept: u32) {
   require kept <= capacity and kept <= @capacity
-  claim @capacity == capacity
+  claim @capacity == capacity and @contents()[..kept] == (old self).contents()[..kept]
 
   if capacity == @capacity { return }
   if not @is_own_list and @place_in_arena(capacity) is some(offset) {
-    // A block is a whole number of these pieces, so this stays inside both.
-    for at in 0..Int(kept) by arena.grain { @bytes.copy16(Int(@offset) + at, Int(offset) + at) }
+    copy_grains(edit @bytes, @offset, offset, kept)
     @arena.free(@offset, Int(@capacity))
-    @open(offset, capacity)
+    (@offset, @capacity) = (offset, capacity)
+    prove @arena.is_taken(offset + capacity - 1)
+      and (old @arena).is_taken(old @offset + old @capacity - 1)
+    prove every at in 0..kept { @bytes[offset + at] == (old @bytes)[old @offset + at] }
   } else {
     @move_between_lists(capacity, kept)
   }
 }
 
+// A block is a whole number of grains, so this stays inside both.
+inline fn copy_grains(edit bytes: [u8], from: Size, to: Size, size: Size) {
+  proved require size == 0
+    or not (arena.is_in_block(from, to, size) or arena.is_in_block(to, from, size))
+  claim every at in 0..bytes.size {
+    bytes.get(at)
+      == (old bytes).get(if arena.is_in_block(at, to, size) { from + at - to } else { at })
+  }
+
+  var copied = 0
+  while copied < size {
+    invariant copied % arena.grain == 0 and 0 <= copied < size + arena.grain
+    invariant every at in 0..bytes.size {
+      bytes.get(at) == (old bytes).get(if to <= at < to + copied { from + at - to } else { at })
+    }
+
+    bytes.copy16(from + copied, to + copied)
+    copied += arena.grain
+  }
+}
+
 pub inline fn Memory.free(edit self) {
+  claim @capacity == 0 and not @is_own_list
+
   if @is_own_list { _ = @close_own_list() } else { @arena.free(@offset, Int(@capacity)) }
+  @capacity = 0
 }
 
 // Gives the arena's memory back. Every block must have been freed.
@@ -94,6 +145,10 @@ pub fn Memory.let_go(edit self) {
 }
 
 fn Memory.move_between_lists(edit self, capacity: u32, kept: u32) {
+  proved require kept <= capacity and kept <= @capacity
+  claim @keeps_others(old self)
+  claim @capacity == capacity and @contents()[..kept] == (old self).contents()[..kept]
+
   list = list_of(@block()[..kept], capacity)
   @free()
   if @place_in_arena(capacity) is some(offset) {
@@ -105,11 +160,16 @@ fn Memory.move_between_lists(edit self, capacity: u32, kept: u32) {
 }
 
 inline fn Memory.place_in_arena(edit self, capacity: u32) -> u32? {
+  proved require not @is_own_list
+  claim @arena.has_given(old @arena, result, capacity) and (old @bytes).is_prefix_of(@bytes)
+
   size = try BlockSize.of(capacity)
   @arena.reuse(size) else @make_room(size)
 }
 
 fn Memory.make_room(edit self, size: BlockSize) -> u32? {
+  proved require not @is_own_list
+
   offset = @arena.allocate(size)
   @bytes.grow_to(@arena.size, 0)
   offset
@@ -124,4 +184,44 @@ fn list_of(bytes: [u8], size: Int) -> List<u8> {
   list.extend(bytes)
   list.grow_to(size, 0)
   list
+}
+
+// The open block's bytes.
+pub spec fn Memory.contents(self) -> [u8] {
+  claim result.size == @capacity
+
+  prove @is_own_list or @capacity == 0 or @arena.is_taken(@offset + @capacity - 1)
+
+  if @capacity == 0 { [] } else { @bytes[@offset..@offset + @capacity] }
+}
+
+pub spec fn Memory.arena_byte(self, at: Int) -> u8? {
+  if @is_own_list { @set_aside.get(at) } else { @bytes.get(at) }
+}
+
+pub spec fn Memory.has_block(self, offset: Int, capacity: Int) -> Bool {
+  not @is_own_list and @arena.is_block_taken(offset, capacity)
+}
+
+// This byte of the arena is in some block other than the open one.
+pub spec fn Memory.is_in_other_block(self, at: Int) -> Bool {
+  @arena.is_taken(at) and (@is_own_list or not arena.is_in_block(at, @offset, @capacity))
+}
+
+// Every block but the open one is where it was, with the same bytes.
+pub spec fn Memory.keeps_others(self, before: Memory) -> Bool {
+  every at: Int {
+    if before.is_in_other_block(at) {
+      @is_in_other_block(at) and @arena_byte(at) == before.arena_byte(at)
+    }
+  }
+}
+
+// The same, of the one that was open too.
+pub spec fn Memory.keeps_all(self, before: Memory) -> Bool {
+  every at: Int {
+    if before.arena.is_taken(at) {
+      @is_in_other_block(at) and @arena_byte(at) == before.arena_byte(at)
+    }
+  }
 }

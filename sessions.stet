@@ -1,11 +1,13 @@
 // The table of sessions, where each heap is kept while it isn't open.
 
+import ./arena
 import ./heap { SessionHeap, Tally }
 import ./memory { Memory }
 import ./refusal { Refusal }
 
 // Once a session has ended, its id is refused, even after another session has taken its slot.
 pub type SessionId { internal readonly slot: u32, generation: u32 }
+  claim @generation % 2 == 0
 
 pub SessionId is Equal
 
@@ -22,9 +24,10 @@ const not_in_arena: u32 = 1
 // A batch fetches each block this many heaps early, and its slot as long again before that.
 const fetch_ahead = 16
 
-// There's one of these for every session, and four fit in a cache line. The generation counts the
-// sessions that have ended here. The rest is a Tally and a capacity, cut down to what a block in
-// the arena needs. It's all 0 if the slot has no such block.
+// There's one of these for every session, and four fit in a cache line. The generation goes up when
+// a session ends here and when the next one starts, so it's odd while the slot is vacant, and then
+// matches no id. The rest is a Tally and a capacity, cut down to what a block in the arena needs.
+// It's all 0 if the slot has no such block.
 type Slot {
   generation: u32,
   claimed_bytes: u32 = 0,
@@ -50,6 +53,20 @@ pub type Sessions {
   large_heaps: List<Box<LargeHeap>?> = [],
   vacant: List<u32> = [],
 }
+  claim @offsets.size == @slots.size <= max_slots
+
+  // No two sessions' blocks overlap.
+  claim every slot in 0..@slots.size {
+    every other in 0..slot {
+      every at: Int { not (@owns(slot, at) and @owns(other, at)) }
+    }
+  }
+
+  // A slot is only reused once its session has ended.
+  claim every slot in @vacant { slot < @slots.size and not @is_live(slot) }
+  claim every n in 0..@vacant.size {
+    every earlier in 0..n { @vacant[earlier] != @vacant[n] }
+  }
 
 pub fn Sessions.new() -> Sessions { Sessions {} }
 
@@ -59,12 +76,24 @@ pub inline fn Sessions.has(self, session: SessionId) -> Bool {
 
 // The new session has no heap until one is closed into its slot.
 pub fn Sessions.add(edit self) -> SessionId fails Refusal {
-  slot = @vacant.pop() else @add_slot()
+  claim if fails { identical(self, old self) }
+  claim if succeeds {
+    @has(result) and not (old self).is_live(result.slot) and @only_changed(old self, result.slot)
+  }
+
+  claim if succeeds { @live_count() == (old self).live_count() + 1 }
+
+  slot = @vacant.pop() else return SessionId { slot: @add_slot(), generation: 0 }
+  @slots[slot] = Slot { generation: @slots[slot].generation + 1 }
   SessionId { slot, generation: @slots[slot].generation }
 }
 
 // Forgets a session whose heap has been released.
 pub fn Sessions.remove(edit self, slot: u32) {
+  proved require @is_live(slot)
+  claim not @is_live(slot) and @only_changed(old self, slot)
+  claim @live_count() == (old self).live_count() - 1
+
   generation = @slots[slot].generation + 1
   @slots[slot] = Slot { generation }
   @offsets[slot] = 0
@@ -78,6 +107,13 @@ pub inline fn Sessions.prefetch(self, slot: u32, blocks: Memory) {
 }
 
 pub inline fn Sessions.open(edit self, slot: u32, edit opened: SessionHeap) {
+  proved require @is_live(slot) and @fits(opened.memory)
+  claim @only_changed(old self, slot) and @slots == old @slots
+  claim @fits_around(opened.memory, slot)
+  claim every at: Int {
+    opened.memory.arena_byte(at) == (old opened.memory).arena_byte(at)
+  }
+
   if @is_large(slot) { return @open_large(slot, edit opened) }
 
   opened.memory.open(@offsets[slot], @slots[slot].capacity)
@@ -85,6 +121,13 @@ pub inline fn Sessions.open(edit self, slot: u32, edit opened: SessionHeap) {
 }
 
 pub inline fn Sessions.close(edit self, slot: u32, edit opened: SessionHeap) {
+  proved require @is_live(slot) and @fits_around(opened.memory, slot)
+  claim @only_changed(old self, slot) and @has_same_sessions(old self)
+  claim @fits(opened.memory)
+  claim every at: Int {
+    opened.memory.arena_byte(at) == (old opened.memory).arena_byte(at)
+  }
+
   if opened.memory.is_own_list { return @close_large(slot, edit opened) }
 
   edit entry = @slots[slot]
@@ -106,12 +149,18 @@ pub inline fn Sessions.open_each(
   needs_every_block: Bool,
   work: fn(edit SessionHeap),
 ) {
-  claim @slots.size == old @slots.size
+  proved require @fits(opened.memory) and every slot in batch { @is_live(slot) }
+  claim @fits(opened.memory) and @has_same_sessions(old self)
   claim every slot: u32 {
-    if slot < @slots.size and not batch.has(slot) { @has_same_entry(old self, slot) }
+    batch.has(slot) or @keeps_heap(opened.memory, old self, old opened.memory, slot)
   }
 
   for n, slot in batch {
+    invariant @fits(opened.memory) and @has_same_sessions(old self)
+    invariant every other: u32 {
+      batch.has(other) or @keeps_heap(opened.memory, old self, old opened.memory, other)
+    }
+
     if batch.get(n + 2 * fetch_ahead) is some(later) {
       @slots.prefetch(later)
       @offsets.prefetch(later)
@@ -122,10 +171,27 @@ pub inline fn Sessions.open_each(
       @prefetch(soon, opened.memory)
     }
 
-    @open(slot, edit opened)
-    work(edit opened)
-    @close(slot, edit opened)
+    @open_for(slot, edit opened, work)
   }
+}
+
+pub inline fn Sessions.open_for(
+  edit self,
+  slot: u32,
+  edit opened: SessionHeap,
+  work: fn(edit SessionHeap),
+) {
+  proved require @is_live(slot) and @fits(opened.memory)
+  claim @fits(opened.memory) and @has_same_sessions(old self)
+
+  // Each collection leaves all the other heaps alone, even those in the same batch.
+  claim every other: u32 {
+    other == slot or @keeps_heap(opened.memory, old self, old opened.memory, other)
+  }
+
+  @open(slot, edit opened)
+  work(edit opened)
+  @close(slot, edit opened)
 }
 
 pub fn Sessions.slot_count(self) -> Int { @slots.size }
@@ -184,14 +250,80 @@ fn Sessions.close_large(edit self, slot: u32, edit opened: SessionHeap) {
   @offsets[slot] = not_in_arena
 }
 
-// All that the table keeps about this slot is as it was.
-pub spec fn Sessions.has_same_entry(self, before: Sessions, slot: Int) -> Bool {
-  @slots[slot] == before.slots[slot] and @offsets.get(slot) == before.offsets.get(slot)
+pub spec fn Sessions.is_live(self, slot: Int) -> Bool {
+  0 <= slot < @slots.size and @slots[slot].generation % 2 == 0
+}
+
+pub spec fn Sessions.live_count(self) -> Int { @slots.count(slot => slot.generation % 2 == 0) }
+
+// This byte of the arena is in this slot's block.
+spec fn Sessions.owns(self, slot: Int, at: Int) -> Bool {
+  @is_live(slot)
+    and slot < @offsets.size
+    and arena.is_in_block(at, @offsets[slot], @slots[slot].capacity)
+}
+
+// No session's block is free space.
+pub spec fn Sessions.fits(self, blocks: Memory) -> Bool {
+  not blocks.is_own_list and every slot in 0..@slots.size {
+    if @is_live(slot) {
+      if @offsets[slot] == not_in_arena {
+        @slots[slot].capacity == 0
+      } else {
+        blocks.has_block(@offsets[slot], @slots[slot].capacity)
+      }
+    }
+  }
+}
+
+// While this slot is open, no other's block is free space or part of the open one.
+pub spec fn Sessions.fits_around(self, blocks: Memory, open_slot: Int) -> Bool {
+  every slot in 0..@slots.size {
+    if slot != open_slot and @is_live(slot) {
+      if @offsets[slot] == not_in_arena {
+        @slots[slot].capacity == 0
+      } else {
+        @offsets[slot] % arena.grain == 0 and every at: Int {
+          if @owns(slot, at) { blocks.is_in_other_block(at) }
+        }
+      }
+    }
+  }
+}
+
+// This slot's heap has the same bytes in the same place, spare room included.
+pub spec fn Sessions.keeps_heap(
+  self,
+  blocks: Memory,
+  before: Sessions,
+  blocks_before: Memory,
+  slot: Int,
+) -> Bool {
+  @has_same_entry(before, slot) and every at: Int {
+    if before.owns(slot, at) { blocks.arena_byte(at) == blocks_before.arena_byte(at) }
+  }
+}
+
+// All that the table keeps about this slot is as it was. For a large heap, that includes its bytes.
+spec fn Sessions.has_same_entry(self, before: Sessions, slot: Int) -> Bool {
+  @slots.get(slot) == before.slots.get(slot)
+    and @offsets.get(slot) == before.offsets.get(slot)
+    and identical(@box_of(slot), before.box_of(slot))
+}
+
+spec fn Sessions.box_of(self, slot: Int) -> Box<LargeHeap>? {
+  if 0 <= slot < @large_heaps.size { @large_heaps[slot] } else { none }
 }
 
 pub spec fn Sessions.only_changed(self, before: Sessions, slot: Int) -> Bool {
+  every other: Int { other == slot or @has_same_entry(before, other) }
+}
+
+// None has started or ended.
+pub spec fn Sessions.has_same_sessions(self, before: Sessions) -> Bool {
   @slots.size == before.slots.size
-    and every n in 0..@slots.size { n == slot or @has_same_entry(before, n) }
+    and @live_count() == before.live_count()
+    and every n, earlier in before.slots { @slots[n].generation == earlier.generation }
 }
 
 pub spec fn Sessions.has_revived_no_id(self, before: Sessions) -> Bool {

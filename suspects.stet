@@ -29,6 +29,15 @@ pub fn Suspects.clear(edit self, slot: u32) {
 // Removes up to `limit` suspects, and returns them in no particular order. Slots are weighed when
 // their round begins.
 pub fn Suspects.pick(edit self, limit: Size, weight_of: fn(u32) -> Int) -> List<u32> {
+  claim result.size <= limit
+  claim every slot: u32 {
+    result.has(slot) == ((old self).has(slot) and not @has(slot))
+  }
+
+  claim every slot: u32 {
+    if @has(slot) { (old self).has(slot) }
+  }
+
   var picked = List<u32>()
   while picked.size < limit {
     if @this_round.is_empty() {
@@ -44,3 +53,5 @@ pub fn Suspects.pick(edit self, limit: Size, weight_of: fn(u32) -> Int) -> List<
 
   picked
 }
+
+pub spec fn Suspects.has(self, slot: Int) -> Bool { @standings.get(slot) == :suspect }

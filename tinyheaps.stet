@@ -35,6 +35,12 @@ pub unique type Heaps {
   suspects: Suspects = Suspects.new(),
   pub readonly session_count: Size = 0,
 }
+  claim @table.fits(@current.heap.memory)
+  claim @session_count == @table.live_count()
+  claim every slot: u32 {
+    if @idle.is_queued(slot) or @suspects.has(slot) { @table.is_live(slot) }
+  }
+
   // No call brings an ended session's id back.
   claim every pub method { @table.has_revived_no_id(old @table) }
 
@@ -82,6 +88,15 @@ pub fn Heaps.claim_count(self, text: TextId) -> Int? { @current.store.claim_coun
 // Starts a session whose root record has this many fields.
 pub fn Heaps.start(edit self, root_fields: Size, now: MonotonicTime) -> SessionId fails Refusal {
   claim if succeeds { @idle.last_active(result.slot) >= now }
+  claim if succeeds {
+    @has(result) and not (old self).has(result)
+  } else {
+    identical(self, old self)
+  }
+
+  claim every slot: u32 {
+    if (old @table).is_live(slot) { @keeps_heap(old self, slot) }
+  }
 
   heap.check_root(root_fields)
   slot_count = @table.slot_count()
@@ -107,7 +122,7 @@ pub fn Heaps.end(edit self, session: SessionId) fails Refusal {
     slot == session.slot or @idle.is_queued(slot) == (old @idle).is_queued(slot)
   }
 
-  claim @table.only_changed(old @table, session.slot)
+  claim @keeps_other_heaps(old self, session.slot)
 
   slot = @slot_of(session)
   @table.prefetch(slot, @current.heap.memory)
@@ -130,7 +145,7 @@ pub fn Heaps.turn<R: Owned, E>(
   now: MonotonicTime,
   work: fn(edit Turn) -> R fails E,
 ) -> R fails Refusal | E {
-  claim @table.only_changed(old @table, session.slot)
+  claim @keeps_other_heaps(old self, session.slot)
   claim if (old self).has(session) { @idle.last_active(session.slot) >= now }
 
   slot = @slot_of(session)
@@ -139,11 +154,11 @@ pub fn Heaps.turn<R: Owned, E>(
   @idle.touch(slot, now)
   @current.begin()
   answer = work(edit @current) catch failure {
-    @finish_turn(slot)
+    finish_turn(slot, edit @current, edit @table, edit @collector, edit @suspects)
     fail failure
   }
 
-  @finish_turn(slot)
+  finish_turn(slot, edit @current, edit @table, edit @collector, edit @suspects)
   answer
 }
 
@@ -152,19 +167,14 @@ pub fn Heaps.turn<R: Owned, E>(
 // Packs the sessions whose idle time has passed, each to exactly its live size, and returns how
 // many it packed. The longest idle go first, and `limit` keeps the pause short.
 pub fn Heaps.pack_idle(edit self, now: MonotonicTime, limit: Size = unlimited) -> ignorable Int {
-  // A session whose idle time hasn't passed keeps its block, at the same size.
-  claim @table.slot_count() == (old @table).slot_count()
-  claim every n in 0..@table.slot_count() {
-    if now - (old @idle).last_active(n) < old @idle.idle_time {
-      @table.has_same_entry(old @table, n)
+  // A session whose idle time hasn't passed is left exactly as it was.
+  claim every slot: u32 {
+    if now - (old @idle).last_active(slot) < old @idle.idle_time {
+      @keeps_heap(old self, slot) and @idle.is_queued(slot) == (old @idle).is_queued(slot)
     }
   }
 
-  claim every slot: u32 {
-    if now - (old @idle).last_active(slot) < old @idle.idle_time {
-      @idle.is_queued(slot) == (old @idle).is_queued(slot)
-    }
-  }
+  claim @table.has_same_sessions(old @table)
 
   batch = @idle.take_idle(now, limit)
   @table.open_each(batch, edit @current.heap, needs_every_block: true, work: (edit opened) => {
@@ -181,6 +191,12 @@ pub fn Heaps.next_pack_time(self) -> MonotonicTime? { @idle.next_idle_at() }
 // Collects sessions that may hold dead claims, and returns how many it collected. Those that claim
 // the most text go first. If it returns less than `limit`, no dead claim is left anywhere.
 pub fn Heaps.collect_suspects(edit self, limit: Size = unlimited) -> ignorable Int {
+  // It only touches the suspects that it picks.
+  claim every slot: u32 {
+    was_picked = (old @suspects).has(slot) and not @suspects.has(slot)
+    was_picked or @keeps_heap(old self, slot)
+  }
+
   batch = @suspects.pick(limit, suspect => @table.tally(suspect).claimed_bytes)
   @table.open_each(batch, edit @current.heap, needs_every_block: false, work: (edit opened) => {
     opened.collect(edit @collector, edit @current.store)
@@ -191,13 +207,14 @@ pub fn Heaps.collect_suspects(edit self, limit: Size = unlimited) -> ignorable I
 
 // Collects one session now. That isn't a turn, so its idle time keeps running.
 pub fn Heaps.collect(edit self, session: SessionId) fails Refusal {
-  claim @table.only_changed(old @table, session.slot)
+  claim @keeps_other_heaps(old self, session.slot)
 
   slot = @slot_of(session)
   @table.prefetch(slot, @current.heap.memory)
-  @table.open(slot, edit @current.heap)
-  @current.heap.collect(edit @collector, edit @current.store)
-  @table.close(slot, edit @current.heap)
+  @table.open_for(slot, edit @current.heap, (edit opened) => {
+    opened.collect(edit @collector, edit @current.store)
+  })
+
   @suspects.clear(slot)
 }
 
@@ -227,14 +244,32 @@ fn Heaps.slot_of(self, session: SessionId) -> u32 fails Refusal {
   session.slot
 }
 
-inline fn Heaps.finish_turn(edit self, slot: u32) {
-  @current.finish()
-  if @current.heap.is_due_for_collection() {
-    @current.heap.collect(edit @collector, edit @current.store)
-    @suspects.clear(slot)
-  } else if @current.may_have_dropped_claim and @current.heap.has_claims() {
-    @suspects.add(slot)
+// This can't take the whole Heaps, whose claims don't hold while a heap is open.
+inline fn finish_turn(
+  slot: u32,
+  edit current: Turn,
+  edit table: Sessions,
+  edit copier: Collector,
+  edit suspected: Suspects,
+) {
+  proved require table.is_live(slot) and table.fits_around(current.heap.memory, slot)
+
+  current.finish()
+  if current.heap.is_due_for_collection() {
+    current.heap.collect(edit copier, edit current.store)
+    suspected.clear(slot)
+  } else if current.may_have_dropped_claim and current.heap.has_claims() {
+    suspected.add(slot)
   }
 
-  @table.close(slot, edit @current.heap)
+  table.close(slot, edit current.heap)
+}
+
+// This slot's heap has the same bytes in the same place, whether or not it's in the arena.
+spec fn Heaps.keeps_heap(self, before: Heaps, slot: Int) -> Bool {
+  @table.keeps_heap(@current.heap.memory, before.table, before.current.heap.memory, slot)
+}
+
+internal spec fn Heaps.keeps_other_heaps(self, before: Heaps, slot: Int) -> Bool {
+  every other: u32 { other == slot or @keeps_heap(before, other) }
 }

@@ -44,6 +44,15 @@ test "an ended session's id doesn't reach the session that takes its slot" {
   expect heaps.end(ended) fails :no_such_session
 }
 
+test "no id reaches a vacant slot, even one from another Heaps" {
+  var heaps = Heaps.new(5s), others = Heaps.new(5s)
+  heaps.end(heaps.start(1, at(0s)))
+  others.end(others.start(1, at(0s)))
+  stranger = others.start(1, at(0s))
+  expect not heaps.has(stranger)
+  expect heaps.end(stranger) fails :no_such_session
+}
+
 test "a reference can't be carried to another session, or to a later turn" {
   var heaps = Heaps.new(5s)
   abebe = heaps.start(1, at(0s))
