@@ -66,7 +66,7 @@ pub fn Arena.allocate(edit self, size: BlockSize) -> u32? {
   u32(span.start)
 }
 
-pub inline fn Arena.free(edit self, offset: u32, size: BlockSize) {
+internal inline fn Arena.free(edit self, offset: u32, size: BlockSize) {
   proved require @is_block_taken(offset, size)
   claim every at: Int {
     @is_taken(at) == ((old self).is_taken(at) and not is_in_block(at, offset, size))

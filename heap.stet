@@ -43,7 +43,7 @@ pub fn check_root(fields: Size) fails Refusal {
 }
 
 // Opens a new heap, with a root that has passed `check_root`.
-pub fn SessionHeap.open_new(edit self, root_fields: Size) {
+internal fn SessionHeap.open_new(edit self, root_fields: Size) {
   proved require not @memory.is_own_list
   claim @memory.keeps_all(old @memory)
 

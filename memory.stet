@@ -54,7 +54,7 @@ pub inline fn Memory.prefetch_end(self, offset: u32, used: u16) {
 }
 
 // Opens a new block, whose bytes are left over from others.
-pub inline fn Memory.open_new(edit self, capacity: u32) {
+internal inline fn Memory.open_new(edit self, capacity: u32) {
   proved require not @is_own_list
   claim @keeps_all(old self) and @capacity == capacity
 
@@ -66,7 +66,7 @@ pub inline fn Memory.open_new(edit self, capacity: u32) {
 }
 
 // A block in the arena needn't be closed.
-pub inline fn Memory.open(edit self, offset: u32, capacity: u32) {
+internal inline fn Memory.open(edit self, offset: u32, capacity: u32) {
   proved require @has_block(offset, capacity)
   claim identical(self, Memory { ..old self, offset, capacity })
 

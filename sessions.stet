@@ -89,7 +89,7 @@ pub fn Sessions.add(edit self) -> SessionId fails Refusal {
 }
 
 // Forgets a session whose heap has been released.
-pub fn Sessions.remove(edit self, slot: u32) {
+internal fn Sessions.remove(edit self, slot: u32) {
   proved require @is_live(slot)
   claim not @is_live(slot) and @only_changed(old self, slot)
   claim @live_count() == (old self).live_count() - 1
@@ -106,7 +106,7 @@ pub inline fn Sessions.prefetch(self, slot: u32, blocks: Memory) {
   blocks.prefetch_end(@offsets[slot], @slots[slot].used)
 }
 
-pub inline fn Sessions.open(edit self, slot: u32, edit opened: SessionHeap) {
+internal inline fn Sessions.open(edit self, slot: u32, edit opened: SessionHeap) {
   proved require @is_live(slot) and @fits(opened.memory)
   claim @only_changed(old self, slot) and @slots == old @slots
   claim @fits_around(opened.memory, slot)
@@ -120,7 +120,7 @@ pub inline fn Sessions.open(edit self, slot: u32, edit opened: SessionHeap) {
   opened.tally = @slots[slot].tally()
 }
 
-pub inline fn Sessions.close(edit self, slot: u32, edit opened: SessionHeap) {
+internal inline fn Sessions.close(edit self, slot: u32, edit opened: SessionHeap) {
   proved require @is_live(slot) and @fits_around(opened.memory, slot)
   claim @only_changed(old self, slot) and @has_same_sessions(old self)
   claim @fits(opened.memory)
@@ -142,7 +142,7 @@ pub inline fn Sessions.close(edit self, slot: u32, edit opened: SessionHeap) {
 
 // Opens each of these slots' heaps for `work`. Their memory is fetched some way ahead, since most
 // of it has left the cache. Unless it needs every block, `work` only reads those with garbage.
-pub inline fn Sessions.open_each(
+internal inline fn Sessions.open_each(
   edit self,
   batch: [u32],
   edit opened: SessionHeap,
@@ -175,7 +175,7 @@ pub inline fn Sessions.open_each(
   }
 }
 
-pub inline fn Sessions.open_for(
+internal inline fn Sessions.open_for(
   edit self,
   slot: u32,
   edit opened: SessionHeap,
