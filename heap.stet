@@ -2,13 +2,11 @@
 // in it.
 
 import ./collector { Collector }
-import ./layout { Address, BodySize, Kind, Word, max_heap_bytes, word_bytes }
+import ./layout { Address, BodySize, Kind, Word, max_heap_bytes, root, word_bytes }
 import ./memory { Memory }
 import ./refusal { Refusal }
+import ./shape { Shape }
 import ./texts { TextStore }
-
-// The root record is always the first object, so its address needn't be stored.
-pub const root: Address = 4
 
 const end_of_chain: Address = 0
 
@@ -35,7 +33,14 @@ pub data Tally {
 }
 
 // The heap that's open. Sessions take turns to be it, and wait in their table in between.
-pub unique type SessionHeap { pub memory: Memory = Memory.new(), pub tally: Tally = Tally {} }
+pub unique type SessionHeap {
+  pub memory: Memory = Memory.new(),
+  pub tally: Tally = Tally {},
+  objects: ProofOnly<Shape> = proof_only(Shape {}),
+}
+
+// No heap is open yet.
+pub fn SessionHeap.new() -> SessionHeap { SessionHeap {} }
 
 // Fails if no heap could hold a root with this many fields.
 pub fn check_root(fields: Size) fails Refusal {
@@ -205,7 +210,7 @@ pub inline fn SessionHeap.pack(edit self, edit collector: Collector, edit store:
 fn SessionHeap.drop_garbage(edit self, edit collector: Collector, edit store: TextStore) {
   claim @memory.keeps_others(old @memory)
 
-  collector.copy_live(edit @memory.block(), @tally.used)
+  collector.copy_live(edit @memory.block(), @tally.used, @objects)
   @sweep_claims(edit collector.survivors(), edit store)
   @tally.used = u32(collector.survivors().size)
   @tally.may_have_garbage = false

@@ -27,6 +27,9 @@ pub type Address = u32
 
 pub const nothing: Word = 0
 
+// The root record is always the first object, so its address needn't be stored.
+pub const root: Address = 4
+
 // A record's body is its fields. A big number's is 64 bits. A claim's is the slot of its text, and
 // then the address of the heap's next claim, or 0.
 pub type Kind = record | bytes | big_number | text_claim
@@ -85,7 +88,13 @@ pub inline fn kind_of(reference: Word) -> Kind { kind_numbered(reference >> 30) 
 pub fn address_in(reference: Word) -> Address { reference & ((1 << 30) - 1) }
 
 // A reference of the same kind, to another address.
-pub fn with_address(reference: Word, address: Address) -> Word { (reference & (3 << 30)) | address }
+pub fn with_address(reference: Word, address: Address) -> Word {
+  claim if 0 < address < 1 << 30 and address % word_bytes == 0 {
+    is_reference(result) and kind_of(result) == kind_of(reference) and address_in(result) == address
+  }
+
+  (reference & (3 << 30)) | address
+}
 
 // This is one test, where `is_reference` and `kind_of` would take two.
 pub inline fn refers_to(word: Word, kind: Kind) -> Bool {

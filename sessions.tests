@@ -9,7 +9,7 @@ test "a slot is given up before its generation can wrap around" {
 }
 
 test "an ended session weighs nothing, even if its heap was large" {
-  var sessions = Sessions.new(), opened = SessionHeap {}, store = TextStore.new()
+  var sessions = Sessions.new(), opened = SessionHeap.new(), store = TextStore.new()
   slot = sessions.add().slot
   opened.open_new(each(1, 2000))
   _ = opened.new_claim(edit store, store.published_slot(store.publish("menu")))

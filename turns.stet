@@ -41,7 +41,7 @@ pub unique type Turn {
 }
 
 internal fn Turn.new() -> Turn {
-  unopened = SessionHeap {}
+  unopened = SessionHeap.new()
   Turn { watch: GarbageWatch.new(unopened), heap: unopened }
 }
 
@@ -57,7 +57,7 @@ internal inline fn Turn.finish(edit self) {
 }
 
 // The record that the session was started with. Whatever it doesn't lead to is garbage.
-pub fn Turn.root(self) -> Record { Record { reference: @reference_to(heap.root) } }
+pub fn Turn.root(self) -> Record { Record { reference: @reference_to(layout.root) } }
 
 // Makes a record whose fields all hold nothing.
 pub inline fn Turn.new_record(edit self, fields: Size) -> Record fails Refusal {

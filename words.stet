@@ -1,0 +1,40 @@
+// Reads and writes a heap a word at a time, so that proofs about objects needn't look at bytes.
+
+import ./layout { word_bytes }
+
+pub inline fn load(bytes: [u8], at: Int) -> u32 {
+  claim result == word_at(bytes, at)
+
+  bytes.load_le32(at)
+}
+
+pub inline fn store(edit bytes: [u8], at: Int, word: u32) {
+  claim has_stored(old bytes, bytes, at, word)
+
+  bytes.store_le32(at, word)
+}
+
+pub spec fn word_at(bytes: [u8], at: Int) -> u32 {
+  opaque
+
+  if 0 <= at <= bytes.size - word_bytes { bytes.load_le32(at) } else { 0 }
+}
+
+// Only this word has changed.
+pub spec fn has_stored(before: [u8], after: [u8], at: Int, word: u32) -> Bool {
+  after.size == before.size and word_at(after, at) == word and every other: Int {
+    at - word_bytes < other < at + word_bytes or word_at(after, other) == word_at(before, other)
+  }
+}
+
+pub spec fn are_same_below(before: [u8], after: [u8], end: Int) -> Bool {
+  every at: Int {
+    if at + word_bytes <= end { word_at(after, at) == word_at(before, at) }
+  }
+}
+
+pub proof fn same_bytes_are_same_words(before: [u8], after: [u8], end: Int) {
+  claim if 0 <= end <= min(before.size, after.size) and before[..end] == after[..end] {
+    are_same_below(before, after, end)
+  }
+}
