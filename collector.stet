@@ -20,8 +20,8 @@ const max_space_bytes = max_heap_bytes + short_copy
 
 // Only `space[..filled]` is ever read. The rest is left over from earlier collections.
 pub type Collector {
-  space: List<u8> = [],
-  filled: Size = 0,
+  pub readonly space: List<u8> = [],
+  pub readonly filled: Size = 0,
   pub readonly moved: ProofOnly<Moves> = proof_only(Moves {}),
 }
   claim @space.size <= max_space_bytes
@@ -35,7 +35,7 @@ pub fn Collector.capacity(self) -> Int { @space.size }
 pub fn Collector.copy_live(edit self, edit block: [u8], used: u32, objects: ProofOnly<Shape>) {
   require used <= max_heap_bytes
   claim @moved.before == old block and @moved.used == used and identical(@moved.from, objects)
-  claim if objects.describes(old block, used) { has_collected(@moved, block, @space, @filled) }
+  claim if @moved.was_well_formed() { has_collected(@moved, block, @space, @filled) }
 
   room = Int(used) + short_copy
   if @space.size < room { @space.grow_to(room, 0) }

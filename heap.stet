@@ -2,13 +2,16 @@
 // in it.
 
 import ./collector { Collector }
-import ./layout { Address, BodySize, Kind, Word, max_heap_bytes, root, word_bytes }
+import ./inventory { Chain, Inventory }
+import ./layout { Address, BodySize, Kind, Word, end_of_chain, max_heap_bytes, root, word_bytes }
 import ./memory { Memory }
+import ./moves { Moves }
 import ./refusal { Refusal }
-import ./shape { Shape }
+import ./shape { Header, Shape }
 import ./texts { TextStore }
+import ./words { word_at }
 
-const end_of_chain: Address = 0
+part proofs/heap
 
 // A smaller block would be collected after nearly every turn.
 const min_busy_bytes = 256
@@ -36,7 +39,7 @@ pub data Tally {
 pub unique type SessionHeap {
   pub memory: Memory = Memory.new(),
   pub tally: Tally = Tally {},
-  objects: ProofOnly<Shape> = proof_only(Shape {}),
+  pub holdings: ProofOnly<Inventory> = proof_only(Inventory {}),
 }
 
 // No heap is open yet.
@@ -51,10 +54,12 @@ pub fn check_root(fields: Size) fails Refusal {
 internal fn SessionHeap.open_new(edit self, root_fields: Size) {
   proved require not @memory.is_own_list
   claim @memory.keeps_all(old @memory)
+  claim @has_record(root) and @has_no_garbage() and @holdings.chain.texts.size == 0
 
   size = (root_fields + 1) * word_bytes
   @memory.open_new(block_size_for(size))
   @tally = Tally { busy_power: busy_power_for(size) }
+  @holdings = proof_only(Inventory {})
   _ = @new_record(root_fields) catch _ { panic("the block was made to fit the root") }
 }
 
@@ -65,18 +70,30 @@ pub fn SessionHeap.has_claims(self) -> Bool { @tally.first_claim != end_of_chain
 // Reading objects
 
 pub fn SessionHeap.field_count(self, record: Address) -> Int {
+  claim if @has_record(record) { result == @objects().header(record).size / word_bytes }
+
   layout.body_size_in(@header(record)) / word_bytes
 }
 
 pub fn SessionHeap.field(self, record: Address, index: Int) -> Word fails Refusal {
-  @memory.block().load_le32(@field_offset(record, index))
+  claim if succeeds { result == @word(record + index * word_bytes) }
+  claim if succeeds and @has_record(record) {
+    @objects().is_field(record, record + index * word_bytes)
+  }
+
+  words.load(@memory.block(), @field_offset(record, index))
 }
 
 // Looks at no more than the first `limit` fields.
 pub inline fn SessionHeap.has_field(self, record: Address, word: Word, limit: Size) -> Bool {
+  claim if result and @has_record(record) {
+    any at: Int { @objects().is_field(record, at) and @word(at) == word }
+  }
+
   block = @memory.block()
   for index in 0..min(@field_count(record), limit) {
-    if block.load_le32(Int(record) + index * word_bytes) == word { return true }
+    prove if @has_record(record) { @objects().is_field(record, record + index * word_bytes) }
+    if words.load(block, Int(record) + index * word_bytes) == word { return true }
   }
 
   false
@@ -97,7 +114,9 @@ fn SessionHeap.next_claim(self, held: Address) -> Address {
 }
 
 fn SessionHeap.header(self, object: Address) -> u32 {
-  @memory.block().load_le32(Int(object) - word_bytes)
+  claim result == @word(object - word_bytes)
+
+  words.load(@memory.block(), Int(object) - word_bytes)
 }
 
 fn SessionHeap.field_offset(self, record: Address, index: Int) -> Int fails Refusal {
@@ -109,24 +128,58 @@ fn SessionHeap.field_offset(self, record: Address, index: Int) -> Int fails Refu
 
 pub fn SessionHeap.set_field(edit self, record: Address, index: Int, word: Word) fails Refusal {
   claim @memory.keeps_others(old @memory)
+  claim if succeeds {
+    words.has_stored(
+      (old @memory).contents(),
+      @memory.contents(),
+      record + index * word_bytes,
+      word,
+    )
+  } else {
+    identical(self, old self)
+  }
 
-  @memory.block().store_le32(@field_offset(record, index), word)
+  claim if (old self).has_record(record) and @objects().is_value(word) { @is_well_formed() }
+
+  field = @field_offset(record, index)
+  @store(field, word)
+  proof if (old self).has_record(record) and @objects().is_value(word) {
+    field_is_written(old self, self, record, field, word)
+  }
+}
+
+inline fn SessionHeap.store(edit self, at: Int, word: u32) {
+  claim @memory.keeps_others(old @memory)
+  claim words.has_stored((old @memory).contents(), @memory.contents(), at, word)
+
+  words.store(edit @memory.block(), at, word)
 }
 
 // Every field starts as nothing.
 pub inline fn SessionHeap.new_record(edit self, fields: Size) -> Address fails Refusal {
   claim @memory.keeps_others(old @memory)
+  claim if succeeds { @has_made(old self, :record, result) } else { identical(self, old self) }
+  claim if succeeds {
+    every at: Int {
+      if @objects().is_in_body(result, at) and (old self).is_well_formed() {
+        @word(at) == layout.nothing
+      }
+    }
+  }
 
   record = @allocate(:record, fields * word_bytes)
-  @memory.block()[record..Int(record) + fields * word_bytes].fill(0)
+  words.clear(edit @memory.block(), record, Int(record) + fields * word_bytes)
+  proof if (old self).is_well_formed() { object_is_added(old self, self, :record, record) }
   record
 }
 
 pub inline fn SessionHeap.new_bytes(edit self, bytes: [u8]) -> Address fails Refusal {
   claim @memory.keeps_others(old @memory)
+  claim if succeeds { @has_made(old self, :bytes, result) } else { identical(self, old self) }
 
   object = @allocate(:bytes, bytes.size)
-  @memory.block()[object..Int(object) + bytes.size].copy_from(bytes)
+  words.copy_in(edit @memory.block(), object, bytes)
+  proof if (old self).is_well_formed() { object_is_added(old self, self, :bytes, object) }
   object
 }
 
@@ -138,9 +191,17 @@ pub inline fn SessionHeap.new_number(edit self, number: Int) -> Word fails Refus
 
 fn SessionHeap.new_big_number(edit self, number: Int) -> Word fails Refusal {
   claim @memory.keeps_others(old @memory)
+  claim if succeeds {
+    @has_made(old self, :big_number, layout.address_in(result))
+  } else {
+    identical(self, old self)
+  }
+
+  claim if succeeds and (old self).is_well_formed() { layout.refers_to(result, :big_number) }
 
   object = @allocate(:big_number, 8)
-  @memory.block().store_le64(object, u64.wrap(number))
+  words.copy_in(edit @memory.block(), object, u64.wrap(number).le_bytes())
+  proof if (old self).is_well_formed() { object_is_added(old self, self, :big_number, object) }
   layout.reference_to(:big_number, object)
 }
 
@@ -148,11 +209,15 @@ fn SessionHeap.new_big_number(edit self, number: Int) -> Word fails Refusal {
 pub inline fn SessionHeap.new_claim(edit self, edit store: TextStore, slot: u32) -> Address
     fails Refusal {
   claim @memory.keeps_others(old @memory)
+  claim if succeeds { @has_made(old self, :text_claim, result) } else { identical(self, old self) }
+  claim @counts_in_step(old self, store, old store)
 
   held = @allocate(:text_claim, 2 * word_bytes)
-  @memory.block().store_le32(held, slot)
-  @memory.block().store_le32(Int(held) + word_bytes, @tally.first_claim)
+  @store(held, slot)
+  @store(Int(held) + word_bytes, @tally.first_claim)
   @tally.first_claim = held
+  @holdings = proof_only(Inventory { ..@holdings, chain: @holdings.chain.with_claim(held, slot) })
+  proof if (old self).is_well_formed() { claim_is_added(old self, self, held, slot) }
   @tally.claimed_bytes = plus_text(@tally.claimed_bytes, store.text_in(slot))
   store.add_claim(slot)
   held
@@ -165,20 +230,37 @@ fn plus_text(claimed_bytes: u32, text: Str) -> u32 {
 // A full block grows and isn't collected, so allocating never changes an address.
 inline fn SessionHeap.allocate(edit self, kind: Kind, body_size: Int) -> Address fails Refusal {
   claim @memory.keeps_others(old @memory)
+  claim if fails { identical(self, old self) }
+  claim identical(@holdings.chain, old @holdings.chain)
+  claim if succeeds and (old self).is_well_formed() {
+    @has_added(old self, kind, result) and @objects().header(result).size == body_size
+  }
 
   size = BodySize.of(body_size) else fail :heap_full
   start = Int(@tally.used)
   end = start + layout.object_size(size)
   if end > @capacity() { @grow(end) }
 
-  @memory.block().store_le32(start, layout.header_for(kind, size))
+  @store(start, layout.header_for(kind, size))
   @tally.used = u32(end)
-  u32(start + word_bytes)
+  object = u32(start + word_bytes)
+  @holdings = proof_only(
+    Inventory { ..@holdings, objects: @objects().with_object(object, Header { kind, size }) }
+  )
+  object
 }
 
 fn SessionHeap.grow(edit self, needed: Int) fails Refusal {
   if needed > max_heap_bytes { fail :heap_full }
-  @memory.resize(block_size_for(needed), kept: @tally.used)
+  @resize(block_size_for(needed))
+}
+
+inline fn SessionHeap.resize(edit self, capacity: u32) {
+  claim @memory.keeps_others(old @memory)
+  claim @tally.used <= capacity and @capacity() == capacity and @has_same_words(old self)
+
+  @memory.resize(capacity, kept: @tally.used)
+  proof words.same_bytes_are_same_words((old @memory).contents(), @memory.contents(), @tally.used)
 }
 
 // Collecting. These move objects, so they're only called between turns.
@@ -210,7 +292,7 @@ pub inline fn SessionHeap.pack(edit self, edit collector: Collector, edit store:
 fn SessionHeap.drop_garbage(edit self, edit collector: Collector, edit store: TextStore) {
   claim @memory.keeps_others(old @memory)
 
-  collector.copy_live(edit @memory.block(), @tally.used, @objects)
+  collector.copy_live(edit @memory.block(), @tally.used, proof_only(@objects()))
   @sweep_claims(edit collector.survivors(), edit store)
   @tally.used = u32(collector.survivors().size)
   @tally.may_have_garbage = false
@@ -280,10 +362,66 @@ fn busy_power_for(live: Int) -> Power { power_for(min(2 * live, max_heap_bytes))
 fn SessionHeap.busy_size(self) -> u32 { 1 << @tally.busy_power }
 
 // Sizes are powers of two, so a growing heap is seldom copied.
-fn block_size_for(needed: Int) -> u32 { 1 << power_for(needed) }
+fn block_size_for(needed: Int) -> u32 {
+  claim needed <= result <= max_heap_bytes
+
+  1 << power_for(needed)
+}
 
 inline fn power_for(needed: Int) -> Power {
   require 0 <= needed <= max_heap_bytes
 
   u8((max(needed, min_busy_bytes) - 1).bit_width())
+}
+
+// Terms for claims
+
+pub spec fn SessionHeap.objects(self) -> Shape { @holdings.objects }
+
+pub spec fn SessionHeap.word(self, at: Int) -> u32 { word_at(@memory.contents(), at) }
+
+pub spec fn SessionHeap.is_well_formed(self) -> Bool {
+  @holdings.describes(@memory.contents(), @tally.used, @tally.first_claim)
+}
+
+pub spec fn SessionHeap.has_record(self, record: Address) -> Bool {
+  @is_well_formed() and @objects().is_a(:record, record)
+}
+
+pub spec fn SessionHeap.has_no_garbage(self) -> Bool {
+  @objects().has_no_garbage(@memory.contents(), @tally.used)
+}
+
+// Every word that was in use is as it was.
+pub spec fn SessionHeap.has_same_words(self, before: SessionHeap) -> Bool {
+  words.are_same_below(before.memory.contents(), @memory.contents(), before.tally.used)
+}
+
+// There's one more object, after the others, and those are as they were.
+pub spec fn SessionHeap.has_added(self, before: SessionHeap, kind: Kind, object: Address) -> Bool {
+  header = @objects().header(object)
+  object == before.tally.used + word_bytes
+    and header.kind == kind
+    and header.is_in(@word(before.tally.used))
+    and identical(@objects(), before.objects().with_object(object, header))
+    and @tally.used == object + header.padded_size()
+    and @tally.used <= @memory.capacity <= max_heap_bytes
+    and @has_same_words(before)
+}
+
+pub spec fn SessionHeap.has_made(self, before: SessionHeap, kind: Kind, object: Address) -> Bool {
+  if before.is_well_formed() { @has_added(before, kind, object) and @is_well_formed() }
+}
+
+// Each text's count has changed by just as much as this heap's claims on it.
+pub spec fn SessionHeap.counts_in_step(
+  self,
+  before: SessionHeap,
+  store: TextStore,
+  store_before: TextStore,
+) -> Bool {
+  every text: u32 {
+    store.claims_in(text) - @holdings.claims_on(text)
+      == store_before.claims_in(text) - before.holdings.claims_on(text)
+  }
 }

@@ -30,6 +30,8 @@ pub const nothing: Word = 0
 // The root record is always the first object, so its address needn't be stored.
 pub const root: Address = 4
 
+pub const end_of_chain: Address = 0
+
 // A record's body is its fields. A big number's is 64 bits. A claim's is the slot of its text, and
 // then the address of the heap's next claim, or 0.
 pub type Kind = record | bytes | big_number | text_claim

@@ -16,7 +16,9 @@ pub spec data Moves {
   originals: SpecMap<Int, Address> = SpecMap(),
 }
 
-pub spec fn Moves.was_well_formed(self) -> Bool { @from.describes(@before, @used) }
+pub spec fn Moves.was_well_formed(self) -> Bool {
+  @from.describes(@before, @used) and @from.is_a(:record, root)
+}
 
 // This is 0 for an object that wasn't copied.
 pub spec fn Moves.copy_of(self, original: Int) -> Address { @copies.get(original) else 0 }

@@ -98,7 +98,6 @@ pub spec fn Shape.has_values_in(self, bytes: [u8]) -> Bool {
 
 pub spec fn Shape.describes(self, bytes: [u8], used: Int) -> Bool {
   used <= bytes.size <= layout.max_heap_bytes
-    and @is_a(:record, root)
     and @fills(used)
     and @has_headers_in(bytes)
     and @has_values_in(bytes)

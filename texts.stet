@@ -120,6 +120,6 @@ fn TextStore.free_if_unused(edit self, slot: u32) {
   @vacant.push(slot)
 }
 
-spec fn TextStore.claims_in(self, slot: u32) -> Int {
+pub spec fn TextStore.claims_in(self, slot: u32) -> Int {
   if slot < @entries.size { @entries[slot].claims } else { 0 }
 }

@@ -14,6 +14,21 @@ pub inline fn store(edit bytes: [u8], at: Int, word: u32) {
   bytes.store_le32(at, word)
 }
 
+pub inline fn clear(edit bytes: [u8], start: Int, end: Int) {
+  claim are_same_below(old bytes, bytes, start)
+  claim every at: Int {
+    if start <= at <= end - word_bytes { word_at(bytes, at) == 0 }
+  }
+
+  bytes[start..end].fill(0)
+}
+
+pub inline fn copy_in(edit bytes: [u8], start: Int, source: [u8]) {
+  claim are_same_below(old bytes, bytes, start) and appears_at(bytes, source, start)
+
+  bytes[start..start + source.size].copy_from(source)
+}
+
 pub spec fn word_at(bytes: [u8], at: Int) -> u32 {
   opaque
 
