@@ -220,3 +220,5 @@ spec fn is_scanned_to(moved: Moves, block: [u8], space: [u8], scanned: Int, fill
     and moved.has_copied(block, space, scanned, filled)
     and moved.to.has_no_garbage(space, scanned)
 }
+
+pub spec fn Collector.surviving_bytes(self) -> [u8] { @space[..min(@filled, @space.size)] }

@@ -107,10 +107,10 @@ pub fn SessionHeap.big_number(self, object: Address) -> Int {
   Int.wrap(@memory.block().load_le64(object))
 }
 
-pub fn SessionHeap.text_slot(self, held: Address) -> u32 { @memory.block().load_le32(held) }
+pub fn SessionHeap.text_slot(self, held: Address) -> u32 { words.load(@memory.block(), held) }
 
 fn SessionHeap.next_claim(self, held: Address) -> Address {
-  @memory.block().load_le32(Int(held) + word_bytes)
+  words.load(@memory.block(), Int(held) + word_bytes)
 }
 
 fn SessionHeap.header(self, object: Address) -> u32 {
@@ -273,61 +273,178 @@ pub fn SessionHeap.is_due_for_collection(self) -> Bool { @tally.used > @busy_siz
 // Drops the garbage. The block is reused, unless it's far larger than the survivors need.
 pub inline fn SessionHeap.collect(edit self, edit collector: Collector, edit store: TextStore) {
   claim @memory.keeps_others(old @memory)
+  claim if (old self).is_sound() {
+    @is_live_part_of(old self, collector.moved) and @counts_in_step(old self, store, old store)
+  }
 
-  if @tally.may_have_garbage { @drop_garbage(edit collector, edit store) }
-  @tally.busy_power = busy_power_for(@tally.used)
-  if @capacity() > 2 * @busy_size() { @memory.resize(@busy_size(), kept: @tally.used) }
+  @drop_any_garbage(edit collector, edit store)
+  if @capacity() > 2 * @busy_size() {
+    spec collected = self
+    @resize(@busy_size())
+    proof if (old self).is_sound() {
+      resizing_keeps_live_part(old self, collected, self, collector.moved)
+    }
+  }
 }
 
 // Drops the garbage and all the spare room.
 pub inline fn SessionHeap.pack(edit self, edit collector: Collector, edit store: TextStore) {
   claim @memory.keeps_others(old @memory)
+
+  // Live objects fill all that it uses, so its capacity is exactly their size.
   claim @capacity() == @tally.used
+  claim if (old self).is_sound() {
+    @is_live_part_of(old self, collector.moved) and @counts_in_step(old self, store, old store)
+  }
+
+  @drop_any_garbage(edit collector, edit store)
+  spec collected = self
+  @resize(@tally.used)
+  proof if (old self).is_sound() {
+    resizing_keeps_live_part(old self, collected, self, collector.moved)
+  }
+}
+
+inline fn SessionHeap.drop_any_garbage(
+  edit self,
+  edit collector: Collector,
+  edit store: TextStore,
+) {
+  claim @memory.keeps_others(old @memory)
+  claim if (old self).is_sound() {
+    @is_live_part_of(old self, collector.moved) and @counts_in_step(old self, store, old store)
+  }
 
   if @tally.may_have_garbage { @drop_garbage(edit collector, edit store) }
   @tally.busy_power = busy_power_for(@tally.used)
-  @memory.resize(@tally.used, kept: @tally.used)
 }
 
 fn SessionHeap.drop_garbage(edit self, edit collector: Collector, edit store: TextStore) {
   claim @memory.keeps_others(old @memory)
+  claim if (old self).is_sound() {
+    @is_live_part_of(old self, collector.moved) and @counts_in_step(old self, store, old store)
+  }
 
   collector.copy_live(edit @memory.block(), @tally.used, proof_only(@objects()))
-  @sweep_claims(edit collector.survivors(), edit store)
+  spec copied = collector.space
+  var chain: ProofOnly<Chain> = proof_only(@holdings.chain)
+  moved = collector.moved
+  proof words.same_bytes_are_same_words(copied, collector.surviving_bytes(), collector.filled)
+  sweep_claims(
+    @memory.block(),
+    edit collector.survivors(),
+    edit @tally,
+    edit store,
+    moved,
+    edit chain,
+  )
+  @holdings = proof_only(Inventory { objects: moved.to, chain })
   @tally.used = u32(collector.survivors().size)
   @tally.may_have_garbage = false
   @memory.block()[..@tally.used].copy_from(collector.survivors())
+  proof if (old self).is_sound() {
+    words.same_bytes_are_same_words(collector.surviving_bytes(), @memory.contents(), @tally.used)
+    prove words.are_same_below(collector.surviving_bytes(), @memory.contents(), @tally.used)
+    survivors_are_a_heap(moved, copied, @memory.contents(), @tally.used)
+    prove chain.is_in(@memory.contents(), @tally.first_claim)
+  }
+
   collector.finish()
 }
 
 // Releases the claims that weren't copied, and chains together the copies of the rest.
-fn SessionHeap.sweep_claims(edit self, edit survivors: [u8], edit store: TextStore) {
-  claim @memory.keeps_others(old @memory)
+fn sweep_claims(
+  block: [u8],
+  edit survivors: [u8],
+  edit tally: Tally,
+  edit store: TextStore,
+  moved: ProofOnly<Moves>,
+  edit chain: ProofOnly<Chain>,
+) {
+  spec is_sound = can_sweep(block, old survivors, old tally.first_claim, moved, old chain)
 
-  block = @memory.block()
-  var held = @tally.first_claim, first_live = end_of_chain, released_bytes = 0
+  claim if is_sound {
+    chain.is_in(survivors, tally.first_claim) and chain.has_only_claims_of(moved.to)
+  }
+
+  claim if is_sound { chain.has_all_claims_of(moved.to) }
+  claim if is_sound {
+    only_links_differ(moved.to, old survivors, survivors, survivors.size)
+  }
+
+  claim if is_sound {
+    every text: u32 {
+      store.claims_in(text) - chain.claims_on(text)
+        == (old store).claims_in(text) - (old chain).claims_on(text)
+    }
+  }
+
+  var held = tally.first_claim, first_live = end_of_chain, released_bytes = 0
+  spec all = chain
+  spec var left = all.claims.size
+  chain = proof_only(Chain {})
   while held != end_of_chain {
-    object = block[Int(held) - word_bytes..Int(held) + 2 * word_bytes]
-    header = object.load_le32(0)
+    invariant if is_sound {
+      0 <= left <= all.claims.size and held == all.link_below(left)
+    }
+
+    invariant if is_sound {
+      chain.is_in(survivors, first_live) and chain.has_only_claims_of(moved.to)
+    }
+
+    invariant if is_sound { has_swept(all, left, moved, chain) }
+    invariant if is_sound {
+      only_links_differ(moved.to, old survivors, survivors, survivors.size)
+    }
+
+    invariant if is_sound {
+      every text: u32 {
+        store.claims_in(text) - chain.claims_on(text) - all.claims_below(left, text)
+          == (old store).claims_in(text) - all.claims_on(text)
+      }
+    }
+
+    spec left -= 1
+    (header, slot, next) = read_claim(block, held)
+    proof if is_sound {
+      claim_is_still_readable(block, moved, all, old tally.first_claim, left)
+    }
+
     if layout.is_forwarding_address(header) {
-      moved = layout.address_in(header)
-      survivors.store_le32(Int(moved) + word_bytes, first_live)
-      first_live = moved
+      survivor = layout.address_in(header)
+      spec unlinked = survivors
+      words.store(edit survivors, Int(survivor) + word_bytes, first_live)
+      proof if is_sound {
+        survivor_is_swept(all, left, moved, chain, survivor, slot)
+        survivor_is_linked(moved.to, chain, unlinked, survivors, first_live, survivor, slot)
+      }
+
+      chain = proof_only(chain.with_claim(survivor, slot))
+      first_live = survivor
     } else {
-      slot = object.load_le32(word_bytes)
       released_bytes += store.text_in(slot).size
       store.release_claim(slot)
     }
 
-    held = object.load_le32(2 * word_bytes)
+    held = next
   }
 
-  @tally.first_claim = first_live
-  @tally.claimed_bytes = if @tally.claimed_bytes < u32.max_value() {
-    u32(Int(@tally.claimed_bytes) - released_bytes)
+  prove if is_sound { left == 0 }
+  tally.first_claim = first_live
+  tally.claimed_bytes = if tally.claimed_bytes < u32.max_value() {
+    u32(Int(tally.claimed_bytes) - released_bytes)
   } else {
     claimed_bytes_from(first_live, survivors, store)  // The sum had stopped, so it's made again.
   }
+}
+
+// Returns its header, its text's slot and the next claim.
+inline fn read_claim(block: [u8], held: Address) -> (u32, u32, Address) {
+  claim result
+    == (word_at(block, held - word_bytes), word_at(block, held), word_at(block, held + word_bytes))
+
+  object = block[Int(held) - word_bytes..Int(held) + 2 * word_bytes]
+  (object.load_le32(0), object.load_le32(word_bytes), object.load_le32(2 * word_bytes))
 }
 
 fn claimed_bytes_from(first_claim: Address, objects: [u8], store: TextStore) -> u32 {
@@ -343,9 +460,24 @@ fn claimed_bytes_from(first_claim: Address, objects: [u8], store: TextStore) -> 
 // Releases every claim, dead or alive. It also frees the block.
 pub fn SessionHeap.release(edit self, edit store: TextStore) {
   claim @memory.keeps_others(old @memory)
+  claim if (old self).is_well_formed() {
+    every text: u32 {
+      store.claims_in(text) == (old store).claims_in(text) - @holdings.chain.claims_on(text)
+    }
+  }
 
+  spec all = @holdings.chain
+  spec var left = all.claims.size
   var held = replace(edit @tally.first_claim, end_of_chain)
   while held != end_of_chain {
+    invariant if (old self).is_well_formed() {
+      0 <= left <= all.claims.size and held == all.link_below(left) and every text: u32 {
+        store.claims_in(text) - all.claims_below(left, text)
+          == (old store).claims_in(text) - all.claims_on(text)
+      }
+    }
+
+    spec left -= 1
     store.release_claim(@text_slot(held))
     held = @next_claim(held)
   }
@@ -392,6 +524,28 @@ pub spec fn SessionHeap.has_no_garbage(self) -> Bool {
   @objects().has_no_garbage(@memory.contents(), @tally.used)
 }
 
+// This holds between turns.
+pub spec fn SessionHeap.is_sound(self) -> Bool { @tally.describes(@holdings, @memory.contents()) }
+
+pub spec fn Tally.describes(self, holdings: Inventory, block: [u8]) -> Bool {
+  holdings.describes(block, @used, @first_claim)
+    and holdings.objects.is_a(:record, root)
+    and (@may_have_garbage or holdings.objects.has_no_garbage(block, @used))
+}
+
+// It has all that the root led to, with the same contents and sharing, and nothing else.
+pub spec fn SessionHeap.is_live_part_of(self, before: SessionHeap, moved: Moves) -> Bool {
+  is_unmoved = identical(@objects(), before.objects())
+    and @tally.used == before.tally.used
+    and @has_same_words(before)
+  is_moved = moved.before == before.memory.contents()
+    and identical(moved.from, before.objects())
+    and identical(moved.to, @objects())
+    and moved.is_faithful(@memory.contents(), @tally.used)
+
+  @has_record(root) and @has_no_garbage() and (is_unmoved or is_moved)
+}
+
 // Every word that was in use is as it was.
 pub spec fn SessionHeap.has_same_words(self, before: SessionHeap) -> Bool {
   words.are_same_below(before.memory.contents(), @memory.contents(), before.tally.used)
@@ -421,7 +575,7 @@ pub spec fn SessionHeap.counts_in_step(
   store_before: TextStore,
 ) -> Bool {
   every text: u32 {
-    store.claims_in(text) - @holdings.claims_on(text)
-      == store_before.claims_in(text) - before.holdings.claims_on(text)
+    store.claims_in(text) - @holdings.chain.claims_on(text)
+      == store_before.claims_in(text) - before.holdings.chain.claims_on(text)
   }
 }

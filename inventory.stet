@@ -13,6 +13,15 @@ pub spec fn Chain.with_claim(self, held: Address, text: u32) -> Chain {
 
 pub spec fn Chain.link_below(self, n: Int) -> Address { @claims.get(n - 1) else end_of_chain }
 
+// This counts dead claims too.
+pub spec fn Chain.claims_on(self, text: u32) -> Int { @texts.count(slot => slot == text) }
+
+pub spec fn Chain.claims_below(self, n: Int, text: u32) -> Int {
+  require 0 <= n <= @texts.size
+
+  @texts[..n].count(slot => slot == text)
+}
+
 // Following the links from `first` finds just these claims, each once.
 pub spec fn Chain.is_in(self, bytes: [u8], first: Address) -> Bool {
   @texts.size == @claims.size
@@ -44,9 +53,6 @@ pub spec fn Inventory.describes(self, bytes: [u8], used: Int, first_claim: Addre
     and @chain.has_only_claims_of(@objects)
     and @chain.has_all_claims_of(@objects)
 }
-
-// This counts dead claims too.
-pub spec fn Inventory.claims_on(self, text: u32) -> Int { @chain.texts.count(slot => slot == text) }
 
 // What's in a heap's spare room makes no difference.
 pub proof fn only_used_words_matter(
