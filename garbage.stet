@@ -8,7 +8,9 @@
 //   when a page is added to a chain. Every path through that field still leads where it did.
 
 import ./heap { SessionHeap }
-import ./layout { Address, Word, word_bytes }
+import ./layout { Address, Kind, Word, root, word_bytes }
+
+part proofs/garbage
 
 // A u64 has a bit for each word of this many bytes.
 const max_new_bytes = 64 * word_bytes
@@ -33,7 +35,12 @@ pub inline fn GarbageWatch.new(opened: SessionHeap) -> GarbageWatch {
   GarbageWatch { used_before: opened.tally.used, is_in_doubt: opened.tally.may_have_garbage }
 }
 
-pub inline fn GarbageWatch.note_new(edit self, object: Address) { @unstored |= bit_for(object) }
+pub inline fn GarbageWatch.note_new(edit self, object: Address) {
+  claim @has_noted_new(old self, object)
+
+  proof changing_one_bit(@unstored, object / word_bytes % 64)
+  @unstored |= bit_for(object)
+}
 
 // Call this before a field of `record` changes from `previous` to a different `word`.
 pub inline fn GarbageWatch.note_write(
@@ -43,6 +50,8 @@ pub inline fn GarbageWatch.note_write(
   previous: Word,
   word: Word,
 ) {
+  claim @has_noted_write(old self, opened, record, previous, word)
+
   if layout.is_reference(previous) {
     if @has_lost_a_path(opened) { @is_in_doubt = true }
     @overwritten = previous
@@ -52,16 +61,25 @@ pub inline fn GarbageWatch.note_write(
   object = layout.address_in(word)
   is_new = layout.is_reference(word) and object > @used_before
   if is_new and (record < object or not layout.refers_to(word, :record)) {
+    proof changing_one_bit(@unstored, object / word_bytes % 64)
     @unstored &= ~bit_for(object)
   }
 }
 
 pub inline fn GarbageWatch.may_have_garbage(self, opened: SessionHeap) -> Bool {
+  claim if @follows(opened) and opened.is_well_formed() and not result {
+    opened.has_no_garbage()
+  } by {
+    all_are_reached(self, opened)
+  }
+
   has_too_many_to_follow = opened.tally.used > Int(@used_before) + max_new_bytes
   @is_in_doubt | has_too_many_to_follow | (@unstored != 0) | @has_lost_a_path(opened)
 }
 
 inline fn GarbageWatch.has_lost_a_path(self, opened: SessionHeap) -> Bool {
+  claim result or @has_kept_path(opened)
+
   @overwritten != layout.nothing and not holds(opened, @replacement, @overwritten)
 }
 

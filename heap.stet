@@ -524,6 +524,30 @@ pub spec fn SessionHeap.has_no_garbage(self) -> Bool {
   @objects().has_no_garbage(@memory.contents(), @tally.used)
 }
 
+pub spec fn SessionHeap.has_no_dead_claim(self) -> Bool {
+  @objects().has_no_dead_claim(@memory.contents(), @tally.used)
+}
+
+pub spec fn SessionHeap.is_closed(self, group: SpecSet<Int>) -> Bool {
+  @objects().is_closed(@memory.contents(), @tally.used, group)
+}
+
+// Only this field of this record has changed.
+pub spec fn SessionHeap.has_written(
+  self,
+  before: SessionHeap,
+  record: Address,
+  field: Int,
+  word: Word,
+) -> Bool {
+  before.has_record(record)
+    and before.objects().is_field(record, field)
+    and before.objects().is_value(word)
+    and identical(@holdings, before.holdings)
+    and @tally == before.tally
+    and words.has_stored(before.memory.contents(), @memory.contents(), field, word)
+}
+
 // This holds between turns.
 pub spec fn SessionHeap.is_sound(self) -> Bool { @tally.describes(@holdings, @memory.contents()) }
 

@@ -23,6 +23,12 @@ pub spec fn Shape.is_a(self, kind: Kind, object: Int) -> Bool {
   @has(object) and @header(object).kind == kind
 }
 
+pub spec fn Shape.has_all_of(self, earlier: Shape) -> Bool {
+  every object: Int {
+    if earlier.has(object) { @has(object) and @header(object) == earlier.header(object) }
+  }
+}
+
 pub spec fn Header.padded_size(self) -> Int { (@size + word_bytes - 1) / word_bytes * word_bytes }
 
 pub spec fn Header.is_in(self, word: u32) -> Bool {
@@ -104,7 +110,7 @@ pub spec fn Shape.describes(self, bytes: [u8], used: Int) -> Bool {
 }
 
 // No field below `end` leads out of this group of objects.
-pub spec fn Shape.is_closed(self, bytes: [u8], end: Int, group: Set<Int>) -> Bool {
+pub spec fn Shape.is_closed(self, bytes: [u8], end: Int, group: SpecSet<Int>) -> Bool {
   every record: Int {
     every at: Int {
       word = word_at(bytes, at)
@@ -115,7 +121,7 @@ pub spec fn Shape.is_closed(self, bytes: [u8], end: Int, group: Set<Int>) -> Boo
   }
 }
 
-pub spec fn Shape.is_within(self, group: Set<Int>) -> Bool {
+pub spec fn Shape.is_within(self, group: SpecSet<Int>) -> Bool {
   every object: Int {
     if @has(object) { group.has(object) }
   }
@@ -123,8 +129,18 @@ pub spec fn Shape.is_within(self, group: Set<Int>) -> Bool {
 
 // The root leads to every object. What it leads to is a closed group, so none can be outside that.
 pub spec fn Shape.has_no_garbage(self, bytes: [u8], used: Int) -> Bool {
-  every group: Set<Int> {
+  every group: SpecSet<Int> {
     if group.has(root) and @is_closed(bytes, used, group) { @is_within(group) }
+  }
+}
+
+pub spec fn Shape.has_no_dead_claim(self, bytes: [u8], used: Int) -> Bool {
+  every group: SpecSet<Int> {
+    if group.has(root) and @is_closed(bytes, used, group) {
+      every object: Int {
+        if @is_a(:text_claim, object) { group.has(object) }
+      }
+    }
   }
 }
 

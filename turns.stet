@@ -3,7 +3,7 @@
 
 import ./garbage { GarbageWatch }
 import ./heap { SessionHeap }
-import ./layout { Address, Word }
+import ./layout { Address, Kind, Word }
 import ./refusal { Refusal }
 import ./texts { TextId, TextStore }
 
@@ -47,12 +47,16 @@ internal fn Turn.new() -> Turn {
 
 // Begins a turn on the heap that's open.
 internal inline fn Turn.begin(edit self) {
+  claim if @heap.is_sound() { @is_sound() }
+
   @number += 1
   @may_have_dropped_claim = false
   @watch = GarbageWatch.new(@heap)
 }
 
 internal inline fn Turn.finish(edit self) {
+  claim if (old self).is_sound() { @heap.is_sound() }
+
   @heap.tally.may_have_garbage = @watch.may_have_garbage(@heap)
 }
 
@@ -61,7 +65,12 @@ pub fn Turn.root(self) -> Record { Record { reference: @reference_to(layout.root
 
 // Makes a record whose fields all hold nothing.
 pub inline fn Turn.new_record(edit self, fields: Size) -> Record fails Refusal {
-  Record { reference: @reference_to_new(@heap.new_record(fields)) }
+  claim @carries_on(old self)
+  claim if succeeds and (old self).is_sound() { @is_own(:record(result)) }
+
+  reference = @reference_to_new(@heap.new_record(fields))
+  proof object_is_made(old self, self, :record, reference.address)
+  Record { reference }
 }
 
 pub fn Turn.field_count(self, record: Record) -> Int fails Refusal {
@@ -69,23 +78,49 @@ pub fn Turn.field_count(self, record: Record) -> Int fails Refusal {
 }
 
 pub inline fn Turn.get(self, record: Record, field: Int) -> Value fails Refusal {
+  claim if succeeds and @is_sound() and @is_own(:record(record)) { @is_own(result) }
+
   @decode(@heap.field(@address_of(record.reference), field))
 }
 
 pub inline fn Turn.set(edit self, record: Record, field: Int, value: Value) fails Refusal {
+  claim @heap.memory.keeps_others(old @heap.memory)
+  claim if (old self).is_own(:record(record)) and (old self).is_own(value) { @carries_on(old self) }
+
   address = @address_of(record.reference)
   previous = @heap.field(address, field)
   word = @encode(value)
-  if word == previous { return }
+  if word != previous { @overwrite(address, field, previous, word) }
+}
+
+inline fn Turn.overwrite(edit self, record: Address, field: Int, previous: Word, word: Word) {
+  spec at = record + field * layout.word_bytes
+  spec is_proper = (old @heap).objects().is_field(record, at)
+    and (old @heap).word(at) == previous
+    and (old @heap).objects().is_value(word)
+
+  claim @heap.memory.keeps_others(old @heap.memory)
+  claim if is_proper { @carries_on(old self) }
 
   if may_lead_to_claim(previous) { @may_have_dropped_claim = true }
-  @watch.note_write(@heap, address, previous, word)
-  @heap.set_field(address, field, word)
+  @watch.note_write(@heap, record, previous, word)
+  @heap.set_field(record, field, word) catch _ { panic("the field has just been read") }
+  proof if is_proper and (old self).is_sound() {
+    garbage.write_is_followed(old @watch, old @heap, @watch, @heap, record, at, word)
+    if not @may_have_dropped_claim and (old @heap).has_no_dead_claim() {
+      heap.write_drops_no_claim(old @heap, @heap, record, at, word)
+    }
+  }
 }
 
 // Copies the bytes into the session's heap.
 pub inline fn Turn.new_blob(edit self, bytes: [u8]) -> Blob fails Refusal {
-  Blob { reference: @reference_to_new(@heap.new_bytes(bytes)) }
+  claim @carries_on(old self)
+  claim if succeeds and (old self).is_sound() { @is_own(:blob(result)) }
+
+  reference = @reference_to_new(@heap.new_bytes(bytes))
+  proof object_is_made(old self, self, :bytes, reference.address)
+  Blob { reference }
 }
 
 pub fn Turn.bytes(self, blob: Blob) -> [u8] fails Refusal {
@@ -95,10 +130,15 @@ pub fn Turn.bytes(self, blob: Blob) -> [u8] fails Refusal {
 // Adds one to a published text's count. The claim is released by the first collection that finds no
 // way to it from the root, or else when the session ends.
 pub inline fn Turn.new_claim(edit self, text: TextId) -> Claim fails Refusal {
+  claim @carries_on(old self)
+  claim if succeeds and (old self).is_sound() { @is_own(:text(result)) }
+
   slot = @store.published_slot(text)
   address = @heap.new_claim(edit @store, slot)
   @may_have_dropped_claim = true
-  Claim { reference: @reference_to_new(address) }
+  reference = @reference_to_new(address)
+  proof object_is_made(old self, self, :text_claim, address)
+  Claim { reference }
 }
 
 // Borrows the shared text, even if it has since been retired.
@@ -116,7 +156,6 @@ inline fn may_lead_to_claim(word: Word) -> Bool {
 
 fn Turn.reference_to(self, address: Address) -> Reference { Reference { turn: @number, address } }
 
-// A big number doesn't come this way, since it's only made in order to be stored.
 inline fn Turn.reference_to_new(edit self, address: Address) -> Reference {
   @watch.note_new(address)
   @reference_to(address)
@@ -128,9 +167,22 @@ fn Turn.address_of(self, reference: Reference) -> Address fails Refusal {
 }
 
 inline fn Turn.encode(edit self, value: Value) -> Word fails Refusal {
+  claim @carries_on(old self)
+  claim if succeeds and (old self).is_sound() and (old self).is_own(value) {
+    @heap.objects().is_value(result) and @heap.has_same_words(old @heap)
+  }
+
   match value {
     :nothing => layout.nothing
-    :number(number) => @heap.new_number(number)
+    :number(number) => {
+      word = @heap.new_number(number)
+      if not layout.is_number(word) {
+        @watch.note_new(layout.address_in(word))
+        proof object_is_made(old self, self, :big_number, layout.address_in(word))
+      }
+
+      word
+    }
     :record(record) => layout.reference_to(:record, @address_of(record.reference))
     :blob(blob) => layout.reference_to(:bytes, @address_of(blob.reference))
     :text(held) => layout.reference_to(:text_claim, @address_of(held.reference))
@@ -138,10 +190,73 @@ inline fn Turn.encode(edit self, value: Value) -> Word fails Refusal {
 }
 
 inline fn Turn.decode(self, word: Word) -> Value {
+  claim if @heap.objects().is_value(word) { @is_own(result) }
+
   reference = @reference_to(layout.address_in(word))
   if layout.refers_to(word, :record) { return :record(Record { reference }) }
   if layout.refers_to(word, :text_claim) { return :text(Claim { reference }) }
   if layout.is_number(word) { return :number(layout.number_in(word)) }
   if layout.refers_to(word, :bytes) { return :blob(Blob { reference }) }
   if word == layout.nothing { :nothing } else { :number(@heap.big_number(reference.address)) }
+}
+
+// Terms for claims
+
+// This holds all through a turn.
+internal spec fn Turn.is_sound(self) -> Bool {
+  @heap.has_record(layout.root) and @watch.follows(@heap)
+}
+
+// This turn or an earlier one gave out the value, and not a turn of some other Heaps.
+internal spec fn Turn.is_own(self, value: Value) -> Bool {
+  (kind, reference) = reference_in(value) else return true
+  reference.turn < @number
+    or (reference.turn == @number and @heap.objects().is_a(kind, reference.address))
+}
+
+// Every later turn will refuse the value, if it's a reference.
+internal spec fn Turn.will_outdate(self, value: Value) -> Bool {
+  if reference_in(value) is some((_, reference)) { reference.turn <= @number }
+}
+
+spec fn reference_in(value: Value) -> (Kind, Reference)? {
+  match value {
+    :nothing | :number(_) => none
+    :record(record) => (:record, record.reference)
+    :blob(blob) => (:bytes, blob.reference)
+    :text(held) => (:text_claim, held.reference)
+  }
+}
+
+internal spec fn Turn.knows_of_dead_claims(self) -> Bool {
+  @may_have_dropped_claim or @heap.has_no_dead_claim()
+}
+
+// What each call in a turn keeps true.
+internal spec fn Turn.carries_on(self, before: Turn) -> Bool {
+  @number == before.number
+    and @heap.memory.keeps_others(before.heap.memory)
+    and if before.is_sound() {
+      @is_sound()
+        and @heap.counts_in_step(before.heap, @store, before.store)
+        and @heap.objects().has_all_of(before.heap.objects())
+        and if before.knows_of_dead_claims() { @knows_of_dead_claims() }
+    }
+}
+
+proof fn object_is_made(before: Turn, after: Turn, kind: Kind, object: Address) {
+  require after.heap.has_made(before.heap, kind, object),
+    after.watch.has_noted_new(before.watch, object)
+  claim if before.is_sound() {
+    after.is_sound()
+      and after.heap.objects().has_all_of(before.heap.objects())
+      and after.heap.objects().is_a(kind, object)
+      and if kind != :text_claim and before.heap.has_no_dead_claim() {
+        after.heap.has_no_dead_claim()
+      }
+  }
+
+  if not before.is_sound() { return }
+  heap.adding_loses_no_path(before.heap, after.heap, kind, object)
+  garbage.new_object_is_followed(before.watch, before.heap, after.watch, after.heap, kind, object)
 }

@@ -166,7 +166,7 @@ proof fn copy_is_reached(
 
   claim after.has_no_garbage(space, field + word_bytes)
 
-  prove every group: Set<Int> {
+  prove every group: SpecSet<Int> {
     if after.is_closed(space, field + word_bytes, group) {
       before.is_closed(old_space, field, group)
     }

@@ -9,11 +9,7 @@ proof fn field_is_written(
   field: Int,
   word: Word,
 ) {
-  require before.is_well_formed(),
-    before.objects().is_field(record, field),
-    before.objects().is_value(word)
-  require identical(after.holdings, before.holdings), after.tally == before.tally
-  require words.has_stored(before.memory.contents(), after.memory.contents(), field, word)
+  require after.has_written(before, record, field, word)
   claim after.is_well_formed()
 
   objects = before.objects()
@@ -57,6 +53,42 @@ proof fn claim_is_added(before: SessionHeap, after: SessionHeap, held: Address, 
 
   object_is_added(before, after, :text_claim, held)
   prove not before.holdings.chain.claims.has(held)
+}
+
+pub proof fn adding_loses_no_path(
+  before: SessionHeap,
+  after: SessionHeap,
+  kind: Kind,
+  object: Address,
+) {
+  require before.is_well_formed(), after.has_added(before, kind, object)
+  claim every group: SpecSet<Int> {
+    if after.is_closed(group) { before.is_closed(group) }
+  }
+
+  claim not before.objects().has(object)
+}
+
+// What was overwritten leads nowhere, so a group that's closed now was closed with that added.
+pub proof fn write_drops_no_claim(
+  before: SessionHeap,
+  after: SessionHeap,
+  record: Address,
+  field: Int,
+  word: Word,
+) {
+  spec previous = before.word(field)
+
+  require after.has_written(before, record, field, word), before.has_no_dead_claim()
+  require not layout.is_reference(previous) or layout.kind_of(previous) is :bytes | :big_number
+
+  claim after.has_no_dead_claim()
+
+  lost = if layout.is_reference(previous) { layout.address_in(previous) } else { 0 }
+  prove not before.objects().is_a(:record, lost) and not before.objects().is_a(:text_claim, lost)
+  prove every group: SpecSet<Int> {
+    if after.is_closed(group) { before.is_closed(group.with_key(lost)) }
+  }
 }
 
 // Sweeping the claims
@@ -168,7 +200,7 @@ proof fn survivors_are_a_heap(moved: Moves, copied: [u8], block: [u8], used: u32
   prove moved.has_contents_in(block, used)
   prove objects.has_headers_in(block)
   prove objects.has_values_in(block)
-  prove every group: Set<Int> {
+  prove every group: SpecSet<Int> {
     if objects.is_closed(block, used, group) { objects.is_closed(copied, used, group) }
   }
 }
