@@ -290,9 +290,8 @@ pub inline fn SessionHeap.collect(edit self, edit collector: Collector, edit sto
 // Drops the garbage and all the spare room.
 pub inline fn SessionHeap.pack(edit self, edit collector: Collector, edit store: TextStore) {
   claim @memory.keeps_others(old @memory)
-
-  // Live objects fill all that it uses, so its capacity is exactly their size.
   claim @capacity() == @tally.used
+  claim if (old self).is_sound() { @state().is_exactly_its_live_size() }
   claim if (old self).is_sound() {
     @is_live_part_of(old self, collector.moved) and @counts_in_step(old self, store, old store)
   }
@@ -524,9 +523,7 @@ pub spec fn SessionHeap.has_no_garbage(self) -> Bool {
   @objects().has_no_garbage(@memory.contents(), @tally.used)
 }
 
-pub spec fn SessionHeap.has_no_dead_claim(self) -> Bool {
-  @objects().has_no_dead_claim(@memory.contents(), @tally.used)
-}
+pub spec fn SessionHeap.has_no_dead_claim(self) -> Bool { @state().has_no_dead_claim() }
 
 pub spec fn SessionHeap.is_closed(self, group: SpecSet<Int>) -> Bool {
   @objects().is_closed(@memory.contents(), @tally.used, group)
@@ -548,14 +545,36 @@ pub spec fn SessionHeap.has_written(
     and words.has_stored(before.memory.contents(), @memory.contents(), field, word)
 }
 
-// This holds between turns.
-pub spec fn SessionHeap.is_sound(self) -> Bool { @tally.describes(@holdings, @memory.contents()) }
+// A heap, whether it's open or waiting in the table.
+pub spec data HeapState { block: List<u8>, tally: Tally, holdings: Inventory }
 
-pub spec fn Tally.describes(self, holdings: Inventory, block: [u8]) -> Bool {
-  holdings.describes(block, @used, @first_claim)
-    and holdings.objects.is_a(:record, root)
-    and (@may_have_garbage or holdings.objects.has_no_garbage(block, @used))
+pub spec fn SessionHeap.state(self) -> HeapState {
+  HeapState { block: @memory.contents(), tally: @tally, holdings: @holdings }
 }
+
+// This holds between turns.
+pub spec fn HeapState.is_sound(self) -> Bool {
+  opaque
+
+  @holdings.describes(@block, @tally.used, @tally.first_claim)
+    and @holdings.objects.is_a(:record, root)
+    and (@tally.may_have_garbage or @holdings.objects.has_no_garbage(@block, @tally.used))
+}
+
+pub spec fn HeapState.has_no_dead_claim(self) -> Bool {
+  opaque
+
+  @holdings.objects.has_no_dead_claim(@block, @tally.used)
+}
+
+// Live objects fill the whole block.
+pub spec fn HeapState.is_exactly_its_live_size(self) -> Bool {
+  opaque
+
+  @holdings.objects.fills(@block.size) and @holdings.objects.has_no_garbage(@block, @block.size)
+}
+
+pub spec fn SessionHeap.is_sound(self) -> Bool { @state().is_sound() }
 
 // It has all that the root led to, with the same contents and sharing, and nothing else.
 pub spec fn SessionHeap.is_live_part_of(self, before: SessionHeap, moved: Moves) -> Bool {
@@ -567,7 +586,7 @@ pub spec fn SessionHeap.is_live_part_of(self, before: SessionHeap, moved: Moves)
     and identical(moved.to, @objects())
     and moved.is_faithful(@memory.contents(), @tally.used)
 
-  @has_record(root) and @has_no_garbage() and (is_unmoved or is_moved)
+  @is_sound() and @has_no_garbage() and @has_no_dead_claim() and (is_unmoved or is_moved)
 }
 
 // Every word that was in use is as it was.

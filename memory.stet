@@ -192,11 +192,16 @@ pub spec fn Memory.contents(self) -> [u8] {
 
   prove @is_own_list or @capacity == 0 or @arena.is_taken(@offset + @capacity - 1)
 
-  if @capacity == 0 { [] } else { @bytes[@offset..@offset + @capacity] }
+  @block_at(@offset, @capacity)
 }
 
 pub spec fn Memory.arena_byte(self, at: Int) -> u8? {
   if @is_own_list { @set_aside.get(at) } else { @bytes.get(at) }
+}
+
+// This is in the arena, unless a block's own list is open.
+pub spec fn Memory.block_at(self, offset: u32, capacity: u32) -> [u8] {
+  if offset + capacity <= @bytes.size { @bytes[offset..offset + capacity] } else { [] }
 }
 
 pub spec fn Memory.has_block(self, offset: Int, capacity: Int) -> Bool {
@@ -224,4 +229,14 @@ pub spec fn Memory.keeps_all(self, before: Memory) -> Bool {
       @is_in_other_block(at) and @arena_byte(at) == before.arena_byte(at)
     }
   }
+}
+
+pub proof fn same_bytes_are_same_block(before: Memory, after: Memory, offset: u32, capacity: u32) {
+  require not before.is_own_list, not after.is_own_list
+  require every at in Int(offset)..offset + capacity {
+    after.arena_byte(at) == before.arena_byte(at)
+  }
+
+  require capacity == 0 or before.arena_byte(offset + capacity - 1) is not none
+  claim after.block_at(offset, capacity) == before.block_at(offset, capacity)
 }

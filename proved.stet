@@ -1,42 +1,92 @@
 // `Heaps.turn` is only proved for the closures that it's given, so this gives it one that can make
 // any calls at all. It's only here for its proofs, and the package's users can't import it.
 
-import ./tinyheaps { Heaps, Record, SessionId, TextId, Turn, Value }
+import ./tinyheaps { Heaps, SessionId, TextId, Turn, Value }
 
-// The calls that change a turn. The others only read it.
-pub type Call = new_record(Size) | new_blob(List<u8>) | new_claim(TextId) | set(Record, Int, Value)
+// Every call that changes a turn or gives out a reference. A new one of those belongs here too.
+// Each u32 picks one of the values that the caller has.
+pub type Call =
+  | root
+  | new_record(Size)
+  | new_blob(List<u8>)
+  | new_claim(TextId)
+  | get(u32, Int)
+  | set(u32, Int, u32)
 
 pub data GaveUp {}
 
-// It carries on after a refusal, and may fail at the end.
+// The caller starts with any values, and keeps each one that it's given. It carries on after a
+// refusal, and may fail at the end.
 pub fn take_any_turn(
   edit heaps: Heaps,
   session: SessionId,
   now: MonotonicTime,
+  edit values: List<Value>,
   calls: [Call],
   gives_up: Bool,
 ) {
+  spec is_proper = (old heaps).is_valid() and has_outdated_all(old heaps, old values)
+
   claim heaps.keeps_other_heaps(old heaps, session.slot)
+  claim if is_proper { heaps.is_valid() and has_outdated_all(heaps, values) }
 
   heaps.turn(session, now, (edit turn) => {
-    make_calls(edit turn, calls)
+    prove if is_proper { turn.is_sound() }
+    prove if is_proper { are_own(turn, values) }
+    make_calls(edit turn, edit values, calls)
     if gives_up { fail GaveUp {} }
-  })
+  }) catch _ {}
+
+  proof tinyheaps.other_heaps_are_the_same(old heaps, heaps, session.slot)
+  prove if is_proper { heaps.has_right_counts() }
+  prove if is_proper { heaps.is_sound() }
 }
 
-fn make_calls(edit turn: Turn, calls: [Call]) {
+fn make_calls(edit turn: Turn, edit values: List<Value>, calls: [Call]) {
+  spec is_proper = (old turn).is_sound() and are_own(old turn, old values)
+
   claim turn.heap.memory.keeps_others(old turn.heap.memory)
+  claim if is_proper { turn.carries_on(old turn) and are_own(turn, values) }
 
   for call in calls {
-    make_call(edit turn, call) catch _ {}
+    invariant turn.heap.memory.keeps_others(old turn.heap.memory)
+    invariant if is_proper { turn.carries_on(old turn) and are_own(turn, values) }
+
+    value = make_call(edit turn, values, call) catch _ { continue }
+    values.push(value)
   }
 }
 
-fn make_call(edit turn: Turn, call: Call) {
+fn make_call(edit turn: Turn, values: [Value], call: Call) -> Value {
+  spec is_proper = (old turn).is_sound() and are_own(old turn, values)
+
+  claim turn.heap.memory.keeps_others(old turn.heap.memory)
+  claim if is_proper { turn.carries_on(old turn) and are_own(turn, values) }
+  claim if is_proper and succeeds { turn.is_own(result) }
+
   match call {
-    :new_record(fields) => _ = turn.new_record(fields)
-    :new_blob(bytes) => _ = turn.new_blob(bytes)
-    :new_claim(text) => _ = turn.new_claim(text)
-    :set(record, field, value) => turn.set(record, field, value)
+    :root => :record(turn.root())
+    :new_record(fields) => :record(turn.new_record(fields))
+    :new_blob(bytes) => :blob(turn.new_blob(bytes))
+    :new_claim(text) => :text(turn.new_claim(text))
+    :get(holder, field) => {
+      some(:record(record)) = values.get(holder) else return :nothing
+      turn.get(record, field)
+    }
+    :set(holder, field, stored) => {
+      if values.get(holder) is some(:record(record)) and values.get(stored) is some(value) {
+        turn.set(record, field, value)
+      }
+
+      :nothing
+    }
   }
+}
+
+spec fn has_outdated_all(heaps: Heaps, values: [Value]) -> Bool {
+  every value in values { heaps.has_outdated(value) }
+}
+
+spec fn are_own(turn: Turn, values: [Value]) -> Bool {
+  every value in values { turn.is_own(value) }
 }

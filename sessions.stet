@@ -1,7 +1,8 @@
 // The table of sessions, where each heap is kept while it isn't open.
 
 import ./arena
-import ./heap { SessionHeap, Tally }
+import ./heap { HeapState, SessionHeap, Tally }
+import ./inventory { Inventory }
 import ./memory { Memory }
 import ./refusal { Refusal }
 
@@ -52,8 +53,10 @@ pub type Sessions {
   // with an empty block, so that a turn needn't allocate one.
   large_heaps: List<Box<LargeHeap>?> = [],
   vacant: List<u32> = [],
+  holdings: ProofOnly<List<Inventory>> = proof_only([]),
 }
-  claim @offsets.size == @slots.size <= max_slots
+  claim @holdings.size == @offsets.size == @slots.size and @slots.size <= max_slots
+  claim every slot in 0..@slots.size { @is_live(slot) or @holdings[slot].chain.texts.size == 0 }
 
   // No two sessions' blocks overlap.
   claim every slot in 0..@slots.size {
@@ -82,6 +85,8 @@ pub fn Sessions.add(edit self) -> SessionId fails Refusal {
   }
 
   claim if succeeds { @live_count() == (old self).live_count() + 1 }
+  claim every text: u32 { @claims_on(text) == (old self).claims_on(text) }
+  claim if succeeds { @holdings_of(result.slot).chain.texts.size == 0 }
 
   slot = @vacant.pop() else return SessionId { slot: @add_slot(), generation: 0 }
   @slots[slot] = Slot { generation: @slots[slot].generation + 1 }
@@ -93,10 +98,12 @@ internal fn Sessions.remove(edit self, slot: u32) {
   proved require @is_live(slot)
   claim not @is_live(slot) and @only_changed(old self, slot)
   claim @live_count() == (old self).live_count() - 1
+  claim every text: u32 { @claims_on(text) == (old self).claims_besides(slot, text) }
 
   generation = @slots[slot].generation + 1
   @slots[slot] = Slot { generation }
   @offsets[slot] = 0
+  @holdings = proof_only(@holdings.with_item_at(slot, Inventory {}))
   if generation < last_generation { @vacant.push(slot) }
 }
 
@@ -114,6 +121,9 @@ internal inline fn Sessions.open(edit self, slot: u32, edit opened: SessionHeap)
     opened.memory.arena_byte(at) == (old opened.memory).arena_byte(at)
   }
 
+  claim identical(opened.state(), (old self).state_of(old opened.memory, slot))
+
+  opened.holdings = proof_only(@holdings[slot])
   if @is_large(slot) { return @open_large(slot, edit opened) }
 
   opened.memory.open(@offsets[slot], @slots[slot].capacity)
@@ -128,6 +138,12 @@ internal inline fn Sessions.close(edit self, slot: u32, edit opened: SessionHeap
     opened.memory.arena_byte(at) == (old opened.memory).arena_byte(at)
   }
 
+  claim identical(@state_of(opened.memory, slot), (old opened).state())
+  claim every text: u32 {
+    @claims_besides(slot, text) == (old self).claims_besides(slot, text)
+  }
+
+  @holdings = proof_only(@holdings.with_item_at(slot, opened.holdings))
   if opened.memory.is_own_list { return @close_large(slot, edit opened) }
 
   edit entry = @slots[slot]
@@ -140,58 +156,24 @@ internal inline fn Sessions.close(edit self, slot: u32, edit opened: SessionHeap
   @offsets[slot] = opened.memory.offset
 }
 
-// Opens each of these slots' heaps for `work`. Their memory is fetched some way ahead, since most
-// of it has left the cache. Unless it needs every block, `work` only reads those with garbage.
-internal inline fn Sessions.open_each(
-  edit self,
+// Call this before opening `batch[n]`, since most of a batch's memory has left the cache. Unless
+// it needs every block, the caller only reads those with garbage.
+pub inline fn Sessions.prefetch_after(
+  self,
   batch: [u32],
-  edit opened: SessionHeap,
+  n: Size,
+  blocks: Memory,
   needs_every_block: Bool,
-  work: fn(edit SessionHeap),
 ) {
-  proved require @fits(opened.memory) and every slot in batch { @is_live(slot) }
-  claim @fits(opened.memory) and @has_same_sessions(old self)
-  claim every slot: u32 {
-    batch.has(slot) or @keeps_heap(opened.memory, old self, old opened.memory, slot)
+  if batch.get(n + 2 * fetch_ahead) is some(later) {
+    @slots.prefetch(later)
+    @offsets.prefetch(later)
   }
 
-  for n, slot in batch {
-    invariant @fits(opened.memory) and @has_same_sessions(old self)
-    invariant every other: u32 {
-      batch.has(other) or @keeps_heap(opened.memory, old self, old opened.memory, other)
-    }
-
-    if batch.get(n + 2 * fetch_ahead) is some(later) {
-      @slots.prefetch(later)
-      @offsets.prefetch(later)
-    }
-
-    if batch.get(n + fetch_ahead) is some(soon)
-        and (needs_every_block or @slots[soon].may_have_garbage) {
-      @prefetch(soon, opened.memory)
-    }
-
-    @open_for(slot, edit opened, work)
+  if batch.get(n + fetch_ahead) is some(soon)
+      and (needs_every_block or @slots[soon].may_have_garbage) {
+    @prefetch(soon, blocks)
   }
-}
-
-internal inline fn Sessions.open_for(
-  edit self,
-  slot: u32,
-  edit opened: SessionHeap,
-  work: fn(edit SessionHeap),
-) {
-  proved require @is_live(slot) and @fits(opened.memory)
-  claim @fits(opened.memory) and @has_same_sessions(old self)
-
-  // Each collection leaves all the other heaps alone, even those in the same batch.
-  claim every other: u32 {
-    other == slot or @keeps_heap(opened.memory, old self, old opened.memory, other)
-  }
-
-  @open(slot, edit opened)
-  work(edit opened)
-  @close(slot, edit opened)
 }
 
 pub fn Sessions.slot_count(self) -> Int { @slots.size }
@@ -222,6 +204,7 @@ fn Sessions.add_slot(edit self) -> u32 fails Refusal {
   if @slots.size == max_slots { fail :too_many_sessions }
   @slots.push(Slot { generation: 0 })
   @offsets.push(0)
+  @holdings = proof_only(@holdings + [Inventory {}])
   u32(@slots.size - 1)
 }
 
@@ -255,6 +238,31 @@ pub spec fn Sessions.is_live(self, slot: Int) -> Bool {
 }
 
 pub spec fn Sessions.live_count(self) -> Int { @slots.count(slot => slot.generation % 2 == 0) }
+
+pub spec fn Sessions.holdings_of(self, slot: Int) -> Inventory {
+  @holdings.get(slot) else Inventory {}
+}
+
+// The claims on this text across all sessions.
+pub spec fn Sessions.claims_on(self, text: u32) -> Int {
+  @holdings.sum(held => held.chain.claims_on(text))
+}
+
+pub spec fn Sessions.claims_besides(self, slot: Int, text: u32) -> Int {
+  @claims_on(text) - @holdings_of(slot).chain.claims_on(text)
+}
+
+// The heap that's waiting in this slot.
+pub spec fn Sessions.state_of(self, blocks: Memory, slot: Int) -> HeapState {
+  holdings = @holdings_of(slot)
+  if not @is_live(slot) { return HeapState { block: [], tally: Tally {}, holdings } }
+  if @offsets[slot] == not_in_arena and @box_of(slot) is some(large) {
+    HeapState { block: large.value.block, tally: large.value.tally, holdings }
+  } else {
+    block = blocks.block_at(@offsets[slot], @slots[slot].capacity)
+    HeapState { block, tally: @slots[slot].tally(), holdings }
+  }
+}
 
 // This byte of the arena is in this slot's block.
 spec fn Sessions.owns(self, slot: Int, at: Int) -> Bool {
@@ -309,6 +317,7 @@ spec fn Sessions.has_same_entry(self, before: Sessions, slot: Int) -> Bool {
   @slots.get(slot) == before.slots.get(slot)
     and @offsets.get(slot) == before.offsets.get(slot)
     and identical(@box_of(slot), before.box_of(slot))
+    and identical(@holdings_of(slot), before.holdings_of(slot))
 }
 
 spec fn Sessions.box_of(self, slot: Int) -> Box<LargeHeap>? {
@@ -329,4 +338,27 @@ pub spec fn Sessions.has_same_sessions(self, before: Sessions) -> Bool {
 pub spec fn Sessions.has_revived_no_id(self, before: Sessions) -> Bool {
   @slots.size >= before.slots.size
     and every n, earlier in before.slots { @slots[n].generation >= earlier.generation }
+}
+
+pub proof fn kept_heaps_are_the_same(
+  before: Sessions,
+  blocks_before: Memory,
+  after: Sessions,
+  blocks: Memory,
+) {
+  require before.fits(blocks_before), after.fits(blocks)
+  claim every slot: u32 {
+    if after.keeps_heap(blocks, before, blocks_before, slot) {
+      identical(after.state_of(blocks, slot), before.state_of(blocks_before, slot))
+    }
+  } by {
+    if before.is_live(slot) {
+      memory.same_bytes_are_same_block(
+        blocks_before,
+        blocks,
+        before.offsets[slot],
+        before.slots[slot].capacity,
+      )
+    }
+  }
 }

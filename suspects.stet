@@ -12,6 +12,12 @@ pub type Suspects {
   this_round: List<u32> = [],  // The heaviest is last.
   next_round: List<u32> = [],
 }
+  // No suspect is forgotten.
+  claim every slot: u32 {
+    if @standings.get(slot) is some(:suspect | :cleared) {
+      @this_round.has(slot) or @next_round.has(slot)
+    }
+  }
 
 pub fn Suspects.new() -> Suspects { Suspects {} }
 
@@ -30,6 +36,10 @@ pub fn Suspects.clear(edit self, slot: u32) {
 // their round begins.
 pub fn Suspects.pick(edit self, limit: Size, weight_of: fn(u32) -> Int) -> List<u32> {
   claim result.size <= limit
+  claim if result.size < limit {
+    every slot: u32 { not @has(slot) }
+  }
+
   claim every slot: u32 {
     result.has(slot) == ((old self).has(slot) and not @has(slot))
   }

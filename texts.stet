@@ -4,7 +4,7 @@
 import ./refusal { Refusal }
 
 // Names a shared text. Slots are reused but serial numbers aren't, so an old id finds nothing.
-pub type TextId { slot: u32, serial: Int }
+pub type TextId { internal readonly slot: u32, serial: Int }
 
 pub TextId is Equal
 

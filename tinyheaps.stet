@@ -6,13 +6,15 @@
 pub module
 
 import ./collector { Collector }
-import ./heap
+import ./heap { HeapState }
 import ./idle { IdleQueue }
 import ./refusal
 import ./sessions { Sessions }
 import ./suspects { Suspects }
 import ./texts
 import ./turns
+
+part rules
 
 pub type Refusal = refusal.Refusal
 pub type TextId = texts.TextId
@@ -41,6 +43,11 @@ pub unique type Heaps {
     if @idle.is_queued(slot) or @suspects.has(slot) { @table.is_live(slot) }
   }
 
+  // Every call keeps the rules that `is_valid` lists. proved.stet shows that for a turn.
+  claim every pub method except [turn] {
+    if (old self).is_valid() { @is_valid() }
+  }
+
   // No call brings an ended session's id back.
   claim every pub method { @table.has_revived_no_id(old @table) }
 
@@ -65,6 +72,7 @@ pub data HeapSize { used: Int, capacity: Int, is_packed: Bool }
 // A session can be packed once it has gone `idle_time` without a turn.
 pub fn Heaps.new(idle_time: Duration) -> Heaps {
   require idle_time >= 0s
+  claim result.is_valid()
 
   Heaps { idle: IdleQueue.new(idle_time) }
 }
@@ -81,7 +89,11 @@ pub fn Heaps.retire(edit self, text: TextId) fails Refusal { @current.store.reti
 
 // The claims on a text across all sessions, including dead ones that are still to be collected.
 // Returns none once the text has been freed.
-pub fn Heaps.claim_count(self, text: TextId) -> Int? { @current.store.claim_count(text) }
+pub fn Heaps.claim_count(self, text: TextId) -> Int? {
+  claim if @is_valid() and result is some(count) { count == @table.claims_on(text.slot) }
+
+  @current.store.claim_count(text)
+}
 
 // Sessions
 
@@ -110,6 +122,7 @@ pub fn Heaps.start(edit self, root_fields: Size, now: MonotonicTime) -> SessionI
   @table.close(session.slot, edit @current.heap)
   @idle.touch(session.slot, now)
   @session_count += 1
+  proof other_heaps_are_the_same(old self, self, session.slot)
   session
 }
 
@@ -118,6 +131,15 @@ pub fn Heaps.end(edit self, session: SessionId) fails Refusal {
   claim fails == not (old self).has(session)
   claim if fails { identical(self, old self) }
   claim not @has(session)
+
+  // Each text's count falls by just this session's claims on it.
+  claim if succeeds and (old self).is_valid() {
+    every text: u32 {
+      held = (old @table).holdings_of(session.slot).chain.claims_on(text)
+      @current.store.claims_in(text) == (old @current.store).claims_in(text) - held
+    }
+  }
+
   claim every slot: u32 {
     slot == session.slot or @idle.is_queued(slot) == (old @idle).is_queued(slot)
   }
@@ -133,6 +155,7 @@ pub fn Heaps.end(edit self, session: SessionId) fails Refusal {
   @suspects.clear(slot)
   @session_count -= 1
   if @session_count == 0 { @current.heap.memory.let_go() }
+  proof other_heaps_are_the_same(old self, self, slot)
 }
 
 pub fn Heaps.has(self, session: SessionId) -> Bool { @table.has(session) }
@@ -150,9 +173,8 @@ pub fn Heaps.turn<R: Owned, E>(
 
   slot = @slot_of(session)
   @table.prefetch(slot, @current.heap.memory)
-  @table.open(slot, edit @current.heap)
   @idle.touch(slot, now)
-  @current.begin()
+  begin_turn(slot, edit @current, edit @table)
   answer = work(edit @current) catch failure {
     finish_turn(slot, edit @current, edit @table, edit @collector, edit @suspects)
     fail failure
@@ -174,14 +196,28 @@ pub fn Heaps.pack_idle(edit self, now: MonotonicTime, limit: Size = unlimited) -
     }
   }
 
+  // Each one that it packs takes exactly its live size.
+  claim every slot: u32 {
+    if (old self).is_valid() and (old @idle).is_queued(slot) and not @idle.is_queued(slot) {
+      @state_of(slot).is_exactly_its_live_size()
+    }
+  }
+
   claim @table.has_same_sessions(old @table)
 
   batch = @idle.take_idle(now, limit)
-  @table.open_each(batch, edit @current.heap, needs_every_block: true, work: (edit opened) => {
-    opened.pack(edit @collector, edit @current.store)
-  })
+  for n, slot in batch {
+    invariant @has_tidied_all(old self, batch, n)
+    invariant if (old self).is_valid() { @suspects_every_dead_claim() }
+    invariant if (old self).is_sound() {
+      every done in 0..n { @state_of(batch[done]).is_exactly_its_live_size() }
+    }
 
-  for slot in batch { @suspects.clear(slot) }
+    @table.prefetch_after(batch, n, @current.heap.memory, needs_every_block: true)
+    @pack_slot(slot)
+    @suspects.clear(slot)
+  }
+
   batch.size
 }
 
@@ -191,6 +227,12 @@ pub fn Heaps.next_pack_time(self) -> MonotonicTime? { @idle.next_idle_at() }
 // Collects sessions that may hold dead claims, and returns how many it collected. Those that claim
 // the most text go first. If it returns less than `limit`, no dead claim is left anywhere.
 pub fn Heaps.collect_suspects(edit self, limit: Size = unlimited) -> ignorable Int {
+  claim if result < limit and (old self).is_valid() {
+    every slot: u32 {
+      if @table.is_live(slot) { @state_of(slot).has_no_dead_claim() }
+    }
+  }
+
   // It only touches the suspects that it picks.
   claim every slot: u32 {
     was_picked = (old @suspects).has(slot) and not @suspects.has(slot)
@@ -198,9 +240,12 @@ pub fn Heaps.collect_suspects(edit self, limit: Size = unlimited) -> ignorable I
   }
 
   batch = @suspects.pick(limit, suspect => @table.tally(suspect).claimed_bytes)
-  @table.open_each(batch, edit @current.heap, needs_every_block: false, work: (edit opened) => {
-    opened.collect(edit @collector, edit @current.store)
-  })
+  for n, slot in batch {
+    invariant @has_tidied_all(old self, batch, n)
+
+    @table.prefetch_after(batch, n, @current.heap.memory, needs_every_block: false)
+    @collect_slot(slot)
+  }
 
   batch.size
 }
@@ -211,10 +256,7 @@ pub fn Heaps.collect(edit self, session: SessionId) fails Refusal {
 
   slot = @slot_of(session)
   @table.prefetch(slot, @current.heap.memory)
-  @table.open_for(slot, edit @current.heap, (edit opened) => {
-    opened.collect(edit @collector, edit @current.store)
-  })
-
+  @collect_slot(slot)
   @suspects.clear(slot)
 }
 
@@ -244,7 +286,50 @@ fn Heaps.slot_of(self, session: SessionId) -> u32 fails Refusal {
   session.slot
 }
 
-// This can't take the whole Heaps, whose claims don't hold while a heap is open.
+inline fn Heaps.collect_slot(edit self, slot: u32) {
+  proved require @table.is_live(slot)
+  claim @has_tidied(old self, slot)
+
+  @table.open(slot, edit @current.heap)
+  @current.heap.collect(edit @collector, edit @current.store)
+  @table.close(slot, edit @current.heap)
+  proof other_heaps_are_the_same(old self, self, slot)
+}
+
+inline fn Heaps.pack_slot(edit self, slot: u32) {
+  proved require @table.is_live(slot)
+  claim @has_tidied(old self, slot)
+  claim if (old self).is_sound() { @state_of(slot).is_exactly_its_live_size() }
+
+  @table.open(slot, edit @current.heap)
+  @current.heap.pack(edit @collector, edit @current.store)
+  @table.close(slot, edit @current.heap)
+  proof other_heaps_are_the_same(old self, self, slot)
+}
+
+// These two can't take the whole Heaps, whose claims don't hold while a heap is open.
+
+inline fn begin_turn(slot: u32, edit current: Turn, edit table: Sessions) {
+  spec waiting = (old table).state_of(old current.heap.memory, slot)
+
+  proved require table.is_live(slot) and table.fits(current.heap.memory)
+  claim table.fits_around(current.heap.memory, slot) and table.has_same_sessions(old table)
+  claim every other: u32 {
+    other == slot
+      or table.keeps_heap(current.heap.memory, old table, old current.heap.memory, other)
+  }
+
+  claim current.number == old current.number + 1
+  claim if waiting.is_sound() { current.is_sound() }
+  claim if waiting.has_no_dead_claim() { current.knows_of_dead_claims() }
+  claim every text: u32 {
+    claims_in_turn(slot, current, table, text) == (old table).claims_on(text)
+  }
+
+  table.open(slot, edit current.heap)
+  current.begin()
+}
+
 inline fn finish_turn(
   slot: u32,
   edit current: Turn,
@@ -253,6 +338,28 @@ inline fn finish_turn(
   edit suspected: Suspects,
 ) {
   proved require table.is_live(slot) and table.fits_around(current.heap.memory, slot)
+  claim table.fits(current.heap.memory) and table.has_same_sessions(old table)
+  claim every other: u32 {
+    other == slot
+      or (table.keeps_heap(current.heap.memory, old table, old current.heap.memory, other)
+        and suspected.has(other) == (old suspected).has(other))
+  }
+
+  claim if (old current).is_sound() {
+    closed = table.state_of(current.heap.memory, slot)
+    closed.is_sound()
+      and if (old suspected).has(slot) or (old current).knows_of_dead_claims() {
+        suspected.has(slot) or closed.has_no_dead_claim()
+      }
+  }
+
+  claim if (old current).is_sound() {
+    every text: u32 {
+      held = claims_in_turn(slot, old current, old table, text)
+      current.store.claims_in(text) - table.claims_on(text)
+        == (old current.store).claims_in(text) - held
+    }
+  }
 
   current.finish()
   if current.heap.is_due_for_collection() {
@@ -263,13 +370,4 @@ inline fn finish_turn(
   }
 
   table.close(slot, edit current.heap)
-}
-
-// This slot's heap has the same bytes in the same place, whether or not it's in the arena.
-spec fn Heaps.keeps_heap(self, before: Heaps, slot: Int) -> Bool {
-  @table.keeps_heap(@current.heap.memory, before.table, before.current.heap.memory, slot)
-}
-
-internal spec fn Heaps.keeps_other_heaps(self, before: Heaps, slot: Int) -> Bool {
-  every other: u32 { other == slot or @keeps_heap(before, other) }
 }

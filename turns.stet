@@ -31,7 +31,7 @@ pub type Value = nothing | number(Int) | record(Record) | blob(Blob) | text(Clai
 
 // One value serves every turn, so that nothing has to be moved into it and out again.
 pub unique type Turn {
-  number: Int = 0,
+  internal readonly number: Int = 0,
   internal heap: SessionHeap,
   internal store: TextStore = TextStore.new(),
   watch: GarbageWatch,
