@@ -104,7 +104,7 @@ pub fn SessionHeap.bytes(self, object: Address) -> [u8] {
 }
 
 pub fn SessionHeap.big_number(self, object: Address) -> Int {
-  Int.wrap(@memory.block().load_le64(object))
+  Int.wrap(words.load_pair(@memory.block(), object))
 }
 
 pub fn SessionHeap.text_slot(self, held: Address) -> u32 { words.load(@memory.block(), held) }
@@ -167,6 +167,10 @@ pub inline fn SessionHeap.new_record(edit self, fields: Size) -> Address fails R
     }
   }
 
+  claim if succeeds and (old self).is_well_formed() {
+    @objects().header(result).size == fields * word_bytes
+  }
+
   record = @allocate(:record, fields * word_bytes)
   words.clear(edit @memory.block(), record, Int(record) + fields * word_bytes)
   proof if (old self).is_well_formed() { object_is_added(old self, self, :record, record) }
@@ -176,6 +180,7 @@ pub inline fn SessionHeap.new_record(edit self, fields: Size) -> Address fails R
 pub inline fn SessionHeap.new_bytes(edit self, bytes: [u8]) -> Address fails Refusal {
   claim @memory.keeps_others(old @memory)
   claim if succeeds { @has_made(old self, :bytes, result) } else { identical(self, old self) }
+  claim if succeeds and (old self).is_well_formed() { @bytes(result) == bytes }
 
   object = @allocate(:bytes, bytes.size)
   words.copy_in(edit @memory.block(), object, bytes)
@@ -198,9 +203,12 @@ fn SessionHeap.new_big_number(edit self, number: Int) -> Word fails Refusal {
   }
 
   claim if succeeds and (old self).is_well_formed() { layout.refers_to(result, :big_number) }
+  claim if succeeds and (old self).is_well_formed() {
+    @big_number(layout.address_in(result)) == number
+  }
 
   object = @allocate(:big_number, 8)
-  words.copy_in(edit @memory.block(), object, u64.wrap(number).le_bytes())
+  words.store_pair(edit @memory.block(), object, u64.wrap(number))
   proof if (old self).is_well_formed() { object_is_added(old self, self, :big_number, object) }
   layout.reference_to(:big_number, object)
 }
@@ -211,6 +219,7 @@ pub inline fn SessionHeap.new_claim(edit self, edit store: TextStore, slot: u32)
   claim @memory.keeps_others(old @memory)
   claim if succeeds { @has_made(old self, :text_claim, result) } else { identical(self, old self) }
   claim @counts_in_step(old self, store, old store)
+  claim if succeeds { @word(result) == slot }
 
   held = @allocate(:text_claim, 2 * word_bytes)
   @store(held, slot)
@@ -578,15 +587,25 @@ pub spec fn SessionHeap.is_sound(self) -> Bool { @state().is_sound() }
 
 // It has all that the root led to, with the same contents and sharing, and nothing else.
 pub spec fn SessionHeap.is_live_part_of(self, before: SessionHeap, moved: Moves) -> Bool {
-  is_unmoved = identical(@objects(), before.objects())
-    and @tally.used == before.tally.used
-    and @has_same_words(before)
-  is_moved = moved.before == before.memory.contents()
-    and identical(moved.from, before.objects())
-    and identical(moved.to, @objects())
-    and moved.is_faithful(@memory.contents(), @tally.used)
+  @is_sound()
+    and @has_no_garbage()
+    and @has_no_dead_claim()
+    and @state().keeps_live_part(before.state(), moved)
+}
 
-  @is_sound() and @has_no_garbage() and @has_no_dead_claim() and (is_unmoved or is_moved)
+// All that the root led to is still there, either where it was or where `moved` says.
+pub spec fn HeapState.keeps_live_part(self, before: HeapState, moved: Moves) -> Bool {
+  opaque
+
+  is_unmoved = identical(@holdings.objects, before.holdings.objects)
+    and @tally.used == before.tally.used
+    and words.are_same_below(before.block, @block, @tally.used)
+  is_moved = moved.before == before.block
+    and identical(moved.from, before.holdings.objects)
+    and identical(moved.to, @holdings.objects)
+    and moved.is_faithful(@block, @tally.used)
+
+  is_unmoved or is_moved
 }
 
 // Every word that was in use is as it was.

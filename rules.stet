@@ -40,7 +40,11 @@ spec fn Heaps.has_tidied(self, before: Heaps, slot: u32) -> Bool {
     and (every other: u32 {
       other == slot or identical(@state_of(other), before.state_of(other))
     })
-    and if before.is_sound() { @is_sound() and @state_of(slot).has_no_dead_claim() }
+    and if before.is_sound() {
+      @is_sound()
+        and @state_of(slot).has_no_dead_claim()
+        and @state_of(slot).keeps_live_part(before.state_of(slot), @collector.moved)
+    }
 }
 
 // The same, of the first `count` slots in a batch.

@@ -319,7 +319,7 @@ inline fn begin_turn(slot: u32, edit current: Turn, edit table: Sessions) {
       or table.keeps_heap(current.heap.memory, old table, old current.heap.memory, other)
   }
 
-  claim current.number == old current.number + 1
+  claim current.number == old current.number + 1 and identical(current.heap.state(), waiting)
   claim if waiting.is_sound() { current.is_sound() }
   claim if waiting.has_no_dead_claim() { current.knows_of_dead_claims() }
   claim every text: u32 {
@@ -348,6 +348,7 @@ inline fn finish_turn(
   claim if (old current).is_sound() {
     closed = table.state_of(current.heap.memory, slot)
     closed.is_sound()
+      and closed.keeps_live_part((old current.heap).state(), copier.moved)
       and if (old suspected).has(slot) or (old current).knows_of_dead_claims() {
         suspected.has(slot) or closed.has_no_dead_claim()
       }

@@ -6,6 +6,7 @@ import ./heap { SessionHeap }
 import ./layout { Address, Kind, Word }
 import ./refusal { Refusal }
 import ./texts { TextId, TextStore }
+import ./words
 
 // No two turns have the same number, so it tells a reference from any other session or any earlier
 // turn. That costs the sessions no memory.
@@ -66,7 +67,13 @@ pub fn Turn.root(self) -> Record { Record { reference: @reference_to(layout.root
 // Makes a record whose fields all hold nothing.
 pub inline fn Turn.new_record(edit self, fields: Size) -> Record fails Refusal {
   claim @carries_on(old self)
-  claim if succeeds and (old self).is_sound() { @is_own(:record(result)) }
+  claim if succeeds and (old self).is_sound() {
+    @is_own(:record(result)) and @field_count(result) == fields
+  }
+
+  claim if succeeds and (old self).is_sound() {
+    every field in 0..fields { @get(result, field) == :nothing }
+  }
 
   reference = @reference_to_new(@heap.new_record(fields))
   proof object_is_made(old self, self, :record, reference.address)
@@ -86,6 +93,12 @@ pub inline fn Turn.get(self, record: Record, field: Int) -> Value fails Refusal 
 pub inline fn Turn.set(edit self, record: Record, field: Int, value: Value) fails Refusal {
   claim @heap.memory.keeps_others(old @heap.memory)
   claim if (old self).is_own(:record(record)) and (old self).is_own(value) { @carries_on(old self) }
+  claim if succeeds
+      and (old self).is_sound()
+      and (old self).is_own(:record(record))
+      and (old self).is_own(value) {
+    @get(record, field) == value
+  }
 
   address = @address_of(record.reference)
   previous = @heap.field(address, field)
@@ -101,6 +114,7 @@ inline fn Turn.overwrite(edit self, record: Address, field: Int, previous: Word,
 
   claim @heap.memory.keeps_others(old @heap.memory)
   claim if is_proper { @carries_on(old self) }
+  claim words.has_stored((old @heap.memory).contents(), @heap.memory.contents(), at, word)
 
   if may_lead_to_claim(previous) { @may_have_dropped_claim = true }
   @watch.note_write(@heap, record, previous, word)
@@ -116,7 +130,7 @@ inline fn Turn.overwrite(edit self, record: Address, field: Int, previous: Word,
 // Copies the bytes into the session's heap.
 pub inline fn Turn.new_blob(edit self, bytes: [u8]) -> Blob fails Refusal {
   claim @carries_on(old self)
-  claim if succeeds and (old self).is_sound() { @is_own(:blob(result)) }
+  claim if succeeds and (old self).is_sound() { @is_own(:blob(result)) and @bytes(result) == bytes }
 
   reference = @reference_to_new(@heap.new_bytes(bytes))
   proof object_is_made(old self, self, :bytes, reference.address)
@@ -131,7 +145,9 @@ pub fn Turn.bytes(self, blob: Blob) -> [u8] fails Refusal {
 // way to it from the root, or else when the session ends.
 pub inline fn Turn.new_claim(edit self, text: TextId) -> Claim fails Refusal {
   claim @carries_on(old self)
-  claim if succeeds and (old self).is_sound() { @is_own(:text(result)) }
+  claim if succeeds and (old self).is_sound() {
+    @is_own(:text(result)) and @text_id(result) == text
+  }
 
   slot = @store.published_slot(text)
   address = @heap.new_claim(edit @store, slot)
@@ -162,6 +178,8 @@ inline fn Turn.reference_to_new(edit self, address: Address) -> Reference {
 }
 
 fn Turn.address_of(self, reference: Reference) -> Address fails Refusal {
+  claim succeeds == (reference.turn == @number)
+
   if reference.turn != @number { fail :stale_reference }
   reference.address
 }
@@ -169,7 +187,9 @@ fn Turn.address_of(self, reference: Reference) -> Address fails Refusal {
 inline fn Turn.encode(edit self, value: Value) -> Word fails Refusal {
   claim @carries_on(old self)
   claim if succeeds and (old self).is_sound() and (old self).is_own(value) {
-    @heap.objects().is_value(result) and @heap.has_same_words(old @heap)
+    @heap.objects().is_value(result)
+      and @decode(result) == value
+      and @heap.has_same_words(old @heap)
   }
 
   match value {

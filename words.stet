@@ -14,6 +14,18 @@ pub inline fn store(edit bytes: [u8], at: Int, word: u32) {
   bytes.store_le32(at, word)
 }
 
+pub inline fn load_pair(bytes: [u8], at: Int) -> u64 {
+  claim result == pair_at(bytes, at)
+
+  bytes.load_le64(at)
+}
+
+pub inline fn store_pair(edit bytes: [u8], at: Int, pair: u64) {
+  claim are_same_below(old bytes, bytes, at) and pair_at(bytes, at) == pair
+
+  bytes.store_le64(at, pair)
+}
+
 pub inline fn clear(edit bytes: [u8], start: Int, end: Int) {
   claim are_same_below(old bytes, bytes, start)
   claim every at: Int {
@@ -33,6 +45,10 @@ pub spec fn word_at(bytes: [u8], at: Int) -> u32 {
   opaque
 
   if 0 <= at <= bytes.size - word_bytes { bytes.load_le32(at) } else { 0 }
+}
+
+pub spec fn pair_at(bytes: [u8], at: Int) -> Int {
+  word_at(bytes, at) + word_at(bytes, at + word_bytes) * (1 << 32)
 }
 
 // Only this word has changed.
