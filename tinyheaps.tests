@@ -264,6 +264,35 @@ test "a call leaves every byte of the other sessions' heaps where it was" (seed:
   }
 }
 
+// The proofs say that other heaps aren't changed. This is about reading them.
+test "what a collection leaves doesn't depend on the bytes of other heaps" {
+  typed = "7".repeat(each(5, 200, 5000))
+  expect packed_between(0, typed) == packed_between(0xff, typed)
+}
+
+// Collects and packs a session whose neighbors' blocks have been overwritten with this byte.
+fn packed_between(noise: u8, typed: Str) -> (u32, List<u8>, heap.Tally) {
+  var heaps = Heaps.new(5s)
+  menu = heaps.publish("menu")
+  callers = List.filled_by(3, _ => heaps.start(2, at(0s)))
+  for _ in 0..2 { heaps.show(callers[1], menu) }
+  heaps.turn(
+    callers[1],
+    at(0s),
+    (edit turn) => turn.set(turn.root(), 1, :blob(turn.new_blob(typed))),
+  )
+  for neighbor in [callers[0], callers[2]] {
+    heaps.show(neighbor, menu, 1s)
+    heaps.table.open(neighbor.slot, edit heaps.current.heap)
+    heaps.current.heap.memory.block().fill(noise)
+    heaps.table.close(neighbor.slot, edit heaps.current.heap)
+  }
+
+  heaps.collect(callers[1])
+  expect heaps.pack_idle(at(5s)) == 1 and heaps.claim_count(menu) == 3
+  heaps.snapshot(callers[1])
+}
+
 test "a large arena is let go with its last session, and no sooner" {
   var heaps = Heaps.new(5s)
   menu = heaps.publish("menu")
