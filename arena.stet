@@ -104,7 +104,6 @@ fn Arena.add_stacks_up_to(edit self, size: BlockSize) {
   claim @has_same_taken(old self)
 
   @stacks.grow_to(stack_for(size) + 1, [])
-  proof empty_stacks_added(old @stacks, @stacks, @stacks.size)
 }
 
 fn Arena.find_room(edit self, size: BlockSize) -> Span? {
@@ -128,8 +127,6 @@ fn Arena.take_free(edit self, size: BlockSize) -> Span? {
   claim @has_given_span(old self, result, size)
 
   while @spans.pop() is some(span) {
-    invariant @has_same_taken(old self)
-
     if span.size() >= size { return span }
     @add_free(span)
   }
@@ -198,7 +195,6 @@ fn edges_of(spans: [Span], stacks: [List<u32>], arena_size: Size) -> List<u64> {
   }
 
   var edges = List.filled(arena_size / grain / 64 + 1, u64(0))
-  prove every at: Int { not is_marked(edges, at) } by { no_edges_between(edges, -1, at) }
   for n, span in spans {
     invariant every at: Int { is_marked(edges, at) == is_odd(in_spans(spans[..n], at)) }
 
@@ -206,10 +202,6 @@ fn edges_of(spans: [Span], stacks: [List<u32>], arena_size: Size) -> List<u64> {
   }
 
   for stack, offsets in stacks {
-    invariant every at: Int {
-      is_marked(edges, at) == is_odd(in_spans(spans, at) + in_stacks(stacks, stack, at))
-    }
-
     for n, offset in offsets {
       invariant every at: Int {
         is_marked(edges, at) == is_odd(
@@ -284,11 +276,7 @@ inline fn flip(edit edges: [u64], edge: Size) {
   }
 
   bit = edge / grain
-  proof flipping_changes_one_bit(edges.get(bit / 64) else 0, bit % 64)
   edges[bit / 64] ^= u64(1) << (bit % 64)
-  prove every at: Int {
-    is_edge(edges, at) == (is_edge(old edges, at) != (at == edge))
-  }
 
   prove every at: Int {
     is_marked(edges, at) == (is_marked(old edges, at) != (at >= edge))

@@ -73,7 +73,6 @@ fn copy_from_root(edit block: [u8], edit space: [u8], edit moved: ProofOnly<Move
 
       var field = object
       while field < end {
-        invariant has_same_start(moved, old moved)
         invariant if is_sound { is_scanned_to(moved, block, space, field, filled) }
         invariant if is_sound {
           moved.to.is_a(:record, object) and moved.to.end(object) == end
@@ -92,6 +91,7 @@ fn copy_from_root(edit block: [u8], edit space: [u8], edit moved: ProofOnly<Move
       }
     }
 
+    // The copies have no gaps, so the next one starts here.
     proof if is_sound { shape.next_object_follows(moved.to, u32(filled), object) }
     scanned = end
   }

@@ -38,7 +38,6 @@ pub inline fn GarbageWatch.new(opened: SessionHeap) -> GarbageWatch {
 pub inline fn GarbageWatch.note_new(edit self, object: Address) {
   claim @has_noted_new(old self, object)
 
-  proof changing_one_bit(@unstored, object / word_bytes % 64)
   @unstored |= bit_for(object)
 }
 
@@ -61,7 +60,6 @@ pub inline fn GarbageWatch.note_write(
   object = layout.address_in(word)
   is_new = layout.is_reference(word) and object > @used_before
   if is_new and (record < object or not layout.refers_to(word, :record)) {
-    proof changing_one_bit(@unstored, object / word_bytes % 64)
     @unstored &= ~bit_for(object)
   }
 }

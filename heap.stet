@@ -92,7 +92,6 @@ pub inline fn SessionHeap.has_field(self, record: Address, word: Word, limit: Si
 
   block = @memory.block()
   for index in 0..min(@field_count(record), limit) {
-    prove if @has_record(record) { @objects().is_field(record, record + index * word_bytes) }
     if words.load(block, Int(record) + index * word_bytes) == word { return true }
   }
 
@@ -269,7 +268,6 @@ inline fn SessionHeap.resize(edit self, capacity: u32) {
   claim @tally.used <= capacity and @capacity() == capacity and @has_same_words(old self)
 
   @memory.resize(capacity, kept: @tally.used)
-  proof words.same_bytes_are_same_words((old @memory).contents(), @memory.contents(), @tally.used)
 }
 
 // Collecting. These move objects, so they're only called between turns.

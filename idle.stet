@@ -174,11 +174,7 @@ fn IdleQueue.drop_past_runs(edit self) {
 fn IdleQueue.tidy(edit self) {
   claim every slot: u32 { @is_queued(slot) == (old self).is_queued(slot) }
 
-  while @head < @log.size and not @is_current(@head) {
-    invariant every slot: u32 { @is_queued(slot) == (old self).is_queued(slot) }
-
-    @head += 1
-  }
+  while @head < @log.size and not @is_current(@head) { @head += 1 }
 
   @drop_past_runs()
   if @log.size < @log_limit { return }
@@ -194,10 +190,6 @@ fn IdleQueue.drop_past_entries(edit self) {
   @log.remove_range(0, @head)
   @dropped += @head
   @head = 0
-  prove every slot in 0..@tickets.size {
-    Int(@tickets[slot] -% u32.wrap(@dropped))
-      == (Int(@tickets[slot] -% u32.wrap(old @dropped)) - old @head).floor_mod(1 << 32)
-  }
 }
 
 // Renumbers the entries that are left. The log may then double before this happens again, so the
@@ -208,14 +200,8 @@ fn IdleQueue.drop_stale_entries(edit self) {
 
   runs = replace(edit @runs, Deque())
   var start: Size = 0, kept: Size = 0, kept_runs = Deque<Run>()
-  for done, run in runs {
-    invariant kept <= start <= @log.size
-    invariant every n in done..runs.size { @dropped + start <= runs[n].end }
+  for run in runs {
     invariant @has_moved_down(old self, 0, start, 0, kept)
-    invariant every n in 0..kept_runs.size { @is_no_older_than(kept_runs[n]) }
-    invariant every n in 0..kept_runs.size {
-      every earlier in 0..n { kept_runs[earlier].end <= kept_runs[n].end }
-    }
 
     invariant every n in 0..kept_runs.size {
       kept_runs[n].time <= @latest and kept_runs[n].end <= @dropped + kept
@@ -246,6 +232,8 @@ fn IdleQueue.keep_current(edit self, start: Size, end: Size, to: Size) -> Size {
   var next = to
   for position in start..end {
     invariant to <= next <= position
+
+    // A moved entry's old place is stale, since its ticket moves with it.
     invariant @has_moved_down(old self, start, position, to, next)
 
     if not @is_current(position) { continue }

@@ -66,8 +66,4 @@ pub proof fn only_used_words_matter(
   require used <= after.size <= layout.max_heap_bytes
   claim held.describes(after, used, first_claim)
   claim if held.objects.has_no_garbage(before, used) { held.objects.has_no_garbage(after, used) }
-
-  prove every group: SpecSet<Int> {
-    if held.objects.is_closed(after, used, group) { held.objects.is_closed(before, used, group) }
-  }
 }

@@ -103,9 +103,6 @@ pub fn Memory.resize(edit self, capacity: u32, kept: u32) {
     copy_grains(edit @bytes, @offset, offset, kept)
     @arena.free(@offset, Int(@capacity))
     (@offset, @capacity) = (offset, capacity)
-    prove @arena.is_taken(offset + capacity - 1)
-      and (old @arena).is_taken(old @offset + old @capacity - 1)
-    prove every at in 0..kept { @bytes[offset + at] == (old @bytes)[old @offset + at] }
   } else {
     @move_between_lists(capacity, kept)
   }
@@ -123,6 +120,8 @@ inline fn copy_grains(edit bytes: [u8], from: Size, to: Size, size: Size) {
   var copied = 0
   while copied < size {
     invariant copied % arena.grain == 0 and 0 <= copied < size + arena.grain
+
+    // Only the part of the new block that's done has changed.
     invariant every at in 0..bytes.size {
       bytes.get(at) == (old bytes).get(if to <= at < to + copied { from + at - to } else { at })
     }

@@ -49,7 +49,6 @@ fn make_calls(edit turn: Turn, edit values: List<Value>, calls: [Call]) {
   claim if is_proper { turn.carries_on(old turn) and are_own(turn, values) }
 
   for call in calls {
-    invariant turn.heap.memory.keeps_others(old turn.heap.memory)
     invariant if is_proper { turn.carries_on(old turn) and are_own(turn, values) }
 
     value = make_call(edit turn, values, call) catch _ { continue }

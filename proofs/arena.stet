@@ -108,13 +108,6 @@ spec fn Arena.has_freed_below(
     }
 }
 
-proof fn flipping_changes_one_bit(word: u64, flipped: Int) {
-  require 0 <= flipped < 64
-  claim every bit in 0..64 {
-    has_bit(word ^ (u64(1) << flipped), bit) == (has_bit(word, bit) != (bit == flipped))
-  }
-}
-
 proof fn one_edge_flipped(before: [u64], after: [u64], edge: Int, at: Int) {
   require edge >= 0, at <= Int.max_value()
   require every other: Int {
@@ -127,14 +120,6 @@ proof fn one_edge_flipped(before: [u64], after: [u64], edge: Int, at: Int) {
   if at >= 0 { one_edge_flipped(before, after, edge, at - 1) }
 }
 
-proof fn no_edges_between(edges: [u64], from: Int, to: Int) {
-  require every at in from + 1..to + 1 { not is_edge(edges, at) }
-  decreases to - from
-  claim if to >= from { is_marked(edges, to) == is_marked(edges, from) }
-
-  if to > from { no_edges_between(edges, from, to - 1) }
-}
-
 proof fn no_bits_between(edges: [u64], n: Int, from: Int, to: Int) {
   spec start = (n * 64 + from) * grain
   spec end = (n * 64 + to) * grain
@@ -142,9 +127,7 @@ proof fn no_bits_between(edges: [u64], n: Int, from: Int, to: Int) {
   require 0 <= n < edges.size, 0 <= from <= to <= 64
   require every bit in from..to { not has_bit(edges[n], bit) }
 
-  claim every at in start - 1..end { is_marked(edges, at) == is_marked(edges, start - 1) } by {
-    no_edges_between(edges, start - 1, at)
-  }
+  claim every at in start - 1..end { is_marked(edges, at) == is_marked(edges, start - 1) }
 }
 
 proof fn bit_flips_its_grain(edges: [u64], n: Int, bit: Int) {
@@ -152,9 +135,7 @@ proof fn bit_flips_its_grain(edges: [u64], n: Int, bit: Int) {
 
   require 0 <= n < edges.size, has_bit(edges[n], bit)
 
-  claim every at in edge..edge + grain { is_marked(edges, at) != is_marked(edges, edge - 1) } by {
-    no_edges_between(edges, edge, at)
-  }
+  claim every at in edge..edge + grain { is_marked(edges, at) != is_marked(edges, edge - 1) }
 }
 
 proof fn no_edges_after_the_last(edges: [u64]) {
@@ -162,7 +143,5 @@ proof fn no_edges_after_the_last(edges: [u64]) {
 
   claim every at: Int {
     if at > last { is_marked(edges, at) == is_marked(edges, last) }
-  } by {
-    no_edges_between(edges, last, at)
   }
 }

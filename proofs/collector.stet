@@ -37,12 +37,6 @@ proof fn no_field_is_skipped(
   require is_scanned_to(moved, block, space, object - word_bytes, filled), moved.to.has(object)
   require next == if moved.to.is_a(:record, object) { object } else { moved.to.end(object) }
   claim is_scanned_to(moved, block, space, next, filled)
-
-  prove every record: Int {
-    every at: Int {
-      if moved.to.is_field(record, at) { not object - word_bytes <= at < next }
-    }
-  }
 }
 
 proof fn field_is_as_it_was(
@@ -135,12 +129,6 @@ proof fn field_is_followed(
   require words.has_stored(old_space, space, field, forward)
 
   claim moved.has_copied(block, space, field + word_bytes, filled) and field + word_bytes <= filled
-
-  prove every object: Int {
-    if moved.to.is_in_body(object, field) { object == record }
-  }
-
-  prove moved.to.has_headers_in(space)
 }
 
 // Any new object is the one that this field now refers to.
@@ -165,10 +153,4 @@ proof fn copy_is_reached(
   }
 
   claim after.has_no_garbage(space, field + word_bytes)
-
-  prove every group: SpecSet<Int> {
-    if after.is_closed(space, field + word_bytes, group) {
-      before.is_closed(old_space, field, group)
-    }
-  }
 }

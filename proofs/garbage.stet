@@ -97,17 +97,6 @@ pub spec fn GarbageWatch.has_noted_write(
     }
 }
 
-proof fn changing_one_bit(bits: u64, changed: Int) {
-  require 0 <= changed < 64
-  claim every bit in 0..64 {
-    has_bit(bits | (u64(1) << changed), bit) == (has_bit(bits, bit) or bit == changed)
-  }
-
-  claim every bit in 0..64 {
-    has_bit(bits & ~(u64(1) << changed), bit) == (has_bit(bits, bit) and bit != changed)
-  }
-}
-
 pub proof fn new_object_is_followed(
   watch: GarbageWatch,
   before: SessionHeap,
@@ -145,6 +134,7 @@ pub proof fn write_is_followed(
     if after.is_closed(group) and next.has_path_in(group) { before.is_closed(group) }
   }
 
+  // An earlier overwritten reference was found in its replacement, or is still being waited for.
   prove every group: SpecSet<Int> {
     if before.is_closed(group) and next.has_path_in(group) { watch.has_path_in(group) }
   }
@@ -172,10 +162,6 @@ proof fn all_are_reached(watch: GarbageWatch, opened: SessionHeap) {
   require opened.is_well_formed(), watch.follows(opened), not watch.has_given_up(opened)
   require watch.unstored == 0, watch.has_kept_path(opened)
   claim opened.has_no_garbage()
-
-  prove every group: SpecSet<Int> {
-    if opened.is_closed(group) { watch.has_path_in(group) }
-  }
 
   prove every group: SpecSet<Int> {
     if watch.accounts_for(opened, group) { opened.objects().is_within(group) }

@@ -136,7 +136,6 @@ proof fn claim_is_still_readable(block: [u8], moved: Moves, all: Chain, first: A
   claim if layout.is_forwarding_address(header) { layout.address_in(header) == moved.copy_of(held) }
 
   prove moved.from.is_a(:text_claim, held) and moved.from.end(held) == held + 2 * word_bytes
-  prove moved.copy_of(held + word_bytes) == 0 and moved.copy_of(held + 2 * word_bytes) == 0
 }
 
 proof fn survivor_is_swept(
@@ -168,10 +167,6 @@ proof fn survivor_is_linked(
     word_at(before, survivor) == text
   require words.has_stored(before, after, survivor + word_bytes, first)
   claim kept.with_claim(survivor, text).is_in(after, survivor)
-
-  prove every held in kept.claims {
-    held + 3 * word_bytes <= survivor or survivor + 3 * word_bytes <= held
-  }
 }
 
 // Finishing a collection
@@ -198,7 +193,6 @@ proof fn survivors_are_a_heap(moved: Moves, copied: [u8], block: [u8], used: u32
   }
 
   prove moved.has_contents_in(block, used)
-  prove objects.has_headers_in(block)
   prove objects.has_values_in(block)
   prove every group: SpecSet<Int> {
     if objects.is_closed(block, used, group) { objects.is_closed(copied, used, group) }
