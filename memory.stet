@@ -21,6 +21,7 @@ pub unique type Memory {
   pub readonly offset: u32 = 0,
   pub readonly capacity: u32 = 0,
 }
+  // The arena's list has all of its bytes.
   claim @arena.size <= if @is_own_list { @set_aside.size } else { @bytes.size }
 
   // The open block is never free space.

@@ -37,8 +37,13 @@ pub unique type Heaps {
   suspects: Suspects = Suspects.new(),
   pub readonly session_count: Size = 0,
 }
+  // No session's block is free space, so none can be given to another.
   claim @table.fits(@current.heap.memory)
+
+  // The count is exact, so the arena is only let go when nobody is in it.
   claim @session_count == @table.live_count()
+
+  // An ended session is never packed or collected.
   claim every slot: u32 {
     if @idle.is_queued(slot) or @suspects.has(slot) { @table.is_live(slot) }
   }
@@ -99,7 +104,10 @@ pub fn Heaps.claim_count(self, text: TextId) -> Int? {
 
 // Starts a session whose root record has this many fields.
 pub fn Heaps.start(edit self, root_fields: Size, now: MonotonicTime) -> SessionId fails Refusal {
-  claim if succeeds { @idle.last_active(result.slot) >= now }
+  claim if succeeds {
+    @idle.last_active(result.slot) >= now and @idle.is_queued(result.slot)
+  }
+
   claim if succeeds {
     @has(result) and not (old self).has(result)
   } else {
@@ -154,7 +162,15 @@ pub fn Heaps.end(edit self, session: SessionId) fails Refusal {
   @idle.remove(slot)
   @suspects.clear(slot)
   @session_count -= 1
-  if @session_count == 0 { @current.heap.memory.let_go() }
+
+  // Its block has been freed, but nobody else's.
+  prove @table.fits(@current.heap.memory)
+  if @session_count == 0 {
+    // No block is left in the arena.
+    prove every other: u32 { not @table.is_live(other) }
+    @current.heap.memory.let_go()
+  }
+
   proof other_heaps_are_the_same(old self, self, slot)
 }
 
@@ -169,7 +185,9 @@ pub fn Heaps.turn<R: Owned, E>(
   work: fn(edit Turn) -> R fails E,
 ) -> R fails Refusal | E {
   claim @keeps_other_heaps(old self, session.slot)
-  claim if (old self).has(session) { @idle.last_active(session.slot) >= now }
+  claim if (old self).has(session) {
+    @idle.last_active(session.slot) >= now and @idle.is_queued(session.slot)
+  }
 
   slot = @slot_of(session)
   @table.prefetch(slot, @current.heap.memory)
@@ -273,6 +291,14 @@ pub fn Heaps.text_bytes(self) -> Int { @current.store.stored_bytes }
 pub fn Heaps.retired_text_bytes(self) -> Int { @current.store.retired_bytes }
 
 pub fn Heaps.heap_size(self, session: SessionId) -> HeapSize fails Refusal {
+  claim succeeds == @has(session)
+  claim if succeeds and @is_valid() {
+    state = @state_of(session.slot)
+    result.used == state.tally.used
+      and result.capacity == state.block.size
+      and result.is_packed == not @idle.is_queued(session.slot)
+  }
+
   slot = @slot_of(session)
   HeapSize {
     used: @table.tally(slot).used,
