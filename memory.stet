@@ -31,7 +31,7 @@ pub unique type Memory {
     @arena.is_block_taken(@offset, @capacity)
   }
 
-  // The exceptions leave the block that was open, and have claims of their own.
+  // `block` only lends the open block, and the other exceptions move on from it.
   claim every pub method except [block, open, open_new, let_go] { @keeps_others(old self) }
 
 pub fn Memory.new(take places: Arena = Arena.new()) -> Memory {
@@ -136,7 +136,7 @@ pub inline fn Memory.free(edit self) {
   claim @capacity == 0 and not @is_own_list
 
   if @is_own_list { _ = @close_own_list() } else { @arena.free(@offset, Int(@capacity)) }
-  @capacity = 0
+  @capacity = 0  // The freed bytes can no longer be reached.
 }
 
 // Gives the arena's memory back. Every block must have been freed.

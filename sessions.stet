@@ -53,6 +53,8 @@ pub type Sessions {
   // with an empty block, so that a turn needn't allocate one.
   large_heaps: List<Box<LargeHeap>?> = [],
   vacant: List<u32> = [],
+
+  // Where each heap's objects and claims are. `HeapState.is_sound` ties that to its bytes.
   holdings: ProofOnly<List<Inventory>> = proof_only([]),
 }
   claim @holdings.size == @offsets.size == @slots.size and @slots.size <= max_slots

@@ -67,6 +67,7 @@ pub fn Turn.root(self) -> Record { Record { reference: @reference_to(layout.root
 // Makes a record whose fields all hold nothing.
 pub inline fn Turn.new_record(edit self, fields: Size) -> Record fails Refusal {
   claim @carries_on(old self)
+  claim if (old self).is_sound() { @heap.has_same_words(old @heap) }
   claim if succeeds and (old self).is_sound() {
     @is_own(:record(result)) and @field_count(result) == fields
   }
@@ -81,23 +82,32 @@ pub inline fn Turn.new_record(edit self, fields: Size) -> Record fails Refusal {
 }
 
 pub fn Turn.field_count(self, record: Record) -> Int fails Refusal {
+  claim fails == @is_stale(:record(record))
+
   @heap.field_count(@address_of(record.reference))
 }
 
 pub inline fn Turn.get(self, record: Record, field: Int) -> Value fails Refusal {
+  claim if @is_stale(:record(record)) { fails }
   claim if succeeds and @is_sound() and @is_own(:record(record)) { @is_own(result) }
 
   @decode(@heap.field(@address_of(record.reference), field))
 }
 
 pub inline fn Turn.set(edit self, record: Record, field: Int, value: Value) fails Refusal {
+  spec are_own = (old self).is_own(:record(record)) and (old self).is_own(value)
+
   claim @heap.memory.keeps_others(old @heap.memory)
-  claim if (old self).is_own(:record(record)) and (old self).is_own(value) { @carries_on(old self) }
-  claim if succeeds
-      and (old self).is_sound()
-      and (old self).is_own(:record(record))
-      and (old self).is_own(value) {
-    @get(record, field) == value
+  claim if are_own { @carries_on(old self) }
+  claim if @is_stale(:record(record)) or @is_stale(value) { fails }
+  claim if succeeds and (old self).is_sound() and are_own { @get(record, field) == value }
+
+  // No other field or object changes.
+  claim if (old self).is_sound() and are_own {
+    every at in 0..Int(old @heap.tally.used) by layout.word_bytes {
+      is_written = succeeds and at == record.reference.address + field * layout.word_bytes
+      is_written or @heap.word(at) == (old @heap).word(at)
+    }
   }
 
   address = @address_of(record.reference)
@@ -130,6 +140,7 @@ inline fn Turn.overwrite(edit self, record: Address, field: Int, previous: Word,
 // Copies the bytes into the session's heap.
 pub inline fn Turn.new_blob(edit self, bytes: [u8]) -> Blob fails Refusal {
   claim @carries_on(old self)
+  claim if (old self).is_sound() { @heap.has_same_words(old @heap) }
   claim if succeeds and (old self).is_sound() { @is_own(:blob(result)) and @bytes(result) == bytes }
 
   reference = @reference_to_new(@heap.new_bytes(bytes))
@@ -138,6 +149,8 @@ pub inline fn Turn.new_blob(edit self, bytes: [u8]) -> Blob fails Refusal {
 }
 
 pub fn Turn.bytes(self, blob: Blob) -> [u8] fails Refusal {
+  claim fails == @is_stale(:blob(blob))
+
   @heap.bytes(@address_of(blob.reference))
 }
 
@@ -145,6 +158,7 @@ pub fn Turn.bytes(self, blob: Blob) -> [u8] fails Refusal {
 // way to it from the root, or else when the session ends.
 pub inline fn Turn.new_claim(edit self, text: TextId) -> Claim fails Refusal {
   claim @carries_on(old self)
+  claim if (old self).is_sound() { @heap.has_same_words(old @heap) }
   claim if succeeds and (old self).is_sound() {
     @is_own(:text(result)) and @text_id(result) == text
   }
@@ -163,6 +177,8 @@ pub inline fn Turn.text(self, held: Claim) -> Str fails Refusal { @store.text_in
 pub fn Turn.text_id(self, held: Claim) -> TextId fails Refusal { @store.id_in(@text_slot(held)) }
 
 inline fn Turn.text_slot(self, held: Claim) -> u32 fails Refusal {
+  claim fails == @is_stale(:text(held))
+
   @heap.text_slot(@address_of(held.reference))
 }
 
@@ -178,8 +194,6 @@ inline fn Turn.reference_to_new(edit self, address: Address) -> Reference {
 }
 
 fn Turn.address_of(self, reference: Reference) -> Address fails Refusal {
-  claim succeeds == (reference.turn == @number)
-
   if reference.turn != @number { fail :stale_reference }
   reference.address
 }
@@ -237,6 +251,10 @@ internal spec fn Turn.is_own(self, value: Value) -> Bool {
 // Every later turn will refuse the value, if it's a reference.
 internal spec fn Turn.will_outdate(self, value: Value) -> Bool {
   if reference_in(value) is some((_, reference)) { reference.turn <= @number }
+}
+
+spec fn Turn.is_stale(self, value: Value) -> Bool {
+  reference_in(value) is some((_, reference)) and reference.turn != @number
 }
 
 spec fn reference_in(value: Value) -> (Kind, Reference)? {
