@@ -81,20 +81,32 @@ With a caller arriving each millisecond and pausing, the process grew by 102 byt
 package.counts tells the compiler which branches are common, which gains about 4%. After changing the busy code, make it again with `stet build bench/ten_minutes.stet -o tmp/bench --profile --for-package -- tmp/bench`.
 
 ## What's proved
-- `collect`, `end`, `turn` and each collection that `collect_suspects` makes leave every other session's entry in the table as it was. For a heap in the arena, that says where it is and how large.
-- A packed heap's capacity is exactly what it uses.
-- Taking or releasing a claim changes that text's count by exactly one, and no other count. A text isn't freed or changed while its count is above 0, and a retired one is freed with its last claim.
-- `end` fails just when the session isn't there, and then changes nothing. The id is refused right after it, so a second `end` releases nothing.
-- Headers, references and small numbers read back as they were encoded.
+- **Sessions are kept apart.** `start`, `turn`, `collect` and `end` leave every other session's heap where it was, with the same bytes, whether it's in the arena or too large for it. So does each collection or pack in a batch, and `collect_suspects` only touches the suspects that it picks. No two blocks overlap, no session's block is ever free space, and a resize copies only between its own two blocks.
+- **No session is packed early.** `pack_idle` leaves a session exactly as it was until the idle time has passed since its start or its last turn. No other call marks a session as packed, or makes one seem to have been idle for longer.
+- **A packed heap takes exactly its live size.** Objects that the root leads to fill its whole block.
+- **A collection keeps just what the root leads to,** with the same contents and sharing. It skips its copying only when there's no garbage. Growing a heap changes none of its objects.
+- **A text's count equals the claims on it across all sessions,** after every call. `end` lowers each count by just that session's claims. A text isn't freed or changed while its count is above 0, and a retired one is freed with its last claim.
+- **A session with a dead claim is always a suspect.** If `collect_suspects` returns less than its limit, no dead claim is left.
+- **A new object or a field reads back as it was written,** right after the call that wrote it. That call changes no other field or object. A reference from another turn is refused.
+- **An ended session's id never comes back.** `end` fails just when the session isn't there, and then changes nothing, so a second `end` releases nothing.
 
-`turn` is generic, so its proofs are for the closures that this package's own programs pass it.
+The main claims are in tinyheaps.stet and proved.stet. rules.stet, shape.stet, inventory.stet and moves.stet define most of their terms, and proofs/ has the lemmas. `stet prove` takes about a minute.
+
+### Where the proofs stop
+- They cover calls that return or are refused. They don't rule out a panic, or a call that never ends.
+- A turn is proved for a closure that makes any list of `Turn`'s calls, in proved.stet. A new call has to be added to that list. A closure that swaps its `Turn` with that of another `Heaps` isn't covered.
+- What's proved of objects, counts and suspects holds as long as no turn is given a reference from another `Heaps`. Nothing checks that. Even then, other sessions' heaps stay unchanged.
+
+## What's checked as it runs
+A session doesn't *read* another's objects. The collector and a turn are only ever given one heap's block, and each read is checked against that block's bounds. It's proved that the block overlaps no other, and a test fills a heap's neighbors with noise.
 
 ## What's only tested
-The collector, the arena, the queue of idle sessions and the chain of claims aren't proved. So these are only tested, by comparing the package with a plain version after each of many generated steps, and by runs of 100,000 sessions:
-- Objects survive collection, growth and packing with their contents and sharing, and all the garbage goes. A collection skips its copying only when there's no garbage.
-- A call leaves every byte of the other sessions' heaps where it was. The collector is only ever given one heap's block, and each read or write of an object is checked against that block's bounds as it runs. What's tested is that blocks never overlap.
-- A text's count equals the claims in all the heaps, and `end` releases each of a session's claims once.
-- No session is packed before its idle time has passed. Five `tested` claims say so too.
-- Every idle session does get packed, and every session with a dead claim does get picked, each in the order given above.
+The tests compare the package with a plain version after each of many generated steps, and run 100,000 sessions. They cover what's proved, and also that:
+- No call panics, and a fair call isn't refused.
+- Every idle session does get packed, longest idle first, and `next_pack_time` says when.
+- Suspects are picked in the order given above, so each is picked in the end even with a small limit.
+- A busy heap grows, shrinks and is collected at the sizes in NOTES.md, up to the 512 MiB limit.
+- The totals of bytes are right, and the arena loses no space.
+- A freed text's id doesn't reach the text that takes its place.
 
-The 512 MiB limit, and the refusal of stale references and of ids whose slots have been reused, have tests of their own.
+test/outside.sh adds the package to a new project. It runs this page's example there, and a program that uses every public name.
