@@ -66,6 +66,17 @@ test "a reference can't be carried to another session, or to a later turn" {
   ) fails :stale_reference
 }
 
+test "a key press that arrives after its session has ended can be caught" {
+  var heaps = Heaps.new(5s), has_ended = false
+  session = heaps.start(1, at(0s))
+  heaps.end(session)
+  heaps.turn(session, at(0s), (edit turn) => {
+    turn.set(turn.root(), 0, :number(1))
+  }) catch :no_such_session { has_ended = true }
+
+  expect has_ended
+}
+
 data HungUp {}
 
 test "a turn that fails keeps its changes and its claims" {
