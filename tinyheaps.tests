@@ -72,7 +72,9 @@ test "a key press that arrives after its session has ended can be caught" {
   heaps.end(session)
   heaps.turn(session, at(0s), (edit turn) => {
     turn.set(turn.root(), 0, :number(1))
-  }) catch :no_such_session { has_ended = true }
+  }) catch :no_such_session {
+    has_ended = true
+  }
 
   expect has_ended
 }
