@@ -182,7 +182,7 @@ pub fn Heaps.turn<R: Owned, E>(
   edit self,
   session: SessionId,
   now: MonotonicTime,
-  work: fn(edit Turn) -> R fails E,
+  work: fn(edit Turn) -> R fails Refusal | E,
 ) -> R fails Refusal | E {
   claim @keeps_other_heaps(old self, session.slot)
   claim if (old self).has(session) {
