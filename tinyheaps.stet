@@ -75,7 +75,7 @@ pub unique type Heaps {
 pub data HeapSize { used: Int, capacity: Int, is_packed: Bool }
 
 // A session can be packed once it has gone `idle_time` without a turn.
-pub fn Heaps.new(idle_time: Duration) -> Heaps {
+pub fn Heaps.new(idle_time: Duration, _tag: u32 = 0) -> Heaps {
   require idle_time >= 0s
   claim result.is_valid()
 

@@ -1,0 +1,46 @@
+// A program with a Heaps for each core can hand something to the wrong one. Both of these take the
+// same steps, so only their tags tell their ids and references apart.
+
+import tinyheaps { Heaps }
+
+const now = MonotonicTime.distant_past()
+
+test "another Heaps' session id doesn't reach a caller here" {
+  var ours = Heaps.new(5s, 1), theirs = Heaps.new(5s, 2)
+  abebe = ours.start(1, now)
+  stranger = theirs.start(1, now)
+
+  expect ours.turn(stranger, now, (edit turn) => turn.root()) fails :no_such_session
+  expect ours.collect(stranger) fails :no_such_session
+  expect ours.heap_size(stranger) fails :no_such_session
+  expect ours.end(stranger) fails :no_such_session
+  expect ours.has(abebe) and not ours.has(stranger) and abebe != stranger
+}
+
+test "another Heaps' text id doesn't reach a text here" {
+  var ours = Heaps.new(5s, 1), theirs = Heaps.new(5s, 2)
+  menu = ours.publish("menu")
+  offer = theirs.publish("offer")
+  session = ours.start(1, now)
+
+  expect ours.turn(session, now, (edit turn) => turn.new_claim(offer)) fails :no_such_text
+  expect ours.retire(offer) fails :no_such_text
+  expect ours.claim_count(offer) is none and ours.claim_count(menu) == 0
+}
+
+test "another Heaps' reference doesn't read what an earlier caller typed" {
+  var ours = Heaps.new(5s, 1), theirs = Heaps.new(5s, 2)
+  earlier = ours.start(8, now)
+  _ = ours.turn(earlier, now, (edit turn) => turn.new_blob("PIN 4321"))
+  ours.end(earlier)
+
+  stranger = theirs.start(0, now)
+  _ = theirs.turn(stranger, now, (edit turn) => turn.root())
+  blob = theirs.turn(stranger, now, (edit turn) => turn.new_blob(""))
+
+  expect ours.turn(ours.start(2, now), now, (edit turn) => {
+    // This field is where the blob's header would be, and makes it seem 50 bytes long.
+    turn.set(turn.root(), 0, :number(200))
+    turn.bytes(blob).contains("PIN 4321")
+  }) fails :stale_reference
+}
