@@ -74,7 +74,7 @@ test "an object that can't fit is refused, and changes nothing" {
 }
 
 test "a collection keeps shared records and cycles, and drops a dead cycle" {
-  var heap = new_heap(2), collector = Collector.new(), store = TextStore.new()
+  var heap = new_heap(2), collector = Collector.new(), store = TextStore.new(tag: 0)
   dead = heap.new_record(1)
   heap.set_field(dead, 0, dead)
   shared = heap.new_record(2)
@@ -91,7 +91,7 @@ test "a collection keeps shared records and cycles, and drops a dead cycle" {
 }
 
 test "bytes and big numbers that look like addresses are left alone" {
-  var heap = new_heap(2), collector = Collector.new(), store = TextStore.new()
+  var heap = new_heap(2), collector = Collector.new(), store = TextStore.new(tag: 0)
   dead = heap.new_record(0)
   number = (Int(dead) << 32) + Int(dead)
   heap.set_field(root, 0, heap.new_blob(dead.le_bytes()))
@@ -104,7 +104,7 @@ test "bytes and big numbers that look like addresses are left alone" {
 }
 
 test "a new record shows nothing of the garbage that it replaces" {
-  var heap = new_heap(0), collector = Collector.new(), store = TextStore.new()
+  var heap = new_heap(0), collector = Collector.new(), store = TextStore.new(tag: 0)
   _ = heap.new_bytes("a secret PIN")
   heap.collect_fully(edit collector, edit store)
   record = heap.new_record(3)
@@ -112,7 +112,7 @@ test "a new record shows nothing of the garbage that it replaces" {
 }
 
 test "a packed heap is exactly its live size, and grows again" {
-  var heap = new_heap(1), collector = Collector.new(), store = TextStore.new()
+  var heap = new_heap(1), collector = Collector.new(), store = TextStore.new(tag: 0)
   _ = heap.new_record(500)
   heap.set_field(root, 0, heap.new_blob("12345"))
   heap.pack_fully(edit collector, edit store)
@@ -128,7 +128,7 @@ test "a packed heap is exactly its live size, and grows again" {
 test "a long chain is collected seldom as it grows, and its memory is freed when it dies" {
   var heap = new_heap(1)
   var collector = Collector.new()
-  var store = TextStore.new()
+  var store = TextStore.new(tag: 0)
   var collections = 0
   for _ in 0..100_000 {
     link = heap.new_record(1)
@@ -148,7 +148,7 @@ test "a long chain is collected seldom as it grows, and its memory is freed when
 }
 
 test "a collection releases just the dead claims, and the end releases the rest" {
-  var heap = new_heap(4), collector = Collector.new(), store = TextStore.new()
+  var heap = new_heap(4), collector = Collector.new(), store = TextStore.new(tag: 0)
   menu = store.publish("1. Herrega")
 
   // Every pattern of dead and live links in a chain of four.
@@ -172,7 +172,7 @@ test "a collection releases just the dead claims, and the end releases the rest"
 }
 
 test "a claim that two fields refer to is one claim" {
-  var heap = new_heap(2), collector = Collector.new(), store = TextStore.new()
+  var heap = new_heap(2), collector = Collector.new(), store = TextStore.new(tag: 0)
   menu = store.publish("ቀሪ ሂሳብ")
   held = heap.new_claim(edit store, store.published_slot(menu))
   heap.set_field(root, 0, layout.reference_to(:text_claim, held))
@@ -192,7 +192,7 @@ test "a claim that two fields refer to is one claim" {
 expect plus_text(u32.max_value() - 1, "abc") == u32.max_value()
 
 test "a sum of claimed bytes that had stopped is exact again after a collection" {
-  var heap = new_heap(2), collector = Collector.new(), store = TextStore.new()
+  var heap = new_heap(2), collector = Collector.new(), store = TextStore.new(tag: 0)
   slot = store.published_slot(store.publish("menu"))
   for field in [0, 1, 1] {
     heap.set_field(root, field, layout.reference_to(:text_claim, heap.new_claim(edit store, slot)))
@@ -205,7 +205,7 @@ test "a sum of claimed bytes that had stopped is exact again after a collection"
 
 test "a collection keeps a block of twice the size that's needed, and shrinks a larger one" {
   (garbage_fields, capacity) = each((100, 512), (200, 256))
-  var heap = new_heap(0), collector = Collector.new(), store = TextStore.new()
+  var heap = new_heap(0), collector = Collector.new(), store = TextStore.new(tag: 0)
   _ = heap.new_record(garbage_fields)
   heap.collect_fully(edit collector, edit store)
   expect heap.capacity() == capacity

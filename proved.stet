@@ -27,12 +27,12 @@ pub fn take_any_turn(
 ) {
   spec is_proper = (old heaps).is_valid() and has_outdated_all(old heaps, old values)
 
-  claim heaps.keeps_other_heaps(old heaps, session.slot)
+  claim heaps.keeps_other_heaps(old heaps, session.slot) and heaps.has_same_tag(old heaps)
   claim if is_proper { heaps.is_valid() and has_outdated_all(heaps, values) }
 
   heaps.turn(session, now, (edit turn) => {
     prove if is_proper { turn.is_sound() }
-    prove if is_proper { are_own(turn, values) }
+    prove if is_proper { are_safe(turn, values) }
     make_calls(edit turn, edit values, calls)
     if gives_up { fail GaveUp {} }
   }) catch _ {}
@@ -43,13 +43,13 @@ pub fn take_any_turn(
 }
 
 fn make_calls(edit turn: Turn, edit values: List<Value>, calls: [Call]) {
-  spec is_proper = (old turn).is_sound() and are_own(old turn, old values)
+  spec is_proper = (old turn).is_sound() and are_safe(old turn, old values)
 
-  claim turn.heap.memory.keeps_others(old turn.heap.memory)
-  claim if is_proper { turn.carries_on(old turn) and are_own(turn, values) }
+  claim turn.heap.memory.keeps_others(old turn.heap.memory) and turn.has_same_tag(old turn)
+  claim if is_proper { turn.carries_on(old turn) and are_safe(turn, values) }
 
   for call in calls {
-    invariant if is_proper { turn.carries_on(old turn) and are_own(turn, values) }
+    invariant if is_proper { turn.carries_on(old turn) and are_safe(turn, values) }
 
     value = make_call(edit turn, values, call) catch _ { continue }
     values.push(value)
@@ -57,11 +57,11 @@ fn make_calls(edit turn: Turn, edit values: List<Value>, calls: [Call]) {
 }
 
 fn make_call(edit turn: Turn, values: [Value], call: Call) -> Value {
-  spec is_proper = (old turn).is_sound() and are_own(old turn, values)
+  spec is_proper = (old turn).is_sound() and are_safe(old turn, values)
 
-  claim turn.heap.memory.keeps_others(old turn.heap.memory)
-  claim if is_proper { turn.carries_on(old turn) and are_own(turn, values) }
-  claim if is_proper and succeeds { turn.is_own(result) }
+  claim turn.heap.memory.keeps_others(old turn.heap.memory) and turn.has_same_tag(old turn)
+  claim if is_proper { turn.carries_on(old turn) and are_safe(turn, values) }
+  claim if is_proper and succeeds { turn.is_safe(result) }
 
   match call {
     :root => :record(turn.root())
@@ -86,6 +86,6 @@ spec fn has_outdated_all(heaps: Heaps, values: [Value]) -> Bool {
   every value in values { heaps.has_outdated(value) }
 }
 
-spec fn are_own(turn: Turn, values: [Value]) -> Bool {
-  every value in values { turn.is_own(value) }
+spec fn are_safe(turn: Turn, values: [Value]) -> Bool {
+  every value in values { turn.is_safe(value) }
 }

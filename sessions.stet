@@ -5,9 +5,10 @@ import ./heap { HeapState, SessionHeap, Tally }
 import ./inventory { Inventory }
 import ./memory { Memory }
 import ./refusal { Refusal }
+import ./tags { Tag }
 
 // Once a session has ended, its id is refused, even after another session has taken its slot.
-pub type SessionId { internal readonly slot: u32, generation: u32 }
+pub type SessionId { internal readonly tag: Tag, internal readonly slot: u32, generation: u32 }
   claim @generation % 2 == 0
 
 pub SessionId is Equal
@@ -43,6 +44,7 @@ type Slot {
 type LargeHeap { block: List<u8>, tally: Tally }
 
 pub type Sessions {
+  pub readonly tag: Tag,
   slots: List<Slot> = [],
 
   // Where each slot's block is. This is kept apart so that it's small enough to stay in the cache.
@@ -73,7 +75,7 @@ pub type Sessions {
     every earlier in 0..n { @vacant[earlier] != @vacant[n] }
   }
 
-pub fn Sessions.new() -> Sessions { Sessions {} }
+pub fn Sessions.new(tag: Tag) -> Sessions { Sessions { tag } }
 
 pub inline fn Sessions.has(self, session: SessionId) -> Bool {
   @slots.get(session.slot) is some(slot) and slot.generation == session.generation
@@ -90,9 +92,9 @@ pub fn Sessions.add(edit self) -> SessionId fails Refusal {
   claim every text: u32 { @claims_on(text) == (old self).claims_on(text) }
   claim if succeeds { @holdings_of(result.slot).chain.texts.size == 0 }
 
-  slot = @vacant.pop() else return SessionId { slot: @add_slot(), generation: 0 }
+  slot = @vacant.pop() else return SessionId { tag: @tag, slot: @add_slot(), generation: 0 }
   @slots[slot] = Slot { generation: @slots[slot].generation + 1 }
-  SessionId { slot, generation: @slots[slot].generation }
+  SessionId { tag: @tag, slot, generation: @slots[slot].generation }
 }
 
 // Forgets a session whose heap has been released.

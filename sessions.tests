@@ -1,7 +1,7 @@
 import ./texts { TextStore }
 
 test "a slot is given up before its generation can wrap around" {
-  var sessions = Sessions.new()
+  var sessions = Sessions.new(tag: 0)
   sessions.remove(sessions.add().slot)
   sessions.slots[0].generation = last_generation - 2
   sessions.remove(sessions.add().slot)
@@ -9,7 +9,7 @@ test "a slot is given up before its generation can wrap around" {
 }
 
 test "an ended session weighs nothing, even if its heap was large" {
-  var sessions = Sessions.new(), opened = SessionHeap.new(), store = TextStore.new()
+  var sessions = Sessions.new(tag: 0), opened = SessionHeap.new(), store = TextStore.new(tag: 0)
   slot = sessions.add().slot
   opened.open_new(each(1, 2000))
   _ = opened.new_claim(edit store, store.published_slot(store.publish("menu")))

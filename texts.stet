@@ -2,9 +2,10 @@
 // been released.
 
 import ./refusal { Refusal }
+import ./tags { Tag }
 
 // Names a shared text. Slots are reused but serial numbers aren't, so an old id finds nothing.
-pub type TextId { internal readonly slot: u32, serial: Int }
+pub type TextId { internal readonly tag: Tag, internal readonly slot: u32, serial: Int }
 
 pub TextId is Equal
 
@@ -13,6 +14,7 @@ type State = published | retired | vacant
 type Entry { state: State, serial: Int, claims: Size, text: Text }
 
 pub type TextStore {
+  pub readonly tag: Tag,
   entries: List<Entry> = [],
   vacant: List<u32> = [],
   next_serial: Int = 0,
@@ -37,7 +39,7 @@ pub type TextStore {
     }
   }
 
-pub fn TextStore.new() -> TextStore { TextStore {} }
+pub fn TextStore.new(tag: Tag) -> TextStore { TextStore { tag } }
 
 pub fn TextStore.publish(edit self, take text: Text) -> TextId fails Refusal {
   claim if succeeds {
@@ -53,7 +55,7 @@ pub fn TextStore.publish(edit self, take text: Text) -> TextId fails Refusal {
 
   entry = Entry { state: :published, serial, claims: 0, text }
   if slot < @entries.size { @entries[slot] = entry } else { @entries.push(entry) }
-  TextId { slot, serial }
+  TextId { tag: @tag, slot, serial }
 }
 
 pub fn TextStore.retire(edit self, id: TextId) fails Refusal {
@@ -84,7 +86,9 @@ pub fn TextStore.published_slot(self, id: TextId) -> u32 fails Refusal {
 
 pub fn TextStore.text_in(self, slot: u32) -> Str { @entries[slot].text }
 
-pub fn TextStore.id_in(self, slot: u32) -> TextId { TextId { slot, serial: @entries[slot].serial } }
+pub fn TextStore.id_in(self, slot: u32) -> TextId {
+  TextId { tag: @tag, slot, serial: @entries[slot].serial }
+}
 
 pub fn TextStore.add_claim(edit self, slot: u32) {
   require slot < @entries.size and @entries[slot].state == :published

@@ -1,5 +1,5 @@
 test "a published text stays without any claims" {
-  var store = TextStore.new()
+  var store = TextStore.new(tag: 0)
   id = store.publish("Baga nagaan dhuftan")
   slot = store.published_slot(id)
   store.add_claim(slot)
@@ -9,7 +9,7 @@ test "a published text stays without any claims" {
 }
 
 test "a retired text stays until its last claim is released" {
-  var store = TextStore.new()
+  var store = TextStore.new(tag: 0)
   id = store.publish("ሰላም")
   slot = store.published_slot(id)
   store.add_claim(slot)
@@ -28,7 +28,7 @@ test "a retired text stays until its last claim is released" {
 }
 
 test "a freed text's id doesn't name the text that takes its slot" {
-  var store = TextStore.new()
+  var store = TextStore.new(tag: 0)
   first = store.publish("first")
   store.retire(first)
   second = store.publish("second")

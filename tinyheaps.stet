@@ -1,7 +1,7 @@
 // A small copying heap for each of many sessions, and one counted store for the long texts that
 // they share.
 //
-// Ids and references are only meaningful to the Heaps that made them.
+// Ids and references are only meaningful to the Heaps that made them, and carry its tag.
 
 pub module
 
@@ -11,12 +11,14 @@ import ./idle { IdleQueue }
 import ./refusal
 import ./sessions { Sessions }
 import ./suspects { Suspects }
+import ./tags
 import ./texts
 import ./turns
 
 part rules
 
 pub type Refusal = refusal.Refusal
+pub type Tag = tags.Tag
 pub type TextId = texts.TextId
 pub type Turn = turns.Turn
 pub type Value = turns.Value
@@ -28,10 +30,10 @@ pub type SessionId = sessions.SessionId
 const unlimited: Size = 1 << 56
 
 pub unique type Heaps {
-  table: Sessions = Sessions.new(),
+  table: Sessions,
 
   // This holds the shared texts, and the one heap that's open.
-  current: Turn = Turn.new(),
+  current: Turn,
   collector: Collector = Collector.new(),
   idle: IdleQueue,
   suspects: Suspects = Suspects.new(),
@@ -56,6 +58,9 @@ pub unique type Heaps {
   // No call brings an ended session's id back.
   claim every pub method { @table.has_revived_no_id(old @table) }
 
+  // No call changes the tag. proved.stet shows that for a turn.
+  claim every pub method except [turn] { @has_same_tag(old self) }
+
   // No call changes how long a session has to be idle.
   claim every pub method { @idle.idle_time == old @idle.idle_time }
 
@@ -74,28 +79,36 @@ pub unique type Heaps {
 // What one session's heap takes. `used` counts garbage too, until the heap is collected.
 pub data HeapSize { used: Int, capacity: Int, is_packed: Bool }
 
-// A session can be packed once it has gone `idle_time` without a turn.
-pub fn Heaps.new(idle_time: Duration, _tag: u32 = 0) -> Heaps {
+// A session can be packed once it has gone `idle_time` without a turn. If a program has several
+// Heaps, give each a different `tag`, so that it refuses the others' ids and references.
+pub fn Heaps.new(idle_time: Duration, tag: Tag = 0) -> Heaps {
   require idle_time >= 0s
-  claim result.is_valid()
+  claim result.is_valid() and result.has_tag(tag)
 
-  Heaps { idle: IdleQueue.new(idle_time) }
+  Heaps { table: Sessions.new(tag), current: Turn.new(tag), idle: IdleQueue.new(idle_time) }
 }
 
 // Shared texts
 
 // Stores a text for sessions to claim. It stays at least until it's retired.
 pub fn Heaps.publish(edit self, take text: Text) -> TextId fails Refusal {
+  claim if succeeds { result.tag == @current.store.tag }
+
   @current.store.publish(text)
 }
 
 // Refuses new claims on a text, and frees it as soon as it has none.
-pub fn Heaps.retire(edit self, text: TextId) fails Refusal { @current.store.retire(text) }
+pub fn Heaps.retire(edit self, text: TextId) fails Refusal {
+  claim if text.tag != @current.store.tag { fails and identical(self, old self) }
+
+  @current.store.retire(text)
+}
 
 // The claims on a text across all sessions, including dead ones that are still to be collected.
 // Returns none once the text has been freed.
 pub fn Heaps.claim_count(self, text: TextId) -> Int? {
   claim if @is_valid() and result is some(count) { count == @table.claims_on(text.slot) }
+  claim if text.tag != @current.store.tag { result is none }
 
   @current.store.claim_count(text)
 }
@@ -174,7 +187,11 @@ pub fn Heaps.end(edit self, session: SessionId) fails Refusal {
   proof other_heaps_are_the_same(old self, self, slot)
 }
 
-pub fn Heaps.has(self, session: SessionId) -> Bool { @table.has(session) }
+pub fn Heaps.has(self, session: SessionId) -> Bool {
+  claim if session.tag != @table.tag { not result }
+
+  @table.has(session)
+}
 
 // Lets `work` read and change one session's objects, and then collects the heap if it has filled
 // up. If `work` fails, what it changed stays changed, and its failure is passed on.

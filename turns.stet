@@ -5,12 +5,13 @@ import ./garbage { GarbageWatch }
 import ./heap { SessionHeap }
 import ./layout { Address, Kind, Word }
 import ./refusal { Refusal }
+import ./tags { Tag }
 import ./texts { TextId, TextStore }
 import ./words
 
-// No two turns have the same number, so it tells a reference from any other session or any earlier
-// turn. That costs the sessions no memory.
-type Reference { turn: Int, address: Address }
+// No two turns of one Heaps have the same number, so it tells a reference from any other session or
+// any earlier turn. That costs the sessions no memory.
+type Reference { turn: Int, tag: Tag, address: Address }
 
 Reference is Equal
 
@@ -32,18 +33,19 @@ pub type Value = nothing | number(Int) | record(Record) | blob(Blob) | text(Clai
 
 // One value serves every turn, so that nothing has to be moved into it and out again.
 pub unique type Turn {
+  internal readonly tag: Tag,
   internal readonly number: Int = 0,
   internal heap: SessionHeap,
-  internal store: TextStore = TextStore.new(),
+  internal store: TextStore,
   watch: GarbageWatch,
 
   // A claim can only be dead if it was never stored, or if a way to it was overwritten.
   internal readonly may_have_dropped_claim: Bool = false,
 }
 
-internal fn Turn.new() -> Turn {
+internal fn Turn.new(tag: Tag) -> Turn {
   unopened = SessionHeap.new()
-  Turn { watch: GarbageWatch.new(unopened), heap: unopened }
+  Turn { tag, watch: GarbageWatch.new(unopened), heap: unopened, store: TextStore.new(tag) }
 }
 
 // Begins a turn on the heap that's open.
@@ -69,7 +71,7 @@ pub inline fn Turn.new_record(edit self, fields: Size) -> Record fails Refusal {
   claim @carries_on(old self)
   claim if (old self).is_sound() { @heap.has_same_words(old @heap) }
   claim if succeeds and (old self).is_sound() {
-    @is_own(:record(result)) and @field_count(result) == fields
+    @is_safe(:record(result)) and @field_count(result) == fields
   }
 
   claim if succeeds and (old self).is_sound() {
@@ -89,21 +91,21 @@ pub fn Turn.field_count(self, record: Record) -> Int fails Refusal {
 
 pub inline fn Turn.get(self, record: Record, field: Int) -> Value fails Refusal {
   claim if @is_stale(:record(record)) { fails }
-  claim if succeeds and @is_sound() and @is_own(:record(record)) { @is_own(result) }
+  claim if succeeds and @is_sound() and @is_safe(:record(record)) { @is_safe(result) }
 
   @decode(@heap.field(@address_of(record.reference), field))
 }
 
 pub inline fn Turn.set(edit self, record: Record, field: Int, value: Value) fails Refusal {
-  spec are_own = (old self).is_own(:record(record)) and (old self).is_own(value)
+  spec are_safe = (old self).is_safe(:record(record)) and (old self).is_safe(value)
 
   claim @heap.memory.keeps_others(old @heap.memory)
-  claim if are_own { @carries_on(old self) }
+  claim if are_safe { @carries_on(old self) }
   claim if @is_stale(:record(record)) or @is_stale(value) { fails }
-  claim if succeeds and (old self).is_sound() and are_own { @get(record, field) == value }
+  claim if succeeds and (old self).is_sound() and are_safe { @get(record, field) == value }
 
   // No other field or object changes.
-  claim if (old self).is_sound() and are_own {
+  claim if (old self).is_sound() and are_safe {
     every at in 0..Int(old @heap.tally.used) by layout.word_bytes {
       is_written = succeeds and at == record.reference.address + field * layout.word_bytes
       is_written or @heap.word(at) == (old @heap).word(at)
@@ -141,7 +143,9 @@ inline fn Turn.overwrite(edit self, record: Address, field: Int, previous: Word,
 pub inline fn Turn.new_blob(edit self, bytes: [u8]) -> Blob fails Refusal {
   claim @carries_on(old self)
   claim if (old self).is_sound() { @heap.has_same_words(old @heap) }
-  claim if succeeds and (old self).is_sound() { @is_own(:blob(result)) and @bytes(result) == bytes }
+  claim if succeeds and (old self).is_sound() {
+    @is_safe(:blob(result)) and @bytes(result) == bytes
+  }
 
   reference = @reference_to_new(@heap.new_bytes(bytes))
   proof object_is_made(old self, self, :bytes, reference.address)
@@ -160,7 +164,7 @@ pub inline fn Turn.new_claim(edit self, text: TextId) -> Claim fails Refusal {
   claim @carries_on(old self)
   claim if (old self).is_sound() { @heap.has_same_words(old @heap) }
   claim if succeeds and (old self).is_sound() {
-    @is_own(:text(result)) and @text_id(result) == text
+    @is_safe(:text(result)) and @text_id(result) == text
   }
 
   slot = @store.published_slot(text)
@@ -186,7 +190,9 @@ inline fn may_lead_to_claim(word: Word) -> Bool {
   layout.refers_to(word, :record) or layout.refers_to(word, :text_claim)
 }
 
-fn Turn.reference_to(self, address: Address) -> Reference { Reference { turn: @number, address } }
+fn Turn.reference_to(self, address: Address) -> Reference {
+  Reference { turn: @number, tag: @tag, address }
+}
 
 inline fn Turn.reference_to_new(edit self, address: Address) -> Reference {
   @watch.note_new(address)
@@ -200,7 +206,7 @@ fn Turn.address_of(self, reference: Reference) -> Address fails Refusal {
 
 inline fn Turn.encode(edit self, value: Value) -> Word fails Refusal {
   claim @carries_on(old self)
-  claim if succeeds and (old self).is_sound() and (old self).is_own(value) {
+  claim if succeeds and (old self).is_sound() and (old self).is_safe(value) {
     @heap.objects().is_value(result)
       and @decode(result) == value
       and @heap.has_same_words(old @heap)
@@ -224,7 +230,7 @@ inline fn Turn.encode(edit self, value: Value) -> Word fails Refusal {
 }
 
 inline fn Turn.decode(self, word: Word) -> Value {
-  claim if @heap.objects().is_value(word) { @is_own(result) }
+  claim if @heap.objects().is_value(word) { @is_safe(result) }
 
   reference = @reference_to(layout.address_in(word))
   if layout.refers_to(word, :record) { return :record(Record { reference }) }
@@ -241,20 +247,25 @@ internal spec fn Turn.is_sound(self) -> Bool {
   @heap.has_record(layout.root) and @watch.follows(@heap)
 }
 
-// This turn or an earlier one gave out the value, and not a turn of some other Heaps.
-internal spec fn Turn.is_own(self, value: Value) -> Bool {
+// If the value is a reference, this turn gave it out, or an earlier one, or one with another tag.
+// That leaves out only those from another Heaps with the same tag.
+internal spec fn Turn.is_safe(self, value: Value) -> Bool {
   (kind, reference) = reference_in(value) else return true
-  reference.turn < @number
+  reference.tag != @tag
+    or reference.turn < @number
     or (reference.turn == @number and @heap.objects().is_a(kind, reference.address))
 }
 
 // Every later turn will refuse the value, if it's a reference.
 internal spec fn Turn.will_outdate(self, value: Value) -> Bool {
-  if reference_in(value) is some((_, reference)) { reference.turn <= @number }
+  if reference_in(value) is some((_, reference)) {
+    reference.tag != @tag or reference.turn <= @number
+  }
 }
 
 spec fn Turn.is_stale(self, value: Value) -> Bool {
-  reference_in(value) is some((_, reference)) and reference.turn != @number
+  reference_in(value) is some((_, reference))
+    and (reference.turn != @number or reference.tag != @tag)
 }
 
 spec fn reference_in(value: Value) -> (Kind, Reference)? {
@@ -268,6 +279,10 @@ spec fn reference_in(value: Value) -> (Kind, Reference)? {
 
 internal spec fn Turn.knows_of_dead_claims(self) -> Bool {
   @may_have_dropped_claim or @heap.has_no_dead_claim()
+}
+
+internal spec fn Turn.has_same_tag(self, before: Turn) -> Bool {
+  @tag == before.tag and @store.tag == before.store.tag
 }
 
 // What each call in a turn keeps true.

@@ -1,7 +1,7 @@
 import ./collector { Collector }
 
-fn first_turn(take store: TextStore = TextStore.new()) -> Turn {
-  var turn = Turn.new()
+fn first_turn(take store: TextStore = TextStore.new(tag: 0)) -> Turn {
+  var turn = Turn.new(tag: 0)
   turn.store = store
   turn.heap.open_new(1)
   turn.begin()
@@ -9,7 +9,7 @@ fn first_turn(take store: TextStore = TextStore.new()) -> Turn {
 }
 
 test "a field gives back each kind of value" {
-  var store = TextStore.new()
+  var store = TextStore.new(tag: 0)
   menu = store.publish("1. ጥቅል ይግዙ")
   var turn = first_turn(store)
   record = turn.new_record(3)
@@ -35,7 +35,7 @@ test "a field gives back each kind of value" {
 }
 
 test "every call refuses a reference from another turn" {
-  var store = TextStore.new()
+  var store = TextStore.new(tag: 0)
   menu = store.publish("menu")
   var turn = first_turn(store)
   record = turn.new_record(1)
@@ -56,7 +56,7 @@ test "every call refuses a reference from another turn" {
 }
 
 test "a refused call allocates nothing" {
-  var store = TextStore.new()
+  var store = TextStore.new(tag: 0)
   menu = store.publish("menu")
   store.retire(menu)
 

@@ -6,7 +6,7 @@ import tinyheaps { Heaps }
 const now = MonotonicTime.distant_past()
 
 test "another Heaps' session id doesn't reach a caller here" {
-  var ours = Heaps.new(5s, 1), theirs = Heaps.new(5s, 2)
+  var ours = Heaps.new(5s, tag: 1), theirs = Heaps.new(5s, tag: 2)
   abebe = ours.start(1, now)
   stranger = theirs.start(1, now)
 
@@ -18,7 +18,7 @@ test "another Heaps' session id doesn't reach a caller here" {
 }
 
 test "another Heaps' text id doesn't reach a text here" {
-  var ours = Heaps.new(5s, 1), theirs = Heaps.new(5s, 2)
+  var ours = Heaps.new(5s, tag: 1), theirs = Heaps.new(5s, tag: 2)
   menu = ours.publish("menu")
   offer = theirs.publish("offer")
   session = ours.start(1, now)
@@ -29,7 +29,7 @@ test "another Heaps' text id doesn't reach a text here" {
 }
 
 test "another Heaps' reference doesn't read what an earlier caller typed" {
-  var ours = Heaps.new(5s, 1), theirs = Heaps.new(5s, 2)
+  var ours = Heaps.new(5s, tag: 1), theirs = Heaps.new(5s, tag: 2)
   earlier = ours.start(8, now)
   _ = ours.turn(earlier, now, (edit turn) => turn.new_blob("PIN 4321"))
   ours.end(earlier)
