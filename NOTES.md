@@ -5,7 +5,7 @@
 - **How is a dead claim noticed?** Only a collection can tell that a claim is dead. So a session is picked if it *may* hold one: it has claims, and since it was last collected it took a claim or overwrote a reference. That can pick a session in vain, but never misses one.
 - **Do two equal texts "live once"?** A text is stored once however many sessions claim it. Publishing the same words again makes a second text, so that retiring one doesn't affect the other's owner.
 - **Does "exact live size" allow for alignment?** A packed heap's capacity is its live size to the byte, and that's what `heap_size` and `heap_bytes` report. They leave out the up to 12 bytes between it and the next block.
-- **Must one `Heaps` refuse what came from another?** It doesn't, since a package with no globals or ports can't give each its own identity. Another's id or reference may happen to match, and such a reference can damage the open heap or read what an earlier session left in its spare room. Swapping two `Heaps`' turns is as bad. Refusing these would take a number that the caller gives to `Heaps.new`.
+- **Should `Heaps.new` insist on a tag?** One `Heaps` refuses another's ids and references only if their tags differ. The tag defaults to 0 so that existing programs still build, which leaves one that makes several without tags unprotected. It could be required, or drawn at random, for which every user would have to grant `Random`.
 
 ## What must always hold
 1. A caller's state reads back as it was written, however often its heap is collected, grown or packed.
@@ -14,7 +14,7 @@
 4. Ending a session releases each of its claims once.
 5. A session is packed only after its idle time has passed, and then to exactly its live size.
 6. A dead claim doesn't keep a text for ever: its session is always picked in the end.
-7. An old id or reference never reaches what took its place, or another caller's state.
+7. An old id or reference never reaches what took its place, or another caller's state. Nor does one from a `Heaps` with another tag.
 
 ## Other rules
 - A retired text takes no new claims, even while older ones keep it in memory. Retiring it again is refused.

@@ -7,7 +7,7 @@ Add it to a Stet program with `stet add PATH/TO/THIS/FOLDER local/tinyheaps`.
 import local/tinyheaps { Heaps }
 
 fn main() {
-  var heaps = Heaps.new(idle_time: 5s)
+  var heaps = Heaps.new(idle_time: 5s, tag: 1)  // If you make several, give each its own tag.
   menu = heaps.publish("1. ቀሪ ሂሳብ  2. ጥቅል ይግዙ")
   session = heaps.start(root_fields: 2, now: Clock.monotonic())
 
@@ -55,7 +55,8 @@ A turn has `root()`, and `get`, `set` and `field_count` for records. A field hol
 - **A reference lasts for one turn.** Objects only move between turns, so there's nothing to pin. To keep an object, store it where the root leads to it. A reference from another turn or session fails with `:stale_reference`.
 - **Garbage waits for the end of its turn,** so split very long work into several. One heap holds at most 512 MiB, which is all that an object's header can describe.
 - **A refused call fails with a `Refusal`,** and changes nothing. If `work` fails, what it had already changed stays changed.
-- **The package reads no clock and starts no tasks.** To use it from several tasks, keep it behind a `shared port`, as tests/tasks.tests does. For several cores, give each its own `Heaps`, and use an id or a reference only with the one that made it.
+- **The package reads no clock and starts no tasks.** To use it from several tasks, keep it behind a `shared port`, as tests/tasks.tests does. For several cores, give each its own `Heaps`.
+- **Give each `Heaps` a different `tag`,** including one that replaces another. It then refuses the others' ids and references, as it would old ones. The default is 0. Between two with the same tag, a stray id reaches another caller's session, and a stray reference can damage the open heap or read what an earlier session left there.
 
 ## Speed
 bench/ten_minutes.stet runs ten busy minutes of a phone menu: 7,200,000 key presses on 100,000 sessions, with all their packing and collecting. It takes about 1.5 s on one core of a virtual machine, or 200 ns a press, and 33 to 35 MB. Much of that time is spent waiting for memory, so it ranges from 1 to 2.5 s with the machine's other load.
@@ -89,13 +90,14 @@ package.counts tells the compiler which branches are common, which gains about 4
 - **A session with a dead claim is always a suspect.** If `collect_suspects` returns less than its limit, no dead claim is left.
 - **A new object or a field reads back as it was written,** right after the call that wrote it. That call changes no other field or object. A reference from another turn is refused.
 - **An ended session's id never comes back.** `end` fails just when the session isn't there, and then changes nothing, so a second `end` releases nothing.
+- **An id or a reference from a `Heaps` with another tag is refused.**
 
 The main claims are in tinyheaps.stet and proved.stet. rules.stet, shape.stet, inventory.stet and moves.stet define most of their terms, and proofs/ has the lemmas. `stet prove` takes about a minute.
 
 ### Where the proofs stop
 - They cover calls that return or are refused. They don't rule out a panic, or a call that never ends.
 - A turn is proved for a closure that makes any list of `Turn`'s calls, in proved.stet. A new call has to be added to that list. A closure that swaps its `Turn` with that of another `Heaps` isn't covered.
-- What's proved of objects, counts and suspects holds as long as no turn is given a reference from another `Heaps`. Nothing checks that. Even then, other sessions' heaps stay unchanged.
+- What's proved of objects, counts and suspects holds as long as no turn is given a reference from another `Heaps` with the same tag. Nothing checks that. Even then, other sessions' heaps stay unchanged.
 
 ## What's checked as it runs
 A session doesn't *read* another's objects. The collector and a turn are only ever given one heap's block, and each read is checked against that block's bounds. It's proved that the block overlaps no other, and a test fills a heap's neighbors with noise.

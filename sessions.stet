@@ -78,7 +78,9 @@ pub type Sessions {
 pub fn Sessions.new(tag: Tag) -> Sessions { Sessions { tag } }
 
 pub inline fn Sessions.has(self, session: SessionId) -> Bool {
-  @slots.get(session.slot) is some(slot) and slot.generation == session.generation
+  session.tag == @tag
+    and @slots.get(session.slot) is some(slot)
+    and slot.generation == session.generation
 }
 
 // The new session has no heap until one is closed into its slot.

@@ -70,16 +70,21 @@ pub fn TextStore.retire(edit self, id: TextId) fails Refusal {
 
 // Returns none once the text has been freed.
 pub fn TextStore.claim_count(self, id: TextId) -> Int? {
-  entry = try @entries.get(id.slot)
-  if entry.serial == id.serial and entry.state != :vacant { entry.claims } else { none }
+  entry = try @entry_for(id)
+  if entry.state != :vacant { entry.claims } else { none }
 }
 
 // A retired text is refused even if it's still in memory. Otherwise the answer would depend on when
 // other sessions happened to be collected.
 pub fn TextStore.published_slot(self, id: TextId) -> u32 fails Refusal {
-  entry = @entries.get(id.slot) else fail :no_such_text
-  if entry.serial != id.serial or entry.state != :published { fail :no_such_text }
+  entry = @entry_for(id) else fail :no_such_text
+  if entry.state != :published { fail :no_such_text }
   id.slot
+}
+
+inline fn TextStore.entry_for(self, id: TextId) -> read Entry? {
+  entry = try @entries.get(id.slot)
+  if id.tag == @tag and id.serial == entry.serial { entry } else { none }
 }
 
 // A claim keeps its text in its slot, so the holder of a claim needs no serial number.

@@ -200,7 +200,7 @@ inline fn Turn.reference_to_new(edit self, address: Address) -> Reference {
 }
 
 fn Turn.address_of(self, reference: Reference) -> Address fails Refusal {
-  if reference.turn != @number { fail :stale_reference }
+  if reference.turn != @number or reference.tag != @tag { fail :stale_reference }
   reference.address
 }
 

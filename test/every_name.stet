@@ -1,6 +1,8 @@
 // Uses every name that the package offers. outside.sh also runs this from another project, where a
 // name that's only `internal` would be refused.
-import tinyheaps { Blob, Claim, HeapSize, Heaps, Record, Refusal, SessionId, TextId, Turn, Value }
+import tinyheaps {
+  Blob, Claim, HeapSize, Heaps, Record, Refusal, SessionId, Tag, TextId, Turn, Value,
+}
 
 fn check(is_true: Bool, what: Str) {
   if not is_true { panic("expected that {what}") }
@@ -28,7 +30,8 @@ fn refusal_to_end(edit heaps: Heaps, session: SessionId) -> Refusal? {
 }
 
 fn main() {
-  var heaps = Heaps.new(idle_time: 5s)
+  core: Tag = 1
+  var heaps = Heaps.new(idle_time: 5s, tag: core)
   now = Clock.monotonic()
   menu: TextId = heaps.publish("menu")
   session: SessionId = heaps.start(root_fields: 1, now: now)
