@@ -1,6 +1,8 @@
 // A program with a Heaps for each core can hand something to the wrong one. Both of these take the
 // same steps, so only their tags tell their ids and references apart.
 
+import sim
+import tasks
 import tinyheaps { Heaps }
 
 const now = MonotonicTime.distant_past()
@@ -43,4 +45,19 @@ test "another Heaps' reference doesn't read what an earlier caller typed" {
     turn.set(turn.root(), 0, :number(200))
     turn.bytes(blob).contains("PIN 4321")
   }) fails :stale_reference
+}
+
+test "swapping two Heaps' turns doesn't give one caller another's state" {
+  sim.allow_panics(1)
+  expect tasks.isolated(() => {
+    var ours = Heaps.new(5s, tag: 1), theirs = Heaps.new(5s, tag: 2)
+    abebe = ours.start(1, now)
+    stranger = theirs.start(1, now)
+    theirs.turn(stranger, now, (edit turn) => turn.set(turn.root(), 0, :number(4321)))
+    ours.turn(ours.start(1, now), now, (edit turn) => {
+      theirs.turn(theirs.start(1, now), now, (edit other) => swap(edit turn, edit other))
+    })
+
+    ours.turn(abebe, now, (edit turn) => turn.get(turn.root(), 0))
+  }) fails tasks.StopReport { .. }
 }
