@@ -42,6 +42,23 @@ pub fn take_any_turn(
   prove if is_proper { heaps.is_sound() }
 }
 
+// The one other thing that a closure can do to its Turn is to swap it for another Heaps'.
+internal fn swap_turn(
+  edit heaps: Heaps,
+  session: SessionId,
+  now: MonotonicTime,
+  edit other: Turn,
+  gives_up: Bool,
+) {
+  proved require other.tag != heaps.tag()
+  claim heaps.keeps_other_heaps(old heaps, session.slot) and heaps.has_same_tag(old heaps)
+
+  heaps.turn(session, now, (edit turn) => {
+    swap(edit turn, edit other)
+    if gives_up { fail GaveUp {} }
+  }) catch _ {}
+}
+
 fn make_calls(edit turn: Turn, edit values: List<Value>, calls: [Call]) {
   spec is_proper = (old turn).is_sound() and are_safe(old turn, old values)
 

@@ -22,6 +22,8 @@ spec fn Heaps.suspects_every_dead_claim(self) -> Bool {
   }
 }
 
+internal spec fn Heaps.tag(self) -> Tag { @table.tag }
+
 spec fn Heaps.has_tag(self, tag: Tag) -> Bool {
   @table.tag == tag and @current.tag == tag and @current.store.tag == tag
 }
