@@ -56,7 +56,7 @@ A turn has `root()`, and `get`, `set` and `field_count` for records. A field hol
 - **Garbage waits for the end of its turn,** so split very long work into several. One heap holds at most 512 MiB, which is all that an object's header can describe.
 - **A refused call fails with a `Refusal`,** and changes nothing. If `work` fails, what it had already changed stays changed.
 - **The package reads no clock and starts no tasks.** To use it from several tasks, keep it behind a `shared port`, as tests/tasks.tests does. For several cores, give each its own `Heaps`.
-- **Give each `Heaps` a different `tag`,** including one that replaces another. It then refuses the others' ids and references, as it would old ones. The default is 0. Between two with the same tag, a stray id reaches another caller's session, and a stray reference can damage the open heap or read what an earlier session left there.
+- **Give each `Heaps` a different `tag`,** including one that replaces another. It then refuses the others' ids and references, as it would old ones, and panics if a closure swaps its `Turn` with one of theirs. The default is 0. Between two with the same tag, a stray id reaches another caller's session, and a stray reference can damage the open heap or read what an earlier session left there.
 
 ## Speed
 bench/ten_minutes.stet runs ten busy minutes of a phone menu: 7,200,000 key presses on 100,000 sessions, with all their packing and collecting. It takes about 1.5 s on one core of a virtual machine, or 200 ns a press, and 33 to 35 MB. Much of that time is spent waiting for memory, so it ranges from 1 to 2.5 s with the machine's other load.
@@ -96,7 +96,7 @@ The main claims are in tinyheaps.stet and proved.stet. rules.stet, shape.stet, i
 
 ### Where the proofs stop
 - They cover calls that return or are refused. They don't rule out a panic, or a call that never ends.
-- A turn is proved for a closure that makes any list of `Turn`'s calls, in proved.stet. A new call has to be added to that list. A closure that swaps its `Turn` with that of another `Heaps` isn't covered.
+- A turn is proved for a closure that makes any list of `Turn`'s calls, in proved.stet. A new call has to be added to that list. A closure that swaps its `Turn` with that of another `Heaps` is covered only if their tags differ.
 - What's proved of objects, counts and suspects holds as long as no turn is given a reference from another `Heaps` with the same tag. Nothing checks that. Even then, other sessions' heaps stay unchanged.
 
 ## What's checked as it runs

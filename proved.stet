@@ -27,7 +27,7 @@ pub fn take_any_turn(
 ) {
   spec is_proper = (old heaps).is_valid() and has_outdated_all(old heaps, old values)
 
-  claim heaps.keeps_other_heaps(old heaps, session.slot) and heaps.has_same_tag(old heaps)
+  claim heaps.keeps_other_heaps(old heaps, session.slot)
   claim if is_proper { heaps.is_valid() and has_outdated_all(heaps, values) }
 
   heaps.turn(session, now, (edit turn) => {
@@ -43,18 +43,17 @@ pub fn take_any_turn(
 }
 
 // The one other thing that a closure can do to its Turn is to swap it for another Heaps'.
-internal fn swap_turn(
+pub fn swap_turn(
   edit heaps: Heaps,
   session: SessionId,
   now: MonotonicTime,
   edit other: Turn,
   gives_up: Bool,
 ) {
-  proved require other.tag != heaps.tag()
-  claim heaps.keeps_other_heaps(old heaps, session.slot) and heaps.has_same_tag(old heaps)
+  claim heaps.keeps_other_heaps(old heaps, session.slot)
 
   heaps.turn(session, now, (edit turn) => {
-    swap(edit turn, edit other)
+    if other.tag != turn.tag { swap(edit turn, edit other) }
     if gives_up { fail GaveUp {} }
   }) catch _ {}
 }
@@ -62,7 +61,7 @@ internal fn swap_turn(
 fn make_calls(edit turn: Turn, edit values: List<Value>, calls: [Call]) {
   spec is_proper = (old turn).is_sound() and are_safe(old turn, old values)
 
-  claim turn.heap.memory.keeps_others(old turn.heap.memory) and turn.has_same_tag(old turn)
+  claim turn.heap.memory.keeps_others(old turn.heap.memory)
   claim if is_proper { turn.carries_on(old turn) and are_safe(turn, values) }
 
   for call in calls {
@@ -76,7 +75,7 @@ fn make_calls(edit turn: Turn, edit values: List<Value>, calls: [Call]) {
 fn make_call(edit turn: Turn, values: [Value], call: Call) -> Value {
   spec is_proper = (old turn).is_sound() and are_safe(old turn, values)
 
-  claim turn.heap.memory.keeps_others(old turn.heap.memory) and turn.has_same_tag(old turn)
+  claim turn.heap.memory.keeps_others(old turn.heap.memory)
   claim if is_proper { turn.carries_on(old turn) and are_safe(turn, values) }
   claim if is_proper and succeeds { turn.is_safe(result) }
 

@@ -22,16 +22,6 @@ spec fn Heaps.suspects_every_dead_claim(self) -> Bool {
   }
 }
 
-internal spec fn Heaps.tag(self) -> Tag { @table.tag }
-
-spec fn Heaps.has_tag(self, tag: Tag) -> Bool {
-  @table.tag == tag and @current.tag == tag and @current.store.tag == tag
-}
-
-internal spec fn Heaps.has_same_tag(self, before: Heaps) -> Bool {
-  @table.tag == before.table.tag and @current.has_same_tag(before.current)
-}
-
 spec fn Heaps.state_of(self, slot: Int) -> HeapState { @table.state_of(@current.heap.memory, slot) }
 
 // This slot's heap has the same bytes in the same place, whether or not it's in the arena.

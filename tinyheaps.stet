@@ -58,8 +58,9 @@ pub unique type Heaps {
   // No call brings an ended session's id back.
   claim every pub method { @table.has_revived_no_id(old @table) }
 
-  // No call changes the tag. proved.stet shows that for a turn.
-  claim every pub method except [turn] { @has_same_tag(old self) }
+  // It has one tag, which no call changes.
+  claim @current.tag == @table.tag and @current.store.tag == @table.tag
+  claim every pub method { @table.tag == old @table.tag }
 
   // No call changes how long a session has to be idle.
   claim every pub method { @idle.idle_time == old @idle.idle_time }
@@ -83,7 +84,7 @@ pub data HeapSize { used: Int, capacity: Int, is_packed: Bool }
 // Heaps, give each a different `tag`, so that it refuses the others' ids and references.
 pub fn Heaps.new(idle_time: Duration, tag: Tag = 0) -> Heaps {
   require idle_time >= 0s
-  claim result.is_valid() and result.has_tag(tag)
+  claim result.is_valid() and result.table.tag == tag
 
   Heaps { table: Sessions.new(tag), current: Turn.new(tag), idle: IdleQueue.new(idle_time) }
 }
@@ -92,14 +93,14 @@ pub fn Heaps.new(idle_time: Duration, tag: Tag = 0) -> Heaps {
 
 // Stores a text for sessions to claim. It stays at least until it's retired.
 pub fn Heaps.publish(edit self, take text: Text) -> TextId fails Refusal {
-  claim if succeeds { result.tag == @current.store.tag }
+  claim if succeeds { result.tag == @table.tag }
 
   @current.store.publish(text)
 }
 
 // Refuses new claims on a text, and frees it as soon as it has none.
 pub fn Heaps.retire(edit self, text: TextId) fails Refusal {
-  claim if text.tag != @current.store.tag { fails and identical(self, old self) }
+  claim if text.tag != @table.tag { fails and identical(self, old self) }
 
   @current.store.retire(text)
 }
@@ -108,7 +109,7 @@ pub fn Heaps.retire(edit self, text: TextId) fails Refusal {
 // Returns none once the text has been freed.
 pub fn Heaps.claim_count(self, text: TextId) -> Int? {
   claim if @is_valid() and result is some(count) { count == @table.claims_on(text.slot) }
-  claim if text.tag != @current.store.tag { result is none }
+  claim if text.tag != @table.tag { result is none }
 
   @current.store.claim_count(text)
 }
@@ -211,10 +212,12 @@ pub fn Heaps.turn<R: Owned, E>(
   @idle.touch(slot, now)
   begin_turn(slot, edit @current, edit @table)
   answer = work(edit @current) catch failure {
+    check_not_swapped(@current, @table)
     finish_turn(slot, edit @current, edit @table, edit @collector, edit @suspects)
     fail failure
   }
 
+  check_not_swapped(@current, @table)
   finish_turn(slot, edit @current, edit @table, edit @collector, edit @suspects)
   answer
 }
@@ -350,7 +353,12 @@ inline fn Heaps.pack_slot(edit self, slot: u32) {
   proof other_heaps_are_the_same(old self, self, slot)
 }
 
-// These two can't take the whole Heaps, whose claims don't hold while a heap is open.
+// These three can't take the whole Heaps, whose claims don't hold while a heap is open.
+
+// A Turn holds the whole arena, so there's no carrying on with another's.
+inline fn check_not_swapped(current: Turn, table: Sessions) {
+  if current.tag != table.tag { panic("the turn was swapped with that of another Heaps") }
+}
 
 inline fn begin_turn(slot: u32, edit current: Turn, edit table: Sessions) {
   spec waiting = (old table).state_of(old current.heap.memory, slot)

@@ -281,10 +281,6 @@ internal spec fn Turn.knows_of_dead_claims(self) -> Bool {
   @may_have_dropped_claim or @heap.has_no_dead_claim()
 }
 
-internal spec fn Turn.has_same_tag(self, before: Turn) -> Bool {
-  @tag == before.tag and @store.tag == before.store.tag
-}
-
 // What each call in a turn keeps true.
 internal spec fn Turn.carries_on(self, before: Turn) -> Bool {
   @number == before.number
