@@ -1,4 +1,4 @@
-// Fills one session's heap to its last byte, where addresses and sizes are at their largest.
+// Takes one session's heap to its limit.
 import tinyheaps { HeapSize, Heaps, Turn }
 
 const max_heap_bytes = 512 * 1024 * 1024
@@ -11,7 +11,8 @@ fn is_full(edit turn: Turn) -> Bool {
   false
 }
 
-fn main() {
+// Addresses and sizes are then at their largest.
+fn fill_to_last_byte() {
   var heaps = Heaps.new(5s)
   menu = heaps.publish("menu")
   now = Clock.monotonic()
@@ -38,4 +39,25 @@ fn main() {
   if heaps.turn(session, now + 5s, (edit turn) => is_full(edit turn)) {
     panic("a full heap's garbage wasn't collected")
   }
+}
+
+// The new blob only fits once the garbage of an earlier turn has gone.
+fn retry_after_refusal() {
+  var heaps = Heaps.new(5s)
+  now = Clock.monotonic()
+  session = heaps.start(1, now)
+  _ = heaps.turn(session, now, (edit turn) => turn.new_record(10))
+
+  bytes = List.filled(blob_bytes, u8(7))
+  for _ in 0..2 {
+    _ = heaps.turn(session, now, (edit turn) => turn.new_blob(bytes)) catch :heap_full { continue }
+    return
+  }
+
+  panic("old garbage keeps the heap full")
+}
+
+fn main() {
+  fill_to_last_byte()
+  retry_after_refusal()
 }
