@@ -19,7 +19,14 @@ type Step =
   | pack_idle(u8)
   | wait_a_second
 
-type Source = nothing | number(Int) | record(u8) | blob(u8) | text(u8) | existing(u8)
+type Source =
+  | nothing
+  | number(Int)
+  | record(u8)
+  | blob(u8)
+  | text(u8)
+  | existing(u8)
+  | too_large(u8)
 
 // With no field, the value is made but not stored.
 data Write { record: u8 = 0, field: u8? = none, source: Source }
@@ -115,7 +122,7 @@ fn Pair.take_turn(edit self, n: Int, writes: [Write]) {
   session.last_turn = @seconds
   @unpacked_places.retain(place => place != session.place)
   @unpacked_places.push(session.place)
-  if session.heap.has_filled_up() {
+  if session.heap.has_filled_up() or writes.any(write => write.source is :too_large(_)) {
     @collect_plain(n)
   } else if may_have_dropped_claim and session.heap.has_claims() {
     @suspects.add(session.place)
@@ -297,6 +304,12 @@ fn make(
     :existing(pick) => {
       entry = values.entry_list()[Int(pick) % values.size]
       if entry.value is :number(_) { none } else { (:object(entry.key), entry.value) }
+    }
+    :too_large(excess) => {
+      // With no excess, only the record's header doesn't fit.
+      fields = (512 * 1024 * 1024 - plain.used_bytes()) / 4 + excess
+      expect turn.new_record(fields) fails :heap_full
+      none
     }
   }
 }
