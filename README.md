@@ -53,7 +53,7 @@ A turn has `root()`, and `get`, `set` and `field_count` for records. A field hol
 | `:text(c)` | `new_claim(text)` | `text(c)`, `text_id(c)` | 12 |
 
 - **A reference lasts for one turn.** Objects only move between turns, so there's nothing to pin. To keep an object, store it where the root leads to it. A reference from another turn or session fails with `:stale_reference`.
-- **Garbage waits for the end of its turn,** so split very long work into several. One heap holds at most 512 MiB, which is all that an object's header can describe.
+- **Garbage waits for the end of its turn,** so split very long work into several. One heap holds at most 512 MiB, which is all that an object's header can describe. It's collected after a turn that was refused with `:heap_full`, so a second try has all the room that there is.
 - **A refused call fails with a `Refusal`,** and changes nothing. If `work` fails, what it had already changed stays changed.
 - **The package reads no clock and starts no tasks.** To use it from several tasks, keep it behind a `shared port`, as tests/tasks.tests does. For several cores, give each its own `Heaps`.
 - **Give each `Heaps` a different `tag`,** including one that replaces another. It then refuses the others' ids and references, as it would old ones, and panics if a closure swaps its `Turn` with one of theirs. The default is 0. Between two with the same tag, a stray id reaches another caller's session, and a stray reference can damage the open heap or read what an earlier session left there.

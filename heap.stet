@@ -40,6 +40,9 @@ pub unique type SessionHeap {
   pub memory: Memory = Memory.new(),
   pub tally: Tally = Tally {},
   pub holdings: ProofOnly<Inventory> = proof_only(Inventory {}),
+
+  // This turn has been refused an object.
+  pub has_run_out_of_room: Bool = false,
 }
 
 // No heap is open yet.
@@ -157,7 +160,7 @@ inline fn SessionHeap.store(edit self, at: Int, word: u32) {
 // Every field starts as nothing.
 pub inline fn SessionHeap.new_record(edit self, fields: Size) -> Address fails Refusal {
   claim @memory.keeps_others(old @memory)
-  claim if succeeds { @has_made(old self, :record, result) } else { identical(self, old self) }
+  claim if succeeds { @has_made(old self, :record, result) } else { @has_only_run_out(old self) }
   claim if succeeds {
     every at: Int {
       if @objects().is_in_body(result, at) and (old self).is_well_formed() {
@@ -178,7 +181,7 @@ pub inline fn SessionHeap.new_record(edit self, fields: Size) -> Address fails R
 
 pub inline fn SessionHeap.new_bytes(edit self, bytes: [u8]) -> Address fails Refusal {
   claim @memory.keeps_others(old @memory)
-  claim if succeeds { @has_made(old self, :bytes, result) } else { identical(self, old self) }
+  claim if succeeds { @has_made(old self, :bytes, result) } else { @has_only_run_out(old self) }
   claim if succeeds and (old self).is_well_formed() { @bytes(result) == bytes }
 
   object = @allocate(:bytes, bytes.size)
@@ -198,7 +201,7 @@ fn SessionHeap.new_big_number(edit self, number: Int) -> Word fails Refusal {
   claim if succeeds {
     @has_made(old self, :big_number, layout.address_in(result))
   } else {
-    identical(self, old self)
+    @has_only_run_out(old self)
   }
 
   claim if succeeds and (old self).is_well_formed() { layout.refers_to(result, :big_number) }
@@ -216,7 +219,12 @@ fn SessionHeap.new_big_number(edit self, number: Int) -> Word fails Refusal {
 pub inline fn SessionHeap.new_claim(edit self, edit store: TextStore, slot: u32) -> Address
     fails Refusal {
   claim @memory.keeps_others(old @memory)
-  claim if succeeds { @has_made(old self, :text_claim, result) } else { identical(self, old self) }
+  claim if succeeds {
+    @has_made(old self, :text_claim, result)
+  } else {
+    @has_only_run_out(old self)
+  }
+
   claim @counts_in_step(old self, store, old store)
   claim if succeeds { @word(result) == slot }
 
@@ -238,13 +246,13 @@ fn plus_text(claimed_bytes: u32, text: Str) -> u32 {
 // A full block grows and isn't collected, so allocating never changes an address.
 inline fn SessionHeap.allocate(edit self, kind: Kind, body_size: Int) -> Address fails Refusal {
   claim @memory.keeps_others(old @memory)
-  claim if fails { identical(self, old self) }
+  claim if fails { @has_only_run_out(old self) }
   claim identical(@holdings.chain, old @holdings.chain)
   claim if succeeds and (old self).is_well_formed() {
     @has_added(old self, kind, result) and @objects().header(result).size == body_size
   }
 
-  size = BodySize.of(body_size) else fail :heap_full
+  size = BodySize.of(body_size) else fail @run_out_of_room()
   start = Int(@tally.used)
   end = start + layout.object_size(size)
   if end > @capacity() { @grow(end) }
@@ -259,8 +267,13 @@ inline fn SessionHeap.allocate(edit self, kind: Kind, body_size: Int) -> Address
 }
 
 fn SessionHeap.grow(edit self, needed: Int) fails Refusal {
-  if needed > max_heap_bytes { fail :heap_full }
+  if needed > max_heap_bytes { fail @run_out_of_room() }
   @resize(block_size_for(needed))
+}
+
+fn SessionHeap.run_out_of_room(edit self) -> Refusal {
+  @has_run_out_of_room = true
+  :heap_full
 }
 
 inline fn SessionHeap.resize(edit self, capacity: u32) {
@@ -274,8 +287,11 @@ inline fn SessionHeap.resize(edit self, capacity: u32) {
 
 // The last quarter is left for the turn that crosses the threshold, so that it needn't grow the
 // block just before a collection. A heap that's within a quarter of the limit is collected after
-// every turn, since otherwise garbage could fill it.
-pub fn SessionHeap.is_due_for_collection(self) -> Bool { @tally.used > @busy_size() / 4 * 3 }
+// every turn, since otherwise garbage could fill it. So is one that ran out of room, since any
+// amount of garbage can keep out a large enough object.
+pub fn SessionHeap.is_due_for_collection(self) -> Bool {
+  @tally.used > @busy_size() / 4 * 3 or @has_run_out_of_room
+}
 
 // Drops the garbage. The block is reused, unless it's far larger than the survivors need.
 pub inline fn SessionHeap.collect(edit self, edit collector: Collector, edit store: TextStore) {
@@ -625,6 +641,10 @@ pub spec fn SessionHeap.has_added(self, before: SessionHeap, kind: Kind, object:
 
 pub spec fn SessionHeap.has_made(self, before: SessionHeap, kind: Kind, object: Address) -> Bool {
   if before.is_well_formed() { @has_added(before, kind, object) and @is_well_formed() }
+}
+
+spec fn SessionHeap.has_only_run_out(self, before: SessionHeap) -> Bool {
+  identical(self, SessionHeap { ..before, has_run_out_of_room: true })
 }
 
 // Each text's count has changed by just as much as this heap's claims on it.

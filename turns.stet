@@ -54,6 +54,7 @@ internal inline fn Turn.begin(edit self) {
 
   @number += 1
   @may_have_dropped_claim = false
+  @heap.has_run_out_of_room = false
   @watch = GarbageWatch.new(@heap)
 }
 
