@@ -83,7 +83,7 @@ package.counts tells the compiler which branches are common, which gains about 4
 
 ## What's proved
 - **Sessions are kept apart.** `start`, `turn`, `collect` and `end` leave every other session's heap where it was, with the same bytes, whether it's in the arena or too large for it. So does each collection or pack in a batch, and `collect_suspects` only touches the suspects that it picks. No two blocks overlap, no session's block is ever free space, and a resize copies only between its own two blocks.
-- **No session is packed early.** `pack_idle` leaves a session exactly as it was until the idle time has passed since its start or its last turn. No other call marks a session as packed, or makes one seem to have been idle for longer.
+- **No session is packed early.** `pack_idle` leaves a session exactly as it was until the idle time that was given to `Heaps.new` has passed since its start or its last turn. No other call marks a session as packed, shrinks its heap to less than twice what it uses, or makes one seem to have been idle for longer.
 - **A packed heap takes exactly its live size.** Objects that the root leads to fill its whole block.
 - **A collection keeps just what the root leads to,** with the same contents and sharing. It skips its copying only when there's no garbage. Growing a heap changes none of its objects.
 - **A text's count equals the claims on it across all sessions,** after every call. `end` lowers each count by just that session's claims. A text isn't freed or changed while its count is above 0, and a retired one is freed with its last claim.

@@ -267,6 +267,8 @@ inline fn SessionHeap.allocate(edit self, kind: Kind, body_size: Int) -> Address
 }
 
 fn SessionHeap.grow(edit self, needed: Int) fails Refusal {
+  claim if needed > (old self).capacity() { @capacity() >= (old self).capacity() }
+
   if needed > max_heap_bytes { fail @run_out_of_room() }
   @resize(block_size_for(needed))
 }
@@ -336,6 +338,8 @@ inline fn SessionHeap.drop_any_garbage(
   claim if (old self).is_sound() {
     @is_live_part_of(old self, collector.moved) and @counts_in_step(old self, store, old store)
   }
+
+  claim @busy_size() >= min(2 * @tally.used, max_heap_bytes)
 
   if @tally.may_have_garbage { @drop_garbage(edit collector, edit store) }
   @tally.busy_power = busy_power_for(@tally.used)

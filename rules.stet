@@ -59,6 +59,11 @@ spec fn Heaps.has_tidied_all(self, before: Heaps, batch: [u32], count: Int) -> B
     }
 }
 
+// A block that's made smaller is left at least half empty.
+spec fn leaves_room(capacity_before: Int, capacity: Int, used: Int) -> Bool {
+  capacity >= capacity_before or capacity >= min(2 * used, max_heap_bytes)
+}
+
 // It isn't a reference that a later turn would take for one of its own.
 internal spec fn Heaps.has_outdated(self, value: Value) -> Bool { @current.will_outdate(value) }
 

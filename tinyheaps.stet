@@ -8,6 +8,8 @@ pub module
 import ./collector { Collector }
 import ./heap { HeapState }
 import ./idle { IdleQueue }
+import ./layout { max_heap_bytes }
+import ./memory { Memory }
 import ./refusal
 import ./sessions { Sessions }
 import ./suspects { Suspects }
@@ -77,6 +79,11 @@ pub unique type Heaps {
     }
   }
 
+  // Nor does another call take away a heap's spare room. `start` and `turn` have their own claims.
+  claim every pub method except [pack_idle, start, turn] {
+    before Memory.resize(blocks, capacity, kept) { leaves_room(blocks.capacity, capacity, kept) }
+  }
+
 // What one session's heap takes. `used` counts garbage too, until the heap is collected.
 pub data HeapSize { used: Int, capacity: Int, is_packed: Bool }
 
@@ -84,7 +91,7 @@ pub data HeapSize { used: Int, capacity: Int, is_packed: Bool }
 // Heaps, give each a different `tag`, so that it refuses the others' ids and references.
 pub fn Heaps.new(idle_time: Duration, tag: Tag = 0) -> Heaps {
   require idle_time >= 0s
-  claim result.is_valid() and result.table.tag == tag
+  claim result.is_valid() and result.idle.idle_time == idle_time and result.table.tag == tag
 
   Heaps { table: Sessions.new(tag), current: Turn.new(tag), idle: IdleQueue.new(idle_time) }
 }
@@ -206,6 +213,11 @@ pub fn Heaps.turn<R: Owned, E>(
   claim if (old self).has(session) {
     @idle.last_active(session.slot) >= now and @idle.is_queued(session.slot)
   }
+
+  // `work` only resizes a heap through `SessionHeap.grow`.
+  claim before Memory.resize(blocks, capacity, kept) {
+    leaves_room(blocks.capacity, capacity, kept)
+  } except [work]
 
   slot = @slot_of(session)
   @table.prefetch(slot, @current.heap.memory)
