@@ -60,6 +60,9 @@ pub unique type Heaps {
   // No call brings an ended session's id back.
   claim every pub method { @table.has_revived_no_id(old @table) }
 
+  // Nor an old reference. proved.stet shows that for a turn.
+  claim every pub method except [turn] { @current.number == old @current.number }
+
   // It has one tag, which no call changes.
   claim @current.tag == @table.tag and @current.store.tag == @table.tag
   claim every pub method { @table.tag == old @table.tag }
@@ -212,6 +215,8 @@ pub fn Heaps.turn<R: Owned, E>(
   claim @keeps_other_heaps(old self, session.slot)
   claim if (old self).has(session) {
     @idle.last_active(session.slot) >= now and @idle.is_queued(session.slot)
+  } else {
+    fails and identical(self, old self)
   }
 
   // `work` only resizes a heap through `SessionHeap.grow`.
@@ -302,6 +307,8 @@ pub fn Heaps.collect_suspects(edit self, limit: Size = unlimited) -> ignorable I
 
 // Collects one session now. That isn't a turn, so its idle time keeps running.
 pub fn Heaps.collect(edit self, session: SessionId) fails Refusal {
+  claim fails == not (old self).has(session)
+  claim if succeeds { @has_tidied(old self, session.slot) } else { identical(self, old self) }
   claim @keeps_other_heaps(old self, session.slot)
 
   slot = @slot_of(session)
