@@ -346,6 +346,7 @@ inline fn SessionHeap.drop_any_garbage(
 }
 
 fn SessionHeap.drop_garbage(edit self, edit collector: Collector, edit store: TextStore) {
+  claim store.keeps_texts(old store)
   claim @memory.keeps_others(old @memory)
   claim if (old self).is_sound() {
     @is_live_part_of(old self, collector.moved) and @counts_in_step(old self, store, old store)
@@ -393,6 +394,7 @@ fn sweep_claims(
     chain.is_in(survivors, tally.first_claim) and chain.has_only_claims_of(moved.to)
   }
 
+  claim store.keeps_texts(old store)
   claim if is_sound { chain.has_all_claims_of(moved.to) }
   claim if is_sound {
     only_links_differ(moved.to, old survivors, survivors, survivors.size)
@@ -485,6 +487,7 @@ fn claimed_bytes_from(first_claim: Address, objects: [u8], store: TextStore) -> 
 
 // Releases every claim, dead or alive. It also frees the block.
 pub fn SessionHeap.release(edit self, edit store: TextStore) {
+  claim store.keeps_texts(old store)
   claim @memory.keeps_others(old @memory)
   claim if (old self).is_well_formed() {
     every text: u32 {

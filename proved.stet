@@ -28,6 +28,7 @@ pub fn take_any_turn(
   spec is_proper = (old heaps).is_valid() and has_outdated_all(old heaps, old values)
 
   claim heaps.keeps_other_heaps(old heaps, session.slot)
+  claim heaps.keeps_texts(old heaps)
   claim if is_proper { heaps.is_valid() and has_outdated_all(heaps, values) }
 
   heaps.turn(session, now, (edit turn) => {
@@ -62,6 +63,7 @@ fn make_calls(edit turn: Turn, edit values: List<Value>, calls: [Call]) {
   spec is_proper = (old turn).is_sound() and are_safe(old turn, old values)
 
   claim turn.heap.memory.keeps_others(old turn.heap.memory)
+  claim turn.store.keeps_texts(old turn.store)
   claim if is_proper { turn.carries_on(old turn) and are_safe(turn, values) }
 
   for call in calls {
@@ -76,6 +78,7 @@ fn make_call(edit turn: Turn, values: [Value], call: Call) -> Value {
   spec is_proper = (old turn).is_sound() and are_safe(old turn, values)
 
   claim turn.heap.memory.keeps_others(old turn.heap.memory)
+  claim turn.store.keeps_texts(old turn.store)
   claim if is_proper { turn.carries_on(old turn) and are_safe(turn, values) }
   claim if is_proper and succeeds { turn.is_safe(result) }
 

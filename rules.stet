@@ -33,6 +33,10 @@ internal spec fn Heaps.keeps_other_heaps(self, before: Heaps, slot: Int) -> Bool
   every other: u32 { other == slot or @keeps_heap(before, other) }
 }
 
+internal spec fn Heaps.keeps_texts(self, before: Heaps) -> Bool {
+  @current.store.keeps_texts(before.current.store)
+}
+
 // This slot's heap has been collected or packed, and no other has been touched.
 spec fn Heaps.has_tidied(self, before: Heaps, slot: u32) -> Bool {
   @table.has_same_sessions(before.table)

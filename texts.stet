@@ -132,3 +132,25 @@ fn TextStore.free_if_unused(edit self, slot: u32) {
 pub spec fn TextStore.claims_in(self, slot: u32) -> Int {
   if slot < @entries.size { @entries[slot].claims } else { 0 }
 }
+
+// This id names a text that hasn't been freed.
+pub spec fn TextStore.has(self, id: TextId) -> Bool {
+  entry = @entries.get(id.slot) else return false
+  id.tag == @tag and id.serial == entry.serial and entry.state != :vacant
+}
+
+// That text, unless it has been retired.
+pub spec fn TextStore.published(self, id: TextId) -> Str? {
+  entry = try @entries.get(id.slot)
+  if @has(id) and entry.state == :published { entry.text } else { none }
+}
+
+// Nothing but its count has changed, unless it had been retired and has now been freed.
+spec fn Entry.keeps_text(self, before: Entry) -> Bool {
+  self == Entry { ..before, claims: @claims } or (before.state == :retired and @state == :vacant)
+}
+
+pub spec fn TextStore.keeps_texts(self, before: TextStore) -> Bool {
+  @entries.size == before.entries.size
+    and every slot, earlier in before.entries { @entries[slot].keeps_text(earlier) }
+}

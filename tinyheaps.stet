@@ -57,6 +57,9 @@ pub unique type Heaps {
     if (old self).is_valid() { @is_valid() }
   }
 
+  // A text stays as it was published until it's retired. proved.stet shows that for a turn.
+  claim every pub method except [publish, retire, turn] { @keeps_texts(old self) }
+
   // No call brings an ended session's id back.
   claim every pub method { @table.has_revived_no_id(old @table) }
 
@@ -103,7 +106,14 @@ pub fn Heaps.new(idle_time: Duration, tag: Tag = 0) -> Heaps {
 
 // Stores a text for sessions to claim. It stays at least until it's retired.
 pub fn Heaps.publish(edit self, take text: Text) -> TextId fails Refusal {
-  claim if succeeds { result.tag == @table.tag }
+  claim if succeeds {
+    result.tag == @table.tag and @current.store.published(result) == old text
+  }
+
+  claim every other: TextId {
+    (succeeds and other == result)
+      or @current.store.published(other) == (old @current.store).published(other)
+  }
 
   @current.store.publish(text)
 }
@@ -111,6 +121,11 @@ pub fn Heaps.publish(edit self, take text: Text) -> TextId fails Refusal {
 // Refuses new claims on a text, and frees it as soon as it has none.
 pub fn Heaps.retire(edit self, text: TextId) fails Refusal {
   claim if text.tag != @table.tag { fails and identical(self, old self) }
+  claim fails == ((old @current.store).published(text) is none)
+  claim @current.store.published(text) is none
+  claim every other: TextId {
+    other == text or @current.store.published(other) == (old @current.store).published(other)
+  }
 
   @current.store.retire(text)
 }
@@ -120,6 +135,7 @@ pub fn Heaps.retire(edit self, text: TextId) fails Refusal {
 pub fn Heaps.claim_count(self, text: TextId) -> Int? {
   claim if @is_valid() and result is some(count) { count == @table.claims_on(text.slot) }
   claim if text.tag != @table.tag { result is none }
+  claim (result is not none) == @current.store.has(text)
 
   @current.store.claim_count(text)
 }
@@ -263,6 +279,7 @@ pub fn Heaps.pack_idle(edit self, now: MonotonicTime, limit: Size = unlimited) -
   batch = @idle.take_idle(now, limit)
   for n, slot in batch {
     invariant @has_tidied_all(old self, batch, n)
+    invariant @keeps_texts(old self)
     invariant if (old self).is_valid() { @suspects_every_dead_claim() }
     invariant if (old self).is_sound() {
       every done in 0..n { @state_of(batch[done]).is_exactly_its_live_size() }
@@ -297,6 +314,7 @@ pub fn Heaps.collect_suspects(edit self, limit: Size = unlimited) -> ignorable I
   batch = @suspects.pick(limit, suspect => @table.tally(suspect).claimed_bytes)
   for n, slot in batch {
     invariant @has_tidied_all(old self, batch, n)
+    invariant @keeps_texts(old self)
 
     @table.prefetch_after(batch, n, @current.heap.memory, needs_every_block: false)
     @collect_slot(slot)

@@ -168,6 +168,8 @@ pub inline fn Turn.new_claim(edit self, text: TextId) -> Claim fails Refusal {
     @is_safe(:text(result)) and @text_id(result) == text
   }
 
+  claim if succeeds and (old self).is_sound() { (old @store).published(text) == @text(result) }
+
   slot = @store.published_slot(text)
   address = @heap.new_claim(edit @store, slot)
   @may_have_dropped_claim = true
@@ -177,9 +179,18 @@ pub inline fn Turn.new_claim(edit self, text: TextId) -> Claim fails Refusal {
 }
 
 // Borrows the shared text, even if it has since been retired.
-pub inline fn Turn.text(self, held: Claim) -> Str fails Refusal { @store.text_in(@text_slot(held)) }
+pub inline fn Turn.text(self, held: Claim) -> Str fails Refusal {
+  claim fails == @is_stale(:text(held))
+  claim if succeeds { result == @store.text_in(@text_id(held).slot) }
 
-pub fn Turn.text_id(self, held: Claim) -> TextId fails Refusal { @store.id_in(@text_slot(held)) }
+  @store.text_in(@text_slot(held))
+}
+
+pub fn Turn.text_id(self, held: Claim) -> TextId fails Refusal {
+  claim fails == @is_stale(:text(held))
+
+  @store.id_in(@text_slot(held))
+}
 
 inline fn Turn.text_slot(self, held: Claim) -> u32 fails Refusal {
   claim fails == @is_stale(:text(held))
