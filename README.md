@@ -89,6 +89,7 @@ package.counts tells the compiler which branches are common, which gains about 4
 - **A text's count equals the claims on it across all sessions,** after every call. `end` lowers each count by just that session's claims. A text isn't freed or changed while its count is above 0, and a retired one is freed with its last claim.
 - **A text stays as it was published until it's retired,** even with no claims, and a new claim reads just that text.
 - **A session with a dead claim is always a suspect.** If `collect_suspects` returns less than its limit, no dead claim is left.
+- **A new session's root has the fields that were asked for,** and they all hold nothing.
 - **A new object or a field reads back as it was written,** right after the call that wrote it. That call changes no other field or object. A reference from another turn is refused.
 - **An ended session's id never comes back.** `turn`, `collect` and `end` refuse it, and then change nothing, so a second `end` releases nothing. `collect` and `end` refuse no session that's there.
 - **An id or a reference from a `Heaps` with another tag is refused.**

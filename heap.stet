@@ -58,6 +58,7 @@ internal fn SessionHeap.open_new(edit self, root_fields: Size) {
   proved require not @memory.is_own_list
   claim @memory.keeps_all(old @memory)
   claim @has_record(root) and @has_no_garbage() and @holdings.chain.texts.size == 0
+  claim @state().has_empty_root(root_fields)
 
   size = (root_fields + 1) * word_bytes
   @memory.open_new(block_size_for(size))
@@ -595,6 +596,15 @@ pub spec fn HeapState.has_no_dead_claim(self) -> Bool {
   opaque
 
   @holdings.objects.has_no_dead_claim(@block, @tally.used)
+}
+
+// The root has this many fields, which all hold nothing.
+pub spec fn HeapState.has_empty_root(self, fields: Int) -> Bool {
+  opaque
+
+  @holdings.objects.header(root).size == fields * word_bytes and every at: Int {
+    if @holdings.objects.is_field(root, at) { word_at(@block, at) == layout.nothing }
+  }
 }
 
 // Live objects fill the whole block.

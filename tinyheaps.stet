@@ -158,6 +158,9 @@ pub fn Heaps.start(edit self, root_fields: Size, now: MonotonicTime) -> SessionI
     if (old @table).is_live(slot) { @keeps_heap(old self, slot) }
   }
 
+  // It shows nothing of the caller who had its block before.
+  claim if succeeds { @state_of(result.slot).has_empty_root(root_fields) }
+
   heap.check_root(root_fields)
   slot_count = @table.slot_count()
   session = @table.add()
