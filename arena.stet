@@ -227,12 +227,12 @@ fn Arena.free_between(edit self, edges: [u64]) {
 
   var open_start: Size? = none
   for n, word in edges {
+    // Every piece that ends before this word has been freed.
     invariant @has_freed_below(old self, edges, n * 64 * grain, open_start)
 
     var bits = word
     spec var next_bit = 0
     while bits != 0 {
-      invariant 0 <= next_bit <= 64
       invariant every bit in 0..64 {
         has_bit(bits, bit) == (bit >= next_bit and has_bit(word, bit))
       }
@@ -278,6 +278,7 @@ inline fn flip(edit edges: [u64], edge: Size) {
   bit = edge / grain
   edges[bit / 64] ^= u64(1) << (bit % 64)
 
+  // A byte's mark depends on all the edges below it, so this takes induction.
   prove every at: Int {
     is_marked(edges, at) == (is_marked(old edges, at) != (at >= edge))
   } by {

@@ -130,9 +130,6 @@ pub proof fn write_is_followed(
 
   if next.has_given_up(after) { return }
   prove not watch.has_given_up(before)
-  prove every group: SpecSet<Int> {
-    if after.is_closed(group) and next.has_path_in(group) { before.is_closed(group) }
-  }
 
   // An earlier overwritten reference was found in its replacement, or is still being waited for.
   prove every group: SpecSet<Int> {
