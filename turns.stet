@@ -65,7 +65,11 @@ internal inline fn Turn.finish(edit self) {
 }
 
 // The record that the session was started with. Whatever it doesn't lead to is garbage.
-pub fn Turn.root(self) -> Record { Record { reference: @reference_to(layout.root) } }
+pub fn Turn.root(self) -> Record {
+  claim not @is_stale(:record(result))
+
+  Record { reference: @reference_to(layout.root) }
+}
 
 // Makes a record whose fields all hold nothing.
 pub inline fn Turn.new_record(edit self, fields: Size) -> Record fails Refusal {
@@ -92,6 +96,7 @@ pub fn Turn.field_count(self, record: Record) -> Int fails Refusal {
 
 pub inline fn Turn.get(self, record: Record, field: Int) -> Value fails Refusal {
   claim if @is_stale(:record(record)) { fails }
+  claim if succeeds { not @is_stale(result) }
   claim if succeeds and @is_sound() and @is_safe(:record(record)) { @is_safe(result) }
 
   @decode(@heap.field(@address_of(record.reference), field))
