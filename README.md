@@ -1,5 +1,5 @@
 # tinyheaps
-A small garbage-collected heap for each of a hundred thousand sessions, such as the callers on a phone menu, and one counted store for the long texts that they share. Each heap is collected alone, grows while it's busy, and is packed to its exact live size once it's idle. A paused session costs about 40 bytes besides its live objects.
+A small garbage-collected heap for each of a hundred thousand sessions, such as the callers on a phone menu, and one counted store for the long texts that they share. Each heap is collected alone, grows while it's busy, and is packed to its exact live size once it's idle. A paused session costs 40 to 50 bytes besides its live objects.
 
 Add it to a Stet program with `stet add PATH/TO/THIS/FOLDER local/tinyheaps`.
 
@@ -75,8 +75,8 @@ bench/main.stet times each operation on 100,000 sessions, each with 64 live byte
 
 bench/unusual.stet times a lone session, sessions that never pause, and large heaps.
 
-With a caller arriving each millisecond and pausing, the process grew by 102 bytes for each session, of which 64 were its live objects. A busy session's heap takes at least 256 bytes.
-- **Heaps of up to 4 KB share one arena,** where each starts at a multiple of 16 bytes. What packing or ending frees there goes to other sessions. The arena itself is only given back when the last session ends.
+With a caller arriving each millisecond and pausing, the process grew by 102 to 114 bytes for each session, of which 64 were its live objects. A busy session's heap takes at least 256 bytes.
+- **Heaps of up to 4 KB share one arena,** where each starts at a multiple of 16 bytes. What packing or ending frees there goes to other sessions. The arena itself is only given back when the last session ends. So if those 100,000 are all busy at once, the process keeps about 310 bytes for each, even once they're packed.
 - **Now and then a call also tidies up,** by merging the arena's free space or shortening the queue of idle sessions. That takes time in proportion to the number of sessions, and the times above include it.
 
 package.counts tells the compiler which branches are common, which gains about 4%. After changing the busy code, make it again with `stet build bench/ten_minutes.stet -o tmp/bench --profile --for-package -- tmp/bench`.
@@ -110,6 +110,8 @@ The tests compare the package with a plain version after each of many generated 
 - Every idle session does get packed, longest idle first, and `next_pack_time` says when.
 - Suspects are picked in the order given above, so each is picked in the end even with a small limit.
 - A busy heap grows, shrinks and is collected at the sizes in NOTES.md, up to the 512 MiB limit.
+- A heap is collected after a turn that ran out of room.
+- `pack_idle` and `collect_suspects` do nothing to a heap besides the proved pack or collection.
 - The totals of bytes are right, and the arena loses no space.
 - A freed text's id doesn't reach the text that takes its place.
 
