@@ -489,7 +489,7 @@ fn claimed_bytes_from(first_claim: Address, objects: [u8], store: TextStore) -> 
 // Releases every claim, dead or alive. It also frees the block.
 pub fn SessionHeap.release(edit self, edit store: TextStore) {
   claim store.keeps_texts(old store)
-  claim @memory.keeps_others(old @memory)
+  claim @memory.keeps_others(old @memory) and not @memory.is_own_list
   claim if (old self).is_well_formed() {
     every text: u32 {
       store.claims_in(text) == (old store).claims_in(text) - @holdings.chain.claims_on(text)
