@@ -1,29 +1,32 @@
 # Notes
 
 ## Open questions about the spec
-- **Must "shrunk when idle" give memory back to the system?** Packing only frees a small heap's room for other sessions, so the process stays at its busiest size until the last session ends. 100,000 sessions that were all busy at once still take 31 MB when they're packed to 6.4 MB. Giving that back would mean moving sessions to close the gaps, or splitting the arena, which would slow every turn.
-- **Is "its idle time" one for all sessions, or each session's own?** It's one setting for all of them, counted from each session's last turn. A time for each would cost every session more memory.
-- **How is a dead claim noticed?** Only a collection can tell that a claim is dead. So a session is picked if it *may* hold one: it has claims, and since it was last collected it took a claim or overwrote a reference. That can pick a session in vain, but never misses one.
-- **Do two equal texts "live once"?** A text is stored once however many sessions claim it. Publishing the same words again makes a second text, so that retiring one doesn't affect the other's owner.
-- **Does "exact live size" allow for alignment?** A packed heap's capacity is its live size to the byte, and that's what `heap_size` and `heap_bytes` report. They leave out the up to 12 bytes between it and the next block.
-- **Should `Heaps.new` insist on a tag?** One `Heaps` refuses another's ids and references only if their tags differ. The tag defaults to 0 so that existing programs still build, which leaves one that makes several without tags unprotected. It could be required, or drawn at random, for which every user would have to grant `Random`.
+None.
 
 ## What must always hold
 1. A caller's state reads back as it was written, however often its heap is collected, grown or packed.
 2. Collecting one session never reads or moves another's objects.
-3. A shared text's count equals the claims on it across all sessions, and the text stays while anyone claims it.
+3. A shared text's count equals the claims on it across all sessions, whatever public calls a turn makes, and the text stays while anyone claims it.
 4. Ending a session releases each of its claims once.
 5. A session is packed only after its idle time has passed, and then to exactly its live size.
 6. A dead claim doesn't keep a text for ever: its session is always picked in the end.
-7. An old id or reference never reaches what took its place, or another caller's state. Nor does one from a `Heaps` with another tag.
+7. An old id or reference never reaches what took its place, or another caller's state.
+8. No `Heaps` has a tag that its maker didn't choose, and it refuses the ids and references of one with another tag.
+9. A paused session costs little beyond its live objects. If 100,000 start a millisecond apart with 64 live bytes each, and are packed after 5 s, they cost the process at most 140 bytes each, live objects included.
+10. Memory doesn't grow with the number of callers who have come and gone.
 
 ## Other rules
+- Publishing equal words twice makes two texts, so retiring one doesn't affect the other.
 - A retired text takes no new claims, even while older ones keep it in memory. Retiring it again is refused.
 - Each `new_claim` counts as one claim, even if the session already has one on that text. Storing a claim in a second field doesn't count again.
-- Every turn restarts the idle time, even one that only reads or that fails. A collection doesn't.
+- One idle time serves all of a `Heaps`' sessions.
+- Every turn restarts its session's idle time, even one that only reads or that fails. A collection doesn't.
 - A session is idle from the very moment that its idle time is up. The idle time may be 0, but not negative.
 - A start or a turn whose time is earlier than one already given counts as being at the later time, which can only delay packing. So one time that's a day ahead keeps every session that starts or takes a turn after it from being packed for a day.
+- Packing frees room for other sessions, and needn't give it back to the system.
+- The sizes that `heap_size` and `heap_bytes` report leave out the padding between blocks, which is up to 12 bytes.
 - A packed heap stays at its size until it next allocates.
 - A heap is collected after a turn that leaves it using more than three quarters of its busy size. That's the smallest power of two that's at least 256 bytes, and twice what was live at its last collection, up to the heap's limit.
+- A session is a suspect if it *may* hold a dead claim: it has claims, and since it was last collected it took a claim or overwrote a reference to a record or a claim. That can pick a session in vain, but never misses one.
 - Suspects are picked in rounds. One that falls under suspicion during a round waits for the next, however much text it claims. But one whose place in the table is still to come in this round is picked then, even if it was collected meanwhile, or has taken that place from an ended session.
-- The table of sessions never shrinks, but an ended session's place in it is reused.
+- The table of sessions never shrinks, but an ended session's place in it is reused. A place is only given up once 2^31 sessions have had it, since another would get an old id.
