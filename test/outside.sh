@@ -1,6 +1,6 @@
 #!/bin/sh
-# Adds the package to a new project, as a user would, and runs two programs there: the README's
-# example, and one that uses every public name.
+# Adds the package to a new project, as a user would, and tries programs there: the README's
+# example, one with and without a tag, and one that uses every public name.
 set -eu
 
 package=$PWD
@@ -14,6 +14,28 @@ stet add "$package" local/tinyheaps
 
 sed -n '/^```stet$/,/^```$/p' "$package/README.md" | grep -v '^```' > src/main.stet
 [ "$(stet run)" = "1. ቀሪ ሂሳብ  2. ጥቅል ይግዙ" ]
+
+write_program_that_calls() {
+  cat > src/main.stet <<END
+import local/tinyheaps { Heaps }
+
+fn main() {
+  heaps = $1
+  Console.print("{heaps.session_count} sessions")
+}
+END
+}
+
+write_program_that_calls 'Heaps.new(idle_time: 5s, tag: 0)'
+[ "$(stet run)" = "0 sessions" ]
+
+write_program_that_calls 'Heaps.new(idle_time: 5s)'
+if report=$(stet build 2>&1); then
+  echo "a program builds without choosing a tag" >&2
+  exit 1
+fi
+
+echo "$report" | grep 'error: arg-count: `Heaps.new`'
 
 sed 's|^import tinyheaps|import local/tinyheaps|' "$package/test/every_name.stet" > src/main.stet
 stet run
