@@ -3,7 +3,7 @@
 
 import sim
 import tasks
-import tinyheaps { Heaps }
+import tinyheaps { Heaps, SessionId, Tag, TextId }
 
 const now = MonotonicTime.distant_past()
 
@@ -28,6 +28,46 @@ test "another Heaps' text id doesn't reach a text here" {
   expect ours.turn(session, now, (edit turn) => turn.new_claim(offer)) fails :no_such_text
   expect ours.retire(offer) fails :no_such_text
   expect ours.claim_count(offer) is none and ours.claim_count(menu) == 0
+}
+
+test "Heaps with the lowest and highest tags refuse each other's ids" {
+  expect_kept_apart(0, 4_294_967_295)
+}
+
+test "Heaps whose tags differ in any one bit refuse each other's ids" (tag: Tag) {
+  for bit in 0..32 { expect_kept_apart(tag, tag ^ (u32(1) << bit)) }
+}
+
+fn expect_kept_apart(our_tag: Tag, their_tag: Tag) {
+  var ours = Heaps.new(5s, our_tag), theirs = Heaps.new(5s, their_tag)
+  (our_menu, their_menu) = (ours.publish("menu"), theirs.publish("menu"))
+  (abebe, chaltu) = (ours.start(1, now), theirs.start(1, now))
+
+  expect_refused(edit ours, chaltu, their_menu)
+  expect_refused(edit theirs, abebe, our_menu)
+}
+
+fn expect_refused(edit heaps: Heaps, session: SessionId, text: TextId) {
+  expect not heaps.has(session)
+  expect heaps.end(session) fails :no_such_session
+  expect heaps.retire(text) fails :no_such_text
+  expect heaps.claim_count(text) is none
+  expect heaps.session_count == 1 and heaps.text_bytes() == 4
+}
+
+test "another Heaps' record doesn't read what an ended caller left" {
+  var theirs = Heaps.new(5s, tag: 1), ours = Heaps.new(5s, tag: 2)
+  stranger = theirs.start(0, now)
+  theirs.turn(stranger, now, (edit _turn) => {})
+  record = theirs.turn(stranger, now, (edit turn) => turn.new_record(1))
+
+  _ = ours.start(0, now)
+  earlier = ours.start(0, now)
+  ours.turn(earlier, now, (edit turn) => turn.set(turn.new_record(1), 0, :number(4321)))
+  ours.end(earlier)
+
+  abebe = ours.start(0, now)
+  expect ours.turn(abebe, now, (edit turn) => turn.get(record, 0)) fails :stale_reference
 }
 
 test "another Heaps' reference doesn't read what an earlier caller typed" {
