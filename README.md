@@ -56,7 +56,7 @@ A turn has `root()`, and `get`, `set` and `field_count` for records. A field hol
 - **Garbage waits for the end of its turn,** so split very long work into several. One heap holds at most 512 MiB, which is all that an object's header can describe. It's collected after a turn that was refused with `:heap_full`, so a second try has all the room that there is.
 - **A refused call fails with a `Refusal`,** and changes nothing. If `work` fails, what it had already changed stays changed.
 - **The package reads no clock and starts no tasks.** To use it from several tasks, keep it behind a `shared port`, as tests/tasks.tests does. For several cores, give each its own `Heaps`.
-- **Give each `Heaps` a different `tag`,** including one that replaces another. It then refuses the others' ids and references, as it would old ones, and panics if a closure swaps its `Turn` with one of theirs. The default is 0. Between two with the same tag, a stray id reaches another caller's session, and a stray reference can damage the open heap or read what an earlier session left there.
+- **Give each `Heaps` a different `tag`,** including one that replaces another. It then refuses the others' ids and references, as it would old ones, and panics if a closure swaps its `Turn` with one of theirs. `Heaps.new` has no default for it, and takes any from 0 to 4,294,967,295. Between two with the same tag, a stray id reaches another caller's session, and a stray reference can damage the open heap or read what an earlier session left there.
 
 ## Speed
 bench/ten_minutes.stet runs ten busy minutes of a phone menu: 7,200,000 key presses on 100,000 sessions, with all their packing and collecting. It takes about 1.5 s on one core of a virtual machine, or 200 ns a press, and 33 to 35 MB. Much of that time is spent waiting for memory, so it ranges from 1 to 2.5 s with the machine's other load.

@@ -95,7 +95,7 @@ pub data HeapSize { used: Int, capacity: Int, is_packed: Bool }
 
 // A session can be packed once it has gone `idle_time` without a turn. If a program has several
 // Heaps, give each a different `tag`, so that it refuses the others' ids and references.
-pub fn Heaps.new(idle_time: Duration, tag: Tag = 0) -> Heaps {
+pub fn Heaps.new(idle_time: Duration, tag: Tag) -> Heaps {
   require idle_time >= 0s
   claim result.is_valid() and result.idle.idle_time == idle_time and result.table.tag == tag
 

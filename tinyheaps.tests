@@ -14,7 +14,7 @@ fn Heaps.shown(edit self, session: SessionId) -> Text? {
 }
 
 test "ending a session releases its claims once, and nobody else's" {
-  var heaps = Heaps.new(5s)
+  var heaps = Heaps.new(5s, tag: 0)
   menu = heaps.publish("ዋና ማውጫ")
   abebe = heaps.start(1, at(0s))
   chaltu = heaps.start(1, at(0s))
@@ -33,7 +33,7 @@ test "ending a session releases its claims once, and nobody else's" {
 }
 
 test "an ended session's id doesn't reach the session that takes its slot" {
-  var heaps = Heaps.new(5s)
+  var heaps = Heaps.new(5s, tag: 0)
   ended = heaps.start(1, at(0s))
   heaps.end(ended)
   next = heaps.start(1, at(0s))
@@ -44,8 +44,8 @@ test "an ended session's id doesn't reach the session that takes its slot" {
   expect heaps.end(ended) fails :no_such_session
 }
 
-test "no id reaches a vacant slot, even one from another Heaps" {
-  var heaps = Heaps.new(5s), others = Heaps.new(5s)
+test "no id reaches a vacant slot, even one from another Heaps with the same tag" {
+  var heaps = Heaps.new(5s, tag: 0), others = Heaps.new(5s, tag: 0)
   heaps.end(heaps.start(1, at(0s)))
   others.end(others.start(1, at(0s)))
   stranger = others.start(1, at(0s))
@@ -54,7 +54,7 @@ test "no id reaches a vacant slot, even one from another Heaps" {
 }
 
 test "a reference can't be carried to another session, or to a later turn" {
-  var heaps = Heaps.new(5s)
+  var heaps = Heaps.new(5s, tag: 0)
   abebe = heaps.start(1, at(0s))
   chaltu = heaps.start(1, at(0s))
   pin = heaps.turn(abebe, at(0s), (edit turn) => turn.new_blob("1234"))
@@ -67,7 +67,7 @@ test "a reference can't be carried to another session, or to a later turn" {
 }
 
 test "a key press that arrives after its session has ended can be caught" {
-  var heaps = Heaps.new(5s), has_ended = false
+  var heaps = Heaps.new(5s, tag: 0), has_ended = false
   session = heaps.start(1, at(0s))
   heaps.end(session)
   heaps.turn(session, at(0s), (edit turn) => {
@@ -82,7 +82,7 @@ test "a key press that arrives after its session has ended can be caught" {
 data HungUp {}
 
 test "a turn that fails keeps its changes and its claims" {
-  var heaps = Heaps.new(5s)
+  var heaps = Heaps.new(5s, tag: 0)
   menu = heaps.publish("menu")
   session = heaps.start(1, at(0s))
   expect heaps.turn(session, at(0s), (edit turn) => {
@@ -94,7 +94,7 @@ test "a turn that fails keeps its changes and its claims" {
 }
 
 test "a busy session that keeps little stays small" {
-  var heaps = Heaps.new(5s)
+  var heaps = Heaps.new(5s, tag: 0)
   menu = heaps.publish("menu")
   session = heaps.start(1, at(0s))
   for _ in 0..1000 {
@@ -108,13 +108,13 @@ test "a busy session that keeps little stays small" {
 }
 
 test "a session that's too large to start takes no slot" {
-  var heaps = Heaps.new(5s)
+  var heaps = Heaps.new(5s, tag: 0)
   expect heaps.start(1 << 27, at(0s)) fails :heap_full
   expect heaps.table.slot_count() == 0
 }
 
 test "a session is packed when its idle time has passed, and not a microsecond sooner" {
-  var heaps = Heaps.new(5s)
+  var heaps = Heaps.new(5s, tag: 0)
   menu = heaps.publish("menu")
   session = heaps.start(1, at(0s))
   heaps.show(session, menu, 1s)
@@ -130,7 +130,7 @@ test "a session is packed when its idle time has passed, and not a microsecond s
 }
 
 test "a packed session is read where it lies, and grows when it allocates" {
-  var heaps = Heaps.new(5s)
+  var heaps = Heaps.new(5s, tag: 0)
   menu = heaps.publish("menu")
   session = heaps.start(1, at(0s))
   heaps.show(session, menu)
@@ -143,7 +143,7 @@ test "a packed session is read where it lies, and grows when it allocates" {
 }
 
 test "the longest idle are packed first, and ended sessions aren't" {
-  var heaps = Heaps.new(5s)
+  var heaps = Heaps.new(5s, tag: 0)
   menu = heaps.publish("menu")
   sessions = List.filled_by(4, _ => heaps.start(1, at(0s)))
   heaps.show(sessions[0], menu, 1s)
@@ -156,7 +156,7 @@ test "the longest idle are packed first, and ended sessions aren't" {
 }
 
 test "a time that goes backward doesn't get a session packed early" {
-  var heaps = Heaps.new(5s)
+  var heaps = Heaps.new(5s, tag: 0)
   menu = heaps.publish("menu")
   session = heaps.start(1, at(10s))
   heaps.show(session, menu, 2s)
@@ -165,7 +165,7 @@ test "a time that goes backward doesn't get a session packed early" {
 }
 
 test "the ends of the clock don't overflow the idle time" {
-  var heaps = Heaps.new(5s)
+  var heaps = Heaps.new(5s, tag: 0)
   _ = heaps.start(1, MonotonicTime.distant_past())
   _ = heaps.start(1, MonotonicTime.distant_future())
   expect heaps.pack_idle(MonotonicTime.distant_past()) == 0
@@ -173,7 +173,7 @@ test "the ends of the clock don't overflow the idle time" {
 }
 
 test "a dead claim's session is picked, and the retired text is freed" {
-  var heaps = Heaps.new(5s)
+  var heaps = Heaps.new(5s, tag: 0)
   offer = heaps.publish("offer")
   session = heaps.start(1, at(0s))
   heaps.turn(session, at(0s), (edit turn) => {
@@ -192,7 +192,7 @@ test "a dead claim's session is picked, and the retired text is freed" {
 }
 
 test "a session that can't have dropped a claim isn't picked" {
-  var heaps = Heaps.new(5s)
+  var heaps = Heaps.new(5s, tag: 0)
   menu = heaps.publish("menu")
   [reader, packed, ended, claimless] = List.filled_by(4, _ => heaps.start(2, at(0s))) else return
   for session in [reader, packed, ended] { heaps.show(session, menu) }
@@ -213,7 +213,7 @@ test "a session that can't have dropped a claim isn't picked" {
 }
 
 test "the heaviest suspect goes first, but can't keep the others waiting" {
-  var heaps = Heaps.new(5s)
+  var heaps = Heaps.new(5s, tag: 0)
   texts = [10, 1000, 100].map(size => heaps.publish("a".repeat(size)))
   sessions = texts.map(_ => heaps.start(1, at(0s)))
   for n, session in sessions {
@@ -242,7 +242,7 @@ fn Heaps.snapshot(edit self, session: SessionId) -> (u32, List<u8>, heap.Tally) 
 }
 
 test "a call leaves every byte of the other sessions' heaps where it was" (seed: u32) {
-  var heaps = Heaps.new(5s), rng = random.new(seed)
+  var heaps = Heaps.new(5s, tag: 0), rng = random.new(seed)
   menu = heaps.publish("menu")
   var callers = List.filled_by(6, _ => heaps.start(3, at(0s))), last_turns = List.filled(6, 0s)
   for step in 0..100 {
@@ -285,7 +285,7 @@ test "what a collection leaves doesn't depend on the bytes of other heaps" {
 
 // Collects and packs a session whose neighbors' blocks have been overwritten with this byte.
 fn packed_between(noise: u8, typed: Str) -> (u32, List<u8>, heap.Tally) {
-  var heaps = Heaps.new(5s)
+  var heaps = Heaps.new(5s, tag: 0)
   menu = heaps.publish("menu")
   callers = List.filled_by(3, _ => heaps.start(2, at(0s)))
   for _ in 0..2 { heaps.show(callers[1], menu) }
@@ -307,7 +307,7 @@ fn packed_between(noise: u8, typed: Str) -> (u32, List<u8>, heap.Tally) {
 }
 
 test "a large arena is let go with its last session, and no sooner" {
-  var heaps = Heaps.new(5s)
+  var heaps = Heaps.new(5s, tag: 0)
   menu = heaps.publish("menu")
   callers = List.filled_by(300, _ => heaps.start(1, at(0s)))
   heaps.show(callers[299], menu)

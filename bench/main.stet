@@ -24,7 +24,7 @@ fn time(name: Str, work: fn() -> Int fails tinyheaps.Refusal) {
 // A caller arrives each millisecond and presses a key, so 5,000 are unpacked at any time. This has
 // to run first, since it reads the process's peak.
 fn measure_memory() {
-  var heaps = Heaps.new(5s), now = Clock.monotonic()
+  var heaps = Heaps.new(5s, tag: 0), now = Clock.monotonic()
   menus = calls.publish_menus(edit heaps)
   before = peak_memory()
   for caller in 0..callers {
@@ -46,7 +46,7 @@ fn measure_memory() {
 }
 
 fn measure_speed() {
-  var heaps = Heaps.new(5s), sessions = List<SessionId>(), rng = random.new(1)
+  var heaps = Heaps.new(5s, tag: 0), sessions = List<SessionId>(), rng = random.new(1)
   menus = calls.publish_menus(edit heaps)
   now = Clock.monotonic()
 

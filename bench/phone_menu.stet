@@ -22,7 +22,7 @@ const choice_field = 2
 pub data Totals { calls: Int = 0, text_read: Int = 0, packed: Int = 0, collected: Int = 0 }
 
 pub type PhoneMenu {
-  pub readonly heaps: Heaps = Heaps.new(idle_time: 5s),
+  pub readonly heaps: Heaps = Heaps.new(idle_time: 5s, tag: 0),
   pub readonly totals: Totals = Totals {},
   texts: List<TextId> = [],
   sessions: List<SessionId> = [],

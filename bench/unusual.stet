@@ -19,7 +19,7 @@ fn replace_cycle(edit turn: Turn) {
 
 // Every turn is at a different time, and nothing is ever packed.
 fn time_turns(name: Str, callers: Size, root_fields: Size) {
-  var heaps = Heaps.new(5s), rng = random.new(1)
+  var heaps = Heaps.new(5s, tag: 0), rng = random.new(1)
   now = Clock.monotonic()
   sessions = List.filled_by(callers, _ => heaps.start(root_fields, now))
   time(name, 2_000_000, n => {
@@ -30,7 +30,7 @@ fn time_turns(name: Str, callers: Size, root_fields: Size) {
 fn main() {
   now = Clock.monotonic()
   time("new heaps, one session, one turn", 200_000, _ => {
-    var heaps = Heaps.new(5s)
+    var heaps = Heaps.new(5s, tag: 0)
     heaps.turn(heaps.start(1, now), now, (edit turn) => replace_cycle(edit turn))
   })
 
@@ -38,7 +38,7 @@ fn main() {
   time_turns("turn, 100,000 busy sessions", 100_000, 1)
   time_turns("turn, 2,000 heaps of 20 KB", 2000, 5000)
 
-  var heaps = Heaps.new(0s), rng = random.new(1)
+  var heaps = Heaps.new(0s, tag: 0), rng = random.new(1)
   sessions = List.filled_by(5000, _ => heaps.start(1, now))
   bytes = rng.bytes(6000)
   time("turn and pack, any size up to 6 KB", 500_000, _ => {

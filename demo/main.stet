@@ -27,7 +27,7 @@ fn report(heaps: Heaps, event: Str) {
 }
 
 fn main() {
-  var heaps = Heaps.new(idle_time: 5s)
+  var heaps = Heaps.new(idle_time: 5s, tag: 0)
   amharic_menu = heaps.publish("እንኳን ደህና መጡ። 1. ቀሪ ሂሳብ 2. ጥቅል ይግዙ")
   oromo_menu = heaps.publish("Baga nagaan dhuftan. 1. Haftee herregaa 2. Paakeejii bitaa")
   offer = heaps.publish("የበዓል ቅናሽ፦ 1 GB በ 20 ብር")

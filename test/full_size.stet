@@ -13,7 +13,7 @@ fn total_claims(heaps: Heaps, menus: [TextId]) -> Int {
 }
 
 fn main() {
-  var heaps = Heaps.new(5s)
+  var heaps = Heaps.new(5s, tag: 0)
   menus = calls.publish_menus(edit heaps)
   start = Clock.monotonic()
   sessions = List.filled_by(callers, caller => calls.dial(edit heaps, caller, start))

@@ -13,7 +13,7 @@ fn is_full(edit turn: Turn) -> Bool {
 
 // Addresses and sizes are then at their largest.
 fn fill_to_last_byte() {
-  var heaps = Heaps.new(5s)
+  var heaps = Heaps.new(5s, tag: 0)
   menu = heaps.publish("menu")
   now = Clock.monotonic()
   session = heaps.start(2, now)
@@ -43,7 +43,7 @@ fn fill_to_last_byte() {
 
 // The new blob only fits once the garbage of an earlier turn has gone.
 fn retry_after_refusal() {
-  var heaps = Heaps.new(5s)
+  var heaps = Heaps.new(5s, tag: 0)
   now = Clock.monotonic()
   session = heaps.start(1, now)
   _ = heaps.turn(session, now, (edit turn) => turn.new_record(10))

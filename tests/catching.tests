@@ -50,7 +50,7 @@ fn with_both(edit heaps: Heaps, session: SessionId, field: Int, hangs_up: Bool) 
 }
 
 test "a caller can tell why a turn failed, whatever its closure can fail with" {
-  var heaps = Heaps.new(5s)
+  var heaps = Heaps.new(5s, tag: 0)
   session = heaps.start(1, now)
   expect with_no_failure(edit heaps, session) == :done
   expect with_refusals(edit heaps, session, 1) == :refused(:no_such_field)

@@ -35,7 +35,7 @@ data PlainText { id: TextId, words: Text, is_retired: Bool = false }
 data PlainSession { id: SessionId, place: Int, heap: PlainHeap, last_turn: Int }
 
 data Pair {
-  heaps: Heaps = Heaps.new(idle_seconds * 1s),
+  heaps: Heaps = Heaps.new(idle_seconds * 1s, tag: 0),
   texts: List<PlainText> = [],
   sessions: List<PlainSession> = [],
   ended: List<SessionId> = [],

@@ -30,7 +30,7 @@ fn Exchange.hang_up(edit self, session: SessionId) fails Refusal { @heaps.end(se
 fn Exchange.claim_count(self, menu: TextId) -> Int? { @heaps.claim_count(menu) }
 
 test "callers in several tasks keep their own state while the others tidy up"
-    with Calls = Exchange { heaps: Heaps.new(1s) } {
+    with Calls = Exchange { heaps: Heaps.new(1s, tag: 0) } {
   menu = Calls.publish("menu")
   simulate(only: [], () => {
     counts = tasks.map([500ms, 1s, 2s], pause => {
