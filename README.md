@@ -98,7 +98,7 @@ The main claims are in tinyheaps.stet and proved.stet. rules.stet, shape.stet, i
 
 ### Where the proofs stop
 - They cover calls that return or are refused. They don't rule out a panic, or a call that never ends.
-- A turn is proved for a closure that makes any list of `Turn`'s calls, in proved.stet. A new call has to be added to that list. A closure that swaps its `Turn` with that of another `Heaps` is covered only if their tags differ.
+- A turn is proved for a closure that makes any list of `Turn`'s calls, in proved.stet. That the list is complete is only tested: test/interface.sh fails if it lacks a public call that could change a turn or give out a reference. A closure that swaps its `Turn` with that of another `Heaps` is covered only if their tags differ.
 - What's proved of objects, counts and suspects holds as long as no turn is given a reference from another `Heaps` with the same tag. Nothing checks that. Even then, other sessions' heaps stay unchanged.
 
 ## What's checked as it runs
@@ -114,5 +114,6 @@ The tests compare the package with a plain version after each of many generated 
 - `pack_idle` and `collect_suspects` do nothing to a heap besides the proved pack or collection.
 - The totals of bytes are right, and the arena loses no space.
 - A freed text's id doesn't reach the text that takes its place.
+- A `Heaps` can only be made by `Heaps.new`, and a program that gives it no tag doesn't build.
 
 test/outside.sh adds the package to a new project. It runs this page's example there, and a program that uses every public name.

@@ -3,8 +3,8 @@
 
 import ./tinyheaps { Heaps, SessionId, TextId, Turn, Value }
 
-// Every call that changes a turn or gives out a reference. A new one of those belongs here too.
-// Each u32 picks one of the values that the caller has.
+// Every call that changes a turn or gives out a reference. test/interface.sh fails if one is
+// missing from `make_call`. Each u32 picks one of the values that the caller has.
 pub type Call =
   | root
   | new_record(Size)

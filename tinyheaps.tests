@@ -32,6 +32,24 @@ test "ending a session releases its claims once, and nobody else's" {
   expect heaps.claim_count(menu) is none
 }
 
+test "a claimed text outlasts another holder, and isn't replaced by a newer text" {
+  var heaps = Heaps.new(5s, tag: 0)
+  menu = heaps.publish("menu")
+  abebe = heaps.start(1, at(0s))
+  chaltu = heaps.start(1, at(0s))
+  for session in [abebe, chaltu] { heaps.show(session, menu) }
+
+  heaps.end(abebe)
+  expect heaps.claim_count(menu) == 1
+
+  heaps.retire(menu)
+  _ = heaps.publish("other")
+  expect heaps.shown(chaltu) == "menu"
+
+  heaps.end(chaltu)
+  expect heaps.claim_count(menu) is none and heaps.text_bytes() == 5
+}
+
 test "an ended session's id doesn't reach the session that takes its slot" {
   var heaps = Heaps.new(5s, tag: 0)
   ended = heaps.start(1, at(0s))
