@@ -1,0 +1,62 @@
+// Runs one load, and prints how many bytes the process grew by. Each load needs a process of its
+// own, or it would reuse what an earlier one had freed. test/memory.sh has the limits.
+import runtime
+import tasks
+import tinyheaps { Heaps, Refusal, TextId }
+import ./calls { callers }
+
+type Load = silent_callers | pressing_callers
+
+fn resident_bytes() -> Int {
+  _ = tasks.sleep(100ms)  // The runtime's last sample may be about 10 ms old.
+  runtime.read(:resident) else panic("this system doesn't report its memory")
+}
+
+// A caller arrives each millisecond, and then pauses with 64 live bytes.
+fn growth_from_pausing(
+  edit heaps: Heaps,
+  arrive: fn(edit Heaps, MonotonicTime) fails Refusal,
+) -> Int {
+  var now = Clock.monotonic()
+  before = resident_bytes()
+  for _ in 0..callers {
+    now += 1ms
+    arrive(edit heaps, now)
+    heaps.pack_idle(now)
+  }
+
+  growth = resident_bytes() - before
+  heaps.pack_idle(now + 5s)
+  if heaps.heap_bytes() != callers * 64 { panic("each caller should have 64 live bytes") }
+  if growth < heaps.heap_bytes() { panic("the measurement has missed some of the live objects") }
+  growth
+}
+
+fn start_silently(edit heaps: Heaps, now: MonotonicTime) { _ = heaps.start(15, now) }
+
+// The caller is collected in both ways, and is left as a suspect with a dead claim.
+fn dial_and_press(edit heaps: Heaps, first_typed: Str, menu: TextId, now: MonotonicTime) {
+  session = calls.dial(edit heaps, 0, now)
+  calls.press(edit heaps, session, first_typed, menu, now)
+  heaps.collect_suspects()
+  calls.press(edit heaps, session, "1", menu, now)
+  heaps.collect(session)
+  calls.press(edit heaps, session, "2", menu, now)
+}
+
+fn growth_from(load: Load) -> Int {
+  var measured = Heaps.new(5s, tag: 0)
+  menu = measured.publish("menu")
+  match load {
+    :silent_callers => growth_from_pausing(edit measured, start_silently)
+    :pressing_callers => growth_from_pausing(edit measured, (edit heaps, now) => {
+      dial_and_press(edit heaps, "1", menu, now)
+    })
+  }
+}
+
+fn main() {
+  [name] = Env.args() else panic("pass the name of a load")
+  load = Load.from_name(name) else panic("there's no load with that name")
+  Console.print("{growth_from(load)}")
+}
