@@ -112,7 +112,7 @@ The tests compare the package with a plain version after each of many generated 
 - A busy heap grows, shrinks and is collected at the sizes in NOTES.md, up to the 512 MiB limit.
 - A heap is collected after a turn that ran out of room.
 - `pack_idle` and `collect_suspects` do nothing to a heap besides the proved pack or collection.
-- 100,000 paused sessions with 64 live bytes each cost the process at most 140 bytes each. test/memory.sh measures that.
+- 100,000 paused sessions with 64 live bytes each cost the process at most 140 bytes each, and the process doesn't grow as millions of callers come and go. test/memory.sh measures both.
 - The totals of bytes are right, and the arena loses no space.
 - A freed text's id doesn't reach the text that takes its place.
 - A `Heaps` can only be made by `Heaps.new`, and a program that gives it no tag doesn't build.

@@ -62,6 +62,25 @@ test "an ended session's id doesn't reach the session that takes its slot" {
   expect heaps.end(ended) fails :no_such_session
 }
 
+test "three million callers, one after another, all use the same slot" {
+  set_time_limit(120s)
+  var heaps = Heaps.new(5s, tag: 0), first_and_last = List<SessionId>()
+  _ = heaps.start(1, at(0s))
+  for caller in 1..=3_000_000 {
+    now = at(caller * 1ms)
+    session = heaps.start(1, now)
+    heaps.end(session)
+    heaps.pack_idle(now)
+    if caller is 1 | 3_000_000 { first_and_last.push(session) }
+  }
+
+  expect heaps.table.slot_count() == 2 and heaps.session_count == 1
+  for session in first_and_last {
+    expect not heaps.has(session)
+    expect heaps.end(session) fails :no_such_session
+  }
+}
+
 test "no id reaches a vacant slot, even one from another Heaps with the same tag" {
   var heaps = Heaps.new(5s, tag: 0), others = Heaps.new(5s, tag: 0)
   heaps.end(heaps.start(1, at(0s)))

@@ -5,7 +5,15 @@ import tasks
 import tinyheaps { Heaps, Refusal, TextId }
 import ./calls { callers }
 
-type Load = silent_callers | pressing_callers
+// A heap that holds this much is too large for the arena.
+const large_bytes = 5000
+
+type Load =
+  | silent_callers
+  | pressing_callers
+  | brief_calls
+  | overlapping_calls
+  | calls_without_upkeep
 
 fn resident_bytes() -> Int {
   _ = tasks.sleep(100ms)  // The runtime's last sample may be about 10 ms old.
@@ -44,6 +52,46 @@ fn dial_and_press(edit heaps: Heaps, first_typed: Str, menu: TextId, now: Monoto
   calls.press(edit heaps, session, "2", menu, now)
 }
 
+// One session stays, while 3,000,000 others start and end, one at a time.
+fn growth_from_brief_calls(edit heaps: Heaps) -> Int {
+  var now = Clock.monotonic()
+  _ = heaps.start(15, now)
+  before = resident_bytes()
+  for _ in 0..3_000_000 {
+    now += 1ms
+    heaps.end(heaps.start(15, now))
+    heaps.pack_idle(now)
+  }
+
+  resident_bytes() - before
+}
+
+// Each call claims a text of its own, and a few have large heaps. Half end soon, and half last long
+// enough to be packed. The first calls fill the tables, so they aren't measured.
+fn growth_from_overlapping_calls(edit heaps: Heaps, has_upkeep: Bool) -> Int {
+  var now = Clock.monotonic(), before = 0
+  var lines = List.filled_by(1000, caller => calls.dial(edit heaps, caller, now))
+  for caller in 0..3_000_000 {
+    if caller == 500_000 { before = resident_bytes() }
+    now += 10ms
+    line = if caller % 2 == 0 { caller % 10 } else { caller % lines.size }
+    heaps.end(lines[line])
+    lines[line] = calls.dial(edit heaps, caller, now)
+
+    offer = heaps.publish("offer")
+    typed = "1".repeat(if caller % 25 == 0 { large_bytes } else { caller % 50 })
+    calls.press(edit heaps, lines[line], typed, offer, now)
+    heaps.retire(offer)
+    if has_upkeep and caller % 10 == 0 {
+      heaps.pack_idle(now)
+      heaps.collect_suspects(limit: 3)
+      heaps.collect(lines[line])
+    }
+  }
+
+  resident_bytes() - before
+}
+
 fn growth_from(load: Load) -> Int {
   var measured = Heaps.new(5s, tag: 0)
   menu = measured.publish("menu")
@@ -52,6 +100,9 @@ fn growth_from(load: Load) -> Int {
     :pressing_callers => growth_from_pausing(edit measured, (edit heaps, now) => {
       dial_and_press(edit heaps, "1", menu, now)
     })
+    :brief_calls => growth_from_brief_calls(edit measured)
+    :overlapping_calls => growth_from_overlapping_calls(edit measured, has_upkeep: true)
+    :calls_without_upkeep => growth_from_overlapping_calls(edit measured, has_upkeep: false)
   }
 }
 

@@ -23,4 +23,11 @@ paused_limit=$((100000 * 140))
 expect_at_most silent_callers $paused_limit
 expect_at_most pressing_callers $paused_limit
 
+# Millions of calls should leave nothing behind. This allows for the pages that the program first
+# touches meanwhile, and is less than one bit for each call.
+ended_limit=$((256 * 1024))
+expect_at_most brief_calls $ended_limit
+expect_at_most overlapping_calls $ended_limit
+expect_at_most calls_without_upkeep $ended_limit
+
 exit $status
