@@ -92,6 +92,7 @@ package.counts tells the compiler which branches are common, which gains about 4
 - **A new session's root has the fields that were asked for,** and they all hold nothing.
 - **A new object or a field reads back as it was written,** right after the call that wrote it. That call changes no other field or object. A reference from another turn is refused.
 - **An ended session's id never comes back.** `turn`, `collect` and `end` refuse it, and then change nothing, so a second `end` releases nothing. `collect` and `end` refuse no session that's there.
+- **An ended session's place is reused.** The table of sessions only grows, by one place, when each that it has is in use or has served 2^31 sessions.
 - **An id or a reference from a `Heaps` with another tag is refused.**
 
 The main claims are in tinyheaps.stet and proved.stet. rules.stet, shape.stet, inventory.stet and moves.stet define most of their terms, and proofs/ has the lemmas. `stet prove` takes about a minute.

@@ -75,6 +75,11 @@ pub type Sessions {
     every earlier in 0..n { @vacant[earlier] != @vacant[n] }
   }
 
+  // And then it's always offered again, unless it's worn out.
+  claim every slot: u32 {
+    if slot < @slots.size and @slots[slot].is_reusable() { @vacant.has(slot) }
+  }
+
 pub fn Sessions.new(tag: Tag) -> Sessions { Sessions { tag } }
 
 pub inline fn Sessions.has(self, session: SessionId) -> Bool {
@@ -344,6 +349,25 @@ pub spec fn Sessions.has_same_sessions(self, before: Sessions) -> Bool {
 pub spec fn Sessions.has_revived_no_id(self, before: Sessions) -> Bool {
   @slots.size >= before.slots.size
     and every n, earlier in before.slots { @slots[n].generation >= earlier.generation }
+}
+
+// Its session has ended, and it has had fewer than 2^31.
+spec fn Slot.is_reusable(self) -> Bool { @generation % 2 == 1 and (@generation + 1) / 2 < 1 << 31 }
+
+// It has grown by no more than one fresh slot, and then only if it had none to reuse.
+pub spec fn Sessions.has_only_grown_if_full(self, before: Sessions) -> Bool {
+  @slots.size == before.slots.size
+    or (@slots.size == before.slots.size + 1
+      and @slots[before.slots.size].generation == 0
+      and every slot: u32 {
+        if slot < before.slots.size { not before.slots[slot].is_reusable() }
+      })
+}
+
+// A slot is only worn by a session that starts or ends there, and by one generation each time.
+pub spec fn Sessions.has_skipped_no_generation(self, before: Sessions) -> Bool {
+  @slots.size >= before.slots.size
+    and every n, earlier in before.slots { @slots[n].generation <= earlier.generation + 1 }
 }
 
 pub proof fn kept_heaps_are_the_same(

@@ -66,6 +66,10 @@ pub unique type Heaps {
   // Nor an old reference. proved.stet shows that for a turn.
   claim every pub method except [turn] { @current.number == old @current.number }
 
+  // An ended session's slot is reused, until 2^31 sessions have had it.
+  claim every pub method { @table.has_only_grown_if_full(old @table) }
+  claim every pub method { @table.has_skipped_no_generation(old @table) }
+
   // It has one tag, which no call changes.
   claim @current.tag == @table.tag and @current.store.tag == @table.tag
   claim every pub method { @table.tag == old @table.tag }
