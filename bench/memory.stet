@@ -11,6 +11,7 @@ const large_bytes = 5000
 type Load =
   | silent_callers
   | pressing_callers
+  | once_large_callers
   | brief_calls
   | overlapping_calls
   | calls_without_upkeep
@@ -99,6 +100,9 @@ fn growth_from(load: Load) -> Int {
     :silent_callers => growth_from_pausing(edit measured, start_silently)
     :pressing_callers => growth_from_pausing(edit measured, (edit heaps, now) => {
       dial_and_press(edit heaps, "1", menu, now)
+    })
+    :once_large_callers => growth_from_pausing(edit measured, (edit heaps, now) => {
+      dial_and_press(edit heaps, "1".repeat(large_bytes), menu, now)
     })
     :brief_calls => growth_from_brief_calls(edit measured)
     :overlapping_calls => growth_from_overlapping_calls(edit measured, has_upkeep: true)

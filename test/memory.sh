@@ -22,6 +22,7 @@ expect_at_most() {
 paused_limit=$((100000 * 140))
 expect_at_most silent_callers $paused_limit
 expect_at_most pressing_callers $paused_limit
+expect_at_most once_large_callers $paused_limit
 
 # Millions of calls should leave nothing behind. This allows for the pages that the program first
 # touches meanwhile, and is less than one bit for each call.
