@@ -69,6 +69,11 @@ pub type Sessions {
     }
   }
 
+  // Nothing is kept for a large heap that has shrunk or ended.
+  claim every slot: u32 {
+    if @box_of(slot) is not none { @is_live(slot) and @offsets.get(slot) == not_in_arena }
+  }
+
   // A slot is only reused once its session has ended.
   claim every slot in @vacant { slot < @slots.size and not @is_live(slot) }
   claim every n in 0..@vacant.size {
@@ -232,6 +237,8 @@ fn Sessions.open_large(edit self, slot: u32, edit opened: SessionHeap) {
 }
 
 fn Sessions.close_large(edit self, slot: u32, edit opened: SessionHeap) {
+  proved require @is_live(slot)
+
   large = LargeHeap { block: opened.memory.close_own_list(), tally: opened.tally }
   @large_heaps.grow_to(Int(slot) + 1, none)
   if edit @large_heaps[slot] is some(box) {
