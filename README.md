@@ -75,7 +75,7 @@ bench/main.stet times each operation on 100,000 sessions, each with 64 live byte
 
 bench/unusual.stet times a lone session, sessions that never pause, and large heaps.
 
-With a caller arriving each millisecond and pausing, the process grew by 102 to 114 bytes for each session, of which 64 were its live objects. A busy session's heap takes at least 256 bytes.
+With a caller arriving each millisecond and pausing, the process grew by 102 to 114 bytes for each session, of which 64 were its live objects. It's about 126 if each heap had once been too large for the arena. A busy session's heap takes at least 256 bytes.
 - **Heaps of up to 4 KB share one arena,** where each starts at a multiple of 16 bytes. What packing or ending frees there goes to other sessions. The arena itself is only given back when the last session ends. So if those 100,000 are all busy at once, the process keeps about 310 bytes for each, even once they're packed.
 - **Now and then a call also tidies up,** by merging the arena's free space or shortening the queue of idle sessions. That takes time in proportion to the number of sessions, and the times above include it.
 

@@ -51,8 +51,8 @@ pub type Sessions {
   // A turn then waits for its slot and its block together, and not for one after the other.
   offsets: List<u32> = [],
 
-  // This only goes as far as the last slot that has had a large heap. A slot keeps its box,
-  // with an empty block, so that a turn needn't allocate one.
+  // This only goes as far as the last slot that has had a large heap. A heap that's open keeps its
+  // box, with an empty block, so that a turn needn't allocate one.
   large_heaps: List<Box<LargeHeap>?> = [],
   vacant: List<u32> = [],
 
@@ -118,6 +118,7 @@ internal fn Sessions.remove(edit self, slot: u32) {
 
   generation = @slots[slot].generation + 1
   @slots[slot] = Slot { generation }
+  if @offsets[slot] == not_in_arena { @large_heaps[slot] = none }
   @offsets[slot] = 0
   @holdings = proof_only(@holdings.with_item_at(slot, Inventory {}))
   if generation < last_generation { @vacant.push(slot) }
@@ -169,6 +170,7 @@ internal inline fn Sessions.close(edit self, slot: u32, edit opened: SessionHeap
   entry.first_claim = u16(opened.tally.first_claim)
   entry.busy_power = opened.tally.busy_power
   entry.may_have_garbage = opened.tally.may_have_garbage
+  if @offsets[slot] == not_in_arena { @large_heaps[slot] = none }
   @offsets[slot] = opened.memory.offset
 }
 
