@@ -3,10 +3,11 @@
 # asks the compiler for those, so a new one is checked as soon as it's public.
 set -eu
 
-# All that a user can see, with a line for each declaration.
+# All that a user can see, with a line for each declaration. Without -v, a long list is cut short.
 interface=$(
-  for module in $(grep -l '^pub module' ./*.stet); do stet doc "$module"; done |
-    sed -n -e 's|  //.*||' -e 's/ require .*//' -e '/^pub /p'
+  for module in $(grep -l '^pub module' ./*.stet); do stet doc "$module" -v; done |
+    sed -e 's| *//.*||' -e 's/ {* *require .*//' -e '/^  claim /d' -e 's/^[a-z][a-z ]* fn /pub fn /' |
+    awk '/^[^ }]/ { printf "\n%s", $0 } /^[ }]/ { printf "%s", $0 }'
 )
 
 status=0
