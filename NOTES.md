@@ -12,17 +12,25 @@ None.
 6. A dead claim doesn't keep a text for ever: its session is always picked in the end.
 7. An old id or reference never reaches what took its place, or another caller's state.
 8. No `Heaps` has a tag that its maker didn't choose, and it refuses the ids and references of one with another tag.
-9. A paused session costs little beyond its live objects. If 100,000 start a millisecond apart with 64 live bytes each, and are packed after 5 s, they cost the process at most 140 bytes each, live objects included.
+9. A paused session costs little beyond its live objects. If 100,000 start a millisecond apart with 64 live bytes each, and are packed after 5 s, they cost the process at most 140 bytes each, live objects included, or 180 with a silence limit or a call limit.
 10. Memory doesn't grow with the number of callers who have come and gone.
+11. No session is timed out, or refused as timed out, before its deadline.
+12. Each session that's timed out gets exactly one parting turn, which finds its state as the caller left it.
+13. Timing out releases each of a session's claims once, even if its parting turn fails, and leaves every other session as it was.
+14. Neither timing out nor asking for the earliest deadline looks through all the sessions, apart from a tidy now and then.
 
 ## Other rules
 - Publishing equal words twice makes two texts, so retiring one doesn't affect the other.
 - A retired text takes no new claims, even while older ones keep it in memory. Retiring it again is refused.
 - Each `new_claim` counts as one claim, even if the session already has one on that text. Storing a claim in a second field doesn't count again.
 - One idle time serves all of a `Heaps`' sessions.
-- Every turn restarts its session's idle time, even one that only reads or that fails. A collection doesn't.
+- Every turn restarts its session's idle time, even one that only reads or whose work fails. A collection doesn't, and nor does a turn that's refused as timed out.
 - A session is idle from the very moment that its idle time is up. The idle time may be 0, but not negative.
-- A start or a turn whose time is earlier than one already given counts as being at the later time, which can only delay packing. So one time that's a day ahead keeps every session that starts or takes a turn after it from being packed for a day.
+- A start or a turn whose time is earlier than one already given counts as being at the later time, which can only delay packing and deadlines. So one time that's a day ahead keeps every session that starts or takes a turn after it from being packed, or timed out as silent, for a day.
+- Only a start or a turn that goes ahead gives such a time. A refused one doesn't, and nor does packing, timing out or a parting turn.
+- Whether a session is overdue is judged by the call's own time. So a turn whose time is before the deadline goes ahead, even after a later one was refused.
+- A negative silence limit or call limit is a panic in `Heaps.new`, as a negative idle time is.
+- A limit that would run out after `MonotonicTime.distant_future()` never does, and gives no deadline.
 - Packing frees room for other sessions, and needn't give it back to the system.
 - The sizes that `heap_size` and `heap_bytes` report leave out the padding between blocks, which is up to 12 bytes.
 - A packed heap stays at its size until it next allocates.
