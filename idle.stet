@@ -25,7 +25,7 @@ pub type IdleQueue {
 
   // The first run has the head, and the entries after the last were made at `latest`.
   runs: Deque<Run> = Deque(),
-  latest: MonotonicTime = MonotonicTime.distant_past(),
+  pub readonly latest: MonotonicTime = MonotonicTime.distant_past(),
 
   // When each slot was last touched. The code only keeps that in the runs.
   touched_at: ProofOnly<List<MonotonicTime>> = proof_only([]),

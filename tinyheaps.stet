@@ -6,6 +6,7 @@
 pub module
 
 import ./collector { Collector }
+import ./deadlines { Deadlines }
 import ./heap { HeapState }
 import ./idle { IdleQueue }
 import ./layout { max_heap_bytes }
@@ -38,6 +39,7 @@ pub unique type Heaps {
   current: Turn,
   collector: Collector = Collector.new(),
   idle: IdleQueue,
+  deadlines: Deadlines,
   suspects: Suspects = Suspects.new(),
   pub readonly session_count: Size = 0,
 }
@@ -99,11 +101,25 @@ pub data HeapSize { used: Int, capacity: Int, is_packed: Bool }
 
 // A session can be packed once it has gone `idle_time` without a turn. If a program has several
 // Heaps, give each a different `tag`, so that it refuses the others' ids and references.
-pub fn Heaps.new(idle_time: Duration, tag: Tag) -> Heaps {
+//
+// A session is overdue once it has gone `silence_limit` without a turn, or has lasted `call_limit`.
+pub fn Heaps.new(
+  idle_time: Duration,
+  tag: Tag,
+  silence_limit: Duration? = none,
+  call_limit: Duration? = none,
+) -> Heaps {
   require idle_time >= 0s
+  require if silence_limit is some(limit) { limit >= 0s }
+  require if call_limit is some(limit) { limit >= 0s }
   claim result.is_valid() and result.idle.idle_time == idle_time and result.table.tag == tag
 
-  Heaps { table: Sessions.new(tag), current: Turn.new(tag), idle: IdleQueue.new(idle_time) }
+  Heaps {
+    table: Sessions.new(tag),
+    current: Turn.new(tag),
+    idle: IdleQueue.new(idle_time),
+    deadlines: Deadlines.new(silence_limit, call_limit),
+  }
 }
 
 // Shared texts
@@ -176,6 +192,7 @@ pub fn Heaps.start(edit self, root_fields: Size, now: MonotonicTime) -> SessionI
   @current.heap.open_new(root_fields)
   @table.close(session.slot, edit @current.heap)
   @idle.touch(session.slot, now)
+  @deadlines.note_start(session.slot, @idle.latest)
   @session_count += 1
   proof other_heaps_are_the_same(old self, self, session.slot)
   session
@@ -207,6 +224,7 @@ pub fn Heaps.end(edit self, session: SessionId) fails Refusal {
   @current.heap.release(edit @current.store)
   @table.remove(slot)
   @idle.remove(slot)
+  @deadlines.remove(slot)
   @suspects.clear(slot)
   @session_count -= 1
 
@@ -225,6 +243,11 @@ pub fn Heaps.has(self, session: SessionId) -> Bool {
   claim if session.tag != @table.tag { not result }
 
   @table.has(session)
+}
+
+// The session is overdue from this very moment. It's none if the session never will be.
+pub fn Heaps.deadline(self, session: SessionId) -> MonotonicTime? fails Refusal {
+  @deadlines.time_for(@slot_of(session))
 }
 
 // Lets `work` read and change one session's objects, and then collects the heap if it has filled
@@ -250,6 +273,7 @@ pub fn Heaps.turn<R: Owned, E>(
   slot = @slot_of(session)
   @table.prefetch(slot, @current.heap.memory)
   @idle.touch(slot, now)
+  @deadlines.note_turn(slot, @idle.latest)
   begin_turn(slot, edit @current, edit @table)
   answer = work(edit @current) catch failure {
     check_not_swapped(@current, @table)
@@ -302,6 +326,9 @@ pub fn Heaps.pack_idle(edit self, now: MonotonicTime, limit: Size = unlimited) -
 
 // When `pack_idle` will next have work, for setting a timer. It's none if every session is packed.
 pub fn Heaps.next_pack_time(self) -> MonotonicTime? { @idle.next_idle_at() }
+
+// The earliest of all the sessions' deadlines, for setting a timer.
+pub fn Heaps.next_deadline(self) -> MonotonicTime? { @deadlines.earliest()?.time }
 
 // Collects sessions that may hold dead claims, and returns how many it collected. Those that claim
 // the most text go first. If it returns less than `limit`, no dead claim is left anywhere.

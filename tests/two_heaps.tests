@@ -15,6 +15,7 @@ test "another Heaps' session id doesn't reach a caller here" {
   expect ours.turn(stranger, now, (edit turn) => turn.root()) fails :no_such_session
   expect ours.collect(stranger) fails :no_such_session
   expect ours.heap_size(stranger) fails :no_such_session
+  expect ours.deadline(stranger) fails :no_such_session
   expect ours.end(stranger) fails :no_such_session
   expect ours.has(abebe) and not ours.has(stranger) and abebe != stranger
 }

@@ -1,0 +1,71 @@
+import sim
+import tasks
+import tinyheaps { Heaps, SessionId }
+
+pub fn at(time: Duration) -> MonotonicTime { MonotonicTime.distant_past() + 24h + time }
+
+pub fn with_usual_limits() -> Heaps { Heaps.new(5s, tag: 0, silence_limit: 60s, call_limit: 180s) }
+
+// Takes a turn that only reads.
+pub fn press(edit heaps: Heaps, session: SessionId, time: Duration) {
+  _ = heaps.turn(session, at(time), (edit turn) => turn.root())
+}
+
+test "a deadline is when the first limit runs out, and a turn only restarts the silence limit" {
+  var heaps = with_usual_limits()
+  session = heaps.start(1, at(0s))
+  expect heaps.deadline(session) == at(60s)
+
+  for (time, deadline) in [(50s, 110s), (100s, 160s), (150s, 180s)] {
+    press(edit heaps, session, time)
+    expect heaps.deadline(session) == at(deadline) and heaps.next_deadline() == at(deadline)
+  }
+}
+
+test "a turn whose work fails restarts the silence limit" {
+  var heaps = with_usual_limits()
+  session = heaps.start(1, at(0s))
+  expect heaps.turn(session, at(20s), (edit turn) => turn.get(turn.root(), 1)) fails :no_such_field
+  expect heaps.deadline(session) == at(80s)
+}
+
+test "packing, collecting and a refused start move no deadline, nor that of a later session" {
+  var heaps = with_usual_limits()
+  menu = heaps.publish("menu")
+  session = heaps.start(1, at(0s))
+  _ = heaps.turn(session, at(0s), (edit turn) => turn.new_claim(menu))
+
+  expect heaps.collect_suspects() == 1 and heaps.pack_idle(at(30s)) == 1
+  heaps.collect(session)
+  expect heaps.start(1 << 27, at(40s)) fails :heap_full
+  later = heaps.start(1, at(10s))
+  expect heaps.deadline(session) == at(60s) and heaps.deadline(later) == at(70s)
+}
+
+test "a session doesn't inherit the deadline of the one that had its place" {
+  var heaps = Heaps.new(5s, tag: 0, silence_limit: each(none, 60s), call_limit: 60s)
+  ended = heaps.start(1, at(0s))
+  heaps.end(ended)
+  expect heaps.next_deadline() is none
+
+  next = heaps.start(1, at(30s))
+  expect heaps.deadline(next) == at(90s) and heaps.next_deadline() == at(90s)
+  expect heaps.deadline(ended) fails :no_such_session
+}
+
+test "a limit that outlasts the clock gives no deadline, and the other limit still does" {
+  forever = Duration.from_ms(Int.max_value())
+  (silence_limit, call_limit) = each((forever, 60s), (60s, forever), (forever, forever))
+  var heaps = Heaps.new(5s, 0, silence_limit, call_limit)
+  session = heaps.start(1, at(0s))
+  deadline = if silence_limit == call_limit { none } else { some(at(60s)) }
+  expect heaps.deadline(session) == deadline and heaps.next_deadline() == deadline
+}
+
+test "a limit can't be negative" {
+  sim.allow_panics(1)
+  (silence_limit, call_limit) = each((-1us, 0s), (0s, -1us))
+  expect tasks.isolated(() => {
+    Heaps.new(5s, 0, silence_limit, call_limit).session_count
+  }) fails tasks.StopReport { .. }
+}
