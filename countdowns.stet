@@ -44,6 +44,10 @@ pub inline fn Countdowns.end_of(self, slot: u32) -> MonotonicTime? {
   if limit <= MonotonicTime.distant_future() - began { began + limit } else { none }
 }
 
+pub inline fn Countdowns.has_run_out(self, slot: u32, now: MonotonicTime) -> Bool {
+  @limit is some(limit) and now - @entries[slot].began >= limit
+}
+
 // The slot whose countdown runs out first, and when.
 pub fn Countdowns.first_to_end(self) -> (u32, MonotonicTime)? {
   if @first == no_slot { none } else { (@first, try @end_of(@first)) }

@@ -21,8 +21,11 @@ test "the countdowns agree with a plain list" (seed: u32) {
     }
 
     expect countdowns.first_to_end() == plain.first()
-    for (other, end) in plain { expect countdowns.end_of(other) == end }
     expect countdowns.entries.size <= slot_count
+    for (other, end) in plain {
+      expect countdowns.end_of(other) == end
+      expect countdowns.has_run_out(other, at(seconds)) == (end <= at(seconds))
+    }
   }
 }
 
@@ -41,6 +44,7 @@ test "a countdown can end with the clock, but one that would end later never doe
   countdowns.begin(0, end - 5s)
   countdowns.begin(1, end - 5s + 1us)
   expect countdowns.first_to_end() == (0, end) and countdowns.end_of(1) is none
+  expect countdowns.has_run_out(0, end) and not countdowns.has_run_out(1, end)
 
   countdowns.remove(0)
   expect countdowns.first_to_end() is none

@@ -28,6 +28,10 @@ internal inline fn Deadlines.remove(edit self, slot: u32) {
   @call.remove(slot)
 }
 
+pub inline fn Deadlines.is_overdue(self, slot: u32, now: MonotonicTime) -> Bool {
+  @silence.has_run_out(slot, now) or @call.has_run_out(slot, now)
+}
+
 pub fn Deadlines.time_for(self, slot: u32) -> MonotonicTime? {
   silent = @silence.end_of(slot) else return @call.end_of(slot)
   too_long = @call.end_of(slot) else return silent

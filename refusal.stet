@@ -9,6 +9,7 @@ pub type Refusal =
   | heap_full
   | too_many_sessions
   | too_many_texts
+  | timed_out
 
 Refusal is Shown {
   fn text(self) -> Text {
@@ -20,6 +21,7 @@ Refusal is Shown {
       :heap_full => "a session's heap can't hold more than 512 MiB"
       :too_many_sessions => "all 2^32 - 1 places for sessions are in use"
       :too_many_texts => "all 2^32 places for texts are in use"
+      :timed_out => "the session has timed out"
     }
   }
 }

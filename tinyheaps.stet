@@ -251,7 +251,8 @@ pub fn Heaps.deadline(self, session: SessionId) -> MonotonicTime? fails Refusal 
 }
 
 // Lets `work` read and change one session's objects, and then collects the heap if it has filled
-// up. If `work` fails, what it changed stays changed, and its failure is passed on.
+// up. If `work` fails, what it changed stays changed, and its failure is passed on. A session
+// that's overdue at `now` is refused as `:timed_out`.
 pub fn Heaps.turn<R: Owned, E>(
   edit self,
   session: SessionId,
@@ -259,7 +260,7 @@ pub fn Heaps.turn<R: Owned, E>(
   work: fn(edit Turn) -> R fails Refusal | E,
 ) -> R fails Refusal | E {
   claim @keeps_other_heaps(old self, session.slot)
-  claim if (old self).has(session) {
+  claim if (old self).has(session) and not (old @deadlines).is_overdue(session.slot, now) {
     @idle.last_active(session.slot) >= now and @idle.is_queued(session.slot)
   } else {
     fails and identical(self, old self)
@@ -272,6 +273,8 @@ pub fn Heaps.turn<R: Owned, E>(
 
   slot = @slot_of(session)
   @table.prefetch(slot, @current.heap.memory)
+  if @deadlines.is_overdue(slot, now) { fail :timed_out }
+
   @idle.touch(slot, now)
   @deadlines.note_turn(slot, @idle.latest)
   begin_turn(slot, edit @current, edit @table)

@@ -69,3 +69,32 @@ test "a limit can't be negative" {
     Heaps.new(5s, 0, silence_limit, call_limit).session_count
   }) fails tasks.StopReport { .. }
 }
+
+test "a turn is refused from the very moment of its deadline, and not a microsecond sooner" {
+  (silence_limit, call_limit) = each((60s, 180s), (180s, 60s))
+  var heaps = Heaps.new(5s, 0, silence_limit, call_limit)
+  session = heaps.start(1, at(0s))
+  expect press(edit heaps, session, 60s) fails :timed_out
+  press(edit heaps, session, 60s - 1us)
+}
+
+test "a late key press isn't run, and leaves its session to be used as before" {
+  var heaps = with_usual_limits(), has_run = false
+  session = heaps.start(1, at(0s))
+  expect heaps.turn(session, at(60s), (edit _turn) => { has_run = true }) fails :timed_out
+  expect not has_run and heaps.deadline(session) == at(60s) and heaps.next_pack_time() == at(5s)
+
+  expect heaps.pack_idle(at(60s)) == 1
+  expect press(edit heaps, session, 61s) fails :timed_out
+  expect heaps.heap_size(session).is_packed
+  heaps.collect(session)
+  heaps.end(session)
+}
+
+test "a turn is judged by its own time, and then counts as being at the latest" {
+  var heaps = with_usual_limits()
+  session = heaps.start(1, at(0s))
+  _ = heaps.start(1, at(100s))
+  press(edit heaps, session, 59s)
+  expect heaps.deadline(session) == at(160s)
+}
