@@ -93,6 +93,12 @@ pub inline fn Sessions.has(self, session: SessionId) -> Bool {
     and slot.generation == session.generation
 }
 
+internal fn Sessions.id_in(self, slot: u32) -> SessionId {
+  proved require @is_live(slot)
+
+  SessionId { tag: @tag, slot, generation: @slots[slot].generation }
+}
+
 // The new session has no heap until one is closed into its slot.
 pub fn Sessions.add(edit self) -> SessionId fails Refusal {
   claim if fails { identical(self, old self) }

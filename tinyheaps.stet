@@ -29,6 +29,7 @@ pub type Record = turns.Record
 pub type Blob = turns.Blob
 pub type Claim = turns.Claim
 pub type SessionId = sessions.SessionId
+pub type TimeoutReason = deadlines.TimeoutReason
 
 const unlimited: Size = 1 << 56
 
@@ -218,25 +219,7 @@ pub fn Heaps.end(edit self, session: SessionId) fails Refusal {
 
   claim @keeps_other_heaps(old self, session.slot)
 
-  slot = @slot_of(session)
-  @table.prefetch(slot, @current.heap.memory)
-  @table.open(slot, edit @current.heap)
-  @current.heap.release(edit @current.store)
-  @table.remove(slot)
-  @idle.remove(slot)
-  @deadlines.remove(slot)
-  @suspects.clear(slot)
-  @session_count -= 1
-
-  // Its block has been freed, but nobody else's.
-  prove @table.fits(@current.heap.memory)
-  if @session_count == 0 {
-    // No block is left in the arena.
-    prove every other: u32 { not @table.is_live(other) }
-    @current.heap.memory.let_go()
-  }
-
-  proof other_heaps_are_the_same(old self, self, slot)
+  @end_slot(@slot_of(session))
 }
 
 pub fn Heaps.has(self, session: SessionId) -> Bool {
@@ -277,16 +260,7 @@ pub fn Heaps.turn<R: Owned, E>(
 
   @idle.touch(slot, now)
   @deadlines.note_turn(slot, @idle.latest)
-  begin_turn(slot, edit @current, edit @table)
-  answer = work(edit @current) catch failure {
-    check_not_swapped(@current, @table)
-    finish_turn(slot, edit @current, edit @table, edit @collector, edit @suspects)
-    fail failure
-  }
-
-  check_not_swapped(@current, @table)
-  finish_turn(slot, edit @current, edit @table, edit @collector, edit @suspects)
-  answer
+  @run_turn(slot, work)
 }
 
 // Upkeep
@@ -329,6 +303,30 @@ pub fn Heaps.pack_idle(edit self, now: MonotonicTime, limit: Size = unlimited) -
 
 // When `pack_idle` will next have work, for setting a timer. It's none if every session is packed.
 pub fn Heaps.next_pack_time(self) -> MonotonicTime? { @idle.next_idle_at() }
+
+// Ends the sessions that are overdue at `now`, earliest deadline first, and returns how many. Each
+// first gets a parting turn, in which `work` is told its id and the reason. If `work` fails, that
+// session ends all the same, the failure is passed on, and the rest wait for the next call.
+pub fn Heaps.time_out<E>(
+  edit self,
+  now: MonotonicTime,
+  limit: Size = unlimited,
+  work: fn(edit Turn, SessionId, TimeoutReason) fails E,
+) -> ignorable Int fails E {
+  var count = 0
+  while count < limit and @deadlines.earliest() is some(due) and due.time <= now {
+    session = @table.id_in(due.slot)
+    @run_turn(due.slot, (edit turn) => work(edit turn, session, due.reason)) catch failure {
+      @end_slot(due.slot)
+      fail failure
+    }
+
+    @end_slot(due.slot)
+    count += 1
+  }
+
+  count
+}
 
 // The earliest of all the sessions' deadlines, for setting a timer.
 pub fn Heaps.next_deadline(self) -> MonotonicTime? { @deadlines.earliest()?.time }
@@ -404,6 +402,45 @@ pub fn Heaps.heap_size(self, session: SessionId) -> HeapSize fails Refusal {
 fn Heaps.slot_of(self, session: SessionId) -> u32 fails Refusal {
   if not @has(session) { fail :no_such_session }
   session.slot
+}
+
+inline fn Heaps.run_turn<R: Owned, E>(edit self, slot: u32, work: fn(edit Turn) -> R fails E) -> R
+    fails E {
+  proved require @table.is_live(slot)
+
+  begin_turn(slot, edit @current, edit @table)
+  answer = work(edit @current) catch failure {
+    check_not_swapped(@current, @table)
+    finish_turn(slot, edit @current, edit @table, edit @collector, edit @suspects)
+    fail failure
+  }
+
+  check_not_swapped(@current, @table)
+  finish_turn(slot, edit @current, edit @table, edit @collector, edit @suspects)
+  answer
+}
+
+inline fn Heaps.end_slot(edit self, slot: u32) {
+  proved require @table.is_live(slot)
+
+  @table.prefetch(slot, @current.heap.memory)
+  @table.open(slot, edit @current.heap)
+  @current.heap.release(edit @current.store)
+  @table.remove(slot)
+  @idle.remove(slot)
+  @deadlines.remove(slot)
+  @suspects.clear(slot)
+  @session_count -= 1
+
+  // Its block has been freed, but nobody else's.
+  prove @table.fits(@current.heap.memory)
+  if @session_count == 0 {
+    // No block is left in the arena.
+    prove every other: u32 { not @table.is_live(other) }
+    @current.heap.memory.let_go()
+  }
+
+  proof other_heaps_are_the_same(old self, self, slot)
 }
 
 inline fn Heaps.collect_slot(edit self, slot: u32) {

@@ -1,7 +1,7 @@
 // Uses every name that the package offers. outside.sh also runs this from another project, where a
 // name that's only `internal` would be refused.
 import tinyheaps {
-  Blob, Claim, HeapSize, Heaps, Record, Refusal, SessionId, Tag, TextId, Turn, Value,
+  Blob, Claim, HeapSize, Heaps, Record, Refusal, SessionId, Tag, TextId, TimeoutReason, Turn, Value,
 }
 
 fn check(is_true: Bool, what: Str) {
@@ -27,6 +27,23 @@ fn fill_page(edit turn: Turn, menu: TextId) {
 fn refusal_to_end(edit heaps: Heaps, session: SessionId) -> Refusal? {
   heaps.end(session) catch refusal { return refusal }
   none
+}
+
+fn time_out_caller(now: MonotonicTime) {
+  var heaps = Heaps.new(idle_time: 5s, tag: 2, silence_limit: 1m, call_limit: 3m)
+  session = heaps.start(root_fields: 1, now: now)
+  check(
+    heaps.deadline(session) == now + 1m and heaps.next_deadline() == now + 1m,
+    "it has a minute",
+  )
+
+  var answer = "", partings = List<(SessionId, TimeoutReason)>()
+  heaps.turn(session, now + 1m, (edit _turn) => {}) catch refusal { answer = "{refusal}" }
+  check(answer == "the session has timed out", "a late key press is refused")
+
+  heaps.time_out(now + 1m, limit: 9, (edit _turn, id, reason) => partings.push((id, reason)))
+  check(partings == [(session, :silent)], "the session is timed out")
+  check("{partings[0].1}" == "silent", "a reason can be printed")
 }
 
 fn main() {
@@ -56,4 +73,5 @@ fn main() {
   check(refusal_to_end(edit heaps, session) is none, "the session ends")
   refusal = refusal_to_end(edit heaps, session) else panic("it ended twice")
   check(refusal == :no_such_session and "{refusal}" == "the session has ended", "it says why")
+  time_out_caller(now)
 }

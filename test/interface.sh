@@ -38,7 +38,8 @@ check_use_of_heaps() {
 # proved.stet has to make every call that could change a turn or give out a reference.
 check_use_of_turns() {
   case $1 in
-    'pub fn Heaps.turn<'* | 'pub type Turn = turns.Turn' | 'pub unique type Turn { … }') ;;
+    'pub fn Heaps.turn<'* | 'pub fn Heaps.time_out<'*) ;;
+    'pub type Turn = turns.Turn' | 'pub unique type Turn { … }') ;;
     *' is Equal' | *' is Shown') ;;
     *' is '*) refuse "$1" "A trait's methods aren't listed, so they could change a turn unseen." ;;
     *' fn '*)
