@@ -1,7 +1,7 @@
 // Takes the same steps on the package and on a plain version, and compares them after each one.
 
 import random
-import tinyheaps { Heaps, Record, SessionId, TextId, Turn, Value }
+import tinyheaps { Heaps, Record, SessionId, TextId, TimeoutReason, Turn, Value }
 import ./plain_heap { Field, PlainHeap }
 import ./plain_suspects { PlainSuspects }
 
@@ -17,7 +17,9 @@ type Step =
   | collect(u8)
   | collect_suspects(u8)
   | pack_idle(u8)
+  | time_out(u8, List<Write>, Bool)  // With true, a parting turn fails after its writes.
   | wait_a_second
+  | go_back_a_second
 
 type Source =
   | nothing
@@ -32,10 +34,17 @@ type Source =
 data Write { record: u8 = 0, field: u8? = none, source: Source }
 
 data PlainText { id: TextId, words: Text, is_retired: Bool = false }
-data PlainSession { id: SessionId, place: Int, heap: PlainHeap, last_turn: Int }
+data PlainSession { id: SessionId, place: Int, heap: PlainHeap, start: Int, last_turn: Int }
+
+// These are in seconds.
+type Limit = Int where 0 <= it <= 30
+data Limits { silence: Limit? = none, call: Limit? = none }
+
+data GaveUp {}
 
 data Pair {
   heaps: Heaps = Heaps.new(idle_seconds * 1s, tag: 0),
+  limits: Limits = Limits {},
   texts: List<PlainText> = [],
   sessions: List<PlainSession> = [],
   ended: List<SessionId> = [],
@@ -43,6 +52,13 @@ data Pair {
   unpacked_places: List<Int> = [],  // The longest idle is first.
   suspects: PlainSuspects = PlainSuspects {},
   seconds: Int = 0,
+  latest: Int = 0,  // Of all the starts and turns so far.
+}
+
+fn Pair.with_limits(limits: Limits) -> Pair {
+  silence_limit = limits.silence.map(seconds => seconds * 1s)
+  call_limit = limits.call.map(seconds => seconds * 1s)
+  Pair { heaps: Heaps.new(idle_seconds * 1s, 0, silence_limit, call_limit), limits }
 }
 
 fn picked(pick: u8, count: Int) -> Int? {
@@ -82,7 +98,9 @@ fn Pair.take_step(edit self, step: Step) {
     }
     :collect_suspects(pick) => @collect_suspects(limit_for(pick))
     :pack_idle(pick) => @pack_idle(limit_for(pick))
+    :time_out(pick, writes, gives_up) => @time_out(limit_for(pick), writes, gives_up)
     :wait_a_second => @seconds += 1
+    :go_back_a_second => if @seconds > 0 { @seconds -= 1 }
   }
 
   @expect_agreement()
@@ -91,13 +109,19 @@ fn Pair.take_step(edit self, step: Step) {
 fn Pair.start(edit self, root_fields: Size) {
   id = @heaps.start(root_fields, @now())
   place = @vacant_places.pop() else @sessions.size
-  @sessions.push(PlainSession { id, place, heap: PlainHeap.new(root_fields), last_turn: @seconds })
+  heap = PlainHeap.new(root_fields)
+  @latest = max(@latest, @seconds)
+  @sessions.push(PlainSession { id, place, heap, start: @latest, last_turn: @latest })
   @unpacked_places.push(place)
 }
 
 fn Pair.end(edit self, n: Int) {
+  @heaps.end(@sessions[n].id)
+  @end_plain(n)
+}
+
+fn Pair.end_plain(edit self, n: Int) {
   session = @sessions.remove(n)
-  @heaps.end(session.id)
   @ended.push(session.id)
   @vacant_places.push(session.place)
   @unpacked_places.retain(place => place != session.place)
@@ -107,21 +131,24 @@ fn Pair.end(edit self, n: Int) {
 fn Pair.take_turn(edit self, n: Int, writes: [Write]) {
   now = @now()
   edit session = @sessions[n]
-  var may_have_dropped_claim = false
-  @heaps.turn(session.id, now, (edit turn) => {
-    var values = matched_values(turn, session.heap, @texts)
-    for write in writes {
-      if apply(write, edit turn, edit session.heap, edit values, @texts) {
-        may_have_dropped_claim = true
-      }
-    }
+  if session.is_overdue(@limits, @seconds) {
+    expect @heaps.turn(session.id, now, (edit turn) => turn.new_record(0)) fails :timed_out
+    return
+  }
 
-    _ = matched_values(turn, session.heap, @texts)
+  may_have_dropped_claim = @heaps.turn(session.id, now, (edit turn) => {
+    apply_all(writes, edit turn, edit session.heap, @texts)
   })
 
-  session.last_turn = @seconds
+  @latest = max(@latest, @seconds)
+  session.last_turn = @latest
   @unpacked_places.retain(place => place != session.place)
   @unpacked_places.push(session.place)
+  @finish_turn(n, writes, may_have_dropped_claim)
+}
+
+fn Pair.finish_turn(edit self, n: Int, writes: [Write], may_have_dropped_claim: Bool) {
+  session = @sessions[n]
   if session.heap.has_filled_up() or writes.any(write => write.source is :too_large(_)) {
     @collect_plain(n)
   } else if may_have_dropped_claim and session.heap.has_claims() {
@@ -172,6 +199,56 @@ fn Pair.pack_idle(edit self, limit: Size) {
 
 fn Pair.longest_idle(self) -> Int? { @session_in(try @unpacked_places.first()) }
 
+fn PlainSession.deadline(self, limits: Limits) -> Int? {
+  var ends = List<Int>()
+  if limits.silence is some(limit) { ends.push(@last_turn + limit) }
+  if limits.call is some(limit) { ends.push(@start + limit) }
+  ends.min()
+}
+
+fn PlainSession.reason(self, limits: Limits) -> TimeoutReason {
+  if limits.call is some(limit) and @deadline(limits) == @start + limit {
+    :too_long
+  } else {
+    :silent
+  }
+}
+
+fn PlainSession.is_overdue(self, limits: Limits, seconds: Int) -> Bool {
+  @deadline(limits) is some(deadline) and deadline <= seconds
+}
+
+fn Pair.earliest_deadline(self) -> Int? {
+  @sessions.filter_map(session => session.deadline(@limits)).min()
+}
+
+// Equal deadlines may go in any order, so this follows the package's choices, and checks each.
+fn Pair.time_out(edit self, limit: Size, writes: [Write], gives_up: Bool) {
+  due = min(limit, @sessions.count(session => session.is_overdue(@limits, @seconds)))
+  var partings = List<(Int, Bool)>()
+  count = some(@heaps.time_out(@now(), limit, (edit turn, id, reason) => {
+    edit session = @sessions.first_where(other => other.id == id) else panic("it isn't there")
+    expect reason == session.reason(@limits)
+    partings.push((session.place, apply_all(writes, edit turn, edit session.heap, @texts)))
+    if gives_up { fail GaveUp {} }
+  })) catch GaveUp(_) {
+    none
+  }
+
+  if gives_up and due > 0 {
+    expect count is none and partings.size == 1
+  } else {
+    expect count == due and partings.size == due
+  }
+
+  for (place, may_have_dropped_claim) in partings {
+    n = @session_in(place) else panic("it has had two parting turns")
+    expect @sessions[n].deadline(@limits) == @earliest_deadline()
+    @finish_turn(n, writes, may_have_dropped_claim)
+    @end_plain(n)
+  }
+}
+
 fn Pair.expect_agreement(self) {
   expect @heaps.session_count == @sessions.size and not @ended.any(id => @heaps.has(id))
   expect @heaps.heap_bytes() == @sessions.sum(session => @heaps.heap_size(session.id).capacity)
@@ -180,10 +257,12 @@ fn Pair.expect_agreement(self) {
     expect size.used == session.heap.used_bytes() and size.capacity == session.heap.capacity
     expect size.is_packed == not @unpacked_places.has(session.place)
     if size.is_packed { expect size.capacity == session.heap.live_bytes() }
+    expect @heaps.deadline(session.id) == session.deadline(@limits).map(at)
   }
 
   next_pack_time = @longest_idle().map(n => at(@sessions[n].last_turn + idle_seconds))
   expect @heaps.next_pack_time() == next_pack_time
+  expect @heaps.next_deadline() == @earliest_deadline().map(at)
 
   var stored = 0, retired = 0
   for n, text in @texts {
@@ -235,6 +314,17 @@ fn match_field(field: Field, value: Value, edit values: Map<Int, Value>) {
       values[id] = value
     }
   }
+}
+
+// Compares the heaps before and after. Returns whether any of the writes may have dropped a claim.
+fn apply_all(writes: [Write], edit turn: Turn, edit plain: PlainHeap, texts: [PlainText]) -> Bool {
+  var values = matched_values(turn, plain, texts), may_have_dropped_claim = false
+  for write in writes {
+    if apply(write, edit turn, edit plain, edit values, texts) { may_have_dropped_claim = true }
+  }
+
+  _ = matched_values(turn, plain, texts)
+  may_have_dropped_claim
 }
 
 // Stores a value in one of the records that the turn has seen, which may by now be garbage.
@@ -325,8 +415,8 @@ fn Pair.finish(edit self) {
   expect @heaps.heap_bytes() == 0 and @heaps.text_bytes() == 0
 }
 
-test "the package agrees with a plain version" (steps: List<Step>) {
-  var pair = Pair {}
+test "the package agrees with a plain version" (steps: List<Step>, limits: Limits) {
+  var pair = Pair.with_limits(each(Limits {}, limits))
   for step in [Step.publish(3), :start(3), :start(2)] { pair.take_step(step) }
   for step in steps { pair.take_step(step) }
   pair.finish()
@@ -348,6 +438,23 @@ fn take_long_run(seed: u32) {
   pair.finish()
 }
 
+test "the package agrees with a plain version as callers time out" (seed: u32, limits: Limits) {
+  set_time_limit(120s)
+  var pair = Pair.with_limits(limits), rng = random.new(seed)
+  for _ in 0..300 {
+    pick = u8(rng.below(256))
+    pair.take_step(match rng.below(20) {
+      0..=2 => :start(pick)
+      3..=6 => :wait_a_second
+      7 | 8 => :go_back_a_second
+      9 => :time_out(pick, random_writes(edit rng), rng.chance(0.3))
+      else => random_step(edit rng)
+    })
+  }
+
+  pair.finish()
+}
+
 fn random_step(edit rng: random.Rng) -> Step {
   pick = u8(rng.below(256))
   match rng.below(40) {
@@ -359,8 +466,12 @@ fn random_step(edit rng: random.Rng) -> Step {
     7..=10 => :collect_suspects(pick)
     11..=13 => :pack_idle(pick)
     14..=17 => :wait_a_second
-    else => :turn(pick, List.filled_by(rng.below(6), _ => random_write(edit rng)))
+    else => :turn(pick, random_writes(edit rng))
   }
+}
+
+fn random_writes(edit rng: random.Rng) -> List<Write> {
+  List.filled_by(rng.below(6), _ => random_write(edit rng))
 }
 
 fn random_write(edit rng: random.Rng) -> Write {
