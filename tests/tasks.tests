@@ -1,7 +1,7 @@
 import tasks
-import tinyheaps { Heaps, Refusal, SessionId, TextId }
+import tinyheaps { Heaps, Refusal, SessionId, TextId, TimeoutReason, Value }
 
-shared port Calls = Exchange { publish, dial, press, tidy, hang_up, claim_count }
+shared port Calls = Exchange { publish, dial, press, tidy, time_out, hang_up, claim_count }
 
 type Exchange { heaps: Heaps }
 
@@ -23,6 +23,17 @@ fn Exchange.press(edit self, session: SessionId, menu: TextId, now: MonotonicTim
 fn Exchange.tidy(edit self, now: MonotonicTime) {
   @heaps.pack_idle(now, limit: 1)
   @heaps.collect_suspects(limit: 1)
+}
+
+data Bill { presses: Value, reason: TimeoutReason }
+
+fn Exchange.time_out(edit self, now: MonotonicTime) -> List<Bill> fails Refusal {
+  var bills = List<Bill>()
+  @heaps.time_out(now, (edit turn, _, reason) => {
+    bills.push(Bill { presses: turn.get(turn.root(), 0), reason })
+  })
+
+  bills
 }
 
 fn Exchange.hang_up(edit self, session: SessionId) fails Refusal { @heaps.end(session) }
@@ -47,6 +58,37 @@ test "callers in several tasks keep their own state while the others tidy up"
     })
 
     expect counts == [4, 4, 4]
+  })
+
+  expect Calls.claim_count(menu) == 0
+}
+
+test "callers in several tasks are each billed once, for every press that was accepted"
+    with Calls = Exchange { heaps: Heaps.new(1s, tag: 0, silence_limit: 60s, call_limit: 180s) } {
+  menu = Calls.publish("menu")
+  simulate(only: [], () => {
+    // Each presses keys until it's refused, and times out whoever is overdue after each try.
+    bills = tasks
+      .map([25s, 40s, 50s, 100s], pause => {
+        session = Calls.dial(Clock.monotonic())
+        var written = List<Bill>(), is_refused = false
+        while not is_refused {
+          _ = Calls.press(session, menu, Clock.monotonic()) catch :timed_out | :no_such_session {
+            is_refused = true
+          }
+
+          written += Calls.time_out(Clock.monotonic())
+          expect tasks.sleep(pause) == :woke
+        }
+
+        written
+      })
+      .flat_map(written => written)
+
+    expect bills.size == 4 and bills.has(Bill { presses: :number(1), reason: :silent })
+    for presses in [8, 5, 4] {
+      expect bills.has(Bill { presses: :number(presses), reason: :too_long })
+    }
   })
 
   expect Calls.claim_count(menu) == 0

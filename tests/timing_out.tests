@@ -110,6 +110,33 @@ test "timing out stops at its limit, or at a parting turn that fails" {
   expect partings_at(edit heaps, 100s) == [(c, :silent), (d, :silent)]
 }
 
+data BillingIsDown {}
+
+test "a parting turn's own failure is passed on, and its session's claims are released once" {
+  var heaps = with_usual_limits()
+  menu = heaps.publish("menu")
+  sessions = [0s, 1s].map(time => heaps.start(2, at(time)))
+  for session in sessions {
+    heaps.turn(
+      session,
+      at(1s),
+      (edit turn) => turn.set(turn.root(), 0, :text(turn.new_claim(menu))),
+    )
+  }
+
+  // The heap may have filled up, or outgrown the arena.
+  typed = "1".repeat(each(1, 200, 5000))
+  expect heaps.time_out(at(100s), (edit turn, _, _) => {
+    _ = turn.new_claim(menu)
+    turn.set(turn.root(), 1, :blob(turn.new_blob(typed)))
+    if shown_text(turn) == "menu" { fail BillingIsDown {} }
+  }) fails BillingIsDown {}
+
+  expect heaps.claim_count(menu) == 1 and heaps.heap_bytes() == 256
+  expect heaps.time_out(at(100s), (edit turn, _, _) => { expect shown_text(turn) == "menu" }) == 1
+  expect heaps.claim_count(menu) == 0 and heaps.collect_suspects() == 0
+}
+
 test "the time of a late key press, or of timing out, doesn't count as already given" {
   var heaps = with_usual_limits()
   a = heaps.start(1, at(100s))
