@@ -1,8 +1,10 @@
 // Runs one load, and prints how many bytes the process grew by. Each load needs a process of its
 // own, or it would reuse what an earlier one had freed. test/memory.sh has the limits.
+//
+// With `timed` after the load's name, its sessions have a silence limit and a call limit.
 import runtime
 import tasks
-import tinyheaps { Heaps, Refusal, TextId }
+import tinyheaps { Heaps, Refusal, SessionId, TextId }
 import ./calls { callers }
 
 // A heap that holds this much is too large for the arena.
@@ -15,6 +17,7 @@ type Load =
   | brief_calls
   | overlapping_calls
   | calls_without_upkeep
+  | vanishing_callers
 
 fn resident_bytes() -> Int {
   _ = tasks.sleep(100ms)  // The runtime's last sample may be about 10 ms old.
@@ -32,6 +35,8 @@ fn growth_from_pausing(
     now += 1ms
     arrive(edit heaps, now)
     heaps.pack_idle(now)
+    heaps.time_out(now, (edit _turn, _, _) => {})
+    check_none_is_overdue(heaps, now)
   }
 
   growth = resident_bytes() - before
@@ -39,6 +44,10 @@ fn growth_from_pausing(
   if heaps.heap_bytes() != callers * 64 { panic("each caller should have 64 live bytes") }
   if growth < heaps.heap_bytes() { panic("the measurement has missed some of the live objects") }
   growth
+}
+
+fn check_none_is_overdue(heaps: Heaps, now: MonotonicTime) {
+  if heaps.next_deadline() is some(deadline) and deadline <= now { panic("a session is overdue") }
 }
 
 fn start_silently(edit heaps: Heaps, now: MonotonicTime) { _ = heaps.start(15, now) }
@@ -93,8 +102,39 @@ fn growth_from_overlapping_calls(edit heaps: Heaps, has_upkeep: Bool) -> Int {
   resident_bytes() - before
 }
 
-fn growth_from(load: Load) -> Int {
-  var measured = Heaps.new(5s, tag: 0)
+// A caller starts each millisecond, and is timed out a minute later. The first million aren't
+// measured.
+fn growth_from_vanishing_callers(edit heaps: Heaps) -> Int {
+  var now = Clock.monotonic(), before = 0, timed_out = 0, waiting = Deque<SessionId>()
+  for caller in 0..3_000_000 {
+    if caller == 1_000_000 { before = resident_bytes() }
+    now += 1ms
+    waiting.push_back(heaps.start(15, now))
+    heaps.pack_idle(now)
+    timed_out += heaps.time_out(now, (edit _turn, session, _) => {
+      if waiting.pop_front() != session { panic("they should go in the order that they started") }
+    })
+
+    check_none_is_overdue(heaps, now)
+  }
+
+  growth = resident_bytes() - before
+  if timed_out != 2_940_000 or heaps.session_count != 60_000 { panic("60,000 should be left") }
+  growth
+}
+
+// Only the vanishing callers reach their deadlines.
+fn timed_heaps_for(load: Load) -> Heaps {
+  (silence_limit, call_limit) = match load {
+    :silent_callers | :pressing_callers | :once_large_callers => (120s, 180s)
+    :brief_calls | :overlapping_calls | :calls_without_upkeep => (12h, 24h)
+    :vanishing_callers => (60s, 180s)
+  }
+
+  Heaps.new(5s, 0, silence_limit, call_limit)
+}
+
+fn growth_from(load: Load, take measured: Heaps) -> Int {
   menu = measured.publish("menu")
   match load {
     :silent_callers => growth_from_pausing(edit measured, start_silently)
@@ -107,11 +147,14 @@ fn growth_from(load: Load) -> Int {
     :brief_calls => growth_from_brief_calls(edit measured)
     :overlapping_calls => growth_from_overlapping_calls(edit measured, has_upkeep: true)
     :calls_without_upkeep => growth_from_overlapping_calls(edit measured, has_upkeep: false)
+    :vanishing_callers => growth_from_vanishing_callers(edit measured)
   }
 }
 
 fn main() {
-  [name] = Env.args() else panic("pass the name of a load")
+  args = Env.args()
+  [name, ..] = args else panic("pass the name of a load")
   load = Load.from_name(name) else panic("there's no load with that name")
-  Console.print("{growth_from(load)}")
+  heaps = if args is [_, "timed"] { timed_heaps_for(load) } else { Heaps.new(5s, tag: 0) }
+  Console.print("{growth_from(load, heaps)}")
 }

@@ -8,27 +8,37 @@ stet build bench/memory.stet -o "$folder/memory"
 
 status=0
 
+# It takes the limit, and then the program's arguments.
 expect_at_most() {
-  growth=$("$folder/memory" "$1")
-  if [ "$growth" -le "$2" ]; then
-    echo "$1: $growth bytes"
+  limit=$1
+  shift
+  growth=$("$folder/memory" "$@")
+  if [ "$growth" -le "$limit" ]; then
+    echo "$*: $growth bytes"
   else
-    echo "$1: the process grew by $growth bytes, and the limit is $2" >&2
+    echo "$*: the process grew by $growth bytes, and the limit is $limit" >&2
     status=1
   fi
 }
 
-# Each of 100,000 paused sessions may cost 140 bytes, of which 64 are its live objects.
-paused_limit=$((100000 * 140))
-expect_at_most silent_callers $paused_limit
-expect_at_most pressing_callers $paused_limit
-expect_at_most once_large_callers $paused_limit
+# Each of 100,000 paused sessions may cost 140 bytes, of which 64 are its live objects, or 180 if it
+# has a deadline.
+for load in silent_callers pressing_callers once_large_callers; do
+  expect_at_most $((100000 * 140)) $load
+  expect_at_most $((100000 * 180)) $load timed
+done
 
 # Millions of calls should leave nothing behind. This allows for the pages that the program first
 # touches meanwhile, and is less than one bit for each call.
 ended_limit=$((256 * 1024))
-expect_at_most brief_calls $ended_limit
-expect_at_most overlapping_calls $ended_limit
-expect_at_most calls_without_upkeep $ended_limit
+for load in brief_calls overlapping_calls calls_without_upkeep; do
+  expect_at_most $ended_limit $load
+  expect_at_most $ended_limit $load timed
+done
+
+# This would take minutes if a call looked through all the sessions. The limit is on the processor's
+# time, so a busy machine doesn't fail it.
+ulimit -t 10
+expect_at_most $ended_limit vanishing_callers timed
 
 exit $status
