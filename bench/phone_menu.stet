@@ -22,16 +22,22 @@ const choice_field = 2
 pub data Totals { calls: Int = 0, text_read: Int = 0, packed: Int = 0, collected: Int = 0 }
 
 pub type PhoneMenu {
-  pub readonly heaps: Heaps = Heaps.new(idle_time: 5s, tag: 0),
+  pub readonly heaps: Heaps,
   pub readonly totals: Totals = Totals {},
+  pub readonly timed_out: Int = 0,
   texts: List<TextId> = [],
   sessions: List<SessionId> = [],
   rng: random.Rng = random.new(1),
   now: MonotonicTime,
 }
 
-pub fn PhoneMenu.new(callers: Size, now: MonotonicTime) -> PhoneMenu {
-  var menu = PhoneMenu { now }
+pub fn PhoneMenu.new(
+  callers: Size,
+  now: MonotonicTime,
+  silence_limit: Duration? = none,
+  call_limit: Duration? = none,
+) -> PhoneMenu {
+  var menu = PhoneMenu { heaps: Heaps.new(5s, 0, silence_limit, call_limit), now }
   for _ in 0..text_count { menu.texts.push(menu.publish()) }
   for _ in 0..callers { menu.sessions.push(menu.dial()) }
   menu
@@ -41,6 +47,7 @@ pub fn PhoneMenu.run(edit self, time: Duration) {
   for ms in 1..=time.ms() {
     @now += 1ms
     for _ in 0..presses_each_ms { @press() }
+    @time_out()
     if ms % 30_000 == 0 { @replace_text() }
     if ms % 100 == 0 { @tidy() }
   }
@@ -51,8 +58,13 @@ pub fn PhoneMenu.summary(self) -> Text {
   "{@totals}, {claims} claims, {@heaps.heap_bytes()} bytes of heaps, {@heaps.text_bytes()} of texts"
 }
 
+// A caller who has been timed out dials again.
 fn PhoneMenu.press(edit self) {
   caller = @rng.below(@sessions.size)
+  @press_key(caller) catch :no_such_session | :timed_out { @sessions[caller] = @dial() }
+}
+
+fn PhoneMenu.press_key(edit self, caller: Int) {
   session = @sessions[caller]
   match @rng.below(10) {
     0..=4 => {
@@ -94,6 +106,15 @@ fn PhoneMenu.dial(edit self) -> SessionId {
   })
 
   session
+}
+
+// Writing the bill isn't the package's work, so the parting turn only reads the phone number.
+fn PhoneMenu.time_out(edit self) {
+  if @heaps.next_deadline() is some(deadline) and deadline <= @now {
+    @timed_out += @heaps.time_out(@now, upkeep_limit, (edit turn, _, _) => {
+      if turn.get(turn.root(), phone_field) is not :number(_) { panic("dialing stores the number") }
+    })
+  }
 }
 
 fn PhoneMenu.tidy(edit self) {
