@@ -1,5 +1,6 @@
-// `Heaps.turn` is only proved for the closures that it's given, so this gives it one that can make
-// any calls at all. It's only here for its proofs, and the package's users can't import it.
+// `Heaps.turn` and `Heaps.time_out` are only proved for the closures that they're given, so this
+// gives each one that can make any calls at all. It's only here for its proofs, and the package's
+// users can't import it.
 
 import ./tinyheaps { Heaps, SessionId, TextId, Turn, Value }
 
@@ -57,6 +58,37 @@ pub fn swap_turn(
     if other.tag != turn.tag { swap(edit turn, edit other) }
     if gives_up { fail GaveUp {} }
   }) catch _ {}
+}
+
+pub data Parting { values: List<Value>, calls: List<Call>, gives_up: Bool }
+
+// Each parting turn may do something different. It starts with any numbers, and any references from
+// earlier turns or from a Heaps with another tag.
+pub fn time_out_anyhow(
+  edit heaps: Heaps,
+  now: MonotonicTime,
+  limit: Size,
+  edit partings: List<Parting>,
+) {
+  claim heaps.keeps_texts(old heaps)
+  claim if (old heaps).is_valid() { heaps.is_valid() }
+
+  _ = heaps.time_out(
+    now,
+    limit,
+    (edit turn, _, _) => take_parting(edit turn, edit partings),
+  ) catch _ {}
+}
+
+fn take_parting(edit turn: Turn, edit partings: List<Parting>) {
+  claim turn.heap.memory.keeps_others(old turn.heap.memory)
+  claim turn.store.keeps_texts(old turn.store)
+  claim if (old turn).is_sound() { turn.carries_on(old turn) }
+
+  parting = partings.pop() else return
+  var values = parting.values.filter(value => turn.has_outdated(value))
+  make_calls(edit turn, edit values, parting.calls)
+  if parting.gives_up { fail GaveUp {} }
 }
 
 fn make_calls(edit turn: Turn, edit values: List<Value>, calls: [Call]) {

@@ -33,6 +33,32 @@ internal spec fn Heaps.keeps_other_heaps(self, before: Heaps, slot: Int) -> Bool
   every other: u32 { other == slot or @keeps_heap(before, other) }
 }
 
+// Nor has its deadline or its idle time moved, or whether it's packed or a suspect.
+spec fn Heaps.keeps_session(self, before: Heaps, slot: u32) -> Bool {
+  @keeps_heap(before, slot)
+    and @deadlines.keeps(before.deadlines, slot)
+    and @idle.last_active(slot) == before.idle.last_active(slot)
+    and @idle.is_queued(slot) == before.idle.is_queued(slot)
+    and @suspects.has(slot) == before.suspects.has(slot)
+}
+
+// This slot's session has ended, and no other has been touched.
+spec fn Heaps.has_ended(self, before: Heaps, slot: u32) -> Bool {
+  @table.has_ended(before.table, slot)
+    and @table.slot_count() == before.table.slot_count()
+    and @session_count == before.session_count - 1
+    and (every other: u32 { other == slot or @keeps_session(before, other) })
+    and @keeps_texts(before)
+    and if before.is_valid() { @is_valid() }
+}
+
+spec fn Heaps.has_only_ended_overdue(self, before: Heaps, now: MonotonicTime) -> Bool {
+  @table.slot_count() == before.table.slot_count() and every slot: u32 {
+    @keeps_session(before, slot)
+      or (before.deadlines.is_past_limit(slot, now) and @table.has_ended(before.table, slot))
+  }
+}
+
 internal spec fn Heaps.keeps_texts(self, before: Heaps) -> Bool {
   @current.store.keeps_texts(before.current.store)
 }

@@ -361,6 +361,13 @@ pub spec fn Sessions.has_same_sessions(self, before: Sessions) -> Bool {
     and every n, earlier in before.slots { @slots[n].generation == earlier.generation }
 }
 
+// This slot's session has ended, and no other has had it since.
+pub spec fn Sessions.has_ended(self, before: Sessions, slot: Int) -> Bool {
+  before.is_live(slot)
+    and slot < @slots.size
+    and @slots[slot].generation == before.slots[slot].generation + 1
+}
+
 pub spec fn Sessions.has_revived_no_id(self, before: Sessions) -> Bool {
   @slots.size >= before.slots.size
     and every n, earlier in before.slots { @slots[n].generation >= earlier.generation }

@@ -55,6 +55,23 @@ pub unique type Heaps {
     if @idle.is_queued(slot) or @suspects.has(slot) { @table.is_live(slot) }
   }
 
+  // The limits run for just the sessions that are there, and from times that have been given.
+  claim every slot: u32 { @deadlines.has(slot) == @table.is_live(slot) }
+  claim @deadlines.all_began_by(@idle.latest)
+
+  // No call changes a limit. Those that add, move or remove a deadline have claims of their own.
+  claim every pub method {
+    @deadlines.silence.limit == old @deadlines.silence.limit
+      and @deadlines.call.limit == old @deadlines.call.limit
+  }
+
+  claim every pub method except [start, turn, end, time_out] {
+    identical(@deadlines, old @deadlines)
+  }
+
+  // Only the time of a start or a turn counts as given.
+  claim every pub method except [start, turn] { @idle.latest == old @idle.latest }
+
   // Every call keeps the rules that `is_valid` lists. proved.stet shows that for a turn.
   claim every pub method except [turn] {
     if (old self).is_valid() { @is_valid() }
@@ -66,8 +83,8 @@ pub unique type Heaps {
   // No call brings an ended session's id back.
   claim every pub method { @table.has_revived_no_id(old @table) }
 
-  // Nor an old reference. proved.stet shows that for a turn.
-  claim every pub method except [turn] { @current.number == old @current.number }
+  // Nor an old reference. proved.stet shows that for a turn, and `time_out` has a claim of its own.
+  claim every pub method except [turn, time_out] { @current.number == old @current.number }
 
   // An ended session's slot is reused, until 2^31 sessions have had it.
   claim every pub method { @table.has_only_grown_if_full(old @table) }
@@ -85,15 +102,15 @@ pub unique type Heaps {
     every slot: u32 { @idle.last_active(slot) >= (old @idle).last_active(slot) }
   }
 
-  // Only `pack_idle` packs a session. `end` has a claim of its own.
-  claim every pub method except [pack_idle, end] {
+  // Only `pack_idle` packs a session. `end` and `time_out` have claims of their own.
+  claim every pub method except [pack_idle, end, time_out] {
     every slot: u32 {
       if (old @idle).is_queued(slot) { @idle.is_queued(slot) }
     }
   }
 
-  // Nor does another call take away a heap's spare room. `start` and `turn` have their own claims.
-  claim every pub method except [pack_idle, start, turn] {
+  // Nor does another call take away a heap's spare room. The last three have their own claims.
+  claim every pub method except [pack_idle, start, turn, time_out] {
     before Memory.resize(blocks, capacity, kept) { leaves_room(blocks.capacity, capacity, kept) }
   }
 
@@ -114,6 +131,8 @@ pub fn Heaps.new(
   require if silence_limit is some(limit) { limit >= 0s }
   require if call_limit is some(limit) { limit >= 0s }
   claim result.is_valid() and result.idle.idle_time == idle_time and result.table.tag == tag
+  claim result.deadlines.silence.limit == silence_limit
+    and result.deadlines.call.limit == call_limit
 
   Heaps {
     table: Sessions.new(tag),
@@ -179,6 +198,14 @@ pub fn Heaps.start(edit self, root_fields: Size, now: MonotonicTime) -> SessionI
     if (old @table).is_live(slot) { @keeps_heap(old self, slot) }
   }
 
+  // Both limits run from now, or from a later time that was already given.
+  claim if succeeds {
+    @idle.latest == max(now, old @idle.latest)
+      and @deadlines.silence.began(result.slot) == @idle.latest
+      and @deadlines.call.began(result.slot) == @idle.latest
+      and @deadlines.keeps_others(old @deadlines, result.slot)
+  }
+
   // It shows nothing of the caller who had its block before.
   claim if succeeds { @state_of(result.slot).has_empty_root(root_fields) }
 
@@ -218,6 +245,7 @@ pub fn Heaps.end(edit self, session: SessionId) fails Refusal {
   }
 
   claim @keeps_other_heaps(old self, session.slot)
+  claim @deadlines.keeps_others(old @deadlines, session.slot)
 
   @end_slot(@slot_of(session))
 }
@@ -230,6 +258,13 @@ pub fn Heaps.has(self, session: SessionId) -> Bool {
 
 // The session is overdue from this very moment. It's none if the session never will be.
 pub fn Heaps.deadline(self, session: SessionId) -> MonotonicTime? fails Refusal {
+  claim succeeds == @has(session)
+  claim if succeeds {
+    every now: MonotonicTime {
+      @deadlines.is_past_limit(session.slot, now) == (result is some(time) and time <= now)
+    }
+  }
+
   @deadlines.time_for(@slot_of(session))
 }
 
@@ -243,11 +278,17 @@ pub fn Heaps.turn<R: Owned, E>(
   work: fn(edit Turn) -> R fails Refusal | E,
 ) -> R fails Refusal | E {
   claim @keeps_other_heaps(old self, session.slot)
-  claim if (old self).has(session) and not (old @deadlines).is_overdue(session.slot, now) {
-    @idle.last_active(session.slot) >= now and @idle.is_queued(session.slot)
+  claim if (old self).has(session) and not (old @deadlines).is_past_limit(session.slot, now) {
+    @idle.last_active(session.slot) >= now
+      and @idle.is_queued(session.slot)
+      and @idle.latest == max(now, old @idle.latest)
+      and @deadlines.silence.began(session.slot) == @idle.latest
   } else {
     fails and identical(self, old self)
   }
+
+  claim @deadlines.keeps_others(old @deadlines, session.slot)
+  claim identical(@deadlines.call, old @deadlines.call)
 
   // `work` only resizes a heap through `SessionHeap.grow`.
   claim before Memory.resize(blocks, capacity, kept) {
@@ -313,15 +354,30 @@ pub fn Heaps.time_out<E>(
   limit: Size = unlimited,
   work: fn(edit Turn, SessionId, TimeoutReason) fails E,
 ) -> ignorable Int fails E {
+  // Each session is either left exactly as it was, or was overdue and has ended.
+  claim @has_only_ended_overdue(old self, now)
+
+  // Each parting turn has a new number, so it outdates the references of the one before.
+  claim @current.number - old @current.number == old @session_count - @session_count
+  claim 0 <= old @session_count - @session_count <= limit
+  claim if succeeds { result == old @session_count - @session_count }
+  claim if succeeds and result < limit {
+    every slot: u32 { not @deadlines.is_past_limit(slot, now) }
+  }
+
+  claim before Memory.resize(blocks, capacity, kept) {
+    leaves_room(blocks.capacity, capacity, kept)
+  } except [work]
+
   var count = 0
   while count < limit and @deadlines.earliest() is some(due) and due.time <= now {
-    session = @table.id_in(due.slot)
-    @run_turn(due.slot, (edit turn) => work(edit turn, session, due.reason)) catch failure {
-      @end_slot(due.slot)
-      fail failure
-    }
+    invariant @has_only_ended_overdue(old self, now)
+    invariant 0 <= count <= limit and count == old @session_count - @session_count
+    invariant @current.number == old @current.number + count
+    invariant @keeps_texts(old self)
+    invariant if (old self).is_valid() { @is_valid() }
 
-    @end_slot(due.slot)
+    @time_out_slot(due.slot, due.reason, work)
     count += 1
   }
 
@@ -329,7 +385,14 @@ pub fn Heaps.time_out<E>(
 }
 
 // The earliest of all the sessions' deadlines, for setting a timer.
-pub fn Heaps.next_deadline(self) -> MonotonicTime? { @deadlines.earliest()?.time }
+pub fn Heaps.next_deadline(self) -> MonotonicTime? {
+  claim every now: MonotonicTime {
+    (any slot: u32 { @deadlines.is_past_limit(slot, now) })
+      == (result is some(time) and time <= now)
+  }
+
+  @deadlines.earliest()?.time
+}
 
 // Collects sessions that may hold dead claims, and returns how many it collected. Those that claim
 // the most text go first. If it returns less than `limit`, no dead claim is left anywhere.
@@ -407,6 +470,10 @@ fn Heaps.slot_of(self, session: SessionId) -> u32 fails Refusal {
 inline fn Heaps.run_turn<R: Owned, E>(edit self, slot: u32, work: fn(edit Turn) -> R fails E) -> R
     fails E {
   proved require @table.is_live(slot)
+  claim @table.has_same_sessions(old @table) and @keeps_other_heaps(old self, slot)
+  claim every other: u32 {
+    other == slot or @suspects.has(other) == (old @suspects).has(other)
+  }
 
   begin_turn(slot, edit @current, edit @table)
   answer = work(edit @current) catch failure {
@@ -420,8 +487,49 @@ inline fn Heaps.run_turn<R: Owned, E>(edit self, slot: u32, work: fn(edit Turn) 
   answer
 }
 
+fn Heaps.time_out_slot<E>(
+  edit self,
+  slot: u32,
+  reason: TimeoutReason,
+  work: fn(edit Turn, SessionId, TimeoutReason) fails E,
+) fails E {
+  proved require @table.is_live(slot)
+  claim @has_ended(old self, slot) and @current.number == old @current.number + 1
+
+  @run_parting_turn(slot, reason, work) catch failure {
+    @end_slot(slot)
+    fail failure
+  }
+
+  @end_slot(slot)
+}
+
+fn Heaps.run_parting_turn<E>(
+  edit self,
+  slot: u32,
+  reason: TimeoutReason,
+  work: fn(edit Turn, SessionId, TimeoutReason) fails E,
+) fails E {
+  proved require @table.is_live(slot)
+  claim @table.has_same_sessions(old @table) and @current.number == old @current.number + 1
+  claim every other: u32 { other == slot or @keeps_session(old self, other) }
+  claim @keeps_texts(old self)
+  claim if (old self).is_valid() { @is_valid() } by {
+    other_heaps_are_the_same(old self, self, slot)
+    prove @has_right_counts()
+    prove @is_sound()
+  }
+
+  session = @table.id_in(slot)
+  @run_turn(slot, (edit turn) => work(edit turn, session, reason))
+}
+
 inline fn Heaps.end_slot(edit self, slot: u32) {
   proved require @table.is_live(slot)
+  claim @has_ended(old self, slot)
+  claim every text: u32 {
+    @table.claims_on(text) == (old @table).claims_besides(slot, text)
+  }
 
   @table.prefetch(slot, @current.heap.memory)
   @table.open(slot, edit @current.heap)

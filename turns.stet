@@ -280,12 +280,19 @@ internal spec fn Turn.will_outdate(self, value: Value) -> Bool {
   }
 }
 
+// The same, and this turn refuses it too. proved.stet picks the values to start a turn with by
+// this.
+internal fn Turn.has_outdated(self, value: Value) -> Bool {
+  (_, reference) = reference_in(value) else return true
+  reference.tag != @tag or reference.turn < @number
+}
+
 spec fn Turn.is_stale(self, value: Value) -> Bool {
   reference_in(value) is some((_, reference))
     and (reference.turn != @number or reference.tag != @tag)
 }
 
-spec fn reference_in(value: Value) -> (Kind, Reference)? {
+fn reference_in(value: Value) -> (Kind, Reference)? {
   match value {
     :nothing | :number(_) => none
     :record(record) => (:record, record.reference)
