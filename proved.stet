@@ -44,6 +44,19 @@ pub fn take_any_turn(
   prove if is_proper { heaps.is_sound() }
 }
 
+// A caller's key press is always taken before their deadline, and never from then on.
+pub fn press_key(edit heaps: Heaps, session: SessionId, now: MonotonicTime, edit runs: Int) {
+  claim if (old heaps).has(session) {
+    if (old heaps).deadline(session) is some(deadline) and deadline <= now {
+      fails :timed_out and runs == old runs
+    } else {
+      succeeds and runs == old runs + 1
+    }
+  }
+
+  heaps.turn(session, now, (edit _turn) => { runs += 1 })
+}
+
 // The one other thing that a closure can do to its Turn is to swap it for another Heaps'.
 pub fn swap_turn(
   edit heaps: Heaps,

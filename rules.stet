@@ -59,6 +59,19 @@ spec fn Heaps.has_only_ended_overdue(self, before: Heaps, now: MonotonicTime) ->
   }
 }
 
+// Whenever a session that's left is overdue, each one that has ended would have been too.
+spec fn Heaps.has_ended_earliest(self, before: Heaps) -> Bool {
+  every ended: u32 {
+    every left: u32 {
+      every now: MonotonicTime {
+        if @table.has_ended(before.table, ended) and @deadlines.is_past_limit(left, now) {
+          before.deadlines.is_past_limit(ended, now)
+        }
+      }
+    }
+  }
+}
+
 internal spec fn Heaps.keeps_texts(self, before: Heaps) -> Bool {
   @current.store.keeps_texts(before.current.store)
 }

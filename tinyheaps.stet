@@ -357,6 +357,21 @@ pub fn Heaps.time_out<E>(
   // Each session is either left exactly as it was, or was overdue and has ended.
   claim @has_only_ended_overdue(old self, now)
 
+  // Each one that ends has had exactly one parting turn, and no other has had any.
+  claim every session: SessionId {
+    hand_over(session: session).calls.size == Int((old self).has(session) and not @has(session))
+  } except [work]
+
+  claim before hand_over(turn, session, reason) {
+    (old self).has(session)
+      and (old @deadlines).is_past_limit(session.slot, now)
+      and reason == (old @deadlines).reason_for(session.slot)
+      and identical(turn.heap.state(), (old self).state_of(session.slot))
+  } except [work]
+
+  // None is left that was overdue sooner than one that has ended.
+  claim @has_ended_earliest(old self)
+
   // Each parting turn has a new number, so it outdates the references of the one before.
   claim @current.number - old @current.number == old @session_count - @session_count
   claim 0 <= old @session_count - @session_count <= limit
@@ -372,11 +387,24 @@ pub fn Heaps.time_out<E>(
   var count = 0
   while count < limit and @deadlines.earliest() is some(due) and due.time <= now {
     invariant @has_only_ended_overdue(old self, now)
+    invariant @has_ended_earliest(old self)
+    invariant every session: SessionId {
+      hand_over(session: session).calls.size == Int((old self).has(session) and not @has(session))
+    }
+
     invariant 0 <= count <= limit and count == old @session_count - @session_count
     invariant @current.number == old @current.number + count
     invariant @keeps_texts(old self)
     invariant if (old self).is_valid() { @is_valid() }
 
+    proof sessions.kept_heaps_are_the_same(
+      old @table,
+      old @current.heap.memory,
+      @table,
+      @current.heap.memory,
+    )
+    prove identical(@state_of(due.slot), (old self).state_of(due.slot))
+    prove due.reason == (old @deadlines).reason_for(due.slot)
     @time_out_slot(due.slot, due.reason, work)
     count += 1
   }
@@ -475,6 +503,10 @@ inline fn Heaps.run_turn<R: Owned, E>(edit self, slot: u32, work: fn(edit Turn) 
     other == slot or @suspects.has(other) == (old @suspects).has(other)
   }
 
+  claim before Memory.resize(blocks, capacity, kept) {
+    leaves_room(blocks.capacity, capacity, kept)
+  } except [work]
+
   begin_turn(slot, edit @current, edit @table)
   answer = work(edit @current) catch failure {
     check_not_swapped(@current, @table)
@@ -495,6 +527,16 @@ fn Heaps.time_out_slot<E>(
 ) fails E {
   proved require @table.is_live(slot)
   claim @has_ended(old self, slot) and @current.number == old @current.number + 1
+  claim every session: SessionId {
+    hand_over(session: session).calls.size == Int((old self).has(session) and session.slot == slot)
+  } except [work]
+
+  claim before hand_over(turn, session, told) {
+    (old self).has(session)
+      and session.slot == slot
+      and told == reason
+      and identical(turn.heap.state(), (old self).state_of(slot))
+  } except [work]
 
   @run_parting_turn(slot, reason, work) catch failure {
     @end_slot(slot)
@@ -521,7 +563,17 @@ fn Heaps.run_parting_turn<E>(
   }
 
   session = @table.id_in(slot)
-  @run_turn(slot, (edit turn) => work(edit turn, session, reason))
+  @run_turn(slot, (edit turn) => hand_over(edit turn, session, reason, work))
+}
+
+// A claim can't count the calls of a closure, so they all go through here.
+inline fn hand_over<E>(
+  edit turn: Turn,
+  session: SessionId,
+  reason: TimeoutReason,
+  work: fn(edit Turn, SessionId, TimeoutReason) fails E,
+) fails E {
+  work(edit turn, session, reason)
 }
 
 inline fn Heaps.end_slot(edit self, slot: u32) {
@@ -630,6 +682,10 @@ inline fn finish_turn(
       current.store.claims_in(text) - table.claims_on(text)
         == (old current.store).claims_in(text) - held
     }
+  }
+
+  claim before Memory.resize(blocks, capacity, kept) {
+    leaves_room(blocks.capacity, capacity, kept)
   }
 
   current.finish()
