@@ -60,8 +60,11 @@ internal inline fn Countdowns.restart(edit self, slot: u32, now: MonotonicTime) 
   proved require slot != no_slot and @has(slot) and @all_began_by(now)
   claim @has(slot) and @began(slot) == now and @keeps_others(old self, slot)
 
-  @remove(slot)
-  @begin(slot, now)
+  if @limit is none {
+    @running = proof_only(@running.with_countdown(slot, now))
+  } else {
+    @move_to_end(slot, now)
+  }
 }
 
 internal inline fn Countdowns.remove(edit self, slot: u32) {
@@ -107,6 +110,14 @@ pub fn Countdowns.first_to_end(self) -> (u32, MonotonicTime)? {
   }
 
   if @first == no_slot { none } else { (@first, try @end_of(@first)) }
+}
+
+// This isn't inline, since it would slow down turns that have no limit.
+fn Countdowns.move_to_end(edit self, slot: u32, now: MonotonicTime) {
+  proved require slot != no_slot and @has(slot) and @all_began_by(now)
+
+  @remove(slot)
+  @begin(slot, now)
 }
 
 // Terms for claims
