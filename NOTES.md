@@ -26,7 +26,7 @@ None.
 - One idle time serves all of a `Heaps`' sessions.
 - Every turn restarts its session's idle time, even one that only reads or whose work fails. A collection doesn't, and nor does a turn that's refused as timed out.
 - A session is idle from the very moment that its idle time is up. The idle time may be 0, but not negative.
-- A start or a turn whose time is earlier than one already given counts as being at the later time, which can only delay packing and deadlines. So one time that's a day ahead keeps every session that starts or takes a turn after it from being packed, or timed out as silent, for a day.
+- A start or a turn whose time is earlier than one already given counts as being at the later time, which can only delay packing and deadlines. So one time that's a day ahead keeps every session that starts or takes a turn after it from being packed, or timed out as silent, for a day. One that starts after it isn't timed out at all for that day.
 - Only a start or a turn that goes ahead gives such a time. A refused one doesn't, and nor does packing, timing out or a parting turn.
 - Whether a session is overdue is judged by the call's own time. So a turn whose time is before the deadline goes ahead, even after a later one was refused.
 - A negative silence limit or call limit is a panic in `Heaps.new`, as a negative idle time is.

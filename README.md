@@ -1,5 +1,5 @@
 # tinyheaps
-A small garbage-collected heap for each of a hundred thousand sessions, such as the callers on a phone menu, and one counted store for the long texts that they share. Each heap is collected alone, grows while it's busy, and is packed to its exact live size once it's idle. A paused session costs 40 to 50 bytes besides its live objects.
+A small garbage-collected heap for each of a hundred thousand sessions, such as the callers on a phone menu, and one counted store for the long texts that they share. Each heap is collected alone, grows while it's busy, and is packed to its exact live size once it's idle. A paused session costs 40 to 50 bytes besides its live objects, and about 40 more if it can time out.
 
 Add it to a Stet program with `stet add PATH/TO/THIS/FOLDER local/tinyheaps`.
 
@@ -7,7 +7,8 @@ Add it to a Stet program with `stet add PATH/TO/THIS/FOLDER local/tinyheaps`.
 import local/tinyheaps { Heaps }
 
 fn main() {
-  var heaps = Heaps.new(idle_time: 5s, tag: 1)  // If you make several, give each its own tag.
+  // If you make several, give each its own tag. Either limit can be left out.
+  var heaps = Heaps.new(idle_time: 5s, tag: 1, silence_limit: 1m, call_limit: 3m)
   menu = heaps.publish("1. ቀሪ ሂሳብ  2. ጥቅል ይግዙ")
   session = heaps.start(root_fields: 2, now: Clock.monotonic())
 
@@ -20,6 +21,10 @@ fn main() {
   })
 
   // Do this regularly, as from a timer. The limits keep each pause short.
+  heaps.time_out(Clock.monotonic(), limit: 1000, (edit turn, _session, reason) => {
+    if turn.get(turn.root(), 1) is :number(phone) { Console.print("bill +{phone}: {reason}") }
+  })
+
   heaps.pack_idle(Clock.monotonic(), limit: 1000)
   if heaps.retired_text_bytes() > 0 { heaps.collect_suspects(limit: 1000) }
 
@@ -35,8 +40,10 @@ demo/main.stet is a longer example. Build it with `stet build demo/main.stet -o 
 | `retire(text)` | Refuses new claims on it, and frees it once it has none. |
 | `claim_count(text)` | Its claims across all sessions, dead ones included. It's none once the text is freed. |
 | `start(root_fields, now)` | Starts a session, whose root is a record of that many fields. |
-| `turn(session, now, work)` | Runs `work` on the session's heap, and then collects the heap if it has filled up. |
+| `turn(session, now, work)` | Runs `work` on the session's heap, and then collects the heap if it has filled up. An overdue session is refused with `:timed_out`. |
 | `end(session)` | Frees the heap, and releases each of its claims. |
+| `deadline(session)` | When the session becomes overdue, or none if it never will. |
+| `time_out(now, limit, work)` | Gives each overdue session a parting turn and ends it, earliest deadline first, and returns how many. If that's less than `limit`, no overdue session is left. `next_deadline()` is the earliest deadline of all, or none. |
 | `pack_idle(now, limit)` | Packs the sessions whose idle time has passed, longest idle first. `next_pack_time()` says when there'll be one. |
 | `collect_suspects(limit)` | Collects sessions that may hold dead claims, starting with those that claim the most text. If it returns less than `limit`, no dead claim is left. |
 | `collect(session)` | Collects one session now. |
@@ -58,8 +65,26 @@ A turn has `root()`, and `get`, `set` and `field_count` for records. A field hol
 - **The package reads no clock and starts no tasks.** To use it from several tasks, keep it behind a `shared port`, as tests/tasks.tests does. For several cores, give each its own `Heaps`.
 - **Give each `Heaps` a different `tag`,** including one that replaces another. It then refuses the others' ids and references, as it would old ones, and panics if a closure swaps its `Turn` with one of theirs. `Heaps.new` has no default for it, and takes any from 0 to 4,294,967,295. Between two with the same tag, a stray id reaches another caller's session, and a stray reference can damage the open heap or read what an earlier session left there.
 
+## Timing out
+`Heaps.new` takes either, both or neither of two limits, for all its sessions. Each may be 0, or shorter than the idle time, but not negative.
+
+| Limit | Runs from | `TimeoutReason` |
+|-|-|-|
+| `silence_limit` | The session's start or its latest turn, even one that only read or whose work failed | `:silent` |
+| `call_limit` | Its start, whatever turns follow | `:too_long`, also if the two run out together |
+
+- **A session's deadline is when the first limit runs out,** and it's overdue from that very moment. Packing and collecting never move it.
+- **A late key press changes nothing.** Its turn fails with `:timed_out`, and its work isn't run. The session can still be measured, packed, collected or ended, but `end` gives it no parting turn.
+- **A parting turn can do all that a turn can,** such as read what the bill needs. Its work is given the turn, the session's id and the reason. The session ends before the next parting turn begins, which releases all its claims, including any that it has just taken.
+- **If the work fails, that session ends all the same,** so there's no second try at its bill. `time_out` passes the failure on, and the other overdue sessions wait for the next call.
+- **Times may come out of order.** A start or a turn counts as being no earlier than any start or turn before it, which can only put its deadline later. Whether a session is overdue is judged by the call's own time. The time of a late key press, or of `time_out`, moves no deadline.
+
 ## Speed
 bench/ten_minutes.stet runs ten busy minutes of a phone menu: 7,200,000 key presses on 100,000 sessions, with all their packing and collecting. It takes about 1.5 s on one core of a virtual machine, or 200 ns a press, and 33 to 35 MB. Much of that time is spent waiting for memory, so it ranges from 1 to 2.5 s with the machine's other load.
+
+Pass it a silence limit and a call limit in seconds to see what deadlines cost. It asks for the earliest deadline each millisecond, and times out whoever is overdue. With `60 180`, it times out 77,757 callers, who dial again. With `3600 3600`, it times out nobody, and gives the same answers as with no limits. Either takes about 8% longer, and 36 MB. The second runs 5% more instructions, which is a steadier measure. With neither limit, nothing is kept for a session, and a call only tests that there's no limit.
+
+`time_out` and `next_deadline` never look through the sessions. Starting, packing and timing out 3,000,000 silent callers, with a call of each after every start, takes about 0.2 s.
 
 bench/main.stet times each operation on 100,000 sessions, each with 64 live bytes. The turn makes three objects, and its time includes its share of collections.
 
@@ -75,11 +100,11 @@ bench/main.stet times each operation on 100,000 sessions, each with 64 live byte
 
 bench/unusual.stet times a lone session, sessions that never pause, and large heaps.
 
-With a caller arriving each millisecond and pausing, the process grew by 102 to 114 bytes for each session, of which 64 were its live objects. It's about 126 if each heap had once been too large for the arena. A busy session's heap takes at least 256 bytes.
+With a caller arriving each millisecond and pausing, the process grew by 102 to 114 bytes for each session, of which 64 were its live objects. It's about 126 if each heap had once been too large for the arena. Each limit adds 16 bytes a session, and some spare room, so with both it's 150 to 167 in all. A busy session's heap takes at least 256 bytes.
 - **Heaps of up to 4 KB share one arena,** where each starts at a multiple of 16 bytes. What packing or ending frees there goes to other sessions. The arena itself is only given back when the last session ends. So if those 100,000 are all busy at once, the process keeps about 310 bytes for each, even once they're packed.
 - **Now and then a call also tidies up,** by merging the arena's free space or shortening the queue of idle sessions. That takes time in proportion to the number of sessions, and the times above include it.
 
-package.counts tells the compiler which branches are common, which gains about 4%. After changing the busy code, make it again with `stet build bench/ten_minutes.stet -o tmp/bench --profile --for-package -- tmp/bench`.
+package.counts tells the compiler which branches are common, which gains about 4%. After changing the busy code, make it again with `stet build bench/ten_minutes.stet -o tmp/bench --profile --for-package -- sh -c 'tmp/bench && tmp/bench 60 180'`.
 
 ## What's proved
 - **Sessions are kept apart.** `start`, `turn`, `collect` and `end` leave every other session's heap where it was, with the same bytes, whether it's in the arena or too large for it. So does each collection or pack in a batch, and `collect_suspects` only touches the suspects that it picks. No two blocks overlap, no session's block is ever free space, and a resize copies only between its own two blocks.
@@ -94,12 +119,18 @@ package.counts tells the compiler which branches are common, which gains about 4
 - **An ended session's id never comes back.** `turn`, `collect` and `end` refuse it, and then change nothing, so a second `end` releases nothing. `collect` and `end` refuse no session that's there.
 - **An ended session's place is reused.** The table of sessions only grows, by one place, when each that it has is in use or has served 2^31 sessions.
 - **An id or a reference from a `Heaps` with another tag is refused.**
+- **A deadline is when the first limit runs out.** The limits are those given to `Heaps.new`. Both run from a session's start, only its own turns restart the silence limit, and nothing restarts the call limit. `deadline` and `next_deadline` give exactly the moment from which that session, or any, is overdue.
+- **No session is timed out, or refused as timed out, before its deadline.** From then on, a turn is refused, its work isn't run, and nothing changes.
+- **Each session that's timed out gets exactly one parting turn,** and no other gets any. That turn is told the right id and reason, and finds the heap just as it was when `time_out` was called.
+- **Timing out releases each of a session's claims once,** even if its parting turn fails, since the counts stay right. Every session that's left keeps its heap, its deadline and its idle time.
+- **`time_out` leaves no session with an earlier deadline than one that it ends.** It returns how many it ended, and if that's less than its limit, no overdue session is left.
 
-The main claims are in tinyheaps.stet and proved.stet. rules.stet, shape.stet, inventory.stet and moves.stet define most of their terms, and proofs/ has the lemmas. `stet prove` takes about a minute.
+The main claims are in tinyheaps.stet and proved.stet. rules.stet, shape.stet, inventory.stet, moves.stet and deadlines.stet define most of their terms, and proofs/ has the lemmas. `stet prove` takes about three minutes.
 
 ### Where the proofs stop
 - They cover calls that return or are refused. They don't rule out a panic, or a call that never ends.
-- A turn is proved for a closure that makes any list of `Turn`'s calls, in proved.stet. That the list is complete is only tested: test/interface.sh fails if it lacks a public call that could change a turn or give out a reference. A closure that swaps its `Turn` with that of another `Heaps` is covered only if their tags differ.
+- A turn, or a parting turn, is proved for a closure that makes any list of `Turn`'s calls, in proved.stet. That the list is complete is only tested: test/interface.sh fails if it lacks a public call that could change a turn or give out a reference. A closure that swaps its `Turn` with that of another `Heaps` is covered only if their tags differ, and not in a parting turn.
+- The proofs count parting turns as calls of `hand_over`, a one-line helper. That it calls the work once, with what it was given, is only tested.
 - What's proved of objects, counts and suspects holds as long as no turn is given a reference from another `Heaps` with the same tag. Nothing checks that. Even then, other sessions' heaps stay unchanged.
 
 ## What's checked as it runs
@@ -109,11 +140,12 @@ A session doesn't *read* another's objects. The collector and a turn are only ev
 The tests compare the package with a plain version after each of many generated steps, and run 100,000 sessions. They cover what's proved, and also that:
 - No call panics, and a fair call isn't refused.
 - Every idle session does get packed, longest idle first, and `next_pack_time` says when.
+- Within one call of `time_out`, parting turns come in the order of their deadlines, and one that fails stops the call and has its failure passed on.
 - Suspects are picked in the order given above, so each is picked in the end even with a small limit.
 - A busy heap grows, shrinks and is collected at the sizes in NOTES.md, up to the 512 MiB limit.
 - A heap is collected after a turn that ran out of room.
 - `pack_idle` and `collect_suspects` do nothing to a heap besides the proved pack or collection.
-- 100,000 paused sessions with 64 live bytes each cost the process at most 140 bytes each, and the process doesn't grow as millions of callers come and go. test/memory.sh measures both.
+- 100,000 paused sessions with 64 live bytes each cost the process at most 140 bytes each, or 180 with limits, and the process doesn't grow as millions of callers come and go or are timed out. test/memory.sh measures both, and allows 10 s of the processor for timing out 2,940,000.
 - The totals of bytes are right, and the arena loses no space.
 - A freed text's id doesn't reach the text that takes its place.
 - A `Heaps` can only be made by `Heaps.new`, and a program that gives it no tag doesn't build.
