@@ -1,7 +1,7 @@
 # Notes
 
 ## Open questions about the spec
-None.
+- Should a copy of a packed session say that it's packed? The ticket on copying says that a copy measures just as its original does, but rule 5 forbids packing it before its own idle time has passed. The rule wins: the copy has the same `used` and `capacity`, and its `is_packed` is false until `pack_idle` reaches it.
 
 ## What must always hold
 1. A caller's state reads back as it was written, however often its heap is collected, grown or packed.
@@ -18,23 +18,26 @@ None.
 12. Each session that's timed out gets exactly one parting turn, which finds its state as the caller left it.
 13. Timing out releases each of a session's claims once, even if its parting turn fails, and leaves every other session as it was.
 14. Neither timing out nor asking for the earliest deadline looks through all the sessions, apart from a tidy now and then.
+15. A new copy reads just as its original does, and the original is left as it was.
+16. Nothing that's done to one of the two afterwards changes what the other reads.
 
 ## Other rules
 - Publishing equal words twice makes two texts, so retiring one doesn't affect the other.
-- A retired text takes no new claims, even while older ones keep it in memory. Retiring it again is refused.
+- `new_claim` refuses a retired text, even while older claims keep it in memory. Only copying a session that claims it adds to its count. Retiring it again is refused.
 - Each `new_claim` counts as one claim, even if the session already has one on that text. Storing a claim in a second field doesn't count again.
+- A copy has its original's garbage too, and a claim of its own for each of the original's, dead or alive. It's collected at the size that the original would be.
 - One idle time serves all of a `Heaps`' sessions.
-- Every turn restarts its session's idle time, even one that only reads or whose work fails. A collection doesn't, and nor does a turn that's refused as timed out.
+- Every turn restarts its session's idle time, even one that only reads or whose work fails. A collection doesn't, and nor does being copied, or a turn that's refused as timed out.
 - A session is idle from the very moment that its idle time is up. The idle time may be 0, but not negative.
 - A start or a turn whose time is earlier than one already given counts as being at the later time, which can only delay packing and deadlines. So one time that's a day ahead keeps every session that starts or takes a turn after it from being packed, or timed out as silent, for a day. One that starts after it isn't timed out at all for that day.
-- Only a start or a turn that goes ahead gives such a time. A refused one doesn't, and nor does packing, timing out or a parting turn.
-- Whether a session is overdue is judged by the call's own time. So a turn whose time is before the deadline goes ahead, even after a later one was refused.
+- Only a start or a turn that goes ahead gives such a time, and a copy counts as a start. A refused one doesn't, and nor does packing, timing out or a parting turn.
+- Whether a session is overdue is judged by the call's own time. So a turn or a copy whose time is before the deadline goes ahead, even after a later one was refused.
 - A negative silence limit or call limit is a panic in `Heaps.new`, as a negative idle time is.
 - A limit that would run out after `MonotonicTime.distant_future()` never does, and gives no deadline.
 - Packing frees room for other sessions, and needn't give it back to the system.
 - The sizes that `heap_size` and `heap_bytes` report leave out the padding between blocks, which is up to 12 bytes.
 - A packed heap stays at its size until it next allocates.
 - A heap is collected after a turn that leaves it using more than three quarters of its busy size. That's the smallest power of two that's at least 256 bytes, and twice what was live at its last collection, up to the heap's limit.
-- A session is a suspect if it *may* hold a dead claim: it has claims, and since it was last collected it took a claim or overwrote a reference to a record or a claim. That can pick a session in vain, but never misses one.
+- A session is a suspect if it *may* hold a dead claim: it has claims, and since it was last collected it took a claim or overwrote a reference to a record or a claim. A copy of a suspect is a suspect. That can pick a session in vain, but never misses one.
 - Suspects are picked in rounds. One that falls under suspicion during a round waits for the next, however much text it claims. But one whose place in the table is still to come in this round is picked then, even if it was collected meanwhile, or has taken that place from an ended session.
 - The table of sessions never shrinks, but an ended session's place in it is reused. A place is only given up once 2^31 sessions have had it, since another would get an old id.
