@@ -486,6 +486,16 @@ fn claimed_bytes_from(first_claim: Address, objects: [u8], store: TextStore) -> 
   sum
 }
 
+// Counts every claim once more, for a heap that has just been copied. That includes the dead ones,
+// since the copy will release those too.
+pub fn SessionHeap.copy_claims(self, edit store: TextStore) {
+  var held = @tally.first_claim
+  while held != end_of_chain {
+    store.copy_claim(@text_slot(held))
+    held = @next_claim(held)
+  }
+}
+
 // Releases every claim, dead or alive. It also frees the block.
 pub fn SessionHeap.release(edit self, edit store: TextStore) {
   claim store.keeps_texts(old store)

@@ -210,3 +210,15 @@ test "a collection keeps a block of twice the size that's needed, and shrinks a 
   heap.collect_fully(edit collector, edit store)
   expect heap.capacity() == capacity
 }
+
+test "copying a heap's claims counts each once more, even if it's dead or its text is retired" {
+  var heap = new_heap(1), store = TextStore.new(tag: 0)
+  (menu, offer, unclaimed) = (store.publish("menu"), store.publish("offer"), store.publish("help"))
+  held = [menu, offer, menu].map(text => heap.new_claim(edit store, store.published_slot(text)))
+  heap.set_field(root, 0, layout.reference_to(:text_claim, held[0]))
+  store.retire(offer)
+
+  heap.copy_claims(edit store)
+  expect [menu, offer, unclaimed].map(text => store.claim_count(text)) == [4, 2, 0]
+  expect store.stored_bytes == 13 and store.retired_bytes == 5
+}

@@ -104,6 +104,14 @@ pub fn TextStore.add_claim(edit self, slot: u32) {
   @entries[slot].claims += 1
 }
 
+// Unlike a new claim, this may be on a retired text, since a copy has to read all that its original
+// does.
+pub fn TextStore.copy_claim(edit self, slot: u32) {
+  require slot < @entries.size and @entries[slot].claims > 0
+
+  @entries[slot].claims += 1
+}
+
 pub fn TextStore.release_claim(edit self, slot: u32) {
   require slot < @entries.size and @entries[slot].claims > 0
   claim every other: u32 {
