@@ -66,6 +66,19 @@ internal inline fn Memory.open_new(edit self, capacity: u32) {
   }
 }
 
+// Opens a new block with just these bytes. The list itself is only kept if the arena can't have it.
+internal fn Memory.open_new_from(edit self, take list: List<u8>) {
+  proved require not @is_own_list
+
+  capacity = u32(list.size)
+  if @place_in_arena(capacity) is some(offset) {
+    @open(offset, capacity)
+    @block().copy_from(list)
+  } else {
+    @open_own_list(list)
+  }
+}
+
 // A block in the arena needn't be closed.
 internal inline fn Memory.open(edit self, offset: u32, capacity: u32) {
   proved require @has_block(offset, capacity)
@@ -151,12 +164,7 @@ fn Memory.move_between_lists(edit self, capacity: u32, kept: u32) {
 
   list = list_of(@block()[..kept], capacity)
   @free()
-  if @place_in_arena(capacity) is some(offset) {
-    @open(offset, capacity)
-    @block().copy_from(list)
-  } else {
-    @open_own_list(list)
-  }
+  @open_new_from(list)
 }
 
 inline fn Memory.place_in_arena(edit self, capacity: u32) -> u32? {

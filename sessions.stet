@@ -153,6 +153,23 @@ internal inline fn Sessions.open(edit self, slot: u32, edit opened: SessionHeap)
   opened.tally = @slots[slot].tally()
 }
 
+// Opens a new heap that's just like this slot's, which stays where it is. An address is an offset
+// in its own block, so the same bytes make the same objects.
+internal fn Sessions.open_copy(self, slot: u32, edit opened: SessionHeap) {
+  proved require @is_live(slot) and @fits(opened.memory)
+
+  block = if @is_large(slot) {
+    copy @large_heap(slot).block
+  } else {
+    opened.memory.open(@offsets[slot], @slots[slot].capacity)
+    copy opened.memory.block()
+  }
+
+  opened.memory.open_new_from(block)
+  opened.tally = @tally(slot)
+  opened.holdings = proof_only(@holdings[slot])
+}
+
 internal inline fn Sessions.close(edit self, slot: u32, edit opened: SessionHeap) {
   proved require @is_live(slot) and @fits_around(opened.memory, slot)
   claim @only_changed(old self, slot) and @has_same_sessions(old self)

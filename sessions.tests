@@ -21,3 +21,20 @@ test "an ended session weighs nothing, even if its heap was large" {
   sessions.remove(slot)
   expect sessions.tally(slot) == Tally {} and sessions.total_capacity() == 0
 }
+
+test "a heap's copy has the same bytes and tally, in a block of its own" {
+  var sessions = Sessions.new(tag: 0), opened = SessionHeap.new()
+  (original, twin) = (sessions.add().slot, sessions.add().slot)
+  opened.open_new(each(1, 1000, 2000))
+  _ = opened.new_bytes("0911")
+  (bytes, tally) = (copy opened.memory.block(), opened.tally)
+  sessions.close(original, edit opened)
+
+  sessions.open_copy(original, edit opened)
+  expect opened.memory.block() == bytes and opened.tally == tally
+  opened.memory.block().fill(0xff)
+  sessions.close(twin, edit opened)
+
+  sessions.open(original, edit opened)
+  expect opened.memory.block() == bytes and opened.tally == tally
+}
