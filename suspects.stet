@@ -23,6 +23,8 @@ pub fn Suspects.new() -> Suspects { Suspects {} }
 
 pub fn Suspects.add_slot(edit self) { @standings.push(:unlisted) }
 
+pub fn Suspects.has(self, slot: u32) -> Bool { @standings.get(slot) == :suspect }
+
 pub inline fn Suspects.add(edit self, slot: u32) {
   if @standings[slot] == :unlisted { @next_round.push(slot) }
   @standings[slot] = :suspect
@@ -63,5 +65,3 @@ pub fn Suspects.pick(edit self, limit: Size, weight_of: fn(u32) -> Int) -> List<
 
   picked
 }
-
-pub spec fn Suspects.has(self, slot: Int) -> Bool { @standings.get(slot) == :suspect }

@@ -65,12 +65,12 @@ pub unique type Heaps {
       and @deadlines.call.limit == old @deadlines.call.limit
   }
 
-  claim every pub method except [start, turn, end, time_out] {
+  claim every pub method except [start, start_copy, turn, end, time_out] {
     identical(@deadlines, old @deadlines)
   }
 
   // Only the time of a start or a turn counts as given.
-  claim every pub method except [start, turn] { @idle.latest == old @idle.latest }
+  claim every pub method except [start, start_copy, turn] { @idle.latest == old @idle.latest }
 
   // Every call keeps the rules that `is_valid` lists. proved.stet shows that for a turn.
   claim every pub method except [turn] {
@@ -210,19 +210,34 @@ pub fn Heaps.start(edit self, root_fields: Size, now: MonotonicTime) -> SessionI
   claim if succeeds { @state_of(result.slot).has_empty_root(root_fields) }
 
   heap.check_root(root_fields)
-  slot_count = @table.slot_count()
-  session = @table.add()
-  if session.slot == slot_count {
-    @idle.add_slot()
-    @suspects.add_slot()
-  }
-
+  session = add_session(edit @table, edit @idle, edit @suspects)
   @current.heap.open_new(root_fields)
   @table.close(session.slot, edit @current.heap)
   @idle.touch(session.slot, now)
   @deadlines.note_start(session.slot, @idle.latest)
   @session_count += 1
   proof other_heaps_are_the_same(old self, self, session.slot)
+  session
+}
+
+// Starts a session as a copy of another, with the same objects and sizes, and claims of its own on
+// the same texts. This isn't a turn on the original, which is left as it was. An original that's
+// overdue at `now` is refused as `:timed_out`.
+pub fn Heaps.start_copy(edit self, original: SessionId, now: MonotonicTime) -> SessionId
+    fails Refusal {
+  source = @slot_of(original)
+  if @deadlines.is_overdue(source, now) { fail :timed_out }
+
+  session = add_session(edit @table, edit @idle, edit @suspects)
+  @table.open_copy(source, edit @current.heap)
+  @current.heap.copy_claims(edit @current.store)
+  @table.close(session.slot, edit @current.heap)
+
+  // It has any dead claims that the original has.
+  if @suspects.has(source) { @suspects.add(session.slot) }
+  @idle.touch(session.slot, now)
+  @deadlines.note_start(session.slot, @idle.latest)
+  @session_count += 1
   session
 }
 
@@ -624,7 +639,23 @@ inline fn Heaps.pack_slot(edit self, slot: u32) {
   proof other_heaps_are_the_same(old self, self, slot)
 }
 
-// These three can't take the whole Heaps, whose claims don't hold while a heap is open.
+// These can't take the whole Heaps, whose claims don't hold while a session is being added or a
+// heap is open.
+
+inline fn add_session(
+  edit table: Sessions,
+  edit queue: IdleQueue,
+  edit suspected: Suspects,
+) -> SessionId fails Refusal {
+  slot_count = table.slot_count()
+  session = table.add()
+  if session.slot == slot_count {
+    queue.add_slot()
+    suspected.add_slot()
+  }
+
+  session
+}
 
 // A Turn holds the whole arena, so there's no carrying on with another's.
 inline fn check_not_swapped(current: Turn, table: Sessions) {

@@ -2,7 +2,7 @@ import tinyheaps { Heaps, Record, SessionId, TimeoutReason, Turn, Value }
 import ./deadlines { at, press, with_usual_limits }
 
 // Returns what each parting turn was told, in order.
-fn partings_at(
+pub fn partings_at(
   edit heaps: Heaps,
   time: Duration,
   limit: Size = 1000,
@@ -13,7 +13,7 @@ fn partings_at(
   partings
 }
 
-fn shown_text(turn: Turn) -> Text? {
+pub fn shown_text(turn: Turn) -> Text? {
   if turn.get(turn.root(), 0) is :text(held) { some(Text(turn.text(held))) } else { none }
 }
 
