@@ -287,7 +287,7 @@ test "a call leaves every byte of the other sessions' heaps where it was" (seed:
     chosen = rng.below(6)
     var may_change = List.filled_by(6, n => n == chosen)
     before = callers.map(session => heaps.snapshot(session))
-    match rng.below(8) {
+    match rng.below(9) {
       0 => heaps.collect(callers[chosen])
       1 | 2 => {
         heaps.pack_idle(at(time))
@@ -296,6 +296,12 @@ test "a call leaves every byte of the other sessions' heaps where it was" (seed:
       3 => {
         heaps.end(callers[chosen])
         callers[chosen] = heaps.start(3, at(time))
+        last_turns[chosen] = time
+      }
+      4 => {
+        original = rng.below(6)
+        redialed = heaps.start_copy(callers[original], at(time))
+        heaps.end(replace(edit callers[chosen], redialed))
         last_turns[chosen] = time
       }
       else => {

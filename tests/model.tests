@@ -10,6 +10,7 @@ const idle_seconds = 3
 // A step's u8 picks one of the sessions, texts, records or fields that there are.
 type Step =
   | start(u8)
+  | start_copy(u8)
   | end(u8)
   | publish(u8)
   | retire(u8)
@@ -78,6 +79,7 @@ fn Pair.session_in(self, place: Int) -> Int? { @sessions.find_where(other => oth
 fn Pair.take_step(edit self, step: Step) {
   match step {
     :start(fields) => @start(if fields == 255 { 1100 } else { Int(fields) % 5 })
+    :start_copy(pick) => if picked(pick, @sessions.size) is some(n) { @start_copy(n) }
     :end(pick) => if picked(pick, @sessions.size) is some(n) { @end(n) }
     :publish(length) => {
       words = "ሀ{@texts.size}".repeat(length)
@@ -107,12 +109,27 @@ fn Pair.take_step(edit self, step: Step) {
 }
 
 fn Pair.start(edit self, root_fields: Size) {
-  id = @heaps.start(root_fields, @now())
+  _ = @start_plain(@heaps.start(root_fields, @now()), PlainHeap.new(root_fields))
+}
+
+fn Pair.start_copy(edit self, n: Int) {
+  original = @sessions[n]
+  if original.is_overdue(@limits, @seconds) {
+    expect @heaps.start_copy(original.id, @now()) fails :timed_out
+    return
+  }
+
+  place = @start_plain(@heaps.start_copy(original.id, @now()), original.heap)
+  if @suspects.suspected.has(original.place) { @suspects.add(place) }
+}
+
+// Returns the new session's place.
+fn Pair.start_plain(edit self, id: SessionId, take heap: PlainHeap) -> Int {
   place = @vacant_places.pop() else @sessions.size
-  heap = PlainHeap.new(root_fields)
   @latest = max(@latest, @seconds)
   @sessions.push(PlainSession { id, place, heap, start: @latest, last_turn: @latest })
   @unpacked_places.push(place)
+  place
 }
 
 fn Pair.end(edit self, n: Int) {
@@ -448,6 +465,24 @@ test "the package agrees with a plain version as callers time out" (seed: u32, l
       3..=6 => :wait_a_second
       7 | 8 => :go_back_a_second
       9 => :time_out(pick, random_writes(edit rng), rng.chance(0.3))
+      else => random_step(edit rng)
+    })
+  }
+
+  pair.finish()
+}
+
+test "the package agrees with a plain version as callers dial again" (seed: u32, limits: Limits) {
+  set_time_limit(120s)
+  var pair = Pair.with_limits(limits), rng = random.new(seed)
+  for _ in 0..300 {
+    pick = u8(rng.below(256))
+    pair.take_step(match rng.below(20) {
+      0..=2 => :start_copy(pick)
+      3 | 4 => :end(pick)
+      5 => :start(pick)
+      6 => :go_back_a_second
+      7 => :time_out(pick, random_writes(edit rng), rng.chance(0.3))
       else => random_step(edit rng)
     })
   }
