@@ -80,6 +80,16 @@ fn measure_speed() {
     callers
   })
 
+  time("copy, and end the original", () => {
+    for edit session in sessions {
+      original = session
+      session = heaps.start_copy(original, now + 5s)
+      heaps.end(original)
+    }
+
+    callers
+  })
+
   time("end", () => {
     for session in sessions { heaps.end(session) }
     callers

@@ -14,9 +14,11 @@ type Load =
   | silent_callers
   | pressing_callers
   | once_large_callers
+  | redialing_callers
   | brief_calls
   | overlapping_calls
   | calls_without_upkeep
+  | endless_redials
   | vanishing_callers
 
 fn resident_bytes() -> Int {
@@ -62,6 +64,13 @@ fn dial_and_press(edit heaps: Heaps, first_typed: Str, menu: TextId, now: Monoto
   calls.press(edit heaps, session, "2", menu, now)
 }
 
+fn dial_twice(edit heaps: Heaps, menu: TextId, now: MonotonicTime) {
+  dropped = calls.dial(edit heaps, 0, now)
+  for typed in ["1", "2"] { calls.press(edit heaps, dropped, typed, menu, now) }
+  _ = heaps.start_copy(dropped, now)
+  heaps.end(dropped)
+}
+
 // One session stays, while 3,000,000 others start and end, one at a time.
 fn growth_from_brief_calls(edit heaps: Heaps) -> Int {
   var now = Clock.monotonic()
@@ -102,6 +111,26 @@ fn growth_from_overlapping_calls(edit heaps: Heaps, has_upkeep: Bool) -> Int {
   resident_bytes() - before
 }
 
+// Each session is a copy of its line's last one, and a few have large heaps. The first calls fill
+// the tables, so they aren't measured.
+fn growth_from_endless_redials(edit heaps: Heaps, menu: TextId) -> Int {
+  var now = Clock.monotonic(), before = 0
+  var lines = List.filled_by(1000, caller => calls.dial(edit heaps, caller, now))
+  for caller in 0..3_000_000 {
+    if caller == 500_000 { before = resident_bytes() }
+    now += 10ms
+    line = caller % lines.size
+    dropped = lines[line]
+    lines[line] = heaps.start_copy(dropped, now)
+    heaps.end(dropped)
+
+    typed = "1".repeat(if line % 25 == 0 { large_bytes } else { line % 50 })
+    calls.press(edit heaps, lines[line], typed, menu, now)
+  }
+
+  resident_bytes() - before
+}
+
 // A caller starts each millisecond, and is timed out a minute later. The first million aren't
 // measured.
 fn growth_from_vanishing_callers(edit heaps: Heaps) -> Int {
@@ -126,8 +155,8 @@ fn growth_from_vanishing_callers(edit heaps: Heaps) -> Int {
 // Only the vanishing callers reach their deadlines.
 fn timed_heaps_for(load: Load) -> Heaps {
   (silence_limit, call_limit) = match load {
-    :silent_callers | :pressing_callers | :once_large_callers => (120s, 180s)
-    :brief_calls | :overlapping_calls | :calls_without_upkeep => (12h, 24h)
+    :silent_callers | :pressing_callers | :once_large_callers | :redialing_callers => (120s, 180s)
+    :brief_calls | :overlapping_calls | :calls_without_upkeep | :endless_redials => (12h, 24h)
     :vanishing_callers => (60s, 180s)
   }
 
@@ -144,9 +173,12 @@ fn growth_from(load: Load, take measured: Heaps) -> Int {
     :once_large_callers => growth_from_pausing(edit measured, (edit heaps, now) => {
       dial_and_press(edit heaps, "1".repeat(large_bytes), menu, now)
     })
+    :redialing_callers =>
+      growth_from_pausing(edit measured, (edit heaps, now) => { dial_twice(edit heaps, menu, now) })
     :brief_calls => growth_from_brief_calls(edit measured)
     :overlapping_calls => growth_from_overlapping_calls(edit measured, has_upkeep: true)
     :calls_without_upkeep => growth_from_overlapping_calls(edit measured, has_upkeep: false)
+    :endless_redials => growth_from_endless_redials(edit measured, menu)
     :vanishing_callers => growth_from_vanishing_callers(edit measured)
   }
 }

@@ -23,7 +23,7 @@ expect_at_most() {
 
 # Each of 100,000 paused sessions may cost 140 bytes, of which 64 are its live objects, or 180 if it
 # has a deadline.
-for load in silent_callers pressing_callers once_large_callers; do
+for load in silent_callers pressing_callers once_large_callers redialing_callers; do
   expect_at_most $((100000 * 140)) $load
   expect_at_most $((100000 * 180)) $load timed
 done
@@ -31,7 +31,7 @@ done
 # Millions of calls should leave nothing behind. This allows for the pages that the program first
 # touches meanwhile, and is less than one bit for each call.
 ended_limit=$((256 * 1024))
-for load in brief_calls overlapping_calls calls_without_upkeep; do
+for load in brief_calls overlapping_calls calls_without_upkeep endless_redials; do
   expect_at_most $ended_limit $load
   expect_at_most $ended_limit $load timed
 done
