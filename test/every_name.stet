@@ -46,6 +46,17 @@ fn time_out_caller(now: MonotonicTime) {
   check("{partings[0].1}" == "silent", "a reason can be printed")
 }
 
+fn dial_again(now: MonotonicTime) {
+  var heaps = Heaps.new(idle_time: 5s, tag: 3)
+  dropped = heaps.start(root_fields: 1, now: now)
+  heaps.turn(dropped, now, (edit turn) => turn.set(turn.root(), 0, :number(7)))
+
+  session = heaps.start_copy(original: dropped, now: now)
+  heaps.end(dropped)
+  found = heaps.turn(session, now, (edit turn) => turn.get(turn.root(), 0))
+  check(found == :number(7), "the copy carries on")
+}
+
 fn main() {
   core: Tag = 1
   var heaps = Heaps.new(idle_time: 5s, tag: core)
@@ -74,4 +85,5 @@ fn main() {
   refusal = refusal_to_end(edit heaps, session) else panic("it ended twice")
   check(refusal == :no_such_session and "{refusal}" == "the session has ended", "it says why")
   time_out_caller(now)
+  dial_again(now)
 }

@@ -1,5 +1,5 @@
-// Takes one session's heap to its limit.
-import tinyheaps { HeapSize, Heaps, Turn }
+// Takes one session's heap to its limit, and copies it.
+import tinyheaps { HeapSize, Heaps, SessionId, Turn }
 
 const max_heap_bytes = 512 * 1024 * 1024
 
@@ -16,18 +16,24 @@ fn fill_to_last_byte() {
   var heaps = Heaps.new(5s, tag: 0)
   menu = heaps.publish("menu")
   now = Clock.monotonic()
-  session = heaps.start(2, now)
-  heaps.turn(session, now, (edit turn) => {
+  original = heaps.start(2, now)
+  heaps.turn(original, now, (edit turn) => {
     turn.set(turn.root(), 0, :blob(turn.new_blob(List.filled(blob_bytes, u8(7)))))
     turn.set(turn.root(), 1, :text(turn.new_claim(menu)))
     if not is_full(edit turn) { panic("the heap took more than its limit") }
   })
 
+  twin = heaps.start_copy(original, now)
   heaps.pack_idle(now + 5s)
   full = HeapSize { used: max_heap_bytes, capacity: max_heap_bytes, is_packed: true }
-  if heaps.heap_size(session) != full { panic("packing changed the size") }
+  for session in [original, twin] {
+    if heaps.heap_size(session) != full { panic("copying or packing changed the size") }
+    read_and_empty(edit heaps, session, now + 5s)
+  }
+}
 
-  heaps.turn(session, now + 5s, (edit turn) => {
+fn read_and_empty(edit heaps: Heaps, session: SessionId, now: MonotonicTime) {
+  heaps.turn(session, now, (edit turn) => {
     :blob(blob) = turn.get(turn.root(), 0) else panic("the blob was lost")
     :text(held) = turn.get(turn.root(), 1) else panic("the claim was lost")
     bytes = turn.bytes(blob)
@@ -36,7 +42,7 @@ fn fill_to_last_byte() {
     turn.set(turn.root(), 0, :nothing)
   })
 
-  if heaps.turn(session, now + 5s, (edit turn) => is_full(edit turn)) {
+  if heaps.turn(session, now, (edit turn) => is_full(edit turn)) {
     panic("a full heap's garbage wasn't collected")
   }
 }

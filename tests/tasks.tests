@@ -1,13 +1,17 @@
 import tasks
 import tinyheaps { Heaps, Refusal, SessionId, TextId, TimeoutReason, Value }
 
-shared port Calls = Exchange { publish, dial, press, tidy, time_out, hang_up, claim_count }
+shared port Calls = Exchange { publish, dial, redial, press, tidy, time_out, hang_up, claim_count }
 
 type Exchange { heaps: Heaps }
 
 fn Exchange.publish(edit self, text: Str) -> TextId fails Refusal { @heaps.publish(text) }
 
 fn Exchange.dial(edit self, now: MonotonicTime) -> SessionId fails Refusal { @heaps.start(2, now) }
+
+fn Exchange.redial(edit self, dropped: SessionId, now: MonotonicTime) -> SessionId fails Refusal {
+  @heaps.start_copy(dropped, now)
+}
 
 // Claims the menu again, and returns how many keys the caller has now pressed.
 fn Exchange.press(edit self, session: SessionId, menu: TextId, now: MonotonicTime) -> Int
@@ -89,6 +93,33 @@ test "callers in several tasks are each billed once, for every press that was ac
     for presses in [8, 5, 4] {
       expect bills.has(Bill { presses: :number(presses), reason: :too_long })
     }
+  })
+
+  expect Calls.claim_count(menu) == 0
+}
+
+test "tasks that copy one session each carry on from where it was, while the others tidy up"
+    with Calls = Exchange { heaps: Heaps.new(1s, tag: 0) } {
+  menu = Calls.publish("menu")
+  simulate(only: [], () => {
+    dropped = Calls.dial(Clock.monotonic())
+    for _ in 0..2 { _ = Calls.press(dropped, menu, Clock.monotonic()) }
+
+    counts = tasks.map([1, 2, 3], more => {
+      session = Calls.redial(dropped, Clock.monotonic())
+      var presses = 0
+      for _ in 0..more {
+        expect tasks.sleep(1s) == :woke
+        Calls.tidy(Clock.monotonic())
+        presses = Calls.press(session, menu, Clock.monotonic())
+      }
+
+      Calls.hang_up(session)
+      presses
+    })
+
+    expect counts == [3, 4, 5] and Calls.press(dropped, menu, Clock.monotonic()) == 3
+    Calls.hang_up(dropped)
   })
 
   expect Calls.claim_count(menu) == 0
