@@ -489,8 +489,25 @@ fn claimed_bytes_from(first_claim: Address, objects: [u8], store: TextStore) -> 
 // Counts every claim once more, for a heap that has just been copied. That includes the dead ones,
 // since the copy will release those too.
 pub fn SessionHeap.copy_claims(self, edit store: TextStore) {
+  claim store.keeps_texts(old store)
+  claim if @is_well_formed() {
+    every text: u32 {
+      store.claims_in(text) == (old store).claims_in(text) + @holdings.chain.claims_on(text)
+    }
+  }
+
+  spec all = @holdings.chain
+  spec var left = all.claims.size
   var held = @tally.first_claim
   while held != end_of_chain {
+    invariant if @is_well_formed() {
+      0 <= left <= all.claims.size and held == all.link_below(left) and every text: u32 {
+        store.claims_in(text) + all.claims_below(left, text)
+          == (old store).claims_in(text) + all.claims_on(text)
+      }
+    }
+
+    spec left -= 1
     store.copy_claim(@text_slot(held))
     held = @next_claim(held)
   }

@@ -63,8 +63,11 @@ pub fn IdleQueue.has(self, slot: u32) -> Bool {
 // Starts a slot's idle time again. A time that's earlier than one already given counts as that one.
 // This keeps the log in order, and can only delay packing.
 pub inline fn IdleQueue.touch(edit self, slot: u32, now: MonotonicTime) {
-  claim @last_active(slot) >= now
-  claim @latest == max(now, old @latest)
+  claim @last_active(slot) == @latest == max(now, old @latest)
+  claim every other: u32 {
+    other == slot or @last_active(other) == (old self).last_active(other)
+  }
+
   claim every other: u32 { @last_active(other) >= (old self).last_active(other) }
   claim every other: u32 {
     @is_queued(other) == (other == slot or (old self).is_queued(other))

@@ -69,6 +69,7 @@ internal inline fn Memory.open_new(edit self, capacity: u32) {
 // Opens a new block with just these bytes. The list itself is only kept if the arena can't have it.
 internal fn Memory.open_new_from(edit self, take list: List<u8>) {
   proved require not @is_own_list
+  claim @keeps_all(old self) and @contents() == old list
 
   capacity = u32(list.size)
   if @place_in_arena(capacity) is some(offset) {

@@ -62,6 +62,9 @@ pub type Sessions {
   claim @holdings.size == @offsets.size == @slots.size and @slots.size <= max_slots
   claim every slot in 0..@slots.size { @is_live(slot) or @holdings[slot].chain.texts.size == 0 }
 
+  // A new session doesn't seem to have the block of the last one in its slot.
+  claim every slot in 0..@slots.size { @is_live(slot) or @offsets[slot] == 0 }
+
   // No two sessions' blocks overlap.
   claim every slot in 0..@slots.size {
     every other in 0..slot {
@@ -157,6 +160,8 @@ internal inline fn Sessions.open(edit self, slot: u32, edit opened: SessionHeap)
 // in its own block, so the same bytes make the same objects.
 internal fn Sessions.open_copy(self, slot: u32, edit opened: SessionHeap) {
   proved require @is_live(slot) and @fits(opened.memory)
+  claim opened.memory.keeps_all(old opened.memory)
+  claim identical(opened.state(), @state_of(old opened.memory, slot))
 
   block = if @is_large(slot) {
     copy @large_heap(slot).block

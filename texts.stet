@@ -108,6 +108,9 @@ pub fn TextStore.add_claim(edit self, slot: u32) {
 // does.
 pub fn TextStore.copy_claim(edit self, slot: u32) {
   require slot < @entries.size and @entries[slot].claims > 0
+  claim every other: u32 {
+    @claims_in(other) == (old self).claims_in(other) + Int(other == slot)
+  }
 
   @entries[slot].claims += 1
 }

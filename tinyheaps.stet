@@ -225,6 +225,39 @@ pub fn Heaps.start(edit self, root_fields: Size, now: MonotonicTime) -> SessionI
 // overdue at `now` is refused as `:timed_out`.
 pub fn Heaps.start_copy(edit self, original: SessionId, now: MonotonicTime) -> SessionId
     fails Refusal {
+  claim if not (old self).has(original) {
+    fails :no_such_session
+  } else if (old @deadlines).is_past_limit(original.slot, now) {
+    fails :timed_out
+  } else {
+    succeeds or fails :too_many_sessions
+  }
+
+  claim if succeeds {
+    @has(result) and not (old @table).is_live(result.slot)
+  } else {
+    identical(self, old self)
+  }
+
+  // It has the original's bytes, and so its objects, its claims and its sizes.
+  claim if succeeds {
+    identical(@state_of(result.slot), (old self).state_of(original.slot))
+  }
+
+  // Every session that was there is left as it was, including the original.
+  claim every slot: u32 {
+    if (old @table).is_live(slot) { @keeps_session(old self, slot) }
+  }
+
+  // Its idle time and both limits run from now, or from a later time that was already given.
+  claim if succeeds {
+    @idle.latest == max(now, old @idle.latest)
+      and @idle.last_active(result.slot) == @idle.latest
+      and @idle.is_queued(result.slot)
+      and @deadlines.silence.began(result.slot) == @idle.latest
+      and @deadlines.call.began(result.slot) == @idle.latest
+  }
+
   source = @slot_of(original)
   if @deadlines.is_overdue(source, now) { fail :timed_out }
 
@@ -238,6 +271,7 @@ pub fn Heaps.start_copy(edit self, original: SessionId, now: MonotonicTime) -> S
   @idle.touch(session.slot, now)
   @deadlines.note_start(session.slot, @idle.latest)
   @session_count += 1
+  proof other_heaps_are_the_same(old self, self, session.slot)
   session
 }
 
