@@ -2,6 +2,7 @@
 
 ## Open questions about the spec
 - Should a copy of a packed session say that it's packed? The ticket on copying says that a copy measures just as its original does, but rule 5 forbids packing it before its own idle time has passed. The rule wins: the copy has the same `used` and `capacity`, and its `is_packed` is false until `pack_idle` reaches it.
+- Is it enough for rule 6 to hold of each session? A copy measures as its original does, so it has the original's dead claims, and waits its own turn as a suspect. A caller who was copied and ended again before every such turn would keep passing one on. That stops once their heap fills up or is packed, or `collect_suspects` returns less than its limit.
 
 ## What must always hold
 1. A caller's state reads back as it was written, however often its heap is collected, grown or packed.

@@ -37,9 +37,10 @@ demo/main.stet is a longer example. Build it with `stet build demo/main.stet -o 
 | On `Heaps` | What it does |
 |-|-|
 | `publish(text)` | Stores a shared text, and returns its id. |
-| `retire(text)` | Refuses new claims on it, and frees it once it has none. |
+| `retire(text)` | Refuses `new_claim` on it, and frees it once it has no claims. |
 | `claim_count(text)` | Its claims across all sessions, dead ones included. It's none once the text is freed. |
 | `start(root_fields, now)` | Starts a session, whose root is a record of that many fields. |
+| `start_copy(original, now)` | Starts a session as a copy of another, and returns its id. An overdue original is refused with `:timed_out`. |
 | `turn(session, now, work)` | Runs `work` on the session's heap, and then collects the heap if it has filled up. An overdue session is refused with `:timed_out`. |
 | `end(session)` | Frees the heap, and releases each of its claims. |
 | `deadline(session)` | When the session becomes overdue, or none if it never will. |
@@ -79,6 +80,18 @@ A turn has `root()`, and `get`, `set` and `field_count` for records. A field hol
 - **If the work fails, that session ends all the same,** so there's no second try at its bill. `time_out` passes the failure on, and the other overdue sessions wait for the next call.
 - **Times may come out of order.** A start or a turn counts as being no earlier than any start or turn before it, which can only put its deadline later. Whether a session is overdue is judged by the call's own time. The time of a late key press, or of `time_out`, moves no deadline.
 
+## Copying a session
+To put a caller who dials again back on the screen that they left, call `heaps.start_copy(dropped, now)` in place of `start`.
+
+- **The copy reads just as the original does.** It has the same root, records, numbers, bytes and texts, with the same sharing and cycles. From then on the two are separate, and either may be changed, copied or ended first.
+- **It has the same `used` and `capacity`,** garbage included, so a small heap stays small. But even a packed session's copy isn't `is_packed` until its own idle time has passed and `pack_idle` reaches it.
+- **It has a claim of its own for each of the original's,** even on a retired text, which then stays until both have let go. Dead claims are copied too, so a copy of a suspect is a suspect.
+- **Copying is the new session's start.** Its idle time and both its limits run from then, or from a later time that was already given.
+- **It isn't a turn on the original,** which keeps its state, its sizes, its idle time and its deadline. So `end` the original, or let it time out and have its own parting turn.
+- **An ended or foreign id is refused** with `:no_such_session`, and an original that's overdue at `now` with `:timed_out`. That changes nothing, and its time doesn't count as already given.
+
+It takes time in proportion to the heap's capacity.
+
 ## Speed
 bench/ten_minutes.stet runs ten busy minutes of a phone menu: 7,200,000 key presses on 100,000 sessions, with all their packing and collecting. It takes about 1.5 s on one core of a virtual machine, or 200 ns a press, and 33 to 35 MB. Much of that time is spent waiting for memory, so it ranges from 1 to 2.5 s with the machine's other load.
 
@@ -96,6 +109,7 @@ bench/main.stet times each operation on 100,000 sessions, each with 64 live byte
 | Collect a suspect | 45 ns |
 | Pack one that has no garbage | 25 ns |
 | End one | 95 ns |
+| Copy one, and end the original | 200 ns |
 | Rank 80,000 suspects, which `collect_suspects` does in one go when it starts a round that's longer than its limit | 1.5 ms |
 
 bench/unusual.stet times a lone session, sessions that never pause, and large heaps.
@@ -107,14 +121,16 @@ With a caller arriving each millisecond and pausing, the process grew by 102 to 
 package.counts tells the compiler which branches are common, which gains about 4%. After changing the busy code, make it again with `stet build bench/ten_minutes.stet -o tmp/bench --profile --for-package -- sh -c 'tmp/bench && tmp/bench 60 180'`.
 
 ## What's proved
-- **Sessions are kept apart.** `start`, `turn`, `collect` and `end` leave every other session's heap where it was, with the same bytes, whether it's in the arena or too large for it. So does each collection or pack in a batch, and `collect_suspects` only touches the suspects that it picks. No two blocks overlap, no session's block is ever free space, and a resize copies only between its own two blocks.
+- **Sessions are kept apart.** `start`, `start_copy`, `turn`, `collect` and `end` leave every other session's heap where it was, with the same bytes, whether it's in the arena or too large for it. So does each collection or pack in a batch, and `collect_suspects` only touches the suspects that it picks. No two blocks overlap, no session's block is ever free space, and a resize copies only between its own two blocks.
 - **No session is packed early.** `pack_idle` leaves a session exactly as it was until the idle time that was given to `Heaps.new` has passed since its start or its last turn. No other call marks a session as packed, shrinks its heap to less than twice what it uses, or makes one seem to have been idle for longer.
 - **A packed heap takes exactly its live size.** Objects that the root leads to fill its whole block.
 - **A collection keeps just what the root leads to,** with the same contents and sharing. It skips its copying only when there's no garbage. Growing a heap changes none of its objects.
 - **A text's count equals the claims on it across all sessions,** after every call. `end` lowers each count by just that session's claims. A text isn't freed or changed while its count is above 0, and a retired one is freed with its last claim.
 - **A text stays as it was published until it's retired,** even with no claims, and a new claim reads just that text.
 - **A session with a dead claim is always a suspect.** If `collect_suspects` returns less than its limit, no dead claim is left.
-- **A new session's root has the fields that were asked for,** and they all hold nothing.
+- **`start` gives a root the fields that were asked for,** and they all hold nothing.
+- **A new copy has just the bytes, claims and sizes that its original had,** in a block of its own. Every session that was there, including the original, keeps its heap, its deadline and its idle time. The copy's idle time and limits run from the copying. The two are then kept apart as any sessions are, and each one's claims keep its texts.
+- **A copy is refused just when its original isn't there or is overdue,** or all the places for sessions are in use, and then nothing changes.
 - **A new object or a field reads back as it was written,** right after the call that wrote it. That call changes no other field or object. A reference from another turn is refused.
 - **An ended session's id never comes back.** `turn`, `collect` and `end` refuse it, and then change nothing, so a second `end` releases nothing. `collect` and `end` refuse no session that's there.
 - **An ended session's place is reused.** The table of sessions only grows, by one place, when each that it has is in use or has served 2^31 sessions.
@@ -144,8 +160,9 @@ The tests compare the package with a plain version after each of many generated 
 - Suspects are picked in the order given above, so each is picked in the end even with a small limit.
 - A busy heap grows, shrinks and is collected at the sizes in NOTES.md, up to the 512 MiB limit.
 - A heap is collected after a turn that ran out of room.
+- A copy is only a suspect if its original is.
 - `pack_idle` and `collect_suspects` do nothing to a heap besides the proved pack or collection.
-- 100,000 paused sessions with 64 live bytes each cost the process at most 140 bytes each, or 180 with limits, and the process doesn't grow as millions of callers come and go or are timed out. test/memory.sh measures both, and allows 10 s of the processor for timing out 2,940,000.
+- 100,000 paused sessions with 64 live bytes each cost the process at most 140 bytes each, or 180 with limits, even if they're copies, and the process doesn't grow as millions of callers come and go, are copied or are timed out. test/memory.sh measures both, and allows 10 s of the processor for timing out 2,940,000.
 - The totals of bytes are right, and the arena loses no space.
 - A freed text's id doesn't reach the text that takes its place.
 - A `Heaps` can only be made by `Heaps.new`, and a program that gives it no tag doesn't build.

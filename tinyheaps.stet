@@ -69,7 +69,7 @@ pub unique type Heaps {
     identical(@deadlines, old @deadlines)
   }
 
-  // Only the time of a start or a turn counts as given.
+  // Only the time of a start, a copy or a turn counts as given.
   claim every pub method except [start, start_copy, turn] { @idle.latest == old @idle.latest }
 
   // Every call keeps the rules that `is_valid` lists. proved.stet shows that for a turn.
@@ -158,7 +158,7 @@ pub fn Heaps.publish(edit self, take text: Text) -> TextId fails Refusal {
   @current.store.publish(text)
 }
 
-// Refuses new claims on a text, and frees it as soon as it has none.
+// Refuses `new_claim` on a text, and frees it as soon as it has no claims.
 pub fn Heaps.retire(edit self, text: TextId) fails Refusal {
   claim if text.tag != @table.tag { fails and identical(self, old self) }
   claim fails == ((old @current.store).published(text) is none)
