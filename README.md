@@ -121,41 +121,47 @@ With a caller arriving each millisecond and pausing, the process grew by 102 to 
 package.counts tells the compiler which branches are common, which gains about 4%. After changing the busy code, make it again with `stet build bench/ten_minutes.stet -o tmp/bench --profile --for-package -- sh -c 'tmp/bench && tmp/bench 60 180'`.
 
 ## What's proved
+In these rules, idle times and limits run from the latest time that any start, copy or turn has given so far. That's the call's own time, unless times came out of order.
+
 - **Sessions are kept apart.** `start`, `start_copy`, `turn`, `collect` and `end` leave every other session's heap where it was, with the same bytes, whether it's in the arena or too large for it. So does each collection or pack in a batch, and `collect_suspects` only touches the suspects that it picks. No two blocks overlap, no session's block is ever free space, and a resize copies only between its own two blocks.
 - **No session is packed early.** `pack_idle` leaves a session exactly as it was until the idle time that was given to `Heaps.new` has passed since its start or its last turn. No other call marks a session as packed, shrinks its heap to less than twice what it uses, or makes one seem to have been idle for longer.
-- **A packed heap takes exactly its live size.** Objects that the root leads to fill its whole block.
+- **`pack_idle` leaves each heap that it packs at exactly its live size.** That's the `capacity` that `heap_size` reports, and not what the session costs the process.
 - **A collection keeps just what the root leads to,** with the same contents and sharing. It skips its copying only when there's no garbage. Growing a heap changes none of its objects.
 - **A text's count equals the claims on it across all sessions,** after every call. `end` lowers each count by just that session's claims. A text isn't freed or changed while its count is above 0, and a retired one is freed with its last claim.
 - **A text stays as it was published until it's retired,** even with no claims, and a new claim reads just that text.
 - **A session with a dead claim is always a suspect.** If `collect_suspects` returns less than its limit, no dead claim is left.
 - **`start` gives a root the fields that were asked for,** and they all hold nothing.
 - **A new copy has just the bytes, claims and sizes that its original had,** in a block of its own. Every session that was there, including the original, keeps its heap, its deadline and its idle time. The copy's idle time and limits run from the copying. The two are then kept apart as any sessions are, and each one's claims keep its texts.
-- **A copy is refused just when its original isn't there or is overdue,** or all the places for sessions are in use, and then nothing changes.
+- **A copy is refused if its original isn't there or is overdue.** Otherwise it can only be refused with `:too_many_sessions`. A refused copy changes nothing.
 - **A new object or a field reads back as it was written,** right after the call that wrote it. That call changes no other field or object. A reference from another turn is refused.
 - **An ended session's id never comes back.** `turn`, `collect` and `end` refuse it, and then change nothing, so a second `end` releases nothing. `collect` and `end` refuse no session that's there.
 - **An ended session's place is reused.** The table of sessions only grows, by one place, when each that it has is in use or has served 2^31 sessions.
 - **An id or a reference from a `Heaps` with another tag is refused.**
 - **A deadline is when the first limit runs out.** The limits are those given to `Heaps.new`. Both run from a session's start, only its own turns restart the silence limit, and nothing restarts the call limit. `deadline` and `next_deadline` give exactly the moment from which that session, or any, is overdue.
-- **No session is timed out, or refused as timed out, before its deadline.** From then on, a turn is refused, its work isn't run, and nothing changes.
+- **No session is timed out, or refused as timed out, before its deadline.** A turn whose time is at or after the deadline is refused, its work isn't run, and nothing changes.
 - **Each session that's timed out gets exactly one parting turn,** and no other gets any. That turn is told the right id and reason, and finds the heap just as it was when `time_out` was called.
-- **Timing out releases each of a session's claims once,** even if its parting turn fails, since the counts stay right. Every session that's left keeps its heap, its deadline and its idle time.
-- **`time_out` leaves no session with an earlier deadline than one that it ends.** It returns how many it ended, and if that's less than its limit, no overdue session is left.
+- **Timing out releases each of a session's claims once,** even if its parting turn fails. Every session that's left keeps its heap, its deadline and its idle time.
+- **`time_out` ends the sessions with the earliest deadlines.** It returns how many it ended, and if that's less than its limit, no overdue session is left.
 
 The main claims are in tinyheaps.stet and proved.stet. rules.stet, shape.stet, inventory.stet, moves.stet and deadlines.stet define most of their terms, and proofs/ has the lemmas. `stet prove` takes about three minutes.
 
 ### Where the proofs stop
 - They cover calls that return or are refused. They don't rule out a panic, or a call that never ends.
-- A turn, or a parting turn, is proved for a closure that makes any list of `Turn`'s calls, in proved.stet. That the list is complete is only tested: test/interface.sh fails if it lacks a public call that could change a turn or give out a reference. A closure that swaps its `Turn` with that of another `Heaps` is covered only if their tags differ, and not in a parting turn.
+- A turn, or a parting turn, is proved for a closure that makes any list of `Turn`'s calls, in proved.stet. That the list is complete is only tested: test/interface.sh fails if it lacks a public call that could change a turn or give out a reference. Swapping two `Turn`s isn't one of those calls, and is checked as it runs.
 - The proofs count parting turns as calls of `hand_over`, a one-line helper. That it calls the work once, with what it was given, is only tested.
 - What's proved of objects, counts and suspects holds as long as no turn is given a reference from another `Heaps` with the same tag. Nothing checks that. Even then, other sessions' heaps stay unchanged.
 
 ## What's checked as it runs
 A session doesn't *read* another's objects. The collector and a turn are only ever given one heap's block, and each read is checked against that block's bounds. It's proved that the block overlaps no other, and a test fills a heap's neighbors with noise.
 
+After every turn or parting turn, the package panics if the work has swapped its `Turn` with that of another `Heaps`. It can only tell if their tags differ.
+
 ## What's only tested
 The tests compare the package with a plain version after each of many generated steps, and run 100,000 sessions. They cover what's proved, and also that:
-- No call panics, and a fair call isn't refused.
+- No call panics, and a fair call isn't refused. For one, a start or a copy isn't refused with `:too_many_sessions` while there's room.
+- A turn finds its session's state as the last turn left it. Opening, collecting and closing a heap are each proved to keep it, but no claim covers the whole way from one turn to the next.
 - Every idle session does get packed, longest idle first, and `next_pack_time` says when.
+- A packed heap stays at its live size until it next allocates, even if it's collected.
 - Within one call of `time_out`, parting turns come in the order of their deadlines, and one that fails stops the call and has its failure passed on.
 - Suspects are picked in the order given above, so each is picked in the end even with a small limit.
 - A busy heap grows, shrinks and is collected at the sizes in NOTES.md, up to the 512 MiB limit.
