@@ -54,3 +54,62 @@ I called the package from another project. None of these went wrong:
 - A heap of exactly 512 MiB that ends in an empty record, copied, packed and timed out, and roots that are too large.
 - A root with no fields, an empty text, Amharic and zero bytes in a blob, and fields at -1 and the ends of Int.
 - 300 MB of retired texts that only a copy claimed. They were freed when it ended, and the room was reused.
+
+## 2027-01-08, at f265e06
+A second review of the same code, which looked where the first didn't. Two small bugs, both against NOTES.md, and neither as costly as the one above. I found no wrong read, lost state or wrong count.
+
+### Bug: a little garbage takes a paused session past rule 9's limit
+**Input.** This is rule 9's own load, with one turn for each caller that makes a blob of 200 bytes and doesn't keep it. Read `runtime.read(:resident)` before and after, as above.
+
+```stet
+var heaps = Heaps.new(idle_time: 5s, tag: 1), now = Clock.monotonic()
+request = "1".repeat(200)
+for _ in 0..100_000 {
+  now += 1ms
+  session = heaps.start(root_fields: 15, now: now)
+  heaps.turn(session, now, (edit turn) => { _ = turn.new_blob(request) })
+  heaps.pack_idle(now)
+}
+
+heaps.pack_idle(now + 5s)
+```
+
+**The right answer.** At most 140 bytes a session, or 180 with limits, as rule 9 and README.md say. Each session has 64 live bytes throughout, and is packed 5 s after it starts.
+
+**What it did.** These are the bytes that the process grew by for each. `heap_bytes()` was 6,400,000 at the end of every run.
+
+| Each caller's turns | No limits | Both limits |
+|-|-:|-:|
+| One, that drops a blob of 188 bytes | 110 | 152 |
+| One, that drops 189 to 444 bytes, as above | **145** | **186** |
+| One, that drops 445 bytes | 109 | 156 |
+| Five, 8 s apart, that each drop 40 bytes | **182** | **218** |
+| Five, 8 s apart, that each drop 300 bytes | **240** | **285** |
+
+With one turn, the excess is about 3 MB in all, and is no larger with a million sessions. The last two rows are callers who pause to read, as in SPEC.md. They have at most 25,000 heaps unpacked at once, so README.md's exception for all being busy doesn't cover them.
+
+### Bug: a packed heap can change size without allocating
+**Input.** With an idle time of 0, start a session with one field, store a blob of 1,000 bytes there, and pack it. Its capacity is 1,012. In another turn, set the field to `:nothing`. Then call `collect`.
+
+**The right answer.** A capacity of 1,012. NOTES.md says that "a packed heap stays at its size until it next allocates", and README.md adds "even if it's collected".
+
+**What it did.** `heap_size` gave a capacity of 256, with 8 used, which is neither its packed size nor its live size. That harms no caller, so it may be the rule that's wrong.
+
+### For the owner to decide
+Nothing rules these out, but they could hurt a user. I saw each happen.
+- **Behind a `shared port`, a panic in one caller's turn ends every session.** README.md advises that setup, and doesn't warn of this. A turn that passed -1 to `new_record` ended the process with exit code 101, even inside `tasks.isolated`. A count that's too large is only refused.
+- **One caller who's still reading a retired text makes README.md's timer collect all the other busy callers.** `retired_text_bytes()` stays above 0, so every press that claims a menu costs a collection, which can't free that text. 100,000 presses on 1,000 sessions took 178 ms in place of 10 ms with heaps of 8 KB, and 32 s in place of 4 ms with heaps of 1 MB. With 64 bytes it hardly matters.
+- **An unfinished round of suspects keeps its order after all its sessions have ended.** I called `collect_suspects(limit: 1000)` once on 100,000 suspects, ended them all, and started 100,000 others a day later. The one with a dead claim on a retired text of 1 MB was collected by the 100th call, after those that claimed 4 bytes. Without the earlier call, it was collected by the first. NOTES.md allows that, but README.md says that the most text goes first, and its timer leaves rounds unfinished.
+- **`text_bytes()` can be far below what the texts cost.** I published 200 texts that had each been cut from 1 MB to 2,000 bytes by `truncate`. It reported 400 KB, and the process had grown by 201 MB.
+- **Ending the last session needn't give back what heaps above 4 KB took.** After 50,000 heaps of 12 to 24 KB were all timed out, the process still held 1 GB. Later sessions did reuse it.
+
+### What else I tried
+I called the package from another project, which `stet release` also accepts. None of these went wrong:
+- More than 2^32 turns while 100 other sessions stayed packed. None was packed early or reported wrongly.
+- More than 2^31 sessions in turn, which uses up a place in the table. The first id never came back.
+- 32 tasks pressing, copying, packing and collecting through a `shared port` in a built program, and again with half of them stopped by a CPU limit.
+- 625 mixes of times and limits at both ends of the clock. The only oddity is that `next_pack_time()` gives the clock's last moment for an idle time that would end after it.
+- Every size of blob below 9,000 bytes, copied within a packed heap as it grew.
+- Forging an id, reaching a turn's fields, copying a `Turn` or a `Heaps`, and calling a `Heaps` from inside its own turn. None of them builds.
+- A million ids as the keys of a Map, and 24 waves of 50,000 callers whose sizes changed with each wave.
+- The package's tests as JavaScript and as Wasm, the demo, and the ten busy minutes before and after copying was added. Those gave the same answers and memory, and the machine was too noisy to tell their times apart.
