@@ -13,7 +13,9 @@
 6. A dead claim doesn't keep a text for ever: its session is always picked in the end.
 7. An old id or reference never reaches what took its place, or another caller's state.
 8. No `Heaps` has a tag that its maker didn't choose, and it refuses the ids and references of one with another tag.
-9. A paused session costs little beyond its live objects. If 100,000 start a millisecond apart with 64 live bytes each, and are packed after 5 s, they cost the process at most 140 bytes each, live objects included, or 180 with a silence limit or a call limit.
+9. A paused session costs little beyond its live objects, whatever their size. Say that 100,000 start a millisecond apart, the idle time is 5 s, and packing comes at least once a second. With equal or mixed sizes, the process grows by no more than the sum of:
+   - the highest total that the heaps have reported, plus a quarter, or plus a half if any heap exceeds 4 KB;
+   - 80 bytes a session, or 120 with a silence limit or a call limit.
 10. Memory doesn't grow with the number of callers who have come and gone.
 11. No session is timed out, or refused as timed out, before its deadline.
 12. Each session that's timed out gets exactly one parting turn, which finds its state as the caller left it.

@@ -2,10 +2,9 @@
 // own, or it would reuse what an earlier one had freed. test/memory.sh has the limits.
 //
 // With `timed` after the load's name, its sessions have a silence limit and a call limit.
-import runtime
-import tasks
 import tinyheaps { Heaps, Refusal, SessionId, TextId }
 import ./calls { callers }
+import ./resident { resident_bytes }
 
 // A heap that holds this much is too large for the arena.
 const large_bytes = 5000
@@ -20,11 +19,6 @@ type Load =
   | calls_without_upkeep
   | endless_redials
   | vanishing_callers
-
-fn resident_bytes() -> Int {
-  _ = tasks.sleep(100ms)  // The runtime's last sample may be about 10 ms old.
-  runtime.read(:resident) else panic("this system doesn't report its memory")
-}
 
 // A caller arrives each millisecond, and then pauses with 64 live bytes.
 fn growth_from_pausing(

@@ -1,0 +1,47 @@
+#!/bin/sh
+# Checks that packing saves memory: the process may only grow by a little more than its heaps take.
+set -eu
+
+folder=$(mktemp -d)
+trap 'rm -rf "$folder"' EXIT
+stet build bench/packing.stet -o "$folder/packing"
+
+status=0
+
+# It takes the program's arguments. The program fails if the load costs too much.
+run() {
+  if report=$("$folder/packing" "$@"); then
+    echo "$*: $report"
+  else
+    echo "$* costs too much: $report" >&2
+    status=1
+  fi
+}
+
+expect_in_report() {
+  case $report in
+    *"$1"*) ;;
+    *) echo "expected \"$1\" in: $report" >&2; status=1 ;;
+  esac
+}
+
+# It takes what a session may cost without limits, its live bytes, and the program's arguments.
+expect_at_most() {
+  limit=$1
+  live_bytes=$2
+  shift 2
+  run "$@"
+  expect_in_report "of $limit allowed"
+  run "$@" timed
+  expect_in_report "of $((limit + 40)) allowed"
+  expect_in_report "and $((100000 * live_bytes)) at last"
+}
+
+expect_at_most 252 132 equal 132 100
+expect_in_report "took 13832400 at most"
+expect_at_most 421 260 equal 260 100
+expect_at_most 857 600 equal 600 100
+expect_at_most 1871 1400 equal 1400 100
+expect_at_most 2775 2052 equal 2052 100
+
+exit $status
