@@ -3,11 +3,18 @@
 // this once for each.
 //
 // With `timed` as the last argument, the sessions have a silence limit and a call limit.
-import tinyheaps { Heaps }
+import random
+import tinyheaps { Heaps, SessionId }
 import ./calls { callers }
 import ./resident { resident_bytes }
 
-data Load { live_bytes: Size, pack_every_ms: Size }
+// Each caller of this kind has between `least` and `most` live bytes, in its root or in a blob.
+data Kind { least: Size, most: Size, is_in_blob: Bool = false }
+
+// Callers who start one after another. Their kinds come in turn, or else at random.
+data Wave { count: Size, kinds: List<Kind>, is_in_turn: Bool = true }
+
+data Load { waves: List<Wave>, pack_every_ms: Size }
 
 data Cost { growth: Int = 0, highest_total: Int = 0, last_total: Int = 0, largest_heap: Int = 0 }
 
@@ -16,12 +23,35 @@ fn Cost.allowed_growth(self, is_timed: Bool) -> Int {
   @highest_total + spare + callers * if is_timed { 120 } else { 80 }
 }
 
+fn Load.kind_of(self, caller: Int, edit rng: random.Rng) -> Kind {
+  var end = 0
+  for wave in @waves {
+    end += wave.count
+    if caller >= end { continue }
+    n = if wave.is_in_turn { caller % wave.kinds.size } else { rng.below(wave.kinds.size) }
+    return wave.kinds[n]
+  }
+
+  panic("every caller is in a wave")
+}
+
+fn dial(edit heaps: Heaps, kind: Kind, now: MonotonicTime, edit rng: random.Rng) -> SessionId {
+  live_bytes = rng.between(kind.least, kind.most)
+  if not kind.is_in_blob { return heaps.start(live_bytes / 4 - 1, now) }
+
+  session = heaps.start(1, now)
+  typed = "1".repeat(live_bytes - 12)
+  heaps.turn(session, now, (edit turn) => turn.set(turn.root(), 0, :blob(turn.new_blob(typed))))
+  session
+}
+
 fn cost_of(load: Load, take heaps: Heaps) -> Cost {
-  var cost = Cost {}, now = Clock.monotonic()
+  var cost = Cost {}, now = Clock.monotonic(), rng = random.new(1)
   before = resident_bytes()
   for ms in 1..=callers {
     now += 1ms
-    session = heaps.start(load.live_bytes / 4 - 1, now)
+    kind = load.kind_of(ms - 1, edit rng)
+    session = dial(edit heaps, kind, now, edit rng)
     cost.largest_heap = max(cost.largest_heap, heaps.heap_size(session).capacity)
 
     // The total looks at every session. Missing its peak only makes the limit stricter.
@@ -39,9 +69,52 @@ fn cost_of(load: Load, take heaps: Heaps) -> Cost {
   cost
 }
 
+// Many of these just outgrow a busy block, fill one, or leave much of one over.
+fn drawn_size(largest_power: Int, edit rng: random.Rng) -> Size {
+  block = 1 << rng.between(if rng.chance(0.25) { 5 } else { 8 }, largest_power)
+  match rng.below(5) {
+    0 => block / 2 + 4
+    1 => block * 2 / 3 + 8
+    2 => block
+    else => rng.between(block / 2, block)
+  }
+}
+
+fn drawn_kind(largest_power: Int, edit rng: random.Rng) -> Kind {
+  size = drawn_size(largest_power, edit rng)
+  other = if rng.chance(0.25) { drawn_size(largest_power, edit rng) } else { size }
+  Kind { least: min(size, other), most: max(size, other), is_in_blob: rng.chance(0.5) }
+}
+
+fn drawn_wave(count: Size, largest_power: Int, edit rng: random.Rng) -> Wave {
+  kind_count = if rng.chance(0.5) { 1 } else { rng.between(2, 4) }
+  kinds = List.filled_by(kind_count, _ => drawn_kind(largest_power, edit rng))
+  Wave { count, kinds, is_in_turn: rng.chance(0.5) }
+}
+
+// One long wave, and up to four short ones. Most loads have no heap above 4 KB, since the limit is
+// then tighter.
+fn drawn_load(seed: Int) -> Load {
+  var rng = random.new(seed)
+  largest_power = if rng.chance(0.8) { 12 } else { 15 }
+  short = List.filled_by(rng.between(0, 4), _ => rng.between(1000, 10_000))
+  counts = short + [callers - short.sum()]
+  var waves = counts.map(count => drawn_wave(count, largest_power, edit rng))
+  rng.shuffle(edit waves)
+  Load { waves, pack_every_ms: 10.pow(rng.between(0, 3)) }
+}
+
+fn equal_wave(count: Size, live_bytes: Size) -> Wave {
+  Wave { count, kinds: [Kind { least: live_bytes, most: live_bytes }] }
+}
+
 fn load_for(name: Str, numbers: [Int]) -> Load {
   match (name, numbers) {
-    ("equal", [live_bytes, pack_every_ms]) => Load { live_bytes, pack_every_ms }
+    ("equal", [live_bytes, pack_every_ms]) => Load {
+      waves: [equal_wave(callers, live_bytes)],
+      pack_every_ms,
+    }
+    ("drawn", [seed]) => drawn_load(seed)
     else => panic("there's no such load")
   }
 }

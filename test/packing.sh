@@ -44,4 +44,9 @@ expect_at_most 857 600 equal 600 100
 expect_at_most 1871 1400 equal 1400 100
 expect_at_most 2775 2052 equal 2052 100
 
+# Waves of callers, each with its own mix of sizes. Set SEEDS to try more.
+for seed in $(seq "${SEEDS:-40}"); do
+  if [ $((seed % 2)) = 0 ]; then run drawn "$seed"; else run drawn "$seed" timed; fi
+done
+
 exit $status
