@@ -2,7 +2,9 @@
 // read or move anyone's objects.
 //
 // A freed block goes on a stack for its size, and the latest is reused first, while it's still in
-// the cache. Free neighbors are only merged when the arena would otherwise have to grow.
+// the cache. It's never cut down for a smaller one. The next heap of its own size would then take
+// new space, and the offcut might fit nobody. Other sizes only get it once unused blocks have piled
+// up, and have been merged with their free neighbors.
 
 import masks
 
@@ -12,6 +14,9 @@ part proofs/arena
 pub const grain = 16
 
 pub const max_block_bytes = 4096
+
+// The most that's cut into smaller blocks at once.
+const run_bytes = 4096
 
 // Offsets are u32s. A block that doesn't fit below this gets memory of its own.
 const max_arena_bytes = (1 << 32) - max_block_bytes
@@ -29,9 +34,10 @@ pub type Arena {
   // The free blocks of 1 grain, of 2 grains, and so on, up to the largest that there has been.
   stacks: List<List<u32>> = [],
 
-  // Free space that's still to be cut into blocks.
+  // Free space that's still to be cut into blocks. A piece that's no larger than the largest block
+  // is a hole, and those are stacked by size too.
+  holes: List<List<u32>> = [],
   spans: List<Span> = [],
-  freed_since_merge: Int = 0,
 }
   // No byte is in two free pieces, so none can be given out twice.
   claim every at: Int { @free_count(at) <= Int(0 <= at < @size) }
@@ -39,9 +45,10 @@ pub type Arena {
   // Every piece is a whole number of grains.
   claim @size % grain == 0
   claim every span in @spans { span.is_whole_grains() }
-  claim every offsets in @stacks {
-    every offset in offsets { offset % grain == 0 }
-  }
+  claim are_aligned(@stacks) and are_aligned(@holes)
+
+  // Any span has room for any block.
+  claim every span in @spans { span.size() > max_block_bytes }
 
 pub fn Arena.new(max_size: Size = max_arena_bytes) -> Arena { Arena { max_size } }
 
@@ -49,7 +56,7 @@ pub fn Arena.new(max_size: Size = max_arena_bytes) -> Arena { Arena { max_size }
 pub inline fn Arena.reuse(edit self, size: BlockSize) -> u32? {
   claim @has_given(old self, result, size)
 
-  if stack_for(size) < @stacks.size { @pop_block(stack_for(size)) } else { none }
+  if stack_for(size) < @stacks.size { pop_from(edit @stacks, stack_for(size)) } else { none }
 }
 
 // This may add to the arena's size. It returns none if the arena is full.
@@ -59,10 +66,19 @@ pub fn Arena.allocate(edit self, size: BlockSize) -> u32? {
 
   if @reuse(size) is some(offset) { return offset }
 
-  @add_stacks_up_to(size)
+  add_stacks_up_to(edit @stacks, size)
   span = try @find_room(size)
-  rest = Span { start: span.start + size.round_up(grain), end: span.end }
-  if rest.size() >= size { @spans.push(rest) } else { @add_free(rest) }
+  block_bytes = size.round_up(grain)
+  count = blocks_in_run(span.size(), block_bytes)
+  @add_free(Span { start: span.start + count * block_bytes, end: span.end })
+
+  // The rest of the run is stacked from its end, so that it's given out in order.
+  for n in reverse 1..count {
+    invariant @has_given_span(old self, Span { ..span, end: span.start + n * block_bytes }, size)
+
+    @free(u32(span.start + n * block_bytes), size)
+  }
+
   u32(span.start)
 }
 
@@ -72,8 +88,7 @@ internal inline fn Arena.free(edit self, offset: u32, size: BlockSize) {
     @is_taken(at) == ((old self).is_taken(at) and not is_in_block(at, offset, size))
   }
 
-  @push_block(stack_for(size), offset)
-  @freed_since_merge += size
+  push_on(edit @stacks, stack_for(size), offset)
 }
 
 fn stack_for(size: BlockSize) -> Int { (size - 1) / grain }
@@ -82,28 +97,42 @@ fn block_in(stack: Size, offset: u32) -> Span {
   Span { start: offset, end: offset + (stack + 1) * grain }
 }
 
-inline fn Arena.pop_block(edit self, stack: Size) -> u32? {
-  claim @has_given(old self, result, (stack + 1) * grain)
+// Blocks are cut a run at a time, so that those of one size lie together and merge well.
+fn blocks_in_run(room: Int, block_bytes: BlockSize) -> Int {
+  claim result >= 1 and result * block_bytes <= max(room, block_bytes)
 
-  offset = @stacks[stack].pop()
-  proof one_stack_changed(old @stacks, @stacks, stack, @stacks.size)
+  max(min(room, run_bytes) / block_bytes, 1)
+}
+
+inline fn pop_from(edit stacks: [List<u32>], stack: Size) -> u32? {
+  claim if are_aligned(old stacks) { are_aligned(stacks) and (result else 0) % grain == 0 }
+  claim every at: Int {
+    is_popped = result is some(popped) and is_in_stacked_block(at, popped, stack)
+    in_all_stacks(stacks, at) == in_all_stacks(old stacks, at) - Int(is_popped)
+  }
+
+  offset = stacks[stack].pop()
+  proof one_stack_changed(old stacks, stacks, stack, stacks.size)
   offset
 }
 
-inline fn Arena.push_block(edit self, stack: Size, offset: u32) {
-  proved require @is_block_taken(offset, (stack + 1) * grain)
+inline fn push_on(edit stacks: [List<u32>], stack: Size, offset: u32) {
+  claim if are_aligned(old stacks) and offset % grain == 0 { are_aligned(stacks) }
   claim every at: Int {
-    @is_taken(at) == ((old self).is_taken(at) and not is_in_stacked_block(at, offset, stack))
+    is_pushed = is_in_stacked_block(at, offset, stack)
+    in_all_stacks(stacks, at) == in_all_stacks(old stacks, at) + Int(is_pushed)
   }
 
-  @stacks[stack].push(offset)
-  proof one_stack_changed(old @stacks, @stacks, stack, @stacks.size)
+  stacks[stack].push(offset)
+  proof one_stack_changed(old stacks, stacks, stack, stacks.size)
 }
 
-fn Arena.add_stacks_up_to(edit self, size: BlockSize) {
-  claim @has_same_taken(old self)
+fn add_stacks_up_to(edit stacks: List<List<u32>>, size: BlockSize) {
+  claim if are_aligned(old stacks) { are_aligned(stacks) }
+  claim every at: Int { in_all_stacks(stacks, at) == in_all_stacks(old stacks, at) }
 
-  @stacks.grow_to(stack_for(size) + 1, [])
+  stacks.grow_to(stack_for(size) + 1, [])
+  proof empty_stacks_added(old stacks, stacks, stacks.size)
 }
 
 fn Arena.find_room(edit self, size: BlockSize) -> Span? {
@@ -116,28 +145,26 @@ fn Arena.find_room(edit self, size: BlockSize) -> Span? {
     if @take_free(size) is some(span) { return span }
   }
 
-  // It starts with just one block, so that a few sessions cost little.
-  growth = min(max(size.round_up(grain), @size), max_block_bytes)
+  // It starts with just one block, so that a few sessions cost little. It grows by whole blocks, so
+  // that there's no offcut.
+  block_bytes = size.round_up(grain)
+  growth = blocks_in_run(@size, block_bytes) * block_bytes
   if @size + growth > @max_size { return none }
   @size += growth
   Span { start: @size - growth, end: @size }
 }
 
+// Takes the smallest hole that's large enough, or else a span.
 fn Arena.take_free(edit self, size: BlockSize) -> Span? {
   claim @has_given_span(old self, result, size)
 
-  while @spans.pop() is some(span) {
-    if span.size() >= size { return span }
-    @add_free(span)
-  }
-
-  for stack in stack_for(size)..@stacks.size {
+  for stack in stack_for(size)..@holes.size {
     invariant @has_same_taken(old self)
 
-    if @pop_block(stack) is some(offset) { return block_in(stack, offset) }
+    if pop_from(edit @holes, stack) is some(offset) { return block_in(stack, offset) }
   }
 
-  none
+  @spans.pop()
 }
 
 fn Arena.add_free(edit self, span: Span) {
@@ -154,21 +181,17 @@ fn Arena.add_free(edit self, span: Span) {
   if size > max_block_bytes {
     @spans.push(span)
   } else if size > 0 {
-    @add_stacks_up_to(size)
-    @push_block(stack_for(size), u32(span.start))
+    add_stacks_up_to(edit @holes, size)
+    push_on(edit @holes, stack_for(size), u32(span.start))
   }
 }
 
-// A merge visits every free block, so it waits until enough have been freed to pay for that, and
-// until there's enough free space for it to find some.
+// A merge visits every free piece, so it waits until enough blocks are unused to pay for that.
+// Holes don't count, or those that fit nobody would keep getting blocks merged that are in demand.
 fn Arena.is_worth_merging(self) -> Bool {
-  @freed_since_merge > @size / 16 and @free_bytes() > @size / 16
-}
-
-fn Arena.free_bytes(self) -> Int {
-  var bytes = @spans.sum(span => span.size())
-  for stack, offsets in @stacks { bytes += offsets.size * (stack + 1) * grain }
-  bytes
+  var unused_bytes = 0
+  for stack, offsets in @stacks { unused_bytes += offsets.size * (stack + 1) * grain }
+  unused_bytes > @size / 64
 }
 
 // Each free piece flips a bit at both of its ends. Where two pieces meet, those cancel out, so the
@@ -176,23 +199,19 @@ fn Arena.free_bytes(self) -> Int {
 fn Arena.merge(edit self) {
   claim @has_same_taken(old self)
 
-  edges = edges_of(@spans, @stacks, @size)
+  var edges = edges_of(@spans, @size)
+  flip_stacked(edit edges, @holes)
+  flip_stacked(edit edges, @stacks)
   @spans = []
+  @holes = []
   @stacks = List.filled(@stacks.size, [])
   proof empty_stacks_added([], @stacks, @stacks.size)
   @free_between(edges)
-  @freed_since_merge = 0
 }
 
-fn edges_of(spans: [Span], stacks: [List<u32>], arena_size: Size) -> List<u64> {
+fn edges_of(spans: [Span], arena_size: Size) -> List<u64> {
   proved require every span in spans { span.is_whole_grains() }
-  proved require every offsets in stacks {
-    every offset in offsets { offset % grain == 0 }
-  }
-
-  claim every at: Int {
-    is_marked(result, at) == is_odd(in_spans(spans, at) + in_stacks(stacks, stacks.size, at))
-  }
+  claim every at: Int { is_marked(result, at) == is_odd(in_spans(spans, at)) }
 
   var edges = List.filled(arena_size / grain / 64 + 1, u64(0))
   for n, span in spans {
@@ -201,19 +220,25 @@ fn edges_of(spans: [Span], stacks: [List<u32>], arena_size: Size) -> List<u64> {
     flip_ends(edit edges, span)
   }
 
+  edges
+}
+
+fn flip_stacked(edit edges: [u64], stacks: [List<u32>]) {
+  proved require are_aligned(stacks)
+  claim every at: Int {
+    is_marked(edges, at) == (is_marked(old edges, at) != is_odd(in_all_stacks(stacks, at)))
+  }
+
   for stack, offsets in stacks {
     for n, offset in offsets {
       invariant every at: Int {
-        is_marked(edges, at) == is_odd(
-          in_spans(spans, at) + in_stacks(stacks, stack, at) + in_stack(offsets[..n], stack, at)
-        )
+        flips = in_stacks(stacks, stack, at) + in_stack(offsets[..n], stack, at)
+        is_marked(edges, at) == (is_marked(old edges, at) != is_odd(flips))
       }
 
       flip_ends(edit edges, block_in(stack, offset))
     }
   }
-
-  edges
 }
 
 fn Arena.free_between(edit self, edges: [u64]) {

@@ -11,8 +11,10 @@ fn Arena.expect_tiled_with(self, blocks: [(u32, BlockSize)]) {
     pieces.push(Span { start: offset, end: offset + size.round_up(16) })
   }
 
-  for stack, offsets in @stacks {
-    pieces.append(offsets.map(offset => block_in(stack, offset)))
+  for stacks in [@stacks, @holes] {
+    for stack, offsets in stacks {
+      pieces.append(offsets.map(offset => block_in(stack, offset)))
+    }
   }
 
   var covered = 0
@@ -51,6 +53,14 @@ test "the space of one size of block is reused for another" {
 
   for _ in 0..16_384 / second { _ = arena.must_allocate(second) }
   expect arena.size == 16_384
+}
+
+test "a freed block is kept for its own size while few are unused" {
+  var arena = Arena.new()
+  offsets = List.filled_by(100, _ => arena.must_allocate(4096))
+  arena.free(offsets[0], 4096)
+  _ = arena.must_allocate(each(16, 2048, 2052))
+  expect arena.allocate(4096) == offsets[0]
 }
 
 test "a full arena has no block until one is freed" {

@@ -8,6 +8,12 @@ spec fn Span.is_whole_grains(self) -> Bool {
   @start <= @end and @start % grain == 0 and @end % grain == 0
 }
 
+spec fn are_aligned(stacks: [List<u32>]) -> Bool {
+  every offsets in stacks {
+    every offset in offsets { offset % grain == 0 }
+  }
+}
+
 spec fn Arena.has_given_span(self, before: Arena, given: Span?, size: Int) -> Bool {
   span = given else return @has_same_taken(before)
   span.is_whole_grains() and span.end - span.start >= size and every at: Int {
@@ -22,7 +28,7 @@ spec fn Arena.has_given_span(self, before: Arena, given: Span?, size: Int) -> Bo
 // Counting free pieces
 
 spec fn Arena.free_count(self, at: Int) -> Int {
-  in_spans(@spans, at) + in_stacks(@stacks, @stacks.size, at)
+  in_spans(@spans, at) + in_all_stacks(@holes, at) + in_all_stacks(@stacks, at)
 }
 
 spec fn in_spans(spans: [Span], at: Int) -> Int { spans.count(span => span.has(at)) }
@@ -34,6 +40,8 @@ spec fn is_in_stacked_block(at: Int, offset: Int, stack: Int) -> Bool {
 spec fn in_stack(offsets: [u32], stack: Int, at: Int) -> Int {
   offsets.count(offset => is_in_stacked_block(at, offset, stack))
 }
+
+spec fn in_all_stacks(stacks: [List<u32>], at: Int) -> Int { in_stacks(stacks, stacks.size, at) }
 
 // This counts in the stacks below `end`.
 spec fn in_stacks(stacks: [List<u32>], end: Int, at: Int) -> Int {
