@@ -108,12 +108,21 @@ fn equal_wave(count: Size, live_bytes: Size) -> Wave {
   Wave { count, kinds: [Kind { least: live_bytes, most: live_bytes }] }
 }
 
+// Two bursts among tiny callers. The first has busy blocks of this size, and packing frees half of
+// that room. The second has blocks twice as large, and needs just as much.
+fn rising_load(block_bytes: Size) -> Load {
+  larger = Wave { count: 1500, kinds: [Kind { least: block_bytes + 4, most: 2 * block_bytes }] }
+  smaller = equal_wave(6000, block_bytes / 2 + 4)
+  Load { waves: [smaller, equal_wave(6000, 8), larger, equal_wave(86_500, 8)], pack_every_ms: 1000 }
+}
+
 fn load_for(name: Str, numbers: [Int]) -> Load {
   match (name, numbers) {
     ("equal", [live_bytes, pack_every_ms]) => Load {
       waves: [equal_wave(callers, live_bytes)],
       pack_every_ms,
     }
+    ("rising", [block_bytes]) => rising_load(block_bytes)
     ("drawn", [seed]) => drawn_load(seed)
     else => panic("there's no such load")
   }

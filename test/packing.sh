@@ -49,4 +49,9 @@ for seed in $(seq "${SEEDS:-40}"); do
   if [ $((seed % 2)) = 0 ]; then run drawn "$seed"; else run drawn "$seed" timed; fi
 done
 
+# What packing frees has to serve larger heaps too, wherever the arena's limit is.
+for block_bytes in 256 512 1024 2048 4096 8192 16384 32768; do
+  run rising $block_bytes
+done
+
 exit $status
