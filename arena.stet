@@ -13,7 +13,9 @@ part proofs/arena
 // Every block's offset and size is a multiple of this.
 pub const grain = 16
 
-pub const max_block_bytes = 4096
+// A larger block gets memory of its own. The runtime wastes too much on smaller ones, both by
+// rounding them up and by keeping half-empty pages for each size.
+pub const max_block_bytes = 16 * 1024
 
 // The most that's cut into smaller blocks at once.
 const run_bytes = 4096

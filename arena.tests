@@ -29,7 +29,7 @@ fn Arena.expect_tiled_with(self, blocks: [(u32, BlockSize)]) {
 test "no two blocks overlap, and no space is lost" (seed: u32) {
   var arena = Arena.new(), blocks = List<(u32, BlockSize)>(), rng = random.new(seed)
   for _ in 0..10 {
-    largest = 1 << rng.between(4, 12)
+    largest = 1 << rng.between(4, 14)
     for _ in 0..rng.below(100) {
       size: BlockSize = rng.between(1, largest)
       blocks.push((arena.must_allocate(size), size))

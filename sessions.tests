@@ -11,7 +11,7 @@ test "a slot is given up before its generation can wrap around" {
 test "an ended session weighs nothing, even if its heap was large" {
   var sessions = Sessions.new(tag: 0), opened = SessionHeap.new(), store = TextStore.new(tag: 0)
   slot = sessions.add().slot
-  opened.open_new(each(1, 2000))
+  opened.open_new(each(1, 2000, 5000))
   _ = opened.new_claim(edit store, store.published_slot(store.publish("menu")))
   sessions.close(slot, edit opened)
   expect sessions.tally(slot).claimed_bytes == 4
@@ -25,7 +25,7 @@ test "an ended session weighs nothing, even if its heap was large" {
 test "a heap's copy has the same bytes and tally, in a block of its own" {
   var sessions = Sessions.new(tag: 0), opened = SessionHeap.new()
   (original, twin) = (sessions.add().slot, sessions.add().slot)
-  opened.open_new(each(1, 1000, 2000))
+  opened.open_new(each(1, 1000, 2000, 5000))
   _ = opened.new_bytes("0911")
   (bytes, tally) = (copy opened.memory.block(), opened.tally)
   sessions.close(original, edit opened)

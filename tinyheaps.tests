@@ -305,7 +305,7 @@ test "a call leaves every byte of the other sessions' heaps where it was" (seed:
         last_turns[chosen] = time
       }
       else => {
-        typed = rng.bytes(rng.below(1 << rng.between(1, 13)))
+        typed = rng.bytes(rng.below(1 << rng.between(1, 15)))
         heaps.show(callers[chosen], menu, time)
         heaps.turn(callers[chosen], at(time), (edit turn) => {
           turn.set(turn.root(), rng.between(1, 2), :blob(turn.new_blob(typed)))
@@ -322,7 +322,7 @@ test "a call leaves every byte of the other sessions' heaps where it was" (seed:
 
 // The proofs say that other heaps aren't changed. This is about reading them.
 test "what a collection leaves doesn't depend on the bytes of other heaps" {
-  typed = "7".repeat(each(5, 200, 5000))
+  typed = "7".repeat(each(5, 200, 5000, 20_000))
   expect packed_between(0, typed) == packed_between(0xff, typed)
 }
 

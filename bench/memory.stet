@@ -6,13 +6,15 @@ import tinyheaps { Heaps, Refusal, SessionId, TextId }
 import ./calls { callers }
 import ./resident { resident_bytes }
 
-// A heap that holds this much is too large for the arena.
+// A large heap is still in the arena, and a huge one has memory of its own.
 const large_bytes = 5000
+const huge_bytes = 20_000
 
 type Load =
   | silent_callers
   | pressing_callers
   | once_large_callers
+  | once_huge_callers
   | redialing_callers
   | brief_calls
   | overlapping_calls
@@ -65,6 +67,16 @@ fn dial_twice(edit heaps: Heaps, menu: TextId, now: MonotonicTime) {
   heaps.end(dropped)
 }
 
+fn typed_by(caller: Int) -> Text {
+  size = match caller % 100 {
+    0 | 25 | 50 | 75 => large_bytes
+    1 => huge_bytes
+    else => caller % 50
+  }
+
+  "1".repeat(size)
+}
+
 // One session stays, while 3,000,000 others start and end, one at a time.
 fn growth_from_brief_calls(edit heaps: Heaps) -> Int {
   var now = Clock.monotonic()
@@ -92,7 +104,7 @@ fn growth_from_overlapping_calls(edit heaps: Heaps, has_upkeep: Bool) -> Int {
     lines[line] = calls.dial(edit heaps, caller, now)
 
     offer = heaps.publish("offer")
-    typed = "1".repeat(if caller % 25 == 0 { large_bytes } else { caller % 50 })
+    typed = typed_by(caller)
     calls.press(edit heaps, lines[line], typed, offer, now)
     heaps.retire(offer)
     if has_upkeep and caller % 10 == 0 {
@@ -118,7 +130,7 @@ fn growth_from_endless_redials(edit heaps: Heaps, menu: TextId) -> Int {
     lines[line] = heaps.start_copy(dropped, now)
     heaps.end(dropped)
 
-    typed = "1".repeat(if line % 25 == 0 { large_bytes } else { line % 50 })
+    typed = typed_by(line)
     calls.press(edit heaps, lines[line], typed, menu, now)
   }
 
@@ -149,7 +161,8 @@ fn growth_from_vanishing_callers(edit heaps: Heaps) -> Int {
 // Only the vanishing callers reach their deadlines.
 fn timed_heaps_for(load: Load) -> Heaps {
   (silence_limit, call_limit) = match load {
-    :silent_callers | :pressing_callers | :once_large_callers | :redialing_callers => (120s, 180s)
+    :silent_callers | :pressing_callers | :redialing_callers => (120s, 180s)
+    :once_large_callers | :once_huge_callers => (120s, 180s)
     :brief_calls | :overlapping_calls | :calls_without_upkeep | :endless_redials => (12h, 24h)
     :vanishing_callers => (60s, 180s)
   }
@@ -166,6 +179,9 @@ fn growth_from(load: Load, take measured: Heaps) -> Int {
     })
     :once_large_callers => growth_from_pausing(edit measured, (edit heaps, now) => {
       dial_and_press(edit heaps, "1".repeat(large_bytes), menu, now)
+    })
+    :once_huge_callers => growth_from_pausing(edit measured, (edit heaps, now) => {
+      dial_and_press(edit heaps, "1".repeat(huge_bytes), menu, now)
     })
     :redialing_callers =>
       growth_from_pausing(edit measured, (edit heaps, now) => { dial_twice(edit heaps, menu, now) })

@@ -23,7 +23,8 @@ expect_at_most() {
 
 # Each of 100,000 paused sessions may cost 140 bytes, of which 64 are its live objects, or 180 if it
 # has a deadline.
-for load in silent_callers pressing_callers once_large_callers redialing_callers; do
+for load in silent_callers pressing_callers once_large_callers once_huge_callers \
+    redialing_callers; do
   expect_at_most $((100000 * 140)) $load
   expect_at_most $((100000 * 180)) $load timed
 done

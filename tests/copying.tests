@@ -137,24 +137,25 @@ test "an original is judged by the copy's own time, even once a later one has be
 
 test "a copy of a large heap's copy outlasts both, and gets its own parting turn" {
   var heaps = with_usual_limits()
-  a = heaps.start(2000, at(0s))
+  (fields, used, capacity) = each((2000, 8004, 8192), (5000, 20_004, 32_768))
+  a = heaps.start(fields, at(0s))
   heaps.turn(a, at(0s), (edit turn) => {
-    for field in 0..2000 { turn.set(turn.root(), field, :number(field)) }
+    for field in 0..fields { turn.set(turn.root(), field, :number(field)) }
   })
 
   b = heaps.start_copy(a, at(1s))
   c = heaps.start_copy(b, at(2s))
   for session in [a, b] { heaps.end(session) }
-  expect heaps.heap_size(c) == HeapSize { used: 8004, capacity: 8192, is_packed: false }
+  expect heaps.heap_size(c) == HeapSize { used, capacity, is_packed: false }
   expect heaps.time_out(at(62s), (edit turn, id, reason) => {
     expect id == c and reason == :silent
-    for field in 0..2000 { expect turn.get(turn.root(), field) == :number(field) }
+    for field in 0..fields { expect turn.get(turn.root(), field) == :number(field) }
   }) == 1
 }
 
 test "a packed session's copy is as small, but isn't packed until its own idle time has passed" {
   var heaps = with_usual_limits()
-  (fields, size) = each((0, 4), (15, 64), (2000, 8004))
+  (fields, size) = each((0, 4), (15, 64), (2000, 8004), (5000, 20_004))
   a = heaps.start(fields, at(0s))
   expect heaps.pack_idle(at(5s)) == 1
   packed = HeapSize { used: size, capacity: size, is_packed: true }

@@ -78,7 +78,7 @@ fn Pair.session_in(self, place: Int) -> Int? { @sessions.find_where(other => oth
 
 fn Pair.take_step(edit self, step: Step) {
   match step {
-    :start(fields) => @start(if fields == 255 { 1100 } else { Int(fields) % 5 })
+    :start(fields) => @start(if fields == 255 { 4400 } else { Int(fields) % 5 })
     :start_copy(pick) => if picked(pick, @sessions.size) is some(n) { @start_copy(n) }
     :end(pick) => if picked(pick, @sessions.size) is some(n) { @end(n) }
     :publish(length) => {
@@ -395,7 +395,7 @@ fn make(
     }
     :blob(pick) => {
       // A few are too large for the arena.
-      size = if pick >= 250 { (Int(pick) - 249) * 1000 } else { Int(pick) }
+      size = if pick >= 250 { (Int(pick) - 249) * 4000 } else { Int(pick) }
       bytes = List.filled_by(size, n => u8.wrap(n * 4 + size))
       (:object(plain.add(:blob(bytes))), :blob(turn.new_blob(bytes)))
     }

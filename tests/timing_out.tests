@@ -125,7 +125,7 @@ test "a parting turn's own failure is passed on, and its session's claims are re
   }
 
   // The heap may have filled up, or outgrown the arena.
-  typed = "1".repeat(each(1, 200, 5000))
+  typed = "1".repeat(each(1, 200, 5000, 20_000))
   expect heaps.time_out(at(100s), (edit turn, _, _) => {
     _ = turn.new_claim(menu)
     turn.set(turn.root(), 1, :blob(turn.new_blob(typed)))
