@@ -2,7 +2,6 @@
 
 ## Open questions about the spec
 - Should a copy of a packed session say that it's packed? The ticket on copying says that a copy measures just as its original does, but rule 5 forbids packing it before its own idle time has passed. The rule wins: the copy has the same `used` and `capacity`, and its `is_packed` is false until `pack_idle` reaches it.
-- Is it enough for rule 6 to hold of each session? A copy measures as its original does, so it has the original's dead claims, and waits its own turn as a suspect. A caller who was copied and ended again before every such turn would keep passing one on. That stops once their heap fills up or is packed, or `collect_suspects` returns less than its limit.
 
 ## What must always hold
 1. A caller's state reads back as it was written, however often its heap is collected, grown or packed.
@@ -10,7 +9,7 @@
 3. A shared text's count equals the claims on it across all sessions, whatever public calls a turn makes, and the text stays while anyone claims it.
 4. Ending a session releases each of its claims once.
 5. A session is packed only after its idle time has passed, and then to exactly its live size.
-6. A dead claim doesn't keep a text for ever: its session is always picked in the end.
+6. A dead claim doesn't keep a text for ever: its session, or the copy that has taken over from it, is always picked in the end. That holds however often that caller, or any other, is copied and the original ended.
 7. An old id or reference never reaches what took its place, or another caller's state.
 8. No `Heaps` has a tag that its maker didn't choose, and it refuses the ids and references of one with another tag.
 9. A paused session costs little beyond its live objects, whatever their size. Say that 100,000 start a millisecond apart, the idle time is 5 s, and packing comes at least once a second. With equal or mixed sizes, the process grows by no more than the sum of:
@@ -43,4 +42,5 @@
 - A heap is collected after a turn that leaves it using more than three quarters of its busy size. That's the smallest power of two that's at least 256 bytes, and twice what was live at its last collection, up to the heap's limit.
 - A session is a suspect if it *may* hold a dead claim: it has claims, and since it was last collected it took a claim or overwrote a reference to a record or a claim. A copy of a suspect is a suspect. That can pick a session in vain, but never misses one.
 - Suspects are picked in rounds. One that falls under suspicion during a round waits for the next, however much text it claims. But one whose place in the table is still to come in this round is picked then, even if it was collected meanwhile, or has taken that place from an ended session.
+- If a session has been a suspect since its round began, then its copies, and theirs, share in its turn, even once it has ended. Of those that haven't been collected or ended, the newest is picked right after it, and then one that's drawn by lot. The rest wait as any new suspect does. The same calls always draw the same lots.
 - The table of sessions never shrinks, but an ended session's place in it is reused. A place is only given up once 2^31 sessions have had it, since another would get an old id.

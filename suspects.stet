@@ -1,20 +1,27 @@
 // The sessions that may hold dead claims, and the order in which to collect them.
 //
 // They're picked in rounds, heaviest first. A session that falls under suspicion waits for the next
-// round, so one that's heavy and always busy can't keep the light ones waiting for ever.
+// round, so one that's heavy and always busy can't keep the light ones waiting for ever. A copy may
+// not last that long, so it also shares in its original's turn.
 
+import ./heirs { Heirs }
+
+// A slot is due if its suspicion is older than this round, whether it's its own or inherited. Only
+// those pass on a turn, so a session that takes an ended one's slot can't join that one's family.
+//
 // A cleared slot has been collected or ended since it was listed. It stays in its list, to be
 // skipped later, so that the lists need no links and never have a slot twice.
-type Standing = unlisted | suspect | cleared
+type Standing = unlisted | cleared | suspect | due
 
 pub type Suspects {
   standings: List<Standing> = [],
   this_round: List<u32> = [],  // The heaviest is last.
   next_round: List<u32> = [],
+  heirs: Heirs = Heirs.new(),
 }
   // No suspect is forgotten.
   claim every slot: u32 {
-    if @standings.get(slot) is some(:suspect | :cleared) {
+    if @standings.get(slot) is some(:cleared | :suspect | :due) {
       @this_round.has(slot) or @next_round.has(slot)
     }
   }
@@ -23,15 +30,27 @@ pub fn Suspects.new() -> Suspects { Suspects {} }
 
 pub fn Suspects.add_slot(edit self) { @standings.push(:unlisted) }
 
-pub fn Suspects.has(self, slot: u32) -> Bool { @standings.get(slot) == :suspect }
+pub fn Suspects.has(self, slot: u32) -> Bool { @standings.get(slot) is some(:suspect | :due) }
 
 pub inline fn Suspects.add(edit self, slot: u32) {
   if @standings[slot] == :unlisted { @next_round.push(slot) }
-  @standings[slot] = :suspect
+  if @standings[slot] != :due { @standings[slot] = :suspect }
 }
 
-pub fn Suspects.clear(edit self, slot: u32) {
-  if @standings[slot] == :suspect { @standings[slot] = :cleared }
+// A new copy has any dead claims that its original has.
+pub fn Suspects.note_copy(edit self, slot: u32, original: u32) {
+  if not @has(original) { return }
+
+  @add(slot)
+  if @standings[original] == :due {
+    @standings[slot] = :due
+    @heirs.add(slot, original)
+  }
+}
+
+pub inline fn Suspects.clear(edit self, slot: u32) {
+  if @standings[slot] != :unlisted { @standings[slot] = :cleared }
+  @heirs.remove(slot)
 }
 
 // Removes up to `limit` suspects, and returns them in no particular order. Slots are weighed when
@@ -52,16 +71,35 @@ pub fn Suspects.pick(edit self, limit: Size, weight_of: fn(u32) -> Int) -> List<
 
   var picked = List<u32>()
   while picked.size < limit {
+    if @heirs.pick() is some(heir) {
+      if not @has(heir) { panic("clearing a slot removes it from its family") }
+      @clear(heir)
+      picked.push(heir)
+      continue
+    }
+
     if @this_round.is_empty() {
-      swap(edit @this_round, edit @next_round)
+      @begin_round()
 
       // If the whole round will be picked now, its order makes no difference.
       if @this_round.size > limit - picked.size { @this_round.sort_by_int(weight_of) }
     }
 
     slot = @this_round.pop() else break
-    if replace(edit @standings[slot], :unlisted) == :suspect { picked.push(slot) }
+    if replace(edit @standings[slot], :unlisted) is :suspect | :due { picked.push(slot) }
+    @heirs.remove(slot)
+    @heirs.begin_turn(slot)
   }
 
   picked
+}
+
+fn Suspects.begin_round(edit self) {
+  claim every slot: u32 { @has(slot) == (old self).has(slot) }
+
+  swap(edit @this_round, edit @next_round)
+  @heirs.clear()
+  for slot in @this_round {
+    if @standings[slot] == :suspect { @standings[slot] = :due }
+  }
 }

@@ -265,9 +265,7 @@ pub fn Heaps.start_copy(edit self, original: SessionId, now: MonotonicTime) -> S
   @table.open_copy(source, edit @current.heap)
   @current.heap.copy_claims(edit @current.store)
   @table.close(session.slot, edit @current.heap)
-
-  // It has any dead claims that the original has.
-  if @suspects.has(source) { @suspects.add(session.slot) }
+  @suspects.note_copy(session.slot, source)
   @idle.touch(session.slot, now)
   @deadlines.note_start(session.slot, @idle.latest)
   @session_count += 1

@@ -120,7 +120,7 @@ fn Pair.start_copy(edit self, n: Int) {
   }
 
   place = @start_plain(@heaps.start_copy(original.id, @now()), original.heap)
-  if @suspects.suspected.has(original.place) { @suspects.add(place) }
+  @suspects.note_copy(place, original.place)
 }
 
 // Returns the new session's place.
