@@ -21,6 +21,7 @@ type Load =
   | calls_without_upkeep
   | endless_redials
   | vanishing_callers
+  | shortened_texts
 
 // A caller arrives each millisecond, and then pauses with 64 live bytes.
 fn growth_from_pausing(
@@ -158,11 +159,34 @@ fn growth_from_vanishing_callers(edit heaps: Heaps) -> Int {
   growth
 }
 
+// Each of 200 texts is cut in place from 1,000,000 bytes to 2,000.
+fn growth_from_shortened_texts(edit heaps: Heaps) -> Int {
+  (before, reported_before) = (resident_bytes(), heaps.text_bytes())
+  texts = List.filled_by(200, _ => {
+    var text = "1".repeat(1_000_000)
+    text.truncate(2000)
+    heaps.publish(text)
+  })
+
+  growth = resident_bytes() - before
+  if heaps.text_bytes() - reported_before != 400_000 { panic("each should count as 2,000 bytes") }
+
+  now = Clock.monotonic()
+  heaps.turn(heaps.start(0, now), now, (edit turn) => {
+    for text in texts {
+      held = turn.new_claim(text)
+      if turn.text(held) != "1".repeat(2000) { panic("a text has changed") }
+    }
+  })
+
+  growth
+}
+
 // Only the vanishing callers reach their deadlines.
 fn timed_heaps_for(load: Load) -> Heaps {
   (silence_limit, call_limit) = match load {
     :silent_callers | :pressing_callers | :redialing_callers => (120s, 180s)
-    :once_large_callers | :once_huge_callers => (120s, 180s)
+    :once_large_callers | :once_huge_callers | :shortened_texts => (120s, 180s)
     :brief_calls | :overlapping_calls | :calls_without_upkeep | :endless_redials => (12h, 24h)
     :vanishing_callers => (60s, 180s)
   }
@@ -190,6 +214,7 @@ fn growth_from(load: Load, take measured: Heaps) -> Int {
     :calls_without_upkeep => growth_from_overlapping_calls(edit measured, has_upkeep: false)
     :endless_redials => growth_from_endless_redials(edit measured, menu)
     :vanishing_callers => growth_from_vanishing_callers(edit measured)
+    :shortened_texts => growth_from_shortened_texts(edit measured)
   }
 }
 

@@ -37,6 +37,9 @@ for load in brief_calls overlapping_calls calls_without_upkeep endless_redials; 
   expect_at_most $ended_limit $load timed
 done
 
+# The texts take 400 KB, and the rest allows for the 1 MB that each was cut from.
+expect_at_most 8000000 shortened_texts
+
 # This would take minutes if a call looked through all the sessions. The limit is on the processor's
 # time, so a busy machine doesn't fail it.
 ulimit -t 10
