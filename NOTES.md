@@ -22,6 +22,7 @@
 14. Neither timing out nor asking for the earliest deadline looks through all the sessions, apart from a tidy now and then.
 15. A new copy reads just as its original does, and the original is left as it was.
 16. Nothing that's done to one of the two afterwards changes what the other reads.
+17. A published text costs the process about its own length, which is what's reported for it, however it was made.
 
 ## Other rules
 - Publishing equal words twice makes two texts, so retiring one doesn't affect the other.

@@ -53,6 +53,8 @@ pub fn TextStore.publish(edit self, take text: Text) -> TextId fails Refusal {
   @next_serial += 1
   @stored_bytes += text.size
 
+  // A text that was cut down still has all its old room.
+  text.shrink_to_fit()
   entry = Entry { state: :published, serial, claims: 0, text }
   if slot < @entries.size { @entries[slot] = entry } else { @entries.push(entry) }
   TextId { tag: @tag, slot, serial }
