@@ -15,6 +15,8 @@
 9. A paused session costs little beyond its live objects, whatever their size. Say that 100,000 start a millisecond apart, the idle time is 5 s, and packing comes at least once a second. With equal or mixed sizes, the process grows by no more than the sum of:
    - the highest total that the heaps have reported, plus a quarter, or plus a half if any heap exceeds 4 KB;
    - 80 bytes a session, or 120 with a silence limit or a call limit.
+
+   That also holds for callers with 64 live bytes who drop some garbage, in one turn or in five that are 8 s apart. On README.md's quiet loads, callers with 64 live bytes cost at most 140 bytes each, live objects included, or 180 with limits.
 10. Memory doesn't grow with the number of callers who have come and gone.
 11. No session is timed out, or refused as timed out, before its deadline.
 12. Each session that's timed out gets exactly one parting turn, which finds its state as the caller left it.

@@ -8,13 +8,16 @@ import tinyheaps { Heaps, SessionId }
 import ./calls { callers }
 import ./resident { resident_bytes }
 
+const ms_between_turns = 8000
+
 // Each caller of this kind has between `least` and `most` live bytes, in its root or in a blob.
 data Kind { least: Size, most: Size, is_in_blob: Bool = false }
 
 // Callers who start one after another. Their kinds come in turn, or else at random.
 data Wave { count: Size, kinds: List<Kind>, is_in_turn: Bool = true }
 
-data Load { waves: List<Wave>, pack_every_ms: Size }
+// Each caller takes `turns` turns that each drop a blob, and the first comes right after its start.
+data Load { waves: List<Wave>, pack_every_ms: Size, turns: Size = 0, dropped_bytes: Size = 0 }
 
 data Cost { growth: Int = 0, highest_total: Int = 0, last_total: Int = 0, largest_heap: Int = 0 }
 
@@ -47,12 +50,23 @@ fn dial(edit heaps: Heaps, kind: Kind, now: MonotonicTime, edit rng: random.Rng)
 
 fn cost_of(load: Load, take heaps: Heaps) -> Cost {
   var cost = Cost {}, now = Clock.monotonic(), rng = random.new(1)
+  dropped = "1".repeat(load.dropped_bytes)
+
+  // The list of ids isn't the package's cost, so it's filled before the measurement.
+  var stand_ins = Heaps.new(5s, tag: 1)
+  var sessions = List.filled(callers, stand_ins.start(0, now))
   before = resident_bytes()
-  for ms in 1..=callers {
+  for ms in 1..=callers + max(load.turns - 1, 0) * ms_between_turns {
     now += 1ms
-    kind = load.kind_of(ms - 1, edit rng)
-    session = dial(edit heaps, kind, now, edit rng)
-    cost.largest_heap = max(cost.largest_heap, heaps.heap_size(session).capacity)
+    if ms <= callers {
+      sessions[ms - 1] = dial(edit heaps, load.kind_of(ms - 1, edit rng), now, edit rng)
+      cost.largest_heap = max(cost.largest_heap, heaps.heap_size(sessions[ms - 1]).capacity)
+    }
+
+    for turns_taken in 0..load.turns {
+      session = sessions.get(ms - 1 - turns_taken * ms_between_turns) else continue
+      heaps.turn(session, now, (edit turn) => { _ = turn.new_blob(dropped) })
+    }
 
     // The total looks at every session. Missing its peak only makes the limit stricter.
     if ms % 100 == 0 {
@@ -121,6 +135,12 @@ fn load_for(name: Str, numbers: [Int]) -> Load {
     ("equal", [live_bytes, pack_every_ms]) => Load {
       waves: [equal_wave(callers, live_bytes)],
       pack_every_ms,
+    }
+    ("garbage", [turns, dropped_bytes, pack_every_ms]) => Load {
+      waves: [equal_wave(callers, 64)],
+      pack_every_ms,
+      turns,
+      dropped_bytes,
     }
     ("rising", [block_bytes]) => rising_load(block_bytes)
     ("drawn", [seed]) => drawn_load(seed)

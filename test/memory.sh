@@ -22,7 +22,8 @@ expect_at_most() {
 }
 
 # Each of 100,000 paused sessions may cost 140 bytes, of which 64 are its live objects, or 180 if it
-# has a deadline.
+# has a deadline. These all wait to be packed in the smallest busy block, and
+# packing.sh has other loads.
 for load in silent_callers pressing_callers once_large_callers once_huge_callers \
     redialing_callers; do
   expect_at_most $((100000 * 140)) $load

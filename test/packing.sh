@@ -44,6 +44,15 @@ expect_at_most 857 600 equal 600 100
 expect_at_most 1871 1400 equal 1400 100
 expect_at_most 2775 2052 equal 2052 100
 
+# Callers with 64 live bytes, who drop a blob in one turn, or in each of five.
+expect_at_most 188 64 garbage 1 200 1
+for dropped_bytes in 40 300 1000; do
+  for pack_every_ms in 1 1000; do
+    run garbage 5 $dropped_bytes $pack_every_ms
+    run garbage 5 $dropped_bytes $pack_every_ms timed
+  done
+done
+
 # Waves of callers, each with its own mix of sizes. Set SEEDS to try more.
 for seed in $(seq "${SEEDS:-40}"); do
   if [ $((seed % 2)) = 0 ]; then run drawn "$seed"; else run drawn "$seed" timed; fi
