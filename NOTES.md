@@ -41,7 +41,7 @@
 - A limit that would run out after `MonotonicTime.distant_future()` never does, and gives no deadline.
 - Packing frees room for other sessions, and needn't give it back to the system.
 - The sizes that `heap_size` and `heap_bytes` report leave out the padding between blocks, which is up to 12 bytes.
-- A packed heap stays at its size until it next allocates.
+- Until it next allocates, a heap that was packed never grows, and it can only shrink once a turn has dropped something.
 - A heap is collected after a turn that leaves it using more than three quarters of its busy size. That's the smallest power of two that's at least 256 bytes, and twice what was live at its last collection, up to the heap's limit.
 - A session is a suspect if it *may* hold a dead claim: it has claims, and since it was last collected it took a claim or overwrote a reference to a record or a claim. A copy of a suspect is a suspect. That can pick a session in vain, but never misses one.
 - Suspects are picked in rounds. One that falls under suspicion during a round waits for the next, however much text it claims. But one whose place in the table is still to come in this round is picked then, even if it was collected meanwhile, or has taken that place from an ended session.

@@ -161,7 +161,7 @@ The tests compare the package with a plain version after each of many generated 
 - No call panics, and a fair call isn't refused. For one, a start or a copy isn't refused with `:too_many_sessions` while there's room.
 - A turn finds its session's state as the last turn left it. Opening, collecting and closing a heap are each proved to keep it, but no claim covers the whole way from one turn to the next.
 - Every idle session does get packed, longest idle first, and `next_pack_time` says when.
-- A packed heap stays at its live size until it next allocates, even if it's collected.
+- Until it next allocates, a heap that was packed never grows, and it can only shrink once a turn has dropped something.
 - Within one call of `time_out`, parting turns come in the order of their deadlines, and one that fails stops the call and has its failure passed on.
 - Suspects are picked in the order given above, so each is picked in the end even with a small limit.
 - A busy heap grows, shrinks and is collected at the sizes in NOTES.md, up to the 512 MiB limit.

@@ -179,6 +179,59 @@ test "a packed session is read where it lies, and grows when it allocates" {
   expect heaps.heap_size(session).capacity == 256
 }
 
+test "a heap that was packed keeps its size until a turn drops something" {
+  var heaps = Heaps.new(5s, tag: 0)
+  a = heaps.start(1, at(0s))
+  typed = "1".repeat(1000)
+  heaps.turn(a, at(0s), (edit turn) => turn.set(turn.root(), 0, :blob(turn.new_blob(typed))))
+  heaps.pack_idle(at(5s))
+  expect heaps.heap_size(a).capacity == 1012
+
+  heaps.collect(a)
+  _ = heaps.turn(a, at(6s), (edit turn) => turn.get(turn.root(), 0))
+  heaps.collect(a)
+  expect heaps.heap_size(a).capacity == 1012
+
+  heaps.turn(a, at(7s), (edit turn) => turn.set(turn.root(), 0, :nothing))
+  heaps.collect(a)
+  expect heaps.heap_size(a) == HeapSize { used: 8, capacity: 256, is_packed: false }
+  heaps.pack_idle(at(12s))
+  expect heaps.heap_size(a).capacity == 8
+}
+
+test "until it allocates, a heap that was packed never grows, and only shrinks after a drop" (
+  seed: u32,
+) {
+  var heaps = Heaps.new(5s, tag: 0), rng = random.new(seed), has_dropped = false
+  session = heaps.start(4, at(0s))
+  heaps.show(session, heaps.publish("menu"))
+  heaps.turn(session, at(0s), (edit turn) => {
+    for field in 1..3 {
+      typed = rng.bytes(rng.below(1 << rng.between(1, 15)))
+      turn.set(turn.root(), field, :blob(turn.new_blob(typed)))
+    }
+  })
+
+  heaps.pack_idle(at(5s))
+  for step in 2..20 {
+    now = at(step * 3s)
+    before = heaps.heap_size(session).capacity
+    match rng.below(5) {
+      0 => heaps.collect(session)
+      1 => _ = heaps.collect_suspects()
+      2 => _ = heaps.pack_idle(now)
+      3 => heaps.turn(session, now, (edit turn) => turn.set(turn.root(), 3, :number(step)))
+      else => {
+        heaps.turn(session, now, (edit turn) => turn.set(turn.root(), rng.below(3), :nothing))
+        has_dropped = true
+      }
+    }
+
+    capacity = heaps.heap_size(session).capacity
+    expect capacity == before or (has_dropped and capacity < before)
+  }
+}
+
 test "the longest idle are packed first, and ended sessions aren't" {
   var heaps = Heaps.new(5s, tag: 0)
   menu = heaps.publish("menu")
