@@ -39,6 +39,10 @@ pub inline fn Suspects.add(edit self, slot: u32) {
 
 // A new copy has any dead claims that its original has.
 pub fn Suspects.note_copy(edit self, slot: u32, original: u32) {
+  claim every other: u32 {
+    @has(other) == ((old self).has(other) or (other == slot and (old self).has(original)))
+  }
+
   if not @has(original) { return }
 
   @add(slot)
@@ -49,6 +53,8 @@ pub fn Suspects.note_copy(edit self, slot: u32, original: u32) {
 }
 
 pub inline fn Suspects.clear(edit self, slot: u32) {
+  claim every other: u32 { @has(other) == (other != slot and (old self).has(other)) }
+
   if @standings[slot] != :unlisted { @standings[slot] = :cleared }
   @heirs.remove(slot)
 }
