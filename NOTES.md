@@ -1,7 +1,10 @@
 # Notes
 
 ## Open questions about the spec
-- Should a copy of a packed session say that it's packed? The ticket on copying says that a copy measures just as its original does, but rule 5 forbids packing it before its own idle time has passed. The rule wins: the copy has the same `used` and `capacity`, and its `is_packed` is false until `pack_idle` reaches it.
+- May packing give memory back, or move other sessions' heaps? It does neither, and so two kinds of load that were made to defeat it can pass rule 9's bound:
+  - Heaps above 16 KB can't use the room that smaller ones have freed. Among tiny callers, a burst of 6,000 with 8,196 live bytes, and then a trickle of 1,500 with 32,772, went 4% over. With mostly garbage in the first burst, such a load went 18% over.
+  - Packed heaps stay where they are, so the gaps that callers leave when they come back can be too small for later, larger ones. In a simulation of the arena, the worst mix of sizes and repeated turns that a search found went about 10% over. Rule 9 doesn't cover those turns.
+- Is a small limit enough for rule 6 if callers are copied *without* being ended? `collect_suspects` never collects more than its limit, so a program that always copies whichever session hasn't been collected yet can keep a dead claim going. Any call that returns less than its limit ends that.
 
 ## What must always hold
 1. A caller's state reads back as it was written, however often its heap is collected, grown or packed.
@@ -31,6 +34,7 @@
 - `new_claim` refuses a retired text, even while older claims keep it in memory. Only copying a session that claims it adds to its count. Retiring it again is refused.
 - Each `new_claim` counts as one claim, even if the session already has one on that text. Storing a claim in a second field doesn't count again.
 - A copy has its original's garbage too, and a claim of its own for each of the original's, dead or alive. It's collected at the size that the original would be.
+- A packed session's copy has the same `used` and `capacity`, and isn't marked as packed until its own idle time has passed and `pack_idle` reaches it.
 - One idle time serves all of a `Heaps`' sessions.
 - Every turn restarts its session's idle time, even one that only reads or whose work fails. A collection doesn't, and nor does being copied, or a turn that's refused as timed out.
 - A session is idle from the very moment that its idle time is up. The idle time may be 0, but not negative.

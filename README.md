@@ -1,5 +1,5 @@
 # tinyheaps
-A small garbage-collected heap for each of a hundred thousand sessions, such as the callers on a phone menu, and one counted store for the long texts that they share. Each heap is collected alone, grows while it's busy, and is packed to its exact live size once it's idle. A paused session costs 40 to 50 bytes besides its live objects, and about 40 more if it can time out.
+A small garbage-collected heap for each of a hundred thousand sessions, such as the callers on a phone menu, and one counted store for the long texts that they share. Each heap is collected alone, grows while it's busy, and is packed to its exact live size once it's idle. A paused session with 64 live bytes costs about 110 in all, and about 40 more if it can time out. [Memory](#memory) has the bound for other sizes, and the loads that these figures cover.
 
 Add it to a Stet program with `stet add PATH/TO/THIS/FOLDER local/tinyheaps`.
 
@@ -85,7 +85,7 @@ To put a caller who dials again back on the screen that they left, call `heaps.s
 
 - **The copy reads just as the original does.** It has the same root, records, numbers, bytes and texts, with the same sharing and cycles. From then on the two are separate, and either may be changed, copied or ended first.
 - **It has the same `used` and `capacity`,** garbage included, so a small heap stays small. But even a packed session's copy isn't `is_packed` until its own idle time has passed and `pack_idle` reaches it.
-- **It has a claim of its own for each of the original's,** even on a retired text, which then stays until both have let go. Dead claims are copied too, so a copy of a suspect is a suspect.
+- **It has a claim of its own for each of the original's,** even on a retired text, which then stays until both have let go. Dead claims are copied too, so a copy of a suspect is a suspect. It also shares in the original's turn to be collected, so dialing again can't keep a dead claim for ever.
 - **Copying is the new session's start.** Its idle time and both its limits run from then, or from a later time that was already given.
 - **It isn't a turn on the original,** which keeps its state, its sizes, its idle time and its deadline. So `end` the original, or let it time out and have its own parting turn.
 - **An ended or foreign id is refused** with `:no_such_session`, and an original that's overdue at `now` with `:timed_out`. That changes nothing, and its time doesn't count as already given.
@@ -114,11 +114,36 @@ bench/main.stet times each operation on 100,000 sessions, each with 64 live byte
 
 bench/unusual.stet times a lone session, sessions that never pause, and large heaps.
 
-With a caller arriving each millisecond and pausing, the process grew by 102 to 114 bytes for each session, of which 64 were its live objects. It's about 126 if each heap had once been too large for the arena. Each limit adds 16 bytes a session, and some spare room, so with both it's 150 to 167 in all. A busy session's heap takes at least 256 bytes.
-- **Heaps of up to 4 KB share one arena,** where each starts at a multiple of 16 bytes. What packing or ending frees there goes to other sessions. The arena itself is only given back when the last session ends. So if those 100,000 are all busy at once, the process keeps about 310 bytes for each, even once they're packed.
-- **Now and then a call also tidies up,** by merging the arena's free space or shortening the queue of idle sessions. That takes time in proportion to the number of sessions, and the times above include it.
+Now and then a call also tidies up, by merging the arena's free space or shortening the queue of idle sessions. That takes time in proportion to the number of sessions, and the times above include it.
 
 package.counts tells the compiler which branches are common, which gains about 4%. After changing the busy code, make it again with `stet build bench/ten_minutes.stet -o tmp/bench --profile --for-package -- sh -c 'tmp/bench && tmp/bench 60 180'`.
+
+## Memory
+These figures are for 100,000 callers who start a millisecond apart, with an idle time of 5 s and packing at least once a second. With equal or mixed sizes, the process grows by no more than the sum of:
+- the highest that `heap_bytes()` has been, plus a quarter, or plus a half if any heap exceeds 4 KB;
+- 80 bytes a session, or 120 with a silence limit or a call limit.
+
+That total counts the heaps that are waiting to be packed, which take a power of two each, and at least 256 bytes. This is what a session costs with no limits, live objects included. Both limits together add about 40.
+
+| Live bytes | Garbage | Packed every | Measured | Bound |
+|-:|-|-:|-:|-:|
+| 64 | | 100 ms | 109 | 172 |
+| 132 | | 100 ms | 205 | 252 |
+| 260 | | 100 ms | 330 | 421 |
+| 600 | | 100 ms | 690 | 857 |
+| 1,400 | | 100 ms | 1,507 | 1,871 |
+| 2,052 | | 100 ms | 2,248 | 2,775 |
+| 8,004 | | 100 ms | 8,267 | 12,100 |
+| 16,388 | | 100 ms | 21,345 | 25,915 |
+| 64 | 200 bytes, in one turn | 1 ms | 144 | 188 |
+| 64 | 300 bytes, in each of five turns 8 s apart | 1 ms | 229 | 300 |
+
+**The quiet loads cost at most 140 bytes a session, or 180 with limits.** In those, each caller has 64 live bytes, does all that it does as it starts, and waits in a heap of 256 bytes, and packing comes each millisecond. The caller either takes no turn, presses three keys, does so with 5,000 or 20,000 bytes typed at the first, or presses two and is then copied and ended. bench/memory.stet has them.
+
+- **Heaps of up to 16 KB share one arena,** where each starts at a multiple of 16 bytes. What packing or ending frees there goes to other sessions. The arena itself is only given back when the last session ends. So if 100,000 small sessions are all busy at once, the process keeps about 310 bytes for each, even once they're packed.
+- **A larger heap has memory of its own,** and can't use the arena's free room. So the bound can be passed if thousands of heaps just under 16 KB are packed and then mostly larger ones follow. NOTES.md has the figures.
+- **A published text costs about its own length,** even if it was cut down from a longer one.
+- **A copy of a suspect that's waiting in an unfinished round** costs about 80 bytes more until that round is over.
 
 ## What's proved
 In these rules, idle times and limits run from the latest time that any start, copy or turn has given so far. That's the call's own time, unless times came out of order.
@@ -163,12 +188,14 @@ The tests compare the package with a plain version after each of many generated 
 - Every idle session does get packed, longest idle first, and `next_pack_time` says when.
 - Until it next allocates, a heap that was packed never grows, and it can only shrink once a turn has dropped something.
 - Within one call of `time_out`, parting turns come in the order of their deadlines, and one that fails stops the call and has its failure passed on.
-- Suspects are picked in the order given above, so each is picked in the end even with a small limit.
+- Suspects are picked in the order given above, so each is picked in the end even with a small limit. So is a caller who keeps being copied and ended, and they don't hold up the others.
 - A busy heap grows, shrinks and is collected at the sizes in NOTES.md, up to the 512 MiB limit.
 - A heap is collected after a turn that ran out of room.
 - A copy is only a suspect if its original is.
 - `pack_idle` and `collect_suspects` do nothing to a heap besides the proved pack or collection.
-- 100,000 paused sessions with 64 live bytes each cost the process at most 140 bytes each, or 180 with limits, even if they're copies, and the process doesn't grow as millions of callers come and go, are copied or are timed out. test/memory.sh measures both, and allows 10 s of the processor for timing out 2,940,000.
+- The process stays within the bound under Memory. test/packing.sh measures equal sizes, drawn mixes of up to 32 KB, rising sizes, and callers who drop garbage.
+- A text that was cut down costs about its own length.
+- The quiet loads cost the process at most 140 bytes a session, or 180 with limits, and the process doesn't grow as millions of callers come and go, are copied or are timed out. test/memory.sh measures both, and allows 10 s of the processor for timing out 2,940,000.
 - The totals of bytes are right, and the arena loses no space.
 - A freed text's id doesn't reach the text that takes its place.
 - A `Heaps` can only be made by `Heaps.new`, and a program that gives it no tag doesn't build.
