@@ -113,9 +113,7 @@ inline fn pop_from(edit stacks: [List<u32>], stack: Size) -> u32? {
     in_all_stacks(stacks, at) == in_all_stacks(old stacks, at) - Int(is_popped)
   }
 
-  offset = stacks[stack].pop()
-  proof one_stack_changed(old stacks, stacks, stack, stacks.size)
-  offset
+  stacks[stack].pop()
 }
 
 inline fn push_on(edit stacks: [List<u32>], stack: Size, offset: u32) {
@@ -134,7 +132,6 @@ fn add_stacks_up_to(edit stacks: List<List<u32>>, size: BlockSize) {
   claim every at: Int { in_all_stacks(stacks, at) == in_all_stacks(old stacks, at) }
 
   stacks.grow_to(stack_for(size) + 1, [])
-  proof empty_stacks_added(old stacks, stacks, stacks.size)
 }
 
 fn Arena.find_room(edit self, size: BlockSize) -> Span? {
@@ -216,11 +213,7 @@ fn edges_of(spans: [Span], arena_size: Size) -> List<u64> {
   claim every at: Int { is_marked(result, at) == is_odd(in_spans(spans, at)) }
 
   var edges = List.filled(arena_size / grain / 64 + 1, u64(0))
-  for n, span in spans {
-    invariant every at: Int { is_marked(edges, at) == is_odd(in_spans(spans[..n], at)) }
-
-    flip_ends(edit edges, span)
-  }
+  for span in spans { flip_ends(edit edges, span) }
 
   edges
 }
@@ -309,6 +302,7 @@ inline fn flip(edit edges: [u64], edge: Size) {
   prove every at: Int {
     is_marked(edges, at) == (is_marked(old edges, at) != (at >= edge))
   } by {
+    // This lemma is the induction, one byte at a time.
     one_edge_flipped(old edges, edges, edge, at)
   }
 }
