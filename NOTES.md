@@ -1,25 +1,19 @@
 # Notes
 
-## Open questions about the spec
-- May packing give memory back, or move other sessions' heaps? It does neither, and so two kinds of load that were made to defeat it can pass rule 9's bound:
-  - Heaps above 16 KB can't use the room that smaller ones have freed. Among tiny callers, a burst of 6,000 with 8,196 live bytes, and then a trickle of 1,500 with 32,772, went 4% over. With mostly garbage in the first burst, such a load went 18% over.
-  - Packed heaps stay where they are, so the gaps that callers leave when they come back can be too small for later, larger ones. In a simulation of the arena, the worst mix of sizes and repeated turns that a search found went about 10% over. Rule 9 doesn't cover those turns.
-- Is a small limit enough for rule 6 if callers are copied *without* being ended? `collect_suspects` never collects more than its limit, so a program that always copies whichever session hasn't been collected yet can keep a dead claim going. Any call that returns less than its limit ends that.
-
 ## What must always hold
 1. A caller's state reads back as it was written, however often its heap is collected, grown or packed.
 2. Collecting one session never reads or moves another's objects.
 3. A shared text's count equals the claims on it across all sessions, whatever public calls a turn makes, and the text stays while anyone claims it.
 4. Ending a session releases each of its claims once.
 5. A session is packed only after its idle time has passed, and then to exactly its live size.
-6. A dead claim doesn't keep a text for ever: its session, or the copy that has taken over from it, is always picked in the end. That holds however often that caller, or any other, is copied and the original ended.
+6. A dead claim doesn't keep a text for ever: its session, or the copy that has taken over from it, is always picked in the end. That holds however often that caller, or any other, is copied and the original ended. A small limit needn't catch up with callers who are copied without being ended, but a call of `collect_suspects` that returns less than its limit leaves no dead claim.
 7. An old id or reference never reaches what took its place, or another caller's state.
 8. No `Heaps` has a tag that its maker didn't choose, and it refuses the ids and references of one with another tag.
 9. A paused session costs little beyond its live objects, whatever their size. Say that 100,000 start a millisecond apart, the idle time is 5 s, and packing comes at least once a second. With equal or mixed sizes, the process grows by no more than the sum of:
    - the highest total that the heaps have reported, plus a quarter, or plus a half if any heap exceeds 4 KB;
    - 80 bytes a session, or 120 with a silence limit or a call limit.
 
-   That also holds for callers with 64 live bytes who drop some garbage, in one turn or in five that are 8 s apart. On README.md's quiet loads, callers with 64 live bytes cost at most 140 bytes each, live objects included, or 180 with limits.
+   That also holds for callers with 64 live bytes who drop some garbage, in one turn or in five that are 8 s apart. On README.md's quiet loads, callers with 64 live bytes cost at most 140 bytes each, live objects included, or 180 with limits. The bound doesn't cover the two kinds of load that README.md gives under Limits.
 10. Memory doesn't grow with the number of callers who have come and gone.
 11. No session is timed out, or refused as timed out, before its deadline.
 12. Each session that's timed out gets exactly one parting turn, which finds its state as the caller left it.
@@ -43,7 +37,7 @@
 - Whether a session is overdue is judged by the call's own time. So a turn or a copy whose time is before the deadline goes ahead, even after a later one was refused.
 - A negative silence limit or call limit is a panic in `Heaps.new`, as a negative idle time is.
 - A limit that would run out after `MonotonicTime.distant_future()` never does, and gives no deadline.
-- Packing frees room for other sessions, and needn't give it back to the system.
+- Packing frees room for other sessions, and needn't give it back to the system or move other heaps.
 - The sizes that `heap_size` and `heap_bytes` report leave out the padding between blocks, which is up to 12 bytes.
 - Until it next allocates, a heap that was packed never grows, and it can only shrink once a turn has dropped something.
 - A heap is collected after a turn that leaves it using more than three quarters of its busy size. That's the smallest power of two that's at least 256 bytes, and twice what was live at its last collection, up to the heap's limit.

@@ -141,9 +141,15 @@ That total counts the heaps that are waiting to be packed, which take a power of
 **The quiet loads cost at most 140 bytes a session, or 180 with limits.** In those, each caller has 64 live bytes, does all that it does as it starts, and waits in a heap of 256 bytes, and packing comes each millisecond. The caller either takes no turn, presses three keys, does so with 5,000 or 20,000 bytes typed at the first, or presses two and is then copied and ended. bench/memory.stet has them.
 
 - **Heaps of up to 16 KB share one arena,** where each starts at a multiple of 16 bytes. What packing or ending frees there goes to other sessions. The arena itself is only given back when the last session ends. So if 100,000 small sessions are all busy at once, the process keeps about 310 bytes for each, even once they're packed.
-- **A larger heap has memory of its own,** and can't use the arena's free room. So the bound can be passed if thousands of heaps just under 16 KB are packed and then mostly larger ones follow. NOTES.md has the figures.
+- **A larger heap has memory of its own,** and can't use the arena's free room.
 - **A published text costs about its own length,** even if it was cut down from a longer one.
 - **A copy of a suspect that's waiting in an unfinished round** costs about 80 bytes more until that round is over.
+
+## Limits
+- **Packing doesn't give memory back to the system, or move other heaps.** So two kinds of load can pass the bound under Memory:
+  - Heaps above 16 KB can't use the room that smaller ones have freed. Among tiny callers, a burst of 6,000 with 8,196 live bytes, and then a trickle of 1,500 with 32,772, went 4% over. With mostly garbage in the burst, such a load went 18% over.
+  - Callers who come back leave gaps between packed heaps, which can be too small for later, larger ones. In a simulation of the arena, the worst mix of sizes and repeated turns that was found went about 10% over.
+- **A small limit may never catch up with callers who are copied without being ended.** `collect_suspects` never collects more than its limit, so a program that always copies whichever session hasn't been collected yet can keep a dead claim going. Any call that returns less than its limit ends that.
 
 ## What's proved
 In these rules, idle times and limits run from the latest time that any start, copy or turn has given so far. That's the call's own time, unless times came out of order.
