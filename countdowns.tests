@@ -1,38 +1,37 @@
 import random
 
-fn at(seconds: Int) -> MonotonicTime { MonotonicTime.distant_past() + seconds * 1s }
+const start = MonotonicTime.distant_past()
 
 test "the countdowns agree with a plain list" (seed: u32) {
-  var rng = random.new(seed), plain = List<(u32, MonotonicTime)>(), seconds = 0
+  var rng = random.new(seed), plain = List<(u32, MonotonicTime)>(), now = start
   slot_count = 1 << rng.below(5)
-  limit = rng.below(10)
-  var countdowns = Countdowns.new(limit * 1s)
+  limit = rng.below(10) * 1s
+  var countdowns = Countdowns.new(limit)
   for _ in 0..200 {
-    seconds += rng.below(2)
+    now += rng.below(2) * 1s
     slot = u32(rng.below(slot_count))
     had_countdown = plain.any(((other, _)) => other == slot)
     plain.retain(((other, _)) => other != slot)
     if had_countdown and rng.chance(0.5) {
       countdowns.remove(slot)
     } else {
-      now = at(seconds)
       if had_countdown { countdowns.restart(slot, now) } else { countdowns.begin(slot, now) }
-      plain.push((slot, at(seconds + limit)))
+      plain.push((slot, now + limit))
     }
 
     expect countdowns.first_to_end() == plain.first()
     expect countdowns.entries.size <= slot_count
     for (other, end) in plain {
       expect countdowns.end_of(other) == end
-      expect countdowns.has_run_out(other, at(seconds)) == (end <= at(seconds))
+      expect countdowns.has_run_out(other, now) == (end <= now)
     }
   }
 }
 
 test "with no limit, nothing runs out and nothing is kept" {
   var countdowns = Countdowns.new(none)
-  countdowns.begin(0, at(0))
-  countdowns.restart(0, at(1))
+  countdowns.begin(0, start)
+  countdowns.restart(0, start + 1s)
   expect countdowns.end_of(0) is none and countdowns.first_to_end() is none
   expect countdowns.entries.is_empty()
   countdowns.remove(0)

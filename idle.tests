@@ -1,9 +1,8 @@
 import random
-
-fn at(seconds: Int) -> MonotonicTime { MonotonicTime.distant_past() + 24h + seconds * 1s }
+import ./tests/helpers { at }
 
 test "the queue agrees with a plain list, even as its tickets wrap around" (seed: u32) {
-  var rng = random.new(seed), plain = List<(u32, MonotonicTime)>(), seconds = 0, latest = at(-9)
+  var rng = random.new(seed), plain = List<(u32, MonotonicTime)>(), now = at(0s), latest = at(-9s)
   slot_count = 1 << rng.below(7)
   idle_time = rng.below(1 << rng.below(8)) * 1s
   var queue = IdleQueue { idle_time, dropped: each(0, (1 << 32) - 100) }
@@ -18,15 +17,15 @@ test "the queue agrees with a plain list, even as its tickets wrap around" (seed
       }
       1 => {
         limit = rng.below(5)
-        due = plain.filter(((_, time)) => time + idle_time <= at(seconds)).map(entry => entry.0)
-        expect queue.take_idle(at(seconds), limit) == due.first_items(limit)
+        due = plain.filter(((_, time)) => time + idle_time <= now).map(entry => entry.0)
+        expect queue.take_idle(now, limit) == due.first_items(limit)
         plain.remove_range(0, min(limit, due.size))
       }
-      2 | 3 => seconds += 1
+      2 | 3 => now += 1s
       else => {
-        now = at(seconds - rng.below(2))
-        queue.touch(slot, now)
-        latest = max(latest, now)
+        given = now - rng.below(2) * 1s
+        queue.touch(slot, given)
+        latest = max(latest, given)
         plain.retain(((other, _)) => other != slot)
         plain.push((slot, latest))
       }

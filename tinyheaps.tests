@@ -1,32 +1,20 @@
 import random
-
-fn at(time: Duration) -> MonotonicTime { MonotonicTime.distant_past() + 24h + time }
-
-// Replaces what the session's first field holds with a new claim.
-fn Heaps.show(edit self, session: SessionId, text: TextId, time: Duration = 0s) {
-  @turn(session, at(time), (edit turn) => turn.set(turn.root(), 0, :text(turn.new_claim(text))))
-}
-
-fn Heaps.shown(edit self, session: SessionId) -> Text? {
-  @turn(session, at(0s), (edit turn) => {
-    if turn.get(turn.root(), 0) is :text(held) { some(Text(turn.text(held))) } else { none }
-  })
-}
+import ./tests/helpers { at, show, shown }
 
 test "ending a session releases its claims once, and nobody else's" {
   var heaps = Heaps.new(5s, tag: 0)
   menu = heaps.publish("ዋና ማውጫ")
   abebe = heaps.start(1, at(0s))
   chaltu = heaps.start(1, at(0s))
-  heaps.show(abebe, menu)
-  heaps.show(abebe, menu)
-  heaps.show(chaltu, menu)
+  show(edit heaps, abebe, menu)
+  show(edit heaps, abebe, menu)
+  show(edit heaps, chaltu, menu)
   heaps.retire(menu)
   expect heaps.claim_count(menu) == 3
 
   heaps.end(abebe)
   expect heaps.end(abebe) fails :no_such_session
-  expect heaps.claim_count(menu) == 1 and heaps.shown(chaltu) == "ዋና ማውጫ"
+  expect heaps.claim_count(menu) == 1 and shown(edit heaps, chaltu) == "ዋና ማውጫ"
 
   heaps.end(chaltu)
   expect heaps.claim_count(menu) is none
@@ -37,14 +25,14 @@ test "a claimed text outlasts another holder, and isn't replaced by a newer text
   menu = heaps.publish("menu")
   abebe = heaps.start(1, at(0s))
   chaltu = heaps.start(1, at(0s))
-  for session in [abebe, chaltu] { heaps.show(session, menu) }
+  for session in [abebe, chaltu] { show(edit heaps, session, menu) }
 
   heaps.end(abebe)
   expect heaps.claim_count(menu) == 1
 
   heaps.retire(menu)
   _ = heaps.publish("other")
-  expect heaps.shown(chaltu) == "menu"
+  expect shown(edit heaps, chaltu) == "menu"
 
   heaps.end(chaltu)
   expect heaps.claim_count(menu) is none and heaps.text_bytes() == 5
@@ -56,7 +44,7 @@ test "an ended session's id doesn't reach the session that takes its slot" {
   heaps.end(ended)
   next = heaps.start(1, at(0s))
   expect next.slot == ended.slot and heaps.has(next) and not heaps.has(ended)
-  expect heaps.shown(ended) fails :no_such_session
+  expect shown(edit heaps, ended) fails :no_such_session
   expect heaps.collect(ended) fails :no_such_session
   expect heaps.heap_size(ended) fails :no_such_session
   expect heaps.end(ended) fails :no_such_session
@@ -127,7 +115,7 @@ test "a turn that fails keeps its changes and its claims" {
     if turn.field_count(turn.root()) == 1 { fail HungUp {} }
   }) fails HungUp {}
 
-  expect heaps.claim_count(menu) == 1 and heaps.shown(session) == "menu"
+  expect heaps.claim_count(menu) == 1 and shown(edit heaps, session) == "menu"
 }
 
 test "a busy session that keeps little stays small" {
@@ -135,7 +123,7 @@ test "a busy session that keeps little stays small" {
   menu = heaps.publish("menu")
   session = heaps.start(1, at(0s))
   for _ in 0..1000 {
-    heaps.show(session, menu)
+    show(edit heaps, session, menu)
     expect heaps.heap_size(session).capacity == 256
   }
 
@@ -154,8 +142,8 @@ test "a session is packed when its idle time has passed, and not a microsecond s
   var heaps = Heaps.new(5s, tag: 0)
   menu = heaps.publish("menu")
   session = heaps.start(1, at(0s))
-  heaps.show(session, menu, 1s)
-  heaps.show(session, menu, 2s)
+  show(edit heaps, session, menu, 1s)
+  show(edit heaps, session, menu, 2s)
   expect heaps.next_pack_time() == at(7s)
   expect heaps.pack_idle(at(7s - 1us)) == 0
   expect heaps.heap_size(session) == HeapSize { used: 32, capacity: 256, is_packed: false }
@@ -170,12 +158,12 @@ test "a packed session is read where it lies, and grows when it allocates" {
   var heaps = Heaps.new(5s, tag: 0)
   menu = heaps.publish("menu")
   session = heaps.start(1, at(0s))
-  heaps.show(session, menu)
+  show(edit heaps, session, menu)
   heaps.pack_idle(at(5s))
 
-  expect heaps.shown(session) == "menu"
+  expect shown(edit heaps, session) == "menu"
   expect heaps.heap_size(session) == HeapSize { used: 20, capacity: 20, is_packed: false }
-  heaps.show(session, menu)
+  show(edit heaps, session, menu)
   expect heaps.heap_size(session).capacity == 256
 }
 
@@ -204,7 +192,7 @@ test "until it allocates, a heap that was packed never grows, and only shrinks a
 ) {
   var heaps = Heaps.new(5s, tag: 0), rng = random.new(seed), has_dropped = false
   session = heaps.start(4, at(0s))
-  heaps.show(session, heaps.publish("menu"))
+  show(edit heaps, session, heaps.publish("menu"))
   heaps.turn(session, at(0s), (edit turn) => {
     for field in 1..3 {
       typed = rng.bytes(rng.below(1 << rng.between(1, 15)))
@@ -236,7 +224,7 @@ test "the longest idle are packed first, and ended sessions aren't" {
   var heaps = Heaps.new(5s, tag: 0)
   menu = heaps.publish("menu")
   sessions = List.filled_by(4, _ => heaps.start(1, at(0s)))
-  heaps.show(sessions[0], menu, 1s)
+  show(edit heaps, sessions[0], menu, 1s)
   heaps.end(sessions[1])
 
   expect heaps.pack_idle(at(1h), limit: 0) == 0
@@ -249,7 +237,7 @@ test "a time that goes backward doesn't get a session packed early" {
   var heaps = Heaps.new(5s, tag: 0)
   menu = heaps.publish("menu")
   session = heaps.start(1, at(10s))
-  heaps.show(session, menu, 2s)
+  show(edit heaps, session, menu, 2s)
   expect heaps.pack_idle(at(each(0s, 7s, 15s - 1us))) == 0
   expect heaps.pack_idle(at(15s)) == 1
 }
@@ -285,7 +273,7 @@ test "a session that can't have dropped a claim isn't picked" {
   var heaps = Heaps.new(5s, tag: 0)
   menu = heaps.publish("menu")
   [reader, packed, ended, claimless] = List.filled_by(4, _ => heaps.start(2, at(0s))) else return
-  for session in [reader, packed, ended] { heaps.show(session, menu) }
+  for session in [reader, packed, ended] { show(edit heaps, session, menu) }
   heaps.collect(reader)
   heaps.end(ended)
 
@@ -307,13 +295,13 @@ test "the heaviest suspect goes first, but can't keep the others waiting" {
   texts = [10, 1000, 100].map(size => heaps.publish("a".repeat(size)))
   sessions = texts.map(_ => heaps.start(1, at(0s)))
   for n, session in sessions {
-    for _ in 0..2 { heaps.show(session, texts[n]) }
+    for _ in 0..2 { show(edit heaps, session, texts[n]) }
   }
 
   expect heaps.collect_suspects(limit: 1) == 1
   expect texts.map(text => heaps.claim_count(text)) == [2, 1, 2]
 
-  heaps.show(sessions[1], texts[1])
+  show(edit heaps, sessions[1], texts[1])
   expect heaps.collect_suspects(limit: 1) == 1
   expect texts.map(text => heaps.claim_count(text)) == [2, 2, 1]
 
@@ -359,7 +347,7 @@ test "a call leaves every byte of the other sessions' heaps where it was" (seed:
       }
       else => {
         typed = rng.bytes(rng.below(1 << rng.between(1, 15)))
-        heaps.show(callers[chosen], menu, time)
+        show(edit heaps, callers[chosen], menu, time)
         heaps.turn(callers[chosen], at(time), (edit turn) => {
           turn.set(turn.root(), rng.between(1, 2), :blob(turn.new_blob(typed)))
         })
@@ -384,14 +372,14 @@ fn packed_between(noise: u8, typed: Str) -> (u32, List<u8>, heap.Tally) {
   var heaps = Heaps.new(5s, tag: 0)
   menu = heaps.publish("menu")
   callers = List.filled_by(3, _ => heaps.start(2, at(0s)))
-  for _ in 0..2 { heaps.show(callers[1], menu) }
+  for _ in 0..2 { show(edit heaps, callers[1], menu) }
   heaps.turn(
     callers[1],
     at(0s),
     (edit turn) => turn.set(turn.root(), 1, :blob(turn.new_blob(typed))),
   )
   for neighbor in [callers[0], callers[2]] {
-    heaps.show(neighbor, menu, 1s)
+    show(edit heaps, neighbor, menu, 1s)
     heaps.table.open(neighbor.slot, edit heaps.current.heap)
     heaps.current.heap.memory.block().fill(noise)
     heaps.table.close(neighbor.slot, edit heaps.current.heap)
@@ -406,9 +394,9 @@ test "a large arena is let go with its last session, and no sooner" {
   var heaps = Heaps.new(5s, tag: 0)
   menu = heaps.publish("menu")
   callers = List.filled_by(300, _ => heaps.start(1, at(0s)))
-  heaps.show(callers[299], menu)
+  show(edit heaps, callers[299], menu)
   for session in callers[..299] { heaps.end(session) }
-  expect heaps.shown(callers[299]) == "menu"
+  expect shown(edit heaps, callers[299]) == "menu"
 
   // The old arena would have reused its last block, which is at its far end.
   heaps.end(callers[299])

@@ -1,6 +1,5 @@
-import tinyheaps { HeapSize, Heaps, Record, SessionId, TextId, Turn }
-import ./deadlines { at, press, with_usual_limits }
-import ./timing_out { partings_at, shown_text }
+import tinyheaps { HeapSize, Heaps, Record, SessionId, Turn }
+import ./helpers { at, drop_claim, partings_at, press, show, shown, with_usual_limits }
 
 const phone = 251_900_000_001
 
@@ -36,12 +35,6 @@ fn expect_purchase(edit heaps: Heaps, session: SessionId, time: Duration, bundle
     expect turn.field_count(page) == 2
     expect turn.get(page, 0) == :number(bundle) and turn.get(page, 1) == :nothing
   })
-}
-
-fn start_showing(edit heaps: Heaps, text: TextId) -> SessionId {
-  session = heaps.start(1, at(0s))
-  heaps.turn(session, at(0s), (edit turn) => turn.set(turn.root(), 0, :text(turn.new_claim(text))))
-  session
 }
 
 test "a copy reads and measures as its original does" {
@@ -170,7 +163,8 @@ test "a packed session's copy is as small, but isn't packed until its own idle t
 test "a copy has its own claim on a text, even a retired one" {
   var heaps = with_usual_limits()
   offer = heaps.publish("offer")
-  a = start_showing(edit heaps, offer)
+  a = heaps.start(1, at(0s))
+  show(edit heaps, a, offer)
   heaps.retire(offer)
   b = heaps.start_copy(a, at(1s))
   expect heaps.claim_count(offer) == 2 and heaps.retired_text_bytes() == 5
@@ -178,26 +172,41 @@ test "a copy has its own claim on a text, even a retired one" {
   (ended, left) = each((a, b), (b, a))
   heaps.end(ended)
   _ = heaps.publish("other")
-  expect heaps.turn(left, at(2s), (edit turn) => shown_text(turn)) == "offer"
+  expect shown(edit heaps, left, 2s) == "offer"
 
   heaps.end(left)
   expect heaps.claim_count(offer) is none and heaps.retired_text_bytes() == 0
 }
 
-test "a dead claim that was copied doesn't keep its text for ever" {
-  var heaps = with_usual_limits()
+test "a copy starts with its original's dead claim, and is then picked for it" {
+  var heaps = if each(true, false) { with_usual_limits() } else { Heaps.new(5s, tag: 0) }
   offer = heaps.publish("offer")
-  a = start_showing(edit heaps, offer)
-  heaps.turn(a, at(0s), (edit turn) => turn.set(turn.root(), 0, :nothing))
+  a = heaps.start(1, at(0s))
+  was_stored = each(true, false)
+  if was_stored {
+    show(edit heaps, a, offer)
+    heaps.turn(a, at(0s), (edit turn) => turn.set(turn.root(), 0, :nothing))
+  } else {
+    drop_claim(edit heaps, a, offer)
+  }
+
   heaps.retire(offer)
   b = heaps.start_copy(a, at(1s))
   expect heaps.claim_count(offer) == 2 and heaps.heap_size(b) == heaps.heap_size(a)
-  expect heaps.collect_suspects() == 2 and heaps.text_bytes() == 0
+  expect heaps.heap_size(b) == HeapSize { used: 20, capacity: 256, is_packed: false }
+
+  holders = each(1, 2)
+  if holders == 1 { heaps.end(a) }
+  expect heaps.claim_count(offer) == holders
+  expect heaps.collect_suspects(limit: 1000) == holders
+  expect heaps.claim_count(offer) is none and heaps.text_bytes() == 0
+  expect heaps.heap_size(b).used == 8
 }
 
 test "a copy isn't a suspect if its original isn't" {
   var heaps = with_usual_limits()
-  a = start_showing(edit heaps, heaps.publish("menu"))
+  a = heaps.start(1, at(0s))
+  show(edit heaps, a, heaps.publish("menu"))
   heaps.collect(a)
   _ = heaps.start_copy(a, at(1s))
   expect heaps.collect_suspects() == 0

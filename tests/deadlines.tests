@@ -1,15 +1,7 @@
 import sim
 import tasks
-import tinyheaps { Heaps, SessionId }
-
-pub fn at(time: Duration) -> MonotonicTime { MonotonicTime.distant_past() + 24h + time }
-
-pub fn with_usual_limits() -> Heaps { Heaps.new(5s, tag: 0, silence_limit: 60s, call_limit: 180s) }
-
-// Takes a turn that only reads.
-pub fn press(edit heaps: Heaps, session: SessionId, time: Duration) {
-  _ = heaps.turn(session, at(time), (edit turn) => turn.root())
-}
+import tinyheaps { Heaps }
+import ./helpers { at, press, with_usual_limits }
 
 test "a deadline is when the first limit runs out, and a turn only restarts the silence limit" {
   var heaps = with_usual_limits()

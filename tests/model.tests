@@ -5,7 +5,8 @@ import tinyheaps { Heaps, Record, SessionId, TextId, TimeoutReason, Turn, Value 
 import ./plain_heap { Field, PlainHeap }
 import ./plain_suspects { PlainSuspects }
 
-const idle_seconds = 3
+const idle_time = 3s
+const first_moment = MonotonicTime.distant_past()
 
 // A step's u8 picks one of the sessions, texts, records or fields that there are.
 type Step =
@@ -35,7 +36,14 @@ type Source =
 data Write { record: u8 = 0, field: u8? = none, source: Source }
 
 data PlainText { id: TextId, words: Text, is_retired: Bool = false }
-data PlainSession { id: SessionId, place: Int, heap: PlainHeap, start: Int, last_turn: Int }
+
+data PlainSession {
+  id: SessionId,
+  place: Int,
+  heap: PlainHeap,
+  start: MonotonicTime,
+  last_turn: MonotonicTime,
+}
 
 // These are in seconds.
 type Limit = Int where 0 <= it <= 30
@@ -44,7 +52,7 @@ data Limits { silence: Limit? = none, call: Limit? = none }
 data GaveUp {}
 
 data Pair {
-  heaps: Heaps = Heaps.new(idle_seconds * 1s, tag: 0),
+  heaps: Heaps = Heaps.new(idle_time, tag: 0),
   limits: Limits = Limits {},
   texts: List<PlainText> = [],
   sessions: List<PlainSession> = [],
@@ -52,14 +60,14 @@ data Pair {
   vacant_places: List<Int> = [],
   unpacked_places: List<Int> = [],  // The longest idle is first.
   suspects: PlainSuspects = PlainSuspects {},
-  seconds: Int = 0,
-  latest: Int = 0,  // Of all the starts and turns so far.
+  now: MonotonicTime = first_moment,
+  latest: MonotonicTime = first_moment,  // Of all the starts and turns so far.
 }
 
 fn Pair.with_limits(limits: Limits) -> Pair {
   silence_limit = limits.silence.map(seconds => seconds * 1s)
   call_limit = limits.call.map(seconds => seconds * 1s)
-  Pair { heaps: Heaps.new(idle_seconds * 1s, 0, silence_limit, call_limit), limits }
+  Pair { heaps: Heaps.new(idle_time, 0, silence_limit, call_limit), limits }
 }
 
 fn picked(pick: u8, count: Int) -> Int? {
@@ -69,10 +77,6 @@ fn picked(pick: u8, count: Int) -> Int? {
 fn limit_for(pick: u8) -> Size {
   if pick % 5 == 4 { 1000 } else { Int(pick % 5) }
 }
-
-fn at(seconds: Int) -> MonotonicTime { MonotonicTime.distant_past() + seconds * 1s }
-
-fn Pair.now(self) -> MonotonicTime { at(@seconds) }
 
 fn Pair.session_in(self, place: Int) -> Int? { @sessions.find_where(other => other.place == place) }
 
@@ -101,32 +105,32 @@ fn Pair.take_step(edit self, step: Step) {
     :collect_suspects(pick) => @collect_suspects(limit_for(pick))
     :pack_idle(pick) => @pack_idle(limit_for(pick))
     :time_out(pick, writes, gives_up) => @time_out(limit_for(pick), writes, gives_up)
-    :wait_a_second => @seconds += 1
-    :go_back_a_second => if @seconds > 0 { @seconds -= 1 }
+    :wait_a_second => @now += 1s
+    :go_back_a_second => if @now > first_moment { @now -= 1s }
   }
 
   @expect_agreement()
 }
 
 fn Pair.start(edit self, root_fields: Size) {
-  _ = @start_plain(@heaps.start(root_fields, @now()), PlainHeap.new(root_fields))
+  _ = @start_plain(@heaps.start(root_fields, @now), PlainHeap.new(root_fields))
 }
 
 fn Pair.start_copy(edit self, n: Int) {
   original = @sessions[n]
-  if original.is_overdue(@limits, @seconds) {
-    expect @heaps.start_copy(original.id, @now()) fails :timed_out
+  if original.is_overdue(@limits, @now) {
+    expect @heaps.start_copy(original.id, @now) fails :timed_out
     return
   }
 
-  place = @start_plain(@heaps.start_copy(original.id, @now()), original.heap)
+  place = @start_plain(@heaps.start_copy(original.id, @now), original.heap)
   @suspects.note_copy(place, original.place)
 }
 
 // Returns the new session's place.
 fn Pair.start_plain(edit self, id: SessionId, take heap: PlainHeap) -> Int {
   place = @vacant_places.pop() else @sessions.size
-  @latest = max(@latest, @seconds)
+  @latest = max(@latest, @now)
   @sessions.push(PlainSession { id, place, heap, start: @latest, last_turn: @latest })
   @unpacked_places.push(place)
   place
@@ -146,18 +150,17 @@ fn Pair.end_plain(edit self, n: Int) {
 }
 
 fn Pair.take_turn(edit self, n: Int, writes: [Write]) {
-  now = @now()
   edit session = @sessions[n]
-  if session.is_overdue(@limits, @seconds) {
-    expect @heaps.turn(session.id, now, (edit turn) => turn.new_record(0)) fails :timed_out
+  if session.is_overdue(@limits, @now) {
+    expect @heaps.turn(session.id, @now, (edit turn) => turn.new_record(0)) fails :timed_out
     return
   }
 
-  may_have_dropped_claim = @heaps.turn(session.id, now, (edit turn) => {
+  may_have_dropped_claim = @heaps.turn(session.id, @now, (edit turn) => {
     apply_all(writes, edit turn, edit session.heap, @texts)
   })
 
-  @latest = max(@latest, @seconds)
+  @latest = max(@latest, @now)
   session.last_turn = @latest
   @unpacked_places.retain(place => place != session.place)
   @unpacked_places.push(session.place)
@@ -205,45 +208,45 @@ fn Pair.weight_of(self, place: Int) -> Int {
 fn Pair.pack_idle(edit self, limit: Size) {
   var packed = 0
   while packed < limit and @longest_idle() is some(n) {
-    if @seconds < @sessions[n].last_turn + idle_seconds { break }
+    if @now < @sessions[n].last_turn + idle_time { break }
     @sessions[n].heap.pack()
     @suspects.clear(@unpacked_places.remove(0))
     packed += 1
   }
 
-  expect @heaps.pack_idle(@now(), limit) == packed
+  expect @heaps.pack_idle(@now, limit) == packed
 }
 
 fn Pair.longest_idle(self) -> Int? { @session_in(try @unpacked_places.first()) }
 
-fn PlainSession.deadline(self, limits: Limits) -> Int? {
-  var ends = List<Int>()
-  if limits.silence is some(limit) { ends.push(@last_turn + limit) }
-  if limits.call is some(limit) { ends.push(@start + limit) }
+fn PlainSession.deadline(self, limits: Limits) -> MonotonicTime? {
+  var ends = List<MonotonicTime>()
+  if limits.silence is some(limit) { ends.push(@last_turn + limit * 1s) }
+  if limits.call is some(limit) { ends.push(@start + limit * 1s) }
   ends.min()
 }
 
 fn PlainSession.reason(self, limits: Limits) -> TimeoutReason {
-  if limits.call is some(limit) and @deadline(limits) == @start + limit {
+  if limits.call is some(limit) and @deadline(limits) == @start + limit * 1s {
     :too_long
   } else {
     :silent
   }
 }
 
-fn PlainSession.is_overdue(self, limits: Limits, seconds: Int) -> Bool {
-  @deadline(limits) is some(deadline) and deadline <= seconds
+fn PlainSession.is_overdue(self, limits: Limits, now: MonotonicTime) -> Bool {
+  @deadline(limits) is some(deadline) and deadline <= now
 }
 
-fn Pair.earliest_deadline(self) -> Int? {
+fn Pair.earliest_deadline(self) -> MonotonicTime? {
   @sessions.filter_map(session => session.deadline(@limits)).min()
 }
 
 // Equal deadlines may go in any order, so this follows the package's choices, and checks each.
 fn Pair.time_out(edit self, limit: Size, writes: [Write], gives_up: Bool) {
-  due = min(limit, @sessions.count(session => session.is_overdue(@limits, @seconds)))
+  due = min(limit, @sessions.count(session => session.is_overdue(@limits, @now)))
   var partings = List<(Int, Bool)>()
-  count = some(@heaps.time_out(@now(), limit, (edit turn, id, reason) => {
+  count = some(@heaps.time_out(@now, limit, (edit turn, id, reason) => {
     edit session = @sessions.first_where(other => other.id == id) else panic("it isn't there")
     expect reason == session.reason(@limits)
     partings.push((session.place, apply_all(writes, edit turn, edit session.heap, @texts)))
@@ -274,12 +277,12 @@ fn Pair.expect_agreement(self) {
     expect size.used == session.heap.used_bytes() and size.capacity == session.heap.capacity
     expect size.is_packed == not @unpacked_places.has(session.place)
     if size.is_packed { expect size.capacity == session.heap.live_bytes() }
-    expect @heaps.deadline(session.id) == session.deadline(@limits).map(at)
+    expect @heaps.deadline(session.id) == session.deadline(@limits)
   }
 
-  next_pack_time = @longest_idle().map(n => at(@sessions[n].last_turn + idle_seconds))
+  next_pack_time = @longest_idle().map(n => @sessions[n].last_turn + idle_time)
   expect @heaps.next_pack_time() == next_pack_time
-  expect @heaps.next_deadline() == @earliest_deadline().map(at)
+  expect @heaps.next_deadline() == @earliest_deadline()
 
   var stored = 0, retired = 0
   for n, text in @texts {

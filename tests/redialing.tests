@@ -1,12 +1,8 @@
 // A dead claim mustn't keep its text, however often callers are copied and their originals ended.
 
 import random
-import tinyheaps { HeapSize, Heaps, SessionId, TextId }
-import ./deadlines { at }
-
-fn drop_claim(edit heaps: Heaps, session: SessionId, text: TextId) {
-  heaps.turn(session, at(0s), (edit turn) => { _ = turn.new_claim(text) })
-}
+import tinyheaps { Heaps, SessionId, TextId }
+import ./helpers { at, drop_claim }
 
 // A new caller takes the original's place in the table.
 fn redial(edit heaps: Heaps, edit session: SessionId) {
@@ -43,22 +39,6 @@ test "a caller who keeps dialing again doesn't keep another's dead claim" {
     heaps.collect_suspects(limit: 1)
     if collection >= 10 { expect heaps.claim_count(offer) is none }
   }
-}
-
-test "a copy starts with its original's dead claim, and is then picked for it" {
-  var heaps = Heaps.new(5s, tag: 0)
-  offer = heaps.publish("offer")
-  a = heaps.start(1, at(0s))
-  drop_claim(edit heaps, a, offer)
-  heaps.retire(offer)
-  b = heaps.start_copy(a, at(1s))
-  expect heaps.claim_count(offer) == 2
-  expect heaps.heap_size(b) == HeapSize { used: 20, capacity: 256, is_packed: false }
-
-  heaps.end(a)
-  expect heaps.claim_count(offer) == 1
-  expect heaps.collect_suspects(limit: 1000) == 1
-  expect heaps.claim_count(offer) is none and heaps.heap_size(b).used == 8
 }
 
 // What a caller does between one collection and the next.

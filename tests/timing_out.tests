@@ -1,21 +1,5 @@
-import tinyheaps { Heaps, Record, SessionId, TimeoutReason, Turn, Value }
-import ./deadlines { at, press, with_usual_limits }
-
-// Returns what each parting turn was told, in order.
-pub fn partings_at(
-  edit heaps: Heaps,
-  time: Duration,
-  limit: Size = 1000,
-) -> List<(SessionId, TimeoutReason)> {
-  var partings = List<(SessionId, TimeoutReason)>()
-  count = heaps.time_out(at(time), limit, (edit _turn, id, reason) => partings.push((id, reason)))
-  expect count == partings.size and not partings.any(((id, _)) => heaps.has(id))
-  partings
-}
-
-pub fn shown_text(turn: Turn) -> Text? {
-  if turn.get(turn.root(), 0) is :text(held) { some(Text(turn.text(held))) } else { none }
-}
+import tinyheaps { Heaps, Record, SessionId, Value }
+import ./helpers { at, partings_at, press, show, shown_in, with_usual_limits }
 
 test "silent sessions are timed out in the order of their deadlines, even once packed" {
   var heaps = with_usual_limits()
@@ -72,24 +56,20 @@ test "timing out releases a session's claims, including one from its parting tur
   menu = heaps.publish("menu")
   a = heaps.start(2, at(0s))
   b = heaps.start(2, at(0s))
-  for session in [a, b] {
-    heaps.turn(session, at(0s), (edit turn) => {
-      turn.set(turn.root(), 0, :text(turn.new_claim(offer)))
-    })
-  }
+  for session in [a, b] { show(edit heaps, session, offer) }
 
   press(edit heaps, b, 30s)
   heaps.retire(offer)
   expect heaps.pack_idle(at(40s)) == 2
   expect heaps.time_out(at(60s), (edit turn, id, _) => {
-    expect id == a and shown_text(turn) == "offer"
+    expect id == a and shown_in(turn) == "offer"
     turn.set(turn.root(), 1, :text(turn.new_claim(menu)))
     kept.push(turn.root())
   }) == 1
 
   expect heaps.claim_count(offer) == 1 and heaps.claim_count(menu) == 0
   expect heaps.time_out(at(90s), (edit turn, id, _) => {
-    expect id == b and shown_text(turn) == "offer"
+    expect id == b and shown_in(turn) == "offer"
     expect turn.get(kept[0], 0) fails :stale_reference
   }) == 1
 
@@ -116,24 +96,18 @@ test "a parting turn's own failure is passed on, and its session's claims are re
   var heaps = with_usual_limits()
   menu = heaps.publish("menu")
   sessions = [0s, 1s].map(time => heaps.start(2, at(time)))
-  for session in sessions {
-    heaps.turn(
-      session,
-      at(1s),
-      (edit turn) => turn.set(turn.root(), 0, :text(turn.new_claim(menu))),
-    )
-  }
+  for session in sessions { show(edit heaps, session, menu, 1s) }
 
   // The heap may have filled up, or outgrown the arena.
   typed = "1".repeat(each(1, 200, 5000, 20_000))
   expect heaps.time_out(at(100s), (edit turn, _, _) => {
     _ = turn.new_claim(menu)
     turn.set(turn.root(), 1, :blob(turn.new_blob(typed)))
-    if shown_text(turn) == "menu" { fail BillingIsDown {} }
+    if shown_in(turn) == "menu" { fail BillingIsDown {} }
   }) fails BillingIsDown {}
 
   expect heaps.claim_count(menu) == 1 and heaps.heap_bytes() == 256
-  expect heaps.time_out(at(100s), (edit turn, _, _) => { expect shown_text(turn) == "menu" }) == 1
+  expect heaps.time_out(at(100s), (edit turn, _, _) => { expect shown_in(turn) == "menu" }) == 1
   expect heaps.claim_count(menu) == 0 and heaps.collect_suspects() == 0
 }
 
