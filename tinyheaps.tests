@@ -1,4 +1,6 @@
 import random
+import sim
+import tasks
 import ./tests/helpers { at, show, shown }
 
 test "ending a session releases its claims once, and nobody else's" {
@@ -132,6 +134,17 @@ test "a busy session that keeps little stays small" {
   expect heaps.claim_count(menu) == 1
 }
 
+test "a heap is collected once it's more than three quarters full, and no sooner" {
+  var heaps = Heaps.new(5s, tag: 0)
+  a = heaps.start(1, at(0s))
+  typed = "1".repeat(180)
+  _ = heaps.turn(a, at(0s), (edit turn) => turn.new_blob(typed))
+  expect heaps.heap_size(a) == HeapSize { used: 192, capacity: 256, is_packed: false }
+
+  _ = heaps.turn(a, at(0s), (edit turn) => turn.new_record(0))
+  expect heaps.heap_size(a) == HeapSize { used: 8, capacity: 256, is_packed: false }
+}
+
 test "a session that's too large to start takes no slot" {
   var heaps = Heaps.new(5s, tag: 0)
   expect heaps.start(1 << 27, at(0s)) fails :heap_full
@@ -152,6 +165,18 @@ test "a session is packed when its idle time has passed, and not a microsecond s
   expect heaps.heap_size(session) == HeapSize { used: 20, capacity: 20, is_packed: true }
   expect heaps.claim_count(menu) == 1
   expect heaps.next_pack_time() is none and heaps.pack_idle(at(1h)) == 0
+}
+
+test "with an idle time of 0, a session can be packed as it starts" {
+  var heaps = Heaps.new(0s, tag: 0)
+  a = heaps.start(0, at(0s))
+  expect heaps.next_pack_time() == at(0s) and heaps.pack_idle(at(0s)) == 1
+  expect heaps.heap_size(a) == HeapSize { used: 4, capacity: 4, is_packed: true }
+}
+
+test "the idle time can't be negative" {
+  sim.allow_panics(1)
+  expect tasks.isolated(() => Heaps.new(-1us, tag: 0).session_count) fails tasks.StopReport { .. }
 }
 
 test "a packed session is read where it lies, and grows when it allocates" {
@@ -267,6 +292,19 @@ test "a dead claim's session is picked, and the retired text is freed" {
   heaps.turn(session, at(0s), (edit turn) => turn.set(turn.root(), 0, :nothing))
   expect heaps.collect_suspects() == 1
   expect heaps.text_bytes() == 0 and heaps.retired_text_bytes() == 0
+}
+
+test "an empty text is claimed, retired and freed like any other, though it takes no bytes" {
+  var heaps = Heaps.new(5s, tag: 0)
+  empty = heaps.publish("")
+  a = heaps.start(1, at(0s))
+  show(edit heaps, a, empty)
+  heaps.retire(empty)
+  expect heaps.claim_count(empty) == 1 and shown(edit heaps, a) == ""
+  expect heaps.text_bytes() == 0 and heaps.retired_text_bytes() == 0
+
+  heaps.turn(a, at(0s), (edit turn) => turn.set(turn.root(), 0, :nothing))
+  expect heaps.collect_suspects(limit: 1000) == 1 and heaps.claim_count(empty) is none
 }
 
 test "a session that can't have dropped a claim isn't picked" {

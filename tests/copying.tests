@@ -160,6 +160,25 @@ test "a packed session's copy is as small, but isn't packed until its own idle t
   expect heaps.heap_size(b) == packed
 }
 
+test "a copy of the arena's largest heap can outgrow the arena, and be packed to fit it again" {
+  var heaps = Heaps.new(5s, tag: 0)
+  a = heaps.start(4095, at(0s))
+  heaps.turn(a, at(0s), (edit turn) => turn.set(turn.root(), 4094, :number(7)))
+  expect heaps.heap_size(a) == HeapSize { used: 16_384, capacity: 16_384, is_packed: false }
+
+  b = heaps.start_copy(a, at(1s))
+  heaps.turn(b, at(1s), (edit turn) => turn.set(turn.root(), 0, :blob(turn.new_blob(""))))
+  expect heaps.heap_size(b) == HeapSize { used: 16_388, capacity: 32_768, is_packed: false }
+  expect heaps.pack_idle(at(6s)) == 2
+  expect heaps.heap_size(a).capacity == 16_384 and heaps.heap_size(b).capacity == 16_388
+
+  heaps.turn(b, at(7s), (edit turn) => turn.set(turn.root(), 0, :nothing))
+  expect heaps.pack_idle(at(12s)) == 1 and heaps.heap_size(b).capacity == 16_384
+  for session in [a, b] {
+    expect heaps.turn(session, at(12s), (edit turn) => turn.get(turn.root(), 4094)) == :number(7)
+  }
+}
+
 test "a copy has its own claim on a text, even a retired one" {
   var heaps = with_usual_limits()
   offer = heaps.publish("offer")

@@ -1,7 +1,7 @@
 import sim
 import tasks
 import tinyheaps { Heaps }
-import ./helpers { at, press, with_usual_limits }
+import ./helpers { at, partings_at, press, with_usual_limits }
 
 test "a deadline is when the first limit runs out, and a turn only restarts the silence limit" {
   var heaps = with_usual_limits()
@@ -89,4 +89,13 @@ test "a turn is judged by its own time, and then counts as being at the latest" 
   _ = heaps.start(1, at(100s))
   press(edit heaps, session, 59s)
   expect heaps.deadline(session) == at(160s)
+}
+
+test "one time that's a day ahead delays a later session's packing and deadline by a day" {
+  var heaps = with_usual_limits()
+  heaps.end(heaps.start(1, at(24h)))
+  b = heaps.start(1, at(0s))
+  expect heaps.deadline(b) == at(24h + 60s) and heaps.next_pack_time() == at(24h + 5s)
+  expect heaps.pack_idle(at(23h)) == 0 and partings_at(edit heaps, 23h) == []
+  expect partings_at(edit heaps, 24h + 60s) == [(b, :silent)]
 }
