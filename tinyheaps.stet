@@ -2,6 +2,9 @@
 // they share.
 //
 // Ids and references are only meaningful to the Heaps that made them, and carry its tag.
+//
+// This file has the public calls. slot_work.stet and turn_work.stet have the steps behind them, and
+// rules.stet has the terms that their claims use.
 
 pub module
 
@@ -18,7 +21,7 @@ import ./tags
 import ./texts
 import ./turns
 
-part rules
+part rules, slot_work, turn_work
 
 pub type Refusal = refusal.Refusal
 pub type Tag = tags.Tag
@@ -535,229 +538,4 @@ pub fn Heaps.heap_size(self, session: SessionId) -> HeapSize fails Refusal {
     capacity: @table.capacity(slot),
     is_packed: not @idle.has(slot),
   }
-}
-
-fn Heaps.slot_of(self, session: SessionId) -> u32 fails Refusal {
-  if not @has(session) { fail :no_such_session }
-  session.slot
-}
-
-inline fn Heaps.run_turn<R: Owned, E>(edit self, slot: u32, work: fn(edit Turn) -> R fails E) -> R
-    fails E {
-  proved require @table.is_live(slot)
-  claim @table.has_same_sessions(old @table) and @keeps_other_heaps(old self, slot)
-  claim every other: u32 {
-    other == slot or @suspects.has(other) == (old @suspects).has(other)
-  }
-
-  claim before Memory.resize(blocks, capacity, kept) {
-    leaves_room(blocks.capacity, capacity, kept)
-  } except [work]
-
-  begin_turn(slot, edit @current, edit @table)
-  answer = work(edit @current) catch failure {
-    check_not_swapped(@current, @table)
-    finish_turn(slot, edit @current, edit @table, edit @collector, edit @suspects)
-    fail failure
-  }
-
-  check_not_swapped(@current, @table)
-  finish_turn(slot, edit @current, edit @table, edit @collector, edit @suspects)
-  answer
-}
-
-fn Heaps.time_out_slot<E>(
-  edit self,
-  slot: u32,
-  reason: TimeoutReason,
-  work: fn(edit Turn, SessionId, TimeoutReason) fails E,
-) fails E {
-  proved require @table.is_live(slot)
-  claim @has_ended(old self, slot) and @current.number == old @current.number + 1
-  claim every session: SessionId {
-    hand_over(session: session).calls.size == Int((old self).has(session) and session.slot == slot)
-  } except [work]
-
-  claim before hand_over(turn, session, told) {
-    (old self).has(session)
-      and session.slot == slot
-      and told == reason
-      and identical(turn.heap.state(), (old self).state_of(slot))
-  } except [work]
-
-  @run_parting_turn(slot, reason, work) catch failure {
-    @end_slot(slot)
-    fail failure
-  }
-
-  @end_slot(slot)
-}
-
-fn Heaps.run_parting_turn<E>(
-  edit self,
-  slot: u32,
-  reason: TimeoutReason,
-  work: fn(edit Turn, SessionId, TimeoutReason) fails E,
-) fails E {
-  proved require @table.is_live(slot)
-  claim @table.has_same_sessions(old @table) and @current.number == old @current.number + 1
-  claim every other: u32 { other == slot or @keeps_session(old self, other) }
-  claim @keeps_texts(old self)
-  claim if (old self).is_valid() { @is_valid() } by {
-    other_heaps_are_the_same(old self, self, slot)
-    prove @has_right_counts()
-    prove @is_sound()
-  }
-
-  session = @table.id_in(slot)
-  @run_turn(slot, (edit turn) => hand_over(edit turn, session, reason, work))
-}
-
-// A claim can't count the calls of a closure, so they all go through here.
-inline fn hand_over<E>(
-  edit turn: Turn,
-  session: SessionId,
-  reason: TimeoutReason,
-  work: fn(edit Turn, SessionId, TimeoutReason) fails E,
-) fails E {
-  work(edit turn, session, reason)
-}
-
-inline fn Heaps.end_slot(edit self, slot: u32) {
-  proved require @table.is_live(slot)
-  claim @has_ended(old self, slot)
-  claim every text: u32 {
-    @table.claims_on(text) == (old @table).claims_besides(slot, text)
-  }
-
-  @table.prefetch(slot, @current.heap.memory)
-  @table.open(slot, edit @current.heap)
-  @current.heap.release(edit @current.store)
-  @table.remove(slot)
-  @idle.remove(slot)
-  @deadlines.remove(slot)
-  @suspects.clear(slot)
-  @session_count -= 1
-
-  // Its block has been freed, but nobody else's.
-  prove @table.fits(@current.heap.memory)
-  if @session_count == 0 {
-    // No block is left in the arena.
-    prove every other: u32 { not @table.is_live(other) }
-    @current.heap.memory.let_go()
-  }
-
-  proof other_heaps_are_the_same(old self, self, slot)
-}
-
-inline fn Heaps.collect_slot(edit self, slot: u32) {
-  proved require @table.is_live(slot)
-  claim @has_tidied(old self, slot)
-
-  @table.open(slot, edit @current.heap)
-  @current.heap.collect(edit @collector, edit @current.store)
-  @table.close(slot, edit @current.heap)
-  proof other_heaps_are_the_same(old self, self, slot)
-}
-
-inline fn Heaps.pack_slot(edit self, slot: u32) {
-  proved require @table.is_live(slot)
-  claim @has_tidied(old self, slot)
-  claim if (old self).is_sound() { @state_of(slot).is_exactly_its_live_size() }
-
-  @table.open(slot, edit @current.heap)
-  @current.heap.pack(edit @collector, edit @current.store)
-  @table.close(slot, edit @current.heap)
-  proof other_heaps_are_the_same(old self, self, slot)
-}
-
-// These can't take the whole Heaps, whose claims don't hold while a session is being added or a
-// heap is open.
-
-inline fn add_session(
-  edit table: Sessions,
-  edit queue: IdleQueue,
-  edit suspected: Suspects,
-) -> SessionId fails Refusal {
-  slot_count = table.slot_count()
-  session = table.add()
-  if session.slot == slot_count {
-    queue.add_slot()
-    suspected.add_slot()
-  }
-
-  session
-}
-
-// A Turn holds the whole arena, so there's no carrying on with another's.
-inline fn check_not_swapped(current: Turn, table: Sessions) {
-  if current.tag != table.tag { panic("the turn was swapped with that of another Heaps") }
-}
-
-inline fn begin_turn(slot: u32, edit current: Turn, edit table: Sessions) {
-  spec waiting = (old table).state_of(old current.heap.memory, slot)
-
-  proved require table.is_live(slot) and table.fits(current.heap.memory)
-  claim table.fits_around(current.heap.memory, slot) and table.has_same_sessions(old table)
-  claim every other: u32 {
-    other == slot
-      or table.keeps_heap(current.heap.memory, old table, old current.heap.memory, other)
-  }
-
-  claim current.number == old current.number + 1 and identical(current.heap.state(), waiting)
-  claim if waiting.is_sound() { current.is_sound() }
-  claim if waiting.has_no_dead_claim() { current.knows_of_dead_claims() }
-  claim every text: u32 {
-    claims_in_turn(slot, current, table, text) == (old table).claims_on(text)
-  }
-
-  table.open(slot, edit current.heap)
-  current.begin()
-}
-
-inline fn finish_turn(
-  slot: u32,
-  edit current: Turn,
-  edit table: Sessions,
-  edit copier: Collector,
-  edit suspected: Suspects,
-) {
-  proved require table.is_live(slot) and table.fits_around(current.heap.memory, slot)
-  claim table.fits(current.heap.memory) and table.has_same_sessions(old table)
-  claim every other: u32 {
-    other == slot
-      or (table.keeps_heap(current.heap.memory, old table, old current.heap.memory, other)
-        and suspected.has(other) == (old suspected).has(other))
-  }
-
-  claim if (old current).is_sound() {
-    closed = table.state_of(current.heap.memory, slot)
-    closed.is_sound()
-      and closed.keeps_live_part((old current.heap).state(), copier.moved)
-      and if (old suspected).has(slot) or (old current).knows_of_dead_claims() {
-        suspected.has(slot) or closed.has_no_dead_claim()
-      }
-  }
-
-  claim if (old current).is_sound() {
-    every text: u32 {
-      held = claims_in_turn(slot, old current, old table, text)
-      current.store.claims_in(text) - table.claims_on(text)
-        == (old current.store).claims_in(text) - held
-    }
-  }
-
-  claim before Memory.resize(blocks, capacity, kept) {
-    leaves_room(blocks.capacity, capacity, kept)
-  }
-
-  current.finish()
-  if current.heap.is_due_for_collection() {
-    current.heap.collect(edit copier, edit current.store)
-    suspected.clear(slot)
-  } else if current.may_have_dropped_claim and current.heap.has_claims() {
-    suspected.add(slot)
-  }
-
-  table.close(slot, edit current.heap)
 }
