@@ -213,14 +213,7 @@ pub fn Heaps.start(edit self, root_fields: Size, now: MonotonicTime) -> SessionI
   claim if succeeds { @state_of(result.slot).has_empty_root(root_fields) }
 
   heap.check_root(root_fields)
-  session = add_session(edit @table, edit @idle, edit @suspects)
-  @current.heap.open_new(root_fields)
-  @table.close(session.slot, edit @current.heap)
-  @idle.touch(session.slot, now)
-  @deadlines.note_start(session.slot, @idle.latest)
-  @session_count += 1
-  proof other_heaps_are_the_same(old self, self, session.slot)
-  session
+  @enroll(:empty_root(root_fields), now)
 }
 
 // Starts a session as a copy of another, with the same objects and sizes, and claims of its own on
@@ -264,16 +257,7 @@ pub fn Heaps.start_copy(edit self, original: SessionId, now: MonotonicTime) -> S
   source = @slot_of(original)
   if @deadlines.is_overdue(source, now) { fail :timed_out }
 
-  session = add_session(edit @table, edit @idle, edit @suspects)
-  @table.open_copy(source, edit @current.heap)
-  @current.heap.copy_claims(edit @current.store)
-  @table.close(session.slot, edit @current.heap)
-  @suspects.note_copy(session.slot, source)
-  @idle.touch(session.slot, now)
-  @deadlines.note_start(session.slot, @idle.latest)
-  @session_count += 1
-  proof other_heaps_are_the_same(old self, self, session.slot)
-  session
+  @enroll(:copy_of(source), now)
 }
 
 // Frees a session's heap, and releases each of its claims.
