@@ -419,7 +419,7 @@ pub fn Heaps.time_out<E>(
   } except [work]
 
   var count = 0
-  while count < limit and @deadlines.earliest() is some(due) and due.time <= now {
+  while count < limit and @deadlines.earliest() is some(earliest) and earliest.time <= now {
     invariant @has_only_ended_overdue(old self, now)
     invariant @has_ended_earliest(old self)
     invariant every session: SessionId {
@@ -437,9 +437,14 @@ pub fn Heaps.time_out<E>(
       @table,
       @current.heap.memory,
     )
-    prove identical(@state_of(due.slot), (old self).state_of(due.slot))
-    prove due.reason == (old @deadlines).reason_for(due.slot)
-    @time_out_slot(due.slot, due.reason, work)
+    prove identical(@state_of(earliest.slot), (old self).state_of(earliest.slot))
+    prove earliest.reason == (old @deadlines).reason_for(earliest.slot)
+    @run_parting_turn(earliest.slot, earliest.reason, work) catch failure {
+      @end_slot(earliest.slot)
+      fail failure
+    }
+
+    @end_slot(earliest.slot)
     count += 1
   }
 

@@ -2,6 +2,7 @@
 
 part of tinyheaps
 
+// What both kinds of turn share: the heap is opened for `work`, and closed even if that fails.
 inline fn Heaps.run_turn<R: Owned, E>(edit self, slot: u32, work: fn(edit Turn) -> R fails E) -> R
     fails E {
   proved require @table.is_live(slot)
@@ -26,33 +27,9 @@ inline fn Heaps.run_turn<R: Owned, E>(edit self, slot: u32, work: fn(edit Turn) 
   answer
 }
 
-fn Heaps.time_out_slot<E>(
-  edit self,
-  slot: u32,
-  reason: TimeoutReason,
-  work: fn(edit Turn, SessionId, TimeoutReason) fails E,
-) fails E {
-  proved require @table.is_live(slot)
-  claim @has_ended(old self, slot) and @current.number == old @current.number + 1
-  claim every session: SessionId {
-    hand_over(session: session).calls.size == Int((old self).has(session) and session.slot == slot)
-  } except [work]
-
-  claim before hand_over(turn, session, told) {
-    (old self).has(session)
-      and session.slot == slot
-      and told == reason
-      and identical(turn.heap.state(), (old self).state_of(slot))
-  } except [work]
-
-  @run_parting_turn(slot, reason, work) catch failure {
-    @end_slot(slot)
-    fail failure
-  }
-
-  @end_slot(slot)
-}
-
+// Gives an overdue session its last turn, which restarts no time. This is apart from `time_out` so
+// that its claims can say that the Heaps is valid again before the session ends, even if `work`
+// has failed.
 fn Heaps.run_parting_turn<E>(
   edit self,
   slot: u32,
@@ -68,6 +45,17 @@ fn Heaps.run_parting_turn<E>(
     prove @has_right_counts()
     prove @is_sound()
   }
+
+  claim every session: SessionId {
+    hand_over(session: session).calls.size == Int((old self).has(session) and session.slot == slot)
+  } except [work]
+
+  claim before hand_over(turn, session, told) {
+    (old self).has(session)
+      and session.slot == slot
+      and told == reason
+      and identical(turn.heap.state(), (old self).state_of(slot))
+  } except [work]
 
   session = @table.id_in(slot)
   @run_turn(slot, (edit turn) => hand_over(edit turn, session, reason, work))
