@@ -292,7 +292,7 @@ inline fn SessionHeap.resize(edit self, capacity: u32) {
 // block just before a collection. A heap that's within a quarter of the limit is collected after
 // every turn, since otherwise garbage could fill it. So is one that ran out of room, since any
 // amount of garbage can keep out a large enough object.
-pub fn SessionHeap.is_due_for_collection(self) -> Bool {
+pub fn SessionHeap.needs_collecting(self) -> Bool {
   @tally.used > @busy_size() / 4 * 3 or @has_run_out_of_room
 }
 

@@ -116,7 +116,7 @@ test "a packed heap is exactly its live size, and grows again" {
   _ = heap.new_record(500)
   heap.set_field(root, 0, heap.new_blob("12345"))
   heap.pack_fully(edit collector, edit store)
-  expect heap.capacity() == 8 + 12 and not heap.is_due_for_collection()
+  expect heap.capacity() == 8 + 12 and not heap.needs_collecting()
 
   heap.collect_fully(edit collector, edit store)
   expect heap.capacity() == 8 + 12
@@ -134,7 +134,7 @@ test "a long chain is collected seldom as it grows, and its memory is freed when
     link = heap.new_record(1)
     heap.set_field(link, 0, heap.field(root, 0))
     heap.set_field(root, 0, link)
-    if heap.is_due_for_collection() {
+    if heap.needs_collecting() {
       heap.collect_fully(edit collector, edit store)
       collections += 1
     }

@@ -17,9 +17,9 @@ test "the queue agrees with a plain list, even as its tickets wrap around" (seed
       }
       1 => {
         limit = rng.below(5)
-        due = plain.filter(((_, time)) => time + idle_time <= now).map(entry => entry.0)
-        expect queue.take_idle(now, limit) == due.first_items(limit)
-        plain.remove_range(0, min(limit, due.size))
+        idle_slots = plain.filter(((_, time)) => time + idle_time <= now).map(entry => entry.0)
+        expect queue.take_idle(now, limit) == idle_slots.first_items(limit)
+        plain.remove_range(0, min(limit, idle_slots.size))
       }
       2 | 3 => now += 1s
       else => {

@@ -53,7 +53,7 @@ inline fn Heaps.end_slot(edit self, slot: u32) {
   @table.remove(slot)
   @idle.remove(slot)
   @deadlines.remove(slot)
-  @suspects.clear(slot)
+  @suspects.remove(slot)
   @session_count -= 1
 
   // Its block has been freed, but nobody else's.

@@ -2,16 +2,16 @@
 //
 // They're picked in rounds, heaviest first. A session that falls under suspicion waits for the next
 // round, so one that's heavy and always busy can't keep the light ones waiting for ever. A copy may
-// not last that long, so it also shares in its original's turn.
+// not last that long, so it may also be picked right after its original.
 
 import ./heirs { Heirs }
 
-// A slot is due if its suspicion is older than this round, whether it's its own or inherited. Only
-// those pass on a turn, so a session that takes an ended one's slot can't join that one's family.
+// An old suspect's suspicion is older than this round, whether it's its own or inherited. Only
+// those have heirs, so a session that takes an ended one's slot can't join that one's family.
 //
-// A cleared slot has been collected or ended since it was listed. It stays in its list, to be
+// A removed slot has been collected or ended since it was listed. It stays in its list, to be
 // skipped later, so that the lists need no links and never have a slot twice.
-type Standing = unlisted | cleared | suspect | due
+type Standing = unlisted | removed | new_suspect | old_suspect
 
 pub type Suspects {
   standings: List<Standing> = [],
@@ -21,7 +21,7 @@ pub type Suspects {
 }
   // No suspect is forgotten.
   claim every slot: u32 {
-    if @standings.get(slot) is some(:cleared | :suspect | :due) {
+    if @standings.get(slot) is some(:removed | :new_suspect | :old_suspect) {
       @this_round.has(slot) or @next_round.has(slot)
     }
   }
@@ -30,11 +30,13 @@ pub fn Suspects.new() -> Suspects { Suspects {} }
 
 pub fn Suspects.add_slot(edit self) { @standings.push(:unlisted) }
 
-pub fn Suspects.has(self, slot: u32) -> Bool { @standings.get(slot) is some(:suspect | :due) }
+pub fn Suspects.has(self, slot: u32) -> Bool {
+  @standings.get(slot) is some(:new_suspect | :old_suspect)
+}
 
 pub inline fn Suspects.add(edit self, slot: u32) {
   if @standings[slot] == :unlisted { @next_round.push(slot) }
-  if @standings[slot] != :due { @standings[slot] = :suspect }
+  if @standings[slot] != :old_suspect { @standings[slot] = :new_suspect }
 }
 
 // A new copy has any dead claims that its original has.
@@ -46,16 +48,16 @@ pub fn Suspects.note_copy(edit self, slot: u32, original: u32) {
   if not @has(original) { return }
 
   @add(slot)
-  if @standings[original] == :due {
-    @standings[slot] = :due
+  if @standings[original] == :old_suspect {
+    @standings[slot] = :old_suspect
     @heirs.add(slot, original)
   }
 }
 
-pub inline fn Suspects.clear(edit self, slot: u32) {
+pub inline fn Suspects.remove(edit self, slot: u32) {
   claim every other: u32 { @has(other) == (other != slot and (old self).has(other)) }
 
-  if @standings[slot] != :unlisted { @standings[slot] = :cleared }
+  if @standings[slot] != :unlisted { @standings[slot] = :removed }
   @heirs.remove(slot)
 }
 
@@ -78,8 +80,8 @@ pub fn Suspects.pick(edit self, limit: Size, weight_of: fn(u32) -> Int) -> List<
   var picked = List<u32>()
   while picked.size < limit {
     if @heirs.pick() is some(heir) {
-      if not @has(heir) { panic("clearing a slot removes it from its family") }
-      @clear(heir)
+      if not @has(heir) { panic("removing a slot takes it from its family") }
+      @remove(heir)
       picked.push(heir)
       continue
     }
@@ -92,7 +94,10 @@ pub fn Suspects.pick(edit self, limit: Size, weight_of: fn(u32) -> Int) -> List<
     }
 
     slot = @this_round.pop() else break
-    if replace(edit @standings[slot], :unlisted) is :suspect | :due { picked.push(slot) }
+    if replace(edit @standings[slot], :unlisted) is :new_suspect | :old_suspect {
+      picked.push(slot)
+    }
+
     @heirs.remove(slot)
     @heirs.begin_turn(slot)
   }
@@ -106,6 +111,6 @@ fn Suspects.begin_round(edit self) {
   swap(edit @this_round, edit @next_round)
   @heirs.clear()
   for slot in @this_round {
-    if @standings[slot] == :suspect { @standings[slot] = :due }
+    if @standings[slot] == :new_suspect { @standings[slot] = :old_suspect }
   }
 }

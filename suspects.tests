@@ -1,9 +1,9 @@
-test "a slot is listed once, however often it's suspected and cleared" {
+test "a slot is listed once, however often it's suspected and removed" {
   var suspects = Suspects.new()
   suspects.add_slot()
   for _ in 0..100 {
     suspects.add(0)
-    suspects.clear(0)
+    suspects.remove(0)
   }
 
   suspects.add(0)

@@ -370,7 +370,7 @@ pub fn Heaps.pack_idle(edit self, now: MonotonicTime, limit: Size = unlimited) -
 
     @table.prefetch_after(batch, n, @current.heap.memory, needs_every_block: true)
     @pack_slot(slot)
-    @suspects.clear(slot)
+    @suspects.remove(slot)
   }
 
   batch.size
@@ -497,7 +497,7 @@ pub fn Heaps.collect(edit self, session: SessionId) fails Refusal {
   slot = @slot_of(session)
   @table.prefetch(slot, @current.heap.memory)
   @collect_slot(slot)
-  @suspects.clear(slot)
+  @suspects.remove(slot)
 }
 
 // Measurements

@@ -136,9 +136,9 @@ inline fn finish_turn(
   }
 
   current.finish()
-  if current.heap.is_due_for_collection() {
+  if current.heap.needs_collecting() {
     current.heap.collect(edit copier, edit current.store)
-    suspected.clear(slot)
+    suspected.remove(slot)
   } else if current.may_have_dropped_claim and current.heap.has_claims() {
     suspected.add(slot)
   }

@@ -212,7 +212,7 @@ fn Pair.earliest_deadline(self) -> MonotonicTime? {
 
 // Equal deadlines may go in any order, so this follows the package's choices, and checks each.
 fn Pair.time_out(edit self, limit: Size, writes: [Write], gives_up: Bool) {
-  due = min(limit, @sessions.count(session => session.is_overdue(@limits, @now)))
+  overdue = min(limit, @sessions.count(session => session.is_overdue(@limits, @now)))
   var partings = List<(Int, Bool)>()
   count = some(@heaps.time_out(@now, limit, (edit turn, id, reason) => {
     edit session = @sessions.first_where(other => other.id == id) else panic("it isn't there")
@@ -223,10 +223,10 @@ fn Pair.time_out(edit self, limit: Size, writes: [Write], gives_up: Bool) {
     none
   }
 
-  if gives_up and due > 0 {
+  if gives_up and overdue > 0 {
     expect count is none and partings.size == 1
   } else {
-    expect count == due and partings.size == due
+    expect count == overdue and partings.size == overdue
   }
 
   for (place, may_have_dropped_claim) in partings {

@@ -1,5 +1,5 @@
 // A plain version of the order in which suspects are picked. A session is known by its place in the
-// table, and one that takes over a place also takes over its turn in the current round.
+// table, and one that takes over a place also takes over its position in the round.
 
 import random
 
@@ -14,7 +14,7 @@ pub data PlainSuspects {
   founders: Set<Int> = Set(),
   heirs: List<Heir> = [],
 
-  // The place whose turn came last, and how many of its heirs are still to be picked.
+  // The place that the round reached last, and how many of its heirs are still to be picked.
   last_place: Int = 0,
   heirs_left: Int = 0,
   lots: random.Rng = random.new(0),  // The package's seed, so that the two draw alike.
