@@ -1,22 +1,16 @@
 // The copies that have inherited a suspect's claims during this round.
 //
-// A family's founder is a session whose turn in the round is still to come. Its heirs are its
-// copies, and their copies, until they're collected or ended. Two of them are picked after the
-// founder, even if that has ended. Picking them all could keep the round going for ever.
+// A family's founder is a suspect that the round has yet to reach. Its heirs are its copies, and
+// their copies, until they're collected or ended. The family lasts even if its founder ends.
 
 import random
 
 // A family's heirs are linked in the order that they were made.
 type Heir { founder: u32, older: u32?, newer: u32? = none }
 
-// A caller who dials again carries on in their newest copy. One who makes several at a time may
-// carry on in any, and would always escape a fixed choice, so the second is drawn by lot.
-type Pick = newest(u32) | by_lot(u32)
-
 pub type Heirs {
   by_slot: Map<u32, Heir> = Map(),
   newest_by_founder: Map<u32, u32> = Map(),
-  next_pick: Pick? = none,
   lots: random.Rng = random.new(0),
 }
 
@@ -34,30 +28,22 @@ pub inline fn Heirs.remove(edit self, slot: u32) {
   if not @by_slot.is_empty() { @unlink(slot) }
 }
 
-// Ends all the families, since each suspect gets a turn of its own in a new round.
+// Ends all the families, since a new round lists every suspect.
 pub fn Heirs.clear(edit self) {
   @by_slot = Map()
   @newest_by_founder = Map()
 }
 
-pub inline fn Heirs.begin_turn(edit self, founder: u32) {
-  if not @by_slot.is_empty() { @next_pick = :newest(founder) }
+// There are usually no heirs at all, and then this needs no lookup.
+pub inline fn Heirs.has_family(self, founder: u32) -> Bool {
+  not @by_slot.is_empty() and @newest_by_founder.has(founder)
 }
 
-// Returns none once the family has had its turn.
-pub inline fn Heirs.pick(edit self) -> u32? {
-  match try @next_pick.take() {
-    :newest(founder) => {
-      newest = try @newest_by_founder.get(founder)
-      @next_pick = :by_lot(founder)
-      newest
-    }
-    :by_lot(founder) => @draw_from(founder)
-  }
-}
+pub fn Heirs.newest_of(self, founder: u32) -> u32? { @newest_by_founder.get(founder) }
 
-fn Heirs.draw_from(edit self, founder: u32) -> u32? {
-  var family: List<u32> = [try @newest_by_founder.get(founder)]
+// Draws one of this founder's heirs by lot.
+pub fn Heirs.draw_from(edit self, founder: u32) -> u32? {
+  var family: List<u32> = [try @newest_of(founder)]
   while @by_slot[family[family.size - 1]].older is some(older) { family.push(older) }
   family[@lots.below(family.size)]
 }

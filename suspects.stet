@@ -13,10 +13,18 @@ import ./heirs { Heirs }
 // skipped later, so that the lists need no links and never have a slot twice.
 type Standing = unlisted | removed | new_suspect | old_suspect
 
+// A round takes these three steps for each slot on its list, and a call may stop after any of them.
+//
+// A caller who dials again carries on in their newest copy. One who makes several at a time may
+// carry on in any, and would always escape a fixed choice, so a second is drawn by lot. Picking all
+// the heirs could keep the round going for ever.
+type Step = listed_slot | newest_heir_of(u32) | drawn_heir_of(u32)
+
 pub type Suspects {
   standings: List<Standing> = [],
   this_round: List<u32> = [],  // The heaviest is last.
   next_round: List<u32> = [],
+  next_step: Step = :listed_slot,
   heirs: Heirs = Heirs.new(),
 }
   // No suspect is forgotten.
@@ -79,30 +87,40 @@ pub fn Suspects.pick(edit self, limit: Size, weight_of: fn(u32) -> Int) -> List<
 
   var picked = List<u32>()
   while picked.size < limit {
-    if @heirs.pick() is some(heir) {
-      if not @has(heir) { panic("removing a slot takes it from its family") }
-      @remove(heir)
-      picked.push(heir)
-      continue
+    match @next_step {
+      :listed_slot => {
+        if @this_round.is_empty() {
+          @begin_round()
+
+          // If the whole round will be picked now, its order makes no difference.
+          if @this_round.size > limit - picked.size { @this_round.sort_by_int(weight_of) }
+        }
+
+        slot = @this_round.last() else break
+        if @has(slot) { @move_to(edit picked, slot) }
+        _ = @this_round.pop()
+        @standings[slot] = :unlisted
+        if @heirs.has_family(slot) { @next_step = :newest_heir_of(slot) }
+      }
+      :newest_heir_of(founder) => {
+        if @heirs.newest_of(founder) is some(heir) { @move_to(edit picked, heir) }
+        @next_step = :drawn_heir_of(founder)
+      }
+      :drawn_heir_of(founder) => {
+        if @heirs.draw_from(founder) is some(heir) { @move_to(edit picked, heir) }
+        @next_step = :listed_slot
+      }
     }
-
-    if @this_round.is_empty() {
-      @begin_round()
-
-      // If the whole round will be picked now, its order makes no difference.
-      if @this_round.size > limit - picked.size { @this_round.sort_by_int(weight_of) }
-    }
-
-    slot = @this_round.pop() else break
-    if replace(edit @standings[slot], :unlisted) is :new_suspect | :old_suspect {
-      picked.push(slot)
-    }
-
-    @heirs.remove(slot)
-    @heirs.begin_turn(slot)
   }
 
   picked
+}
+
+inline fn Suspects.move_to(edit self, edit picked: List<u32>, slot: u32) {
+  require @has(slot)
+
+  @remove(slot)
+  picked.push(slot)
 }
 
 fn Suspects.begin_round(edit self) {
