@@ -3,13 +3,28 @@
 
 part of heap
 
+// Gives the address of each claim from `held` on, and the slot of its text.
+type ClaimWalk { block: [u8], held: Address }
+
+ClaimWalk is Iterator {
+  inline fn next(edit self) -> (Address, u32)? {
+    if @held == end_of_chain { return none }
+    held = @held
+    @held = words.load(@block, link_of(held))
+    (held, text_slot_in(@block, held))
+  }
+}
+
+inline fn walk_claims(block: [u8], first: Address) -> ClaimWalk { ClaimWalk { block, held: first } }
+
+inline fn text_slot_in(block: [u8], held: Address) -> u32 { words.load(block, held) }
+
+// Where a claim keeps the address of the next.
+inline fn link_of(held: Address) -> Int { Int(held) + word_bytes }
+
 pub fn SessionHeap.has_claims(self) -> Bool { @tally.first_claim != end_of_chain }
 
-pub fn SessionHeap.text_slot(self, held: Address) -> u32 { words.load(@memory.block(), held) }
-
-fn SessionHeap.next_claim(self, held: Address) -> Address {
-  words.load(@memory.block(), Int(held) + word_bytes)
-}
+pub fn SessionHeap.text_slot(self, held: Address) -> u32 { text_slot_in(@memory.block(), held) }
 
 // The count goes up only once the claim exists, so a full heap can't leak one.
 pub inline fn SessionHeap.new_claim(edit self, edit store: TextStore, slot: u32) -> Address
@@ -26,7 +41,7 @@ pub inline fn SessionHeap.new_claim(edit self, edit store: TextStore, slot: u32)
 
   held = @allocate(:text_claim, 2 * word_bytes)
   @store(held, slot)
-  @store(Int(held) + word_bytes, @tally.first_claim)
+  @store(link_of(held), @tally.first_claim)
   @tally.first_claim = held
   @holdings = proof_only(Inventory { ..@holdings, chain: @holdings.chain.with_claim(held, slot) })
   proof if (old self).is_well_formed() { claim_is_added(old self, self, held, slot) }
@@ -67,13 +82,13 @@ fn sweep_claims(
     }
   }
 
-  var held = tally.first_claim, first_live = end_of_chain, released_bytes = 0
+  var first_live = end_of_chain, released_bytes = 0
   spec all = chain
   spec var left = all.claims.size
   chain = proof_only(Chain {})
-  while held != end_of_chain {
+  for (held, slot) in walk_claims(block, tally.first_claim) {
     invariant if is_sound {
-      0 <= left <= all.claims.size and held == all.link_below(left)
+      0 <= left <= all.claims.size and _rest.held == all.link_below(left)
     }
 
     invariant if is_sound {
@@ -93,7 +108,7 @@ fn sweep_claims(
     }
 
     spec left -= 1
-    (header, slot, next) = read_claim(block, held)
+    header = words.load(block, Int(held) - word_bytes)
     proof if is_sound {
       claim_is_still_readable(block, moved, all, old tally.first_claim, left)
     }
@@ -101,7 +116,7 @@ fn sweep_claims(
     if layout.is_forwarding_address(header) {
       survivor = layout.address_in(header)
       spec unlinked = survivors
-      words.store(edit survivors, Int(survivor) + word_bytes, first_live)
+      words.store(edit survivors, link_of(survivor), first_live)
       proof if is_sound {
         survivor_is_swept(all, left, moved, chain, survivor, slot)
         survivor_is_linked(moved.to, chain, unlinked, survivors, first_live, survivor, slot)
@@ -113,8 +128,6 @@ fn sweep_claims(
       released_bytes += store.text_in(slot).size
       store.release_claim(slot)
     }
-
-    held = next
   }
 
   prove if is_sound { left == 0 }
@@ -126,21 +139,9 @@ fn sweep_claims(
   }
 }
 
-// Returns its header, its text's slot and the next claim.
-inline fn read_claim(block: [u8], held: Address) -> (u32, u32, Address) {
-  claim result
-    == (word_at(block, held - word_bytes), word_at(block, held), word_at(block, held + word_bytes))
-
-  object = block[Int(held) - word_bytes..Int(held) + 2 * word_bytes]
-  (object.load_le32(0), object.load_le32(word_bytes), object.load_le32(2 * word_bytes))
-}
-
-fn claimed_bytes_from(first_claim: Address, objects: [u8], store: TextStore) -> u32 {
-  var held = first_claim, sum: u32 = 0
-  while held != end_of_chain {
-    sum = plus_text(sum, store.text_in(objects.load_le32(held)))
-    held = objects.load_le32(Int(held) + word_bytes)
-  }
+fn claimed_bytes_from(first_claim: Address, block: [u8], store: TextStore) -> u32 {
+  var sum: u32 = 0
+  for (_, slot) in walk_claims(block, first_claim) { sum = plus_text(sum, store.text_in(slot)) }
 
   sum
 }
@@ -157,18 +158,16 @@ pub fn SessionHeap.copy_claims(self, edit store: TextStore) {
 
   spec all = @holdings.chain
   spec var left = all.claims.size
-  var held = @tally.first_claim
-  while held != end_of_chain {
+  for (_, slot) in walk_claims(@memory.block(), @tally.first_claim) {
     invariant if @is_well_formed() {
-      0 <= left <= all.claims.size and held == all.link_below(left) and every text: u32 {
+      0 <= left <= all.claims.size and _rest.held == all.link_below(left) and every text: u32 {
         store.claims_in(text) + all.claims_below(left, text)
           == (old store).claims_in(text) + all.claims_on(text)
       }
     }
 
     spec left -= 1
-    store.copy_claim(@text_slot(held))
-    held = @next_claim(held)
+    store.copy_claim(slot)
   }
 }
 
@@ -184,19 +183,18 @@ pub fn SessionHeap.release(edit self, edit store: TextStore) {
 
   spec all = @holdings.chain
   spec var left = all.claims.size
-  var held = replace(edit @tally.first_claim, end_of_chain)
-  while held != end_of_chain {
+  for (_, slot) in walk_claims(@memory.block(), @tally.first_claim) {
     invariant if (old self).is_well_formed() {
-      0 <= left <= all.claims.size and held == all.link_below(left) and every text: u32 {
+      0 <= left <= all.claims.size and _rest.held == all.link_below(left) and every text: u32 {
         store.claims_in(text) - all.claims_below(left, text)
           == (old store).claims_in(text) - all.claims_on(text)
       }
     }
 
     spec left -= 1
-    store.release_claim(@text_slot(held))
-    held = @next_claim(held)
+    store.release_claim(slot)
   }
 
+  @tally.first_claim = end_of_chain
   @memory.free()
 }
