@@ -15,10 +15,17 @@ pub const grain = 16
 
 // A larger block gets memory of its own. The runtime wastes too much on smaller ones, both by
 // rounding them up and by keeping half-empty pages for each size.
+//
+// This has to stay below 64 KB, since a `Slot` in sessions.stet has only 16 bits each for a block's
+// capacity, its used bytes and its first claim.
 pub const max_block_bytes = 16 * 1024
 
 // The most that's cut into smaller blocks at once.
 const run_bytes = 4096
+
+// Free pieces are merged once unused blocks are more than one part in this many of the arena. A
+// larger number would waste less memory, but merge more often.
+const merge_divisor = 64
 
 // Offsets are u32s. A block that doesn't fit below this gets memory of its own.
 const max_arena_bytes = (1 << 32) - max_block_bytes
@@ -190,7 +197,7 @@ fn Arena.add_free(edit self, span: Span) {
 fn Arena.is_worth_merging(self) -> Bool {
   var unused_bytes = 0
   for stack, offsets in @stacks { unused_bytes += offsets.size * (stack + 1) * grain }
-  unused_bytes > @size / 64
+  unused_bytes > @size / merge_divisor
 }
 
 // Each free piece flips a bit at both of its ends. Where two pieces meet, those cancel out, so the

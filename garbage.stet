@@ -72,6 +72,8 @@ pub inline fn GarbageWatch.may_have_garbage(self, opened: SessionHeap) -> Bool {
   }
 
   has_too_many_to_follow = opened.tally.used > Int(@used_before) + max_new_bytes
+
+  // Unlike `or`, `|` needs no branches. These vary from turn to turn, so they'd be hard to predict.
   @is_in_doubt | has_too_many_to_follow | (@unstored != 0) | @has_lost_a_path(opened)
 }
 

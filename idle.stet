@@ -25,6 +25,9 @@ pub type IdleQueue {
 
   // The first run has the head, and the entries after the last were made at `latest`.
   runs: Deque<Run> = Deque(),
+
+  // The latest time that any start, copy or turn has given. Deadlines run from this as well as idle
+  // times, and `Deadlines` relies on it never going back.
   pub readonly latest: MonotonicTime = MonotonicTime.distant_past(),
 
   // When each slot was last touched. The code only keeps that in the runs.
@@ -61,7 +64,7 @@ pub fn IdleQueue.has(self, slot: u32) -> Bool {
 }
 
 // Starts a slot's idle time again. A time that's earlier than one already given counts as that one.
-// This keeps the log in order, and can only delay packing.
+// This keeps the log in order, and can only delay packing and deadlines.
 pub inline fn IdleQueue.touch(edit self, slot: u32, now: MonotonicTime) {
   claim @last_active(slot) == @latest == max(now, old @latest)
   claim every other: u32 {

@@ -1,5 +1,6 @@
-// Why a call was refused. Mistakes are failures and not panics, since one session's bug shouldn't
-// end all the others.
+// Why a call was refused. A bad id, reference or index is a failure and not a panic, since one
+// session's bug shouldn't end all the others. But a negative count of fields, limit or idle time
+// is a panic, and so is swapping a Turn with that of another Heaps.
 
 pub type Refusal =
   | no_such_session

@@ -20,7 +20,7 @@ const last_generation: u32 = 0xffff_ffff
 // The idle queue's tickets are u32s, and it needs one to spare.
 const max_slots = (1 << 32) - 1
 
-// No block in the arena has this offset.
+// No block in the arena has this offset, since each starts at a multiple of `arena.grain`.
 const not_in_arena: u32 = 1
 
 // A batch fetches each block this many heaps early, and its slot as long again before that.
