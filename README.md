@@ -138,7 +138,7 @@ That total counts the heaps that are waiting to be packed, which take a power of
 | 64 | 200 bytes, in one turn | 1 ms | 144 | 188 |
 | 64 | 300 bytes, in each of five turns 8 s apart | 1 ms | 229 | 300 |
 
-**The quiet loads cost at most 140 bytes a session, or 180 with limits.** In those, each caller has 64 live bytes, does all that it does as it starts, and waits in a heap of 256 bytes, and packing comes each millisecond. The caller either takes no turn, presses three keys, does so with 5,000 or 20,000 bytes typed at the first, or presses two and is then copied and ended. bench/memory.stet has them.
+**The quiet loads cost at most 140 bytes a session, or 180 with limits.** In those, each caller has 64 live bytes, does all that it does as it starts, and waits in a heap of 256 bytes, and packing comes each millisecond. The caller either takes no turn, presses three keys, does so with 5,000 or 20,000 bytes typed at the first, or presses two and is then copied and ended. bench/memory/quiet.stet has them.
 
 - **Heaps of up to 16 KB share one arena,** where each starts at a multiple of 16 bytes. What packing or ending frees there goes to other sessions. The arena itself is only given back when the last session ends. So if 100,000 small sessions are all busy at once, the process keeps about 310 bytes for each, even once they're packed.
 - **A larger heap has memory of its own,** and can't use the arena's free room.
@@ -199,7 +199,7 @@ The tests compare the package with a plain version after each of many generated 
 - A heap is collected after a turn that ran out of room.
 - A copy is only a suspect if its original is.
 - `pack_idle` and `collect_suspects` do nothing to a heap besides the proved pack or collection.
-- The process stays within the bound under Memory. test/packing.sh measures equal sizes, drawn mixes of up to 32 KB, rising sizes, and callers who drop garbage.
+- The process stays within the bound under Memory. test/memory.sh measures equal sizes, drawn mixes of up to 32 KB, rising sizes, and callers who drop garbage.
 - A text that was cut down costs about its own length.
 - The quiet loads cost the process at most 140 bytes a session, or 180 with limits, and the process doesn't grow as millions of callers come and go, are copied or are timed out. test/memory.sh measures both, and allows 10 s of the processor for timing out 2,940,000.
 - The totals of bytes are right, and the arena loses no space.

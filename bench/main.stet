@@ -1,15 +1,9 @@
-// Times each operation on 100,000 sessions, and measures what a paused session costs.
+// Times each operation on 100,000 sessions.
 import random
 import tinyheaps { Heaps, SessionId }
-import unix { Process }
 import ./calls { callers }
 
 const presses = 5_000_000
-
-fn peak_memory() -> Int {
-  :ok(_, _, bytes) = Process.resource_usage() else panic("this system doesn't report its memory")
-  bytes
-}
 
 // `work` returns how many operations it did.
 fn time(name: Str, work: fn() -> Int fails tinyheaps.Refusal) {
@@ -21,31 +15,7 @@ fn time(name: Str, work: fn() -> Int fails tinyheaps.Refusal) {
   )
 }
 
-// A caller arrives each millisecond and presses a key, so 5,000 are unpacked at any time. This has
-// to run first, since it reads the process's peak.
-fn measure_memory() {
-  var heaps = Heaps.new(5s, tag: 0), now = Clock.monotonic()
-  menus = calls.publish_menus(edit heaps)
-  before = peak_memory()
-  for caller in 0..callers {
-    now += 1ms
-    calls.press(
-      edit heaps,
-      calls.dial(edit heaps, caller, now),
-      "1",
-      menus[caller % menus.size],
-      now,
-    )
-    heaps.pack_idle(now)
-  }
-
-  heaps.pack_idle(now + 5s)
-  live = heaps.heap_bytes() / callers
-  peak = (peak_memory() - before) / callers
-  Console.print("a paused session: {live} live bytes, and {peak} of the process's peak memory")
-}
-
-fn measure_speed() {
+fn main() {
   var heaps = Heaps.new(5s, tag: 0), sessions = List<SessionId>(), rng = random.new(1)
   menus = calls.publish_menus(edit heaps)
   now = Clock.monotonic()
@@ -94,9 +64,4 @@ fn measure_speed() {
     for session in sessions { heaps.end(session) }
     callers
   })
-}
-
-fn main() {
-  measure_memory()
-  measure_speed()
 }

@@ -1,12 +1,9 @@
-// Starts 100,000 callers a millisecond apart and packs them, and fails if the process grew by more
-// than rule 9 of NOTES.md allows. Each load needs a process of its own, so test/packing.sh runs
-// this once for each.
-//
-// With `timed` as the last argument, the sessions have a silence limit and a call limit.
+// Mixs of 100,000 callers with equal or mixed sizes, and the bound on what each may cost.
+
 import random
 import tinyheaps { Heaps, SessionId }
-import ./calls { callers }
-import ./resident { resident_bytes }
+import ../calls { callers }
+import ./harness { Bound, Cost, Harness }
 
 const ms_between_turns = 8000
 
@@ -17,16 +14,15 @@ data Kind { least: Size, most: Size, is_in_blob: Bool = false }
 data Wave { count: Size, kinds: List<Kind>, is_in_turn: Bool = true }
 
 // Each caller takes `turns` turns that each drop a blob, and the first comes right after its start.
-data Load { waves: List<Wave>, pack_every_ms: Size, turns: Size = 0, dropped_bytes: Size = 0 }
+pub type Mix { waves: List<Wave>, pack_every_ms: Size, turns: Size = 0, dropped_bytes: Size = 0 }
 
-data Cost { growth: Int = 0, highest_total: Int = 0, last_total: Int = 0, largest_heap: Int = 0 }
-
-fn Cost.allowed_growth(self, is_timed: Bool) -> Int {
-  spare = @highest_total / if @largest_heap > 4096 { 2 } else { 4 }
-  @highest_total + spare + callers * if is_timed { 120 } else { 80 }
+fn bound_for(highest_total: Int, largest_heap: Int, is_timed: Bool) -> Bound {
+  spare = highest_total / if largest_heap > 4096 { 2 } else { 4 }
+  overhead = callers * if is_timed { 120 } else { 80 }
+  Bound { highest_total, allowed_growth: highest_total + spare + overhead }
 }
 
-fn Load.kind_of(self, caller: Int, edit rng: random.Rng) -> Kind {
+fn Mix.kind_of(self, caller: Int, edit rng: random.Rng) -> Kind {
   var end = 0
   for wave in @waves {
     end += wave.count
@@ -48,39 +44,34 @@ fn dial(edit heaps: Heaps, kind: Kind, now: MonotonicTime, edit rng: random.Rng)
   session
 }
 
-fn cost_of(load: Load, take heaps: Heaps) -> Cost {
-  var cost = Cost {}, now = Clock.monotonic(), rng = random.new(1)
-  dropped = "1".repeat(load.dropped_bytes)
+pub fn Mix.cost(self, edit rig: Harness) -> Cost {
+  var highest_total = 0, largest_heap = 0, rng = random.new(1)
+  dropped = "1".repeat(@dropped_bytes)
 
   // The list of ids isn't the package's cost, so it's filled before the measurement.
   var stand_ins = Heaps.new(5s, tag: 1)
-  var sessions = List.filled(callers, stand_ins.start(0, now))
-  before = resident_bytes()
-  for ms in 1..=callers + max(load.turns - 1, 0) * ms_between_turns {
-    now += 1ms
-    if ms <= callers {
-      sessions[ms - 1] = dial(edit heaps, load.kind_of(ms - 1, edit rng), now, edit rng)
-      cost.largest_heap = max(cost.largest_heap, heaps.heap_size(sessions[ms - 1]).capacity)
+  var sessions = List.filled(callers, stand_ins.start(0, rig.now))
+
+  // It goes on after the last caller has started, until that one has taken all its turns.
+  rig.run(callers + max(@turns - 1, 0) * ms_between_turns, (edit heaps, caller, now) => {
+    if caller < callers {
+      sessions[caller] = dial(edit heaps, @kind_of(caller, edit rng), now, edit rng)
+      largest_heap = max(largest_heap, heaps.heap_size(sessions[caller]).capacity)
     }
 
-    for turns_taken in 0..load.turns {
-      session = sessions.get(ms - 1 - turns_taken * ms_between_turns) else continue
+    for turns_taken in 0..@turns {
+      session = sessions.get(caller - turns_taken * ms_between_turns) else continue
       heaps.turn(session, now, (edit turn) => { _ = turn.new_blob(dropped) })
     }
 
     // The total looks at every session. Missing its peak only makes the limit stricter.
-    if ms % 100 == 0 {
-      cost.highest_total = max(cost.highest_total, heaps.heap_bytes())
-    }
+    ms = caller + 1
+    if ms % 100 == 0 { highest_total = max(highest_total, heaps.heap_bytes()) }
+    if ms % @pack_every_ms == 0 { heaps.pack_idle(now) }
+  })
 
-    if ms % load.pack_every_ms == 0 { heaps.pack_idle(now) }
-  }
-
-  heaps.pack_idle(now + 5s)
-  cost.growth = resident_bytes() - before
-  cost.last_total = heaps.heap_bytes()
-  if cost.growth < cost.last_total { panic("the measurement has missed some of the live objects") }
-  cost
+  rig.pack_all()
+  Cost { ..rig.cost(), bound: bound_for(highest_total, largest_heap, rig.is_timed) }
 }
 
 // Many of these just outgrow a busy block, fill one, or leave much of one over.
@@ -108,14 +99,14 @@ fn drawn_wave(count: Size, largest_power: Int, edit rng: random.Rng) -> Wave {
 
 // One long wave, and up to four short ones. Most loads have no heap above 4 KB, since the limit is
 // then tighter.
-fn drawn_load(seed: Int) -> Load {
+pub fn drawn(seed: Int) -> Mix {
   var rng = random.new(seed)
   largest_power = if rng.chance(0.8) { 12 } else { 15 }
   short = List.filled_by(rng.between(0, 4), _ => rng.between(1000, 10_000))
   counts = short + [callers - short.sum()]
   var waves = counts.map(count => drawn_wave(count, largest_power, edit rng))
   rng.shuffle(edit waves)
-  Load { waves, pack_every_ms: 10.pow(rng.between(0, 3)) }
+  Mix { waves, pack_every_ms: 10.pow(rng.between(0, 3)) }
 }
 
 fn equal_wave(count: Size, live_bytes: Size) -> Wave {
@@ -124,41 +115,17 @@ fn equal_wave(count: Size, live_bytes: Size) -> Wave {
 
 // Two bursts among tiny callers. The first has busy blocks of this size, and packing frees half of
 // that room. The second has blocks twice as large, and needs just as much.
-fn rising_load(block_bytes: Size) -> Load {
+pub fn rising(block_bytes: Size) -> Mix {
   larger = Wave { count: 1500, kinds: [Kind { least: block_bytes + 4, most: 2 * block_bytes }] }
   smaller = equal_wave(6000, block_bytes / 2 + 4)
-  Load { waves: [smaller, equal_wave(6000, 8), larger, equal_wave(86_500, 8)], pack_every_ms: 1000 }
+  Mix { waves: [smaller, equal_wave(6000, 8), larger, equal_wave(86_500, 8)], pack_every_ms: 1000 }
 }
 
-fn load_for(name: Str, numbers: [Int]) -> Load {
-  match (name, numbers) {
-    ("equal", [live_bytes, pack_every_ms]) => Load {
-      waves: [equal_wave(callers, live_bytes)],
-      pack_every_ms,
-    }
-    ("garbage", [turns, dropped_bytes, pack_every_ms]) => Load {
-      waves: [equal_wave(callers, 64)],
-      pack_every_ms,
-      turns,
-      dropped_bytes,
-    }
-    ("rising", [block_bytes]) => rising_load(block_bytes)
-    ("drawn", [seed]) => drawn_load(seed)
-    else => panic("there's no such load")
-  }
+pub fn equal(live_bytes: Size, pack_every_ms: Size) -> Mix {
+  Mix { waves: [equal_wave(callers, live_bytes)], pack_every_ms }
 }
 
-fn main() -> u8 {
-  args = Env.args()
-  [name, ..] = args else panic("pass the name of a load")
-  is_timed = args is [.., "timed"]
-  heaps = if is_timed { Heaps.new(5s, 0, 120s, 180s) } else { Heaps.new(5s, tag: 0) }
-  cost = cost_of(load_for(name, args.filter_map(arg => arg.to_int())), heaps)
-  allowed = cost.allowed_growth(is_timed)
-  Console.print(
-    "{cost.growth / callers} bytes a session, of {allowed / callers} allowed. "
-      + "The heaps took {cost.highest_total} at most, and {cost.last_total} at last."
-  )
-
-  if cost.growth <= allowed { 0 } else { 1 }
+// Callers with 64 live bytes, who drop a blob in each of their turns.
+pub fn garbage(turns: Size, dropped_bytes: Size, pack_every_ms: Size) -> Mix {
+  Mix { ..equal(64, pack_every_ms), turns, dropped_bytes }
 }
