@@ -158,7 +158,7 @@ internal inline fn Sessions.open(edit self, slot: u32, edit opened: SessionHeap)
 
 // Opens a new heap that's just like this slot's, which stays where it is. An address is an offset
 // in its own block, so the same bytes make the same objects.
-internal fn Sessions.open_copy(self, slot: u32, edit opened: SessionHeap) {
+internal inline fn Sessions.open_copy(self, slot: u32, edit opened: SessionHeap) {
   proved require @is_live(slot) and @fits(opened.memory)
   claim opened.memory.keeps_all(old opened.memory)
   claim identical(opened.state(), @state_of(old opened.memory, slot))
