@@ -1,209 +1,185 @@
 # tinyheaps
-A small garbage-collected heap for each of a hundred thousand sessions, such as the callers on a phone menu, and one counted store for the long texts that they share. Each heap is collected alone, grows while it's busy, and is packed to its exact live size once it's idle. A paused session with 64 live bytes costs about 110 in all, and about 40 more if it can time out. [Memory](#memory) has the bound for other sizes, and the loads that these figures cover.
+tinyheaps is a Stet package for programs that keep a little state for each of a hundred thousand sessions. It was made for a phone menu, where most callers are pausing to read, and many are reading the same long Amharic or Oromo text. A paused caller with 64 bytes of state costs the process about 110 bytes in all.
 
-Add it to a Stet program with `stet add PATH/TO/THIS/FOLDER local/tinyheaps`.
+## How it works
+Each session has its own small **heap** of objects, which starts with one record, its **root**. You read and change a heap in a **turn**, such as one for each key press. Whatever the root leads to is live, and the rest is garbage. When a turn leaves a heap nearly full, the package **collects** it, which drops the garbage and touches no other session.
+
+A long text is published once, outside all the heaps. A session that needs it takes a **claim**, which is a small counted reference to the text. When you **retire** a text, it's freed as soon as it has no claims.
+
+A claim that has become garbage is **dead**, but it still counts until its heap is collected. A session that may hold a dead claim is a **suspect**, and you can have the suspects collected so that retired texts are freed sooner.
+
+A busy heap has spare room to grow into. Once a session has gone without a turn for its **idle time**, you can have it **packed**, which collects its heap and shrinks it to exactly its live size. It grows again when it needs to.
+
+## An example
+With this package in a folder named tinyheaps, make a program beside it:
+
+```sh
+stet new menu tool empty
+cd menu
+stet add ../tinyheaps local/tinyheaps
+```
+
+Put this in src/main.stet:
 
 ```stet
 import local/tinyheaps { Heaps }
 
 fn main() {
-  // If you make several, give each its own tag. Either limit can be left out.
   var heaps = Heaps.new(idle_time: 5s, tag: 1, silence_limit: 1m, call_limit: 3m)
   menu = heaps.publish("1. ቀሪ ሂሳብ  2. ጥቅል ይግዙ")
-  session = heaps.start(root_fields: 2, now: Clock.monotonic())
 
-  // A session's objects are read and changed in turns, such as one for each key press.
-  heaps.turn(session, Clock.monotonic(), (edit turn) => {
+  // A caller dials. Their root keeps their phone number and the menu that they're reading.
+  start = Clock.monotonic()
+  session = heaps.start(root_fields: 2, now: start)
+  heaps.turn(session, start, (edit turn) => {
     held = turn.new_claim(menu)
-    turn.set(turn.root(), 0, :text(held))
-    turn.set(turn.root(), 1, :number(251_900_000_001))
+    turn.set(turn.root(), 0, :number(251_900_000_001))
+    turn.set(turn.root(), 1, :text(held))
     Console.print(turn.text(held))
   })
 
-  // Do this regularly, as from a timer. The limits keep each pause short.
-  heaps.time_out(Clock.monotonic(), limit: 1000, (edit turn, _session, reason) => {
-    if turn.get(turn.root(), 1) is :number(phone) { Console.print("bill +{phone}: {reason}") }
+  // The menu is withdrawn, but the caller's claim keeps it in memory.
+  heaps.retire(menu)
+
+  // The package reads no clock, so this example can skip ahead instead of waiting.
+  for seconds in [1, 5, 60] {
+    on_timer(edit heaps, start + seconds * 1s)
+    Console.print("{seconds} s: {heaps.heap_bytes()} bytes of heaps, {heaps.text_bytes()} of texts")
+  }
+}
+
+// Call this at least once a second. The limits keep each pause short.
+fn on_timer(edit heaps: Heaps, now: MonotonicTime) {
+  heaps.time_out(now, limit: 1000, (edit turn, _session, reason) => {
+    if turn.get(turn.root(), 0) is :number(phone) { Console.print("bill +{phone}: {reason}") }
   })
 
-  heaps.pack_idle(Clock.monotonic(), limit: 1000)
+  heaps.pack_idle(now, limit: 1000)
   if heaps.retired_text_bytes() > 0 { heaps.collect_suspects(limit: 1000) }
-
-  heaps.end(session)
 }
 ```
-demo/main.stet is a longer example. Build it with `stet build demo/main.stet -o tmp/demo`, and run `tmp/demo`.
 
-## Calls
-| On `Heaps` | What it does |
+Then `stet run` prints:
+
+```text
+1. ቀሪ ሂሳብ  2. ጥቅል ይግዙ
+1 s: 256 bytes of heaps, 43 of texts
+5 s: 36 bytes of heaps, 43 of texts
+bill +251900000001: silent
+60 s: 0 bytes of heaps, 0 of texts
+```
+
+The caller's heap is packed after five seconds. After a minute of silence they're billed and their session ends, which frees the menu. demo/main.stet is a longer example, which `stet run demo/main.stet` runs from this folder.
+
+## Using it
+These are the calls on a `Heaps`, and `stet doc tinyheaps.stet` prints their signatures.
+
+| Call | What it does |
 |-|-|
-| `publish(text)` | Stores a shared text, and returns its id. |
-| `retire(text)` | Refuses `new_claim` on it, and frees it once it has no claims. |
-| `claim_count(text)` | Its claims across all sessions, dead ones included. It's none once the text is freed. |
-| `start(root_fields, now)` | Starts a session, whose root is a record of that many fields. |
-| `start_copy(original, now)` | Starts a session as a copy of another, and returns its id. An overdue original is refused with `:timed_out`. |
-| `turn(session, now, work)` | Runs `work` on the session's heap, and then collects the heap if it has filled up. An overdue session is refused with `:timed_out`. |
-| `end(session)` | Frees the heap, and releases each of its claims. |
-| `deadline(session)` | When the session becomes overdue, or none if it never will. |
-| `time_out(now, limit, work)` | Gives each overdue session a parting turn and ends it, earliest deadline first, and returns how many. If that's less than `limit`, no overdue session is left. `next_deadline()` is the earliest deadline of all, or none. |
-| `pack_idle(now, limit)` | Packs the sessions whose idle time has passed, longest idle first. `next_pack_time()` says when there'll be one. |
-| `collect_suspects(limit)` | Collects sessions that may hold dead claims, starting with those that claim the most text. If it returns less than `limit`, no dead claim is left. |
-| `collect(session)` | Collects one session now. |
-| `has(session)`, `heap_size(session)`, `session_count`, `heap_bytes()`, `text_bytes()`, `retired_text_bytes()` | Say what's there, and what it takes. |
+| `publish(text)`, `retire(text)` | They add a shared text, and withdraw it. |
+| `start(root_fields, now)` | It starts a session, whose root has that many empty fields. |
+| `start_copy(original, now)` | It starts a session as a copy of another. |
+| `turn(session, now, work)` | It runs `work` on the session's heap. |
+| `end(session)` | It frees the heap, and releases its claims. |
+| `time_out(now, limit, work)` | It ends overdue sessions, earliest deadline first. |
+| `pack_idle(now, limit)` | It packs idle sessions, longest idle first. |
+| `collect_suspects(limit)` | It collects suspects in rounds, each of which starts with those that claim the most text. |
+| `collect(session)` | It collects one session now. |
+| `deadline(session)`, `next_deadline()`, `next_pack_time()` | They say when a timer will have work, if it ever will. |
+| `claim_count(text)` | It counts a text's claims, dead ones included, and is none once the text is freed. |
+| `has(session)`, `heap_size(session)`, `session_count`, `heap_bytes()`, `text_bytes()`, `retired_text_bytes()` | They say what's there, and what it takes. |
 
-A turn has `root()`, and `get`, `set` and `field_count` for records. A field holds one of these values, and whatever the root doesn't lead to is garbage.
+A call with a `limit` handles at most that many sessions, and returns how many it did. A call that's refused fails with a `Refusal`, and changes nothing. If your own `work` fails, what it had already changed stays changed.
+
+### In a turn
+A turn has `root()`, and `get`, `set` and `field_count` for records. Each field holds one of these values.
 
 | Value | Made by | Read by | Bytes in the heap, besides its field |
 |-|-|-|-|
 | `:nothing` | | | 0 |
-| `:number(n)` | | | 0 from -2^30 to 2^30 - 1, and 12 for any other Int |
+| `:number(n)` | | | 0 from -2^30 to 2^30 - 1, and otherwise 12 |
 | `:record(r)` | `new_record(fields)` | `get(r, field)` | 4, and 4 for each field |
 | `:blob(b)` | `new_blob(bytes)` | `bytes(b)` | 4, and its bytes rounded up to a multiple of 4 |
 | `:text(c)` | `new_claim(text)` | `text(c)`, `text_id(c)` | 12 |
 
-- **A reference lasts for one turn.** Objects only move between turns, so there's nothing to pin. To keep an object, store it where the root leads to it. A reference from another turn or session fails with `:stale_reference`.
-- **Garbage waits for the end of its turn,** so split very long work into several. One heap holds at most 512 MiB, which is all that an object's header can describe. It's collected after a turn that was refused with `:heap_full`, so a second try has all the room that there is.
-- **A refused call fails with a `Refusal`,** and changes nothing. If `work` fails, what it had already changed stays changed.
-- **The package reads no clock and starts no tasks.** To use it from several tasks, keep it behind a `shared port`, as tests/tasks.tests does. For several cores, give each its own `Heaps`.
-- **Give each `Heaps` a different `tag`,** including one that replaces another. It then refuses the others' ids and references, as it would old ones, and panics if a closure swaps its `Turn` with one of theirs. `Heaps.new` has no default for it, and takes any from 0 to 4,294,967,295. Between two with the same tag, a stray id reaches another caller's session, and a stray reference can damage the open heap or read what an earlier session left there.
+Objects move between turns, so a reference lasts for just one, and is refused in any other with `:stale_reference`. To keep an object, store it where the root leads to it.
 
-## Timing out
-`Heaps.new` takes either, both or neither of two limits, for all its sessions. Each may be 0, or shorter than the idle time, but not negative.
+### Timing out
+You may give `Heaps.new` a `silence_limit`, which each turn restarts, and a `call_limit`, which runs from a session's start. A session is **overdue** from the moment that either runs out, and its turns are then refused with `:timed_out`. `time_out` gives it one **parting turn**, in which you can read what its bill needs, and then ends it. That turn is told the session's id, and whether it was `:silent` or `:too_long`.
 
-| Limit | Runs from | `TimeoutReason` |
-|-|-|-|
-| `silence_limit` | The session's start or its latest turn, even one that only read or whose work failed | `:silent` |
-| `call_limit` | Its start, whatever turns follow | `:too_long`, also if the two run out together |
+If a parting turn fails, its session ends all the same, so there's no second try at the bill. `time_out` passes the failure on, and the other overdue sessions wait for the next call.
 
-- **A session's deadline is when the first limit runs out,** and it's overdue from that very moment. Packing and collecting never move it.
-- **A late key press changes nothing.** Its turn fails with `:timed_out`, and its work isn't run. The session can still be measured, packed, collected or ended, but `end` gives it no parting turn.
-- **A parting turn can do all that a turn can,** such as read what the bill needs. Its work is given the turn, the session's id and the reason. The session ends before the next parting turn begins, which releases all its claims, including any that it has just taken.
-- **If the work fails, that session ends all the same,** so there's no second try at its bill. `time_out` passes the failure on, and the other overdue sessions wait for the next call.
-- **Times may come out of order.** A start or a turn counts as being no earlier than any start or turn before it, which can only put its deadline later. Whether a session is overdue is judged by the call's own time. The time of a late key press, or of `time_out`, moves no deadline.
+### Dialing again
+`start_copy` puts a caller who dials again back on the screen that they left. The copy has the original's objects, and claims of its own on the same texts. Its idle time and limits run from the copying. The original is left as it was, so `end` it, or let it time out. An overdue session can't be copied.
 
-## Copying a session
-To put a caller who dials again back on the screen that they left, call `heaps.start_copy(dropped, now)` in place of `start`.
+### Several tasks or cores
+The package starts no tasks. To use it from several, keep it behind a `shared port`, as tests/tasks.tests does. For several cores, give each its own `Heaps`.
 
-- **The copy reads just as the original does.** It has the same root, records, numbers, bytes and texts, with the same sharing and cycles. From then on the two are separate, and either may be changed, copied or ended first.
-- **It has the same `used` and `capacity`,** garbage included, so a small heap stays small. But even a packed session's copy isn't `is_packed` until its own idle time has passed and `pack_idle` reaches it.
-- **It has a claim of its own for each of the original's,** even on a retired text, which then stays until both have let go. Dead claims are copied too, so a copy of a suspect is a suspect. It also shares in the original's turn to be collected, so dialing again can't keep a dead claim for ever.
-- **Copying is the new session's start.** Its idle time and both its limits run from then, or from a later time that was already given.
-- **It isn't a turn on the original,** which keeps its state, its sizes, its idle time and its deadline. So `end` the original, or let it time out and have its own parting turn.
-- **An ended or foreign id is refused** with `:no_such_session`, and an original that's overdue at `now` with `:timed_out`. That changes nothing, and its time doesn't count as already given.
+Give every `Heaps` a different `tag`, even one that replaces another, so that it refuses the others' ids and references. Between two with the same tag, a stray id reaches another caller's session, and a stray reference can damage the open heap or read what an earlier session left there.
 
-It takes time in proportion to the heap's capacity.
+## Speed and memory
+bench/ten_minutes.stet runs ten busy minutes of a phone menu, with 7,200,000 key presses on 100,000 sessions. On one core of a virtual machine, that takes 1 to 2.5 seconds and about 34 MB, including all the packing and collecting. Deadlines add about 8% to the time.
 
-## Speed
-bench/ten_minutes.stet runs ten busy minutes of a phone menu: 7,200,000 key presses on 100,000 sessions, with all their packing and collecting. It takes about 1.5 s on one core of a virtual machine, or 200 ns a press, and 33 to 35 MB. Much of that time is spent waiting for memory, so it ranges from 1 to 2.5 s with the machine's other load.
-
-Pass it a silence limit and a call limit in seconds to see what deadlines cost. It asks for the earliest deadline each millisecond, and times out whoever is overdue. With `60 180`, it times out 77,757 callers, who dial again. With `3600 3600`, it times out nobody, and gives the same answers as with no limits. Either takes about 8% longer, and 36 MB. The second runs 5% more instructions, which is a steadier measure. With neither limit, nothing is kept for a session, and a call only tests that there's no limit.
-
-`time_out` and `next_deadline` never look through the sessions. Starting, packing and timing out 3,000,000 silent callers, with a call of each after every start, takes about 0.2 s.
-
-bench/main.stet times each operation on 100,000 sessions, each with 64 live bytes. The turn makes three objects, and its time includes its share of collections.
-
-| Operation | Time |
-|-|-:|
-| A turn on a session that's in the cache | 40 ns |
-| A turn on a random session | 250 ns |
-| Start a session, with its first turn | 200 ns |
-| Collect a suspect | 45 ns |
-| Pack one that has no garbage | 25 ns |
-| End one | 95 ns |
-| Copy one, and end the original | 200 ns |
-| Rank 80,000 suspects, which `collect_suspects` does in one go when it starts a round that's longer than its limit | 1.5 ms |
-
-bench/unusual.stet times a lone session, sessions that never pause, and large heaps.
-
-Now and then a call also tidies up, by merging the arena's free space or shortening the queue of idle sessions. That takes time in proportion to the number of sessions, and the times above include it.
-
-package.counts tells the compiler which branches are common, which gains about 4%. After changing the busy code, make it again with `stet build bench/ten_minutes.stet -o tmp/bench --profile --for-package -- sh -c 'tmp/bench && tmp/bench 60 180'`.
-
-## Memory
-These figures are for 100,000 callers who start a millisecond apart, with an idle time of 5 s and packing at least once a second. With equal or mixed sizes, the process grows by no more than the sum of:
+Memory has a bound for 100,000 callers who start a millisecond apart, with an idle time of 5 s and packing at least once a second. Apart from the loads under [Limits](#limits), the process grows by no more than the sum of:
 - the highest that `heap_bytes()` has been, plus a quarter, or plus a half if any heap exceeds 4 KB;
 - 80 bytes a session, or 120 with a silence limit or a call limit.
 
-That total counts the heaps that are waiting to be packed, which take a power of two each, and at least 256 bytes. This is what a session costs with no limits, live objects included. Both limits together add about 40.
+This is what a session was measured to cost in all. Having both of those limits adds about 40 bytes.
 
-| Live bytes | Garbage | Packed every | Measured | Bound |
-|-:|-|-:|-:|-:|
-| 64 | | 100 ms | 109 | 172 |
-| 132 | | 100 ms | 205 | 252 |
-| 260 | | 100 ms | 330 | 421 |
-| 600 | | 100 ms | 690 | 857 |
-| 1,400 | | 100 ms | 1,507 | 1,871 |
-| 2,052 | | 100 ms | 2,248 | 2,775 |
-| 8,004 | | 100 ms | 8,267 | 12,100 |
-| 16,388 | | 100 ms | 21,345 | 25,915 |
-| 64 | 200 bytes, in one turn | 1 ms | 144 | 188 |
-| 64 | 300 bytes, in each of five turns 8 s apart | 1 ms | 229 | 300 |
-
-**The quiet loads cost at most 140 bytes a session, or 180 with limits.** In those, each caller has 64 live bytes, does all that it does as it starts, and waits in a heap of 256 bytes, and packing comes each millisecond. The caller either takes no turn, presses three keys, does so with 5,000 or 20,000 bytes typed at the first, or presses two and is then copied and ended. bench/memory/quiet.stet has them.
-
-- **Heaps of up to 16 KB share one arena,** where each starts at a multiple of 16 bytes. What packing or ending frees there goes to other sessions. The arena itself is only given back when the last session ends. So if 100,000 small sessions are all busy at once, the process keeps about 310 bytes for each, even once they're packed.
-- **A larger heap has memory of its own,** and can't use the arena's free room.
-- **A published text costs about its own length,** even if it was cut down from a longer one.
-- **A copy of a suspect that's waiting in an unfinished round** costs about 80 bytes more until that round is over.
+| Live bytes | 64 | 132 | 600 | 2,052 | 8,004 | 16,388 |
+|-|-:|-:|-:|-:|-:|-:|
+| Cost | 109 | 205 | 690 | 2,248 | 8,267 | 21,345 |
+| Bound | 172 | 252 | 857 | 2,775 | 12,100 | 25,915 |
 
 ## Limits
-- **Packing doesn't give memory back to the system, or move other heaps.** So two kinds of load can pass the bound under Memory:
-  - Heaps above 16 KB can't use the room that smaller ones have freed. Among tiny callers, a burst of 6,000 with 8,196 live bytes, and then a trickle of 1,500 with 32,772, went 4% over. With mostly garbage in the burst, such a load went 18% over.
+- **Behind a `shared port`, a panic in one turn ends the process,** and so every session. A negative count of fields is such a panic.
+- **While anyone reads a retired text, the example's timer keeps collecting suspects in vain.** That hardly matters for tiny heaps, but with heaps of 1 MB, 100,000 presses took 32 s in place of 4 ms.
+- **An unfinished round of suspects keeps its order, so the most text doesn't always go first.** If `collect_suspects` stops at its limit, the next call carries on with that round, even if other sessions have since taken its places.
+- **A small limit may never catch up with callers who are copied without being ended.** A program that always copies whichever session hasn't been collected yet can keep a dead claim going. Any call of `collect_suspects` that returns less than its limit ends that.
+- **A heap holds at most 512 MiB, and above 384 MiB, every turn that leaves garbage pays for a whole collection.** That took 0.4 s a turn in a heap of 420 MB. Garbage also waits for the end of its turn, so split very long work into several.
+- **Packing doesn't give memory back to the system, or move other heaps.** Heaps of up to 16 KB share one arena, where freed room goes to other sessions, and which is only given back when the last session ends. So if 100,000 small sessions are all busy at once, the process keeps about 310 bytes for each.
+- **The process may keep large heaps' memory after they end.** Each heap above 16 KB has memory of its own. Later sessions can reuse that, but the system may not get it back.
+- **Two kinds of load can pass the bound on memory.**
+  - Large heaps can't use the arena's free room. Among tiny callers, a burst of 6,000 with 8,196 live bytes, and then a trickle of 1,500 with 32,772, went 4% over. With mostly garbage in the burst, such a load went 18% over.
   - Callers who come back leave gaps between packed heaps, which can be too small for later, larger ones. In a simulation of the arena, the worst mix of sizes and repeated turns that was found went about 10% over.
-- **A small limit may never catch up with callers who are copied without being ended.** `collect_suspects` never collects more than its limit, so a program that always copies whichever session hasn't been collected yet can keep a dead claim going. Any call that returns less than its limit ends that.
+- **One time that's far ahead delays packing and timing out.** A start, a copy or a turn counts as being no earlier than any before it. So after one that's a day ahead, no new session is packed or timed out for a day, and a turn keeps an older one from being packed, or timed out as silent, for as long.
 
 ## What's proved
-In these rules, idle times and limits run from the latest time that any start, copy or turn has given so far. That's the call's own time, unless times came out of order.
+`stet prove` shows that these rules hold for every call that returns or is refused. If times come out of order, idle times and limits run from the latest that a start, a copy or a turn has given.
 
-- **Sessions are kept apart.** `start`, `start_copy`, `turn`, `collect` and `end` leave every other session's heap where it was, with the same bytes, whether it's in the arena or too large for it. So does each collection or pack in a batch, and `collect_suspects` only touches the suspects that it picks. No two blocks overlap, no session's block is ever free space, and a resize copies only between its own two blocks.
-- **No session is packed early.** `pack_idle` leaves a session exactly as it was until the idle time that was given to `Heaps.new` has passed since its start or its last turn. No other call marks a session as packed, shrinks its heap to less than twice what it uses, or makes one seem to have been idle for longer.
-- **`pack_idle` leaves each heap that it packs at exactly its live size.** That's the `capacity` that `heap_size` reports, and not what the session costs the process.
-- **A collection keeps just what the root leads to,** with the same contents and sharing. It skips its copying only when there's no garbage. Growing a heap changes none of its objects.
-- **A text's count equals the claims on it across all sessions,** after every call. `end` lowers each count by just that session's claims. A text isn't freed or changed while its count is above 0, and a retired one is freed with its last claim.
-- **A text stays as it was published until it's retired,** even with no claims, and a new claim reads just that text.
-- **A session with a dead claim is always a suspect.** If `collect_suspects` returns less than its limit, no dead claim is left.
-- **`start` gives a root the fields that were asked for,** and they all hold nothing.
-- **A new copy has just the bytes, claims and sizes that its original had,** in a block of its own. Every session that was there, including the original, keeps its heap, its deadline and its idle time. The copy's idle time and limits run from the copying. The two are then kept apart as any sessions are, and each one's claims keep its texts.
-- **A copy is refused if its original isn't there or is overdue.** Otherwise it can only be refused with `:too_many_sessions`. A refused copy changes nothing.
-- **A new object or a field reads back as it was written,** right after the call that wrote it. That call changes no other field or object. A reference from another turn is refused.
-- **An ended session's id never comes back.** `turn`, `collect` and `end` refuse it, and then change nothing, so a second `end` releases nothing. `collect` and `end` refuse no session that's there.
-- **An ended session's place is reused.** The table of sessions only grows, by one place, when each that it has is in use or has served 2^31 sessions.
-- **An id or a reference from a `Heaps` with another tag is refused.**
-- **A deadline is when the first limit runs out.** The limits are those given to `Heaps.new`. Both run from a session's start, only its own turns restart the silence limit, and nothing restarts the call limit. `deadline` and `next_deadline` give exactly the moment from which that session, or any, is overdue.
-- **No session is timed out, or refused as timed out, before its deadline.** A turn whose time is at or after the deadline is refused, its work isn't run, and nothing changes.
-- **Each session that's timed out gets exactly one parting turn,** and no other gets any. That turn is told the right id and reason, and finds the heap just as it was when `time_out` was called.
-- **Timing out releases each of a session's claims once,** even if its parting turn fails. Every session that's left keeps its heap, its deadline and its idle time.
-- **`time_out` ends the sessions with the earliest deadlines.** It returns how many it ended, and if that's less than its limit, no overdue session is left.
+**Sessions are kept apart.** Starting, copying, collecting, packing or ending a session, or giving it a turn, leaves every other heap where it was, with the same bytes. No two heaps overlap. An ended session's id is always refused, though its place is reused. A reference from another turn is refused too, and so is an id or a reference from a `Heaps` with another tag.
 
-The main claims are in tinyheaps.stet and proved.stet. rules.stet, shape.stet, inventory.stet, moves.stet and deadlines.stet define most of their terms, and proofs/ has the lemmas. `stet prove` takes about three minutes.
+**Objects keep their contents.** A new root has the empty fields that were asked for. A new object or a field reads back as it was written, right after the call that wrote it, and that call changes no other. A collection keeps just what the root leads to, with the same contents and sharing. A copy has just its original's bytes, claims and sizes, and leaves the original as it was.
 
-### Where the proofs stop
-- They cover calls that return or are refused. They don't rule out a panic, or a call that never ends.
-- A turn, or a parting turn, is proved for a closure that makes any list of `Turn`'s calls, in proved.stet. That the list is complete is only tested: test/interface.sh fails if it lacks a public call that could change a turn or give out a reference. Swapping two `Turn`s isn't one of those calls, and is checked as it runs.
-- The proofs count parting turns as calls of `hand_over`, a one-line helper. That it calls the work once, with what it was given, is only tested.
-- What's proved of objects, counts and suspects holds as long as no turn is given a reference from another `Heaps` with the same tag. Nothing checks that. Even then, other sessions' heaps stay unchanged.
+**Texts are counted exactly.** A text's count equals the claims on it across all sessions, and ending or timing out a session releases each of its claims once. A text stays as it was published until it's retired and has no claims, and is then freed. A session with a dead claim is always a suspect, and if `collect_suspects` returns less than its limit, no dead claim is left.
 
-## What's checked as it runs
-A session doesn't *read* another's objects. The collector and a turn are only ever given one heap's block, and each read is checked against that block's bounds. It's proved that the block overlaps no other, and a test fills a heap's neighbors with noise.
+**No session is packed early.** `pack_idle` leaves a session alone until its idle time has passed, and leaves each heap that it packs at exactly its live size.
 
-After every turn or parting turn, the package panics if the work has swapped its `Turn` with that of another `Heaps`. It can only tell if their tags differ.
+**No session is timed out early.** A deadline is when the first limit runs out. A turn is taken before then, and from then on is refused and changes nothing. `time_out` ends the sessions with the earliest deadlines, and if it returns less than its limit, none is left overdue. Each gets exactly one parting turn, with the right id and reason, and its heap as it was left.
+
+Turns are proved for work that makes any list of `Turn`'s calls. What's proved of objects, counts and suspects assumes that no turn is given a reference from another `Heaps` with the same tag, and nothing checks that.
+
+Two more rules are checked as the program runs. Each read is checked against its own heap's bounds, so no session reads another's objects. And the package panics if work swaps its `Turn` with that of a `Heaps` with another tag.
 
 ## What's only tested
-The tests compare the package with a plain version after each of many generated steps, and run 100,000 sessions. They cover what's proved, and also that:
-- No call panics, and a fair call isn't refused. For one, a start or a copy isn't refused with `:too_many_sessions` while there's room.
-- A turn finds its session's state as the last turn left it. Opening, collecting and closing a heap are each proved to keep it, but no claim covers the whole way from one turn to the next.
-- Every idle session does get packed, longest idle first, and `next_pack_time` says when.
-- Until it next allocates, a heap that was packed never grows, and it can only shrink once a turn has dropped something.
-- Within one call of `time_out`, parting turns come in the order of their deadlines, and one that fails stops the call and has its failure passed on.
-- Suspects are picked in the order given above, so each is picked in the end even with a small limit. So is a caller who keeps being copied and ended, and they don't hold up the others.
-- A busy heap grows, shrinks and is collected at the sizes in NOTES.md, up to the 512 MiB limit.
-- A heap is collected after a turn that ran out of room.
-- A copy is only a suspect if its original is.
+The tests compare the package with a plain, slow version after each of many generated steps, and run 100,000 sessions through their whole lives. These things are tested, and not proved:
+- A fair call ends, and neither panics nor is refused.
+- A turn finds its session as the last turn left it. Each step between the two is proved, but not the whole way.
+- Every idle session does get packed, in order, and `next_pack_time` says when.
+- Suspects are picked in order, and each is reached in the end, even if its caller keeps being copied and ended. A copy is only a suspect if its original is.
 - `pack_idle` and `collect_suspects` do nothing to a heap besides the proved pack or collection.
-- The process stays within the bound under Memory. test/memory.sh measures equal sizes, drawn mixes of up to 32 KB, rising sizes, and callers who drop garbage.
-- A text that was cut down costs about its own length.
-- The quiet loads cost the process at most 140 bytes a session, or 180 with limits, and the process doesn't grow as millions of callers come and go, are copied or are timed out. test/memory.sh measures both, and allows 10 s of the processor for timing out 2,940,000.
-- The totals of bytes are right, and the arena loses no space.
+- Parting turns come in the order of their deadlines, and a failure stops them. The proofs count calls of a one-line helper, and it's only tested that this calls your work once.
+- Heaps grow, shrink and are collected as NOTES.md says, and the reported totals of bytes are right.
+- The process stays within the bound on memory, and doesn't grow or slow down as millions of callers come and go. A text costs about its own length.
 - A freed text's id doesn't reach the text that takes its place.
-- A `Heaps` can only be made by `Heaps.new`, and a program that gives it no tag doesn't build.
+- A `Heaps` can't be made without a tag, and the proofs' list of `Turn`'s calls is complete.
 
-test/outside.sh adds the package to a new project. It runs this page's example there, and a program that uses every public name.
+## Working on it
+tinyheaps.stet has the public calls. It and proved.stet state most of what's proved, and NOTES.md has the finer rules. To check a change, run these, which take a few minutes:
+
+    stet prove --thorough
+    stet test --thorough --scripts
+
+bench/main.stet times each operation, bench/unusual.stet times loads that are unlike a phone menu, and bench/memory/ measures memory. package.counts tells the compiler which branches are common, which gains about 4%. After changing the busy code, make it again:
+
+    stet build bench/ten_minutes.stet -o tmp/bench --profile --for-package -- sh -c 'tmp/bench && tmp/bench 60 180'

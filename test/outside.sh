@@ -8,12 +8,17 @@ project=$(mktemp -d)
 trap 'rm -rf "$project"' EXIT
 cd "$project"
 
-mkdir src
-head -n 1 "$package/package.stet" > package.stet
-stet add "$package" local/tinyheaps
+# Prints the README's block of this kind.
+readme_block() {
+  sed -n '/^```'"$1"'$/,/^```$/p' "$package/README.md" | grep -v '^```'
+}
 
-sed -n '/^```stet$/,/^```$/p' "$package/README.md" | grep -v '^```' > src/main.stet
-[ "$(stet run)" = "1. ቀሪ ሂሳብ  2. ጥቅል ይግዙ" ]
+# The README's commands make the project, and move into it.
+ln -s "$package" tinyheaps
+eval "$(readme_block sh)"
+readme_block stet > src/main.stet
+printed=$(stet run)
+[ "$printed" = "$(readme_block text)" ]
 
 write_program_that_calls() {
   cat > src/main.stet <<END
